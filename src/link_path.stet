@@ -1,0 +1,35 @@
+// A path through a graph.
+
+import ./graph { Graph, Move }
+
+// moves[i] leads from nodes[i] to nodes[i + 1].
+pub data LinkPath { nodes: List<Text>, moves: List<Move> } where nodes.size == moves.size + 1
+
+// Each arrow points the way that its link does, as in "ann -parent-> bob <-parent- cat".
+LinkPath is Shown {
+  fn text(self) -> Text {
+    var text = @nodes[0]
+    for at, move in @moves {
+      text.add(if move.is_backward { " <-{move.kind}- " } else { " -{move.kind}-> " })
+      text.add(@nodes[at + 1])
+    }
+
+    text
+  }
+}
+
+pub fn LinkPath.start(self) -> Str { @nodes[0] }
+
+pub fn LinkPath.end(self) -> Str { @nodes[@moves.size] }
+
+// Whether each move follows one of the graph's links, and no node is visited twice.
+internal fn LinkPath.is_real(self, graph: Graph) -> Bool {
+  var visited = Set<Text>()
+  for at, node in @nodes {
+    if visited.has(node) { return false }
+    if at > 0 and not graph.leads(@nodes[at - 1], @moves[at - 1], node) { return false }
+    visited.add(node)
+  }
+
+  true
+}
