@@ -1,0 +1,64 @@
+// Patterns over paths, and what it means for a path to fit one.
+
+import ./condition { Condition, all_hold }
+import ./graph { Graph, Move }
+import ./link_path { LinkPath }
+
+// One link of a path: any of the moves, to a node that meets all of the conditions.
+pub data Step { moves: List<Move>, conditions: List<Condition> = [] }
+
+// Some steps that are repeated. Segments with the same name are repeated equally often.
+pub data Segment {
+  steps: List<Step>,
+  least: Size = 1,
+  most: Size = 1,
+  name: Text? = none,
+  end_conditions: List<Condition> = [],
+} where not steps.is_empty()
+
+pub data Pattern { start_conditions: List<Condition> = [], segments: List<Segment> }
+
+// Whether a path fits the pattern when each segment is repeated as often as `repeats` says.
+pub fn Pattern.fits(self, graph: Graph, path: LinkPath, repeats: [Size]) -> Bool {
+  if not @allows(repeats) { return false }
+  if not all_hold(@start_conditions, graph, path.start(), path.start()) { return false }
+
+  var at: Size = 0
+  for index, segment in @segments {
+    for _ in 0..repeats[index] {
+      for step in segment.steps {
+        if at >= path.moves.size or not step.fits(graph, path, at) { return false }
+        at += 1
+      }
+    }
+
+    if not all_hold(segment.end_conditions, graph, path.start(), path.nodes[at]) { return false }
+  }
+
+  at == path.moves.size
+}
+
+fn Pattern.allows(self, repeats: [Size]) -> Bool {
+  if repeats.size != @segments.size { return false }
+  for index, segment in @segments {
+    if not segment.least <= repeats[index] <= segment.most { return false }
+    if @tied_to(index) is some(earlier) and repeats[earlier] != repeats[index] { return false }
+  }
+
+  true
+}
+
+// Returns the first earlier segment that has the same name as this one.
+pub fn Pattern.tied_to(self, index: Size) -> Size? {
+  require index < @segments.size
+
+  name = try @segments[index].name
+  try @segments[..index].find_where(earlier => earlier.name == name)
+}
+
+fn Step.fits(self, graph: Graph, path: LinkPath, at: Size) -> Bool {
+  require at < path.moves.size
+
+  @moves.any(move => graph.canonical(move) == path.moves[at])
+    and all_hold(@conditions, graph, path.start(), path.nodes[at + 1])
+}
