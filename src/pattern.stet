@@ -62,3 +62,13 @@ fn Step.fits(self, graph: Graph, path: LinkPath, at: Size) -> Bool {
   @moves.any(move => graph.canonical(move) == path.moves[at])
     and all_hold(@conditions, graph, path.start(), path.nodes[at + 1])
 }
+
+// Returns the repeats of the segments that have names.
+pub fn Pattern.counts(self, repeats: [Size]) -> Map<Text, Int> {
+  var counts = Map<Text, Int>()
+  for index, segment in @segments {
+    if segment.name is some(name) { counts[name] = repeats[index] }
+  }
+
+  counts
+}

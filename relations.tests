@@ -1,0 +1,69 @@
+import ./src/helpers { lattice, links }
+
+fn summary(relation: Relation) -> Text { "{relation.name}: {relation.path.nodes.join(" ")}" }
+
+fn between(rules: Str, known: Graph, from: Str, to: Str) -> List<Text> {
+  terms = Table.parse(rules)
+  found = terms.between(known, from, to)
+  expect terms.best(known, from, to) == found.first()
+  found.map(summary)
+}
+
+// Ann and Bob have the same two parents, and Hal shares only their father.
+fn household() -> Graph {
+  Graph(
+    links("ann parent mom, ann parent dad, bob parent mom, bob parent dad, hal parent dad"),
+    ["dad", "bob"].map(id => Node(id, [("sex", :text("male"))])),
+  )
+}
+
+test "the best term comes with its counts and its path" {
+  terms = Table.parse(`colleague = boss{up: 1..3} ^boss{down: 1..3}`)
+  found = terms.best(Graph(links("a boss b, b boss c, d boss c")), "a", "d") else panic("related")
+  expect found.name == "colleague"
+  expect found.counts == Map.of_pairs([("up", 2), ("down", 1)])
+  expect "{found.path}" == "a -boss-> b -boss-> c <-boss- d"
+}
+
+test "a specific term hides a general one for the same path, and only for that path" {
+  rules = `
+    paternal sibling = parent[sex = "male"] ^parent
+    sibling = parent ^parent
+    `
+  expect between(rules, household(), "ann", "bob")
+    == ["paternal sibling: ann dad bob", "sibling: ann mom bob"]
+}
+
+test "two links between the same nodes are different paths" {
+  known = Graph(links("a boss b, b spouse a"), mutual: ["spouse"])
+  expect between("spouse = spouse\npartner = ^spouse\nboss = boss", known, "a", "b")
+    == ["spouse: a b", "boss: a b"]
+}
+
+test "rank counts for more than length" {
+  expect between("far = x x\nnear = x", Graph(links("a x b, b x c, a x c")), "a", "c")
+    == ["far: a b c", "near: a c"]
+}
+
+test "a path that fits a pattern in two ways is given once" {
+  terms = Table.parse(`line = x{first: 0..2} x{second: 0..2}`)
+  found = terms.between(Graph(links("a x b, b x c")), "a", "c")
+  expect found.map(relation => relation.counts.values()) == [[2, 0]]
+}
+
+test "nobody is their own sibling, but a table can have a term for oneself" {
+  expect between("sibling = parent ^parent", household(), "ann", "ann") == []
+  expect between(`self = parent{0}`, household(), "ann", "ann") == ["self: ann"]
+}
+
+test "a node that isn't in the graph is refused" {
+  terms = Table.parse("")
+  expect terms.best(household(), "ann", "bob") is none
+  expect terms.best(household(), "ann", "zed") fails QueryError.unknown_node("zed")
+  expect terms.between(household(), "zed", "ann") fails QueryError.unknown_node("zed")
+}
+
+test "the best of 2^59 paths is found without listing them" {
+  found = Table.parse(`source = from{hops: 1..99}`).best(Graph(lattice(60)), "a0", "b60")
+  expect found?.counts.get("hops") == 60
+}

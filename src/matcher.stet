@@ -1,0 +1,53 @@
+// Finds the relations that one rule gives from one node, before any are hidden.
+
+import ./graph { Graph, NodeNumber }
+import ./link_path { LinkPath }
+import ./rule { Rule }
+import ./search { Reach, Shape }
+
+// What the end of the path is to its start. `counts` has the pattern's named repeats.
+pub data Relation { name: Text, counts: Map<Text, Int>, path: LinkPath }
+
+pub type Matcher { graph: read Graph, rule: read Rule, reach: Reach }
+
+pub fn Matcher.new(graph: Graph, rule: Rule, start: NodeNumber) -> Matcher {
+  Matcher { graph, rule, reach: Reach(graph, rule.pattern, start) }
+}
+
+// Returns the relations in the order of their paths. A path that fits in several ways is there once
+// for each, in the order of their shapes.
+pub fn Matcher.all(edit self, end: NodeNumber) -> List<Relation> {
+  var found = @reach.shapes_to(end).flat_map(shape => @with_shape(shape, end, none))
+  found.sort_with((a, b) => a.path.comes_before(b.path))
+  found
+}
+
+// Returns the first of `all(end)`, without finding the others.
+pub fn Matcher.first(edit self, end: NodeNumber) -> Relation? {
+  var first: Relation? = none
+  for shape in @reach.shapes_to(end) {
+    if first is some(known) and known.path.moves.size < shape.length { break }
+    for found in @with_shape(shape, end, 1) {
+      if first is some(known) and not found.path.comes_before(known.path) { continue }
+      first = found
+    }
+  }
+
+  first
+}
+
+fn Matcher.with_shape(edit self, shape: Shape, end: NodeNumber, limit: Size?) -> List<Relation> {
+  @reach.paths(@graph, shape, end, limit)
+    .map(path => checked_relation(@graph, @rule, path, shape.repeats))
+}
+
+// Every relation is made here, so a bug in the search can't give a term a path that isn't there.
+fn checked_relation(graph: Graph, rule: Rule, path: LinkPath, repeats: [Size]) -> Relation {
+  claim result.path.is_real(graph) and rule.pattern.fits(graph, result.path, repeats)
+
+  if not (path.is_real(graph) and rule.pattern.fits(graph, path, repeats)) {
+    panic("the search only finds real paths that fit their pattern")
+  }
+
+  Relation { name: rule.name, counts: rule.pattern.counts(repeats), path }
+}

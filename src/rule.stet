@@ -1,0 +1,44 @@
+// The rows of a table, and reading them from text.
+
+import scan { Scanner }
+import ./pattern { Pattern }
+import ./syntax { parse_pattern }
+
+pub data Rule { name: Text, pattern: Pattern }
+
+// A mistake in a table's text. Lines and columns count from 1.
+pub data TableError { line: Int, column: Int, message: Text }
+
+TableError is Shown {
+  fn text(self) -> Text { "line {@line}, column {@column}: {@message}" }
+}
+
+const name_ends = ascii_set("=\"#[\{")
+
+// Each line is `name = pattern`. A # starts a comment.
+pub fn parse_rules(text: Str) -> List<Rule> {
+  var rules = List<Rule>()
+
+  // Some editors begin a file with a byte order mark, which would become part of the first name.
+  for index, line in text.trim_prefix("\u{feff}").lines() {
+    var input = scan.new(line, scan.Comments { line: "#" })
+    parse_line(edit input, edit rules) catch error {
+      fail TableError { line: index + 1, column: error.column, message: error.message }
+    }
+  }
+
+  rules
+}
+
+fn parse_line(edit input: Scanner, edit rules: List<Rule>) {
+  if input.skip_to_token() is none { return }
+  rules.push(parse_rule(edit input))
+  input.expect_end()
+}
+
+fn parse_rule(edit input: Scanner) -> Rule {
+  name = input.eat_until_one_of(name_ends).trim()
+  if name.is_empty() { fail input.error("expected a relation's name") }
+  input.expect_token("=")
+  Rule { name, pattern: parse_pattern(edit input) }
+}
