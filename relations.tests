@@ -67,3 +67,33 @@ test "the best of 2^59 paths is found without listing them" {
   found = Table.parse(`source = from{hops: 1..99}`).best(Graph(lattice(60)), "a0", "b60")
   expect found?.counts.get("hops") == 60
 }
+
+test "a term isn't given if a pattern that must be absent is there" {
+  rules = "step-parent = parent spouse unless parent"
+  known = Graph(links("ann parent mom, ann parent dad, hal parent dad, dad spouse mom"))
+  expect between(rules, known, "hal", "mom") == ["step-parent: hal dad mom"]
+  expect between(rules, known, "ann", "mom") == []
+}
+
+test "only unless another lets off the supporting path" {
+  half = "half sibling = parent ^parent unless another parent ^parent"
+  expect between(half, household(), "ann", "hal") == ["half sibling: ann dad hal"]
+  expect between(half, household(), "ann", "bob") == []
+  expect between(half.replace("another", ""), household(), "ann", "hal") == []
+}
+
+test "a walk that repeats a node doesn't rule a term out" {
+  expect between("parent = parent unless parent ^parent parent", household(), "hal", "dad")
+    == ["parent: hal dad"]
+}
+
+test "a pattern that must be absent can use the term's counts" {
+  rules = `only = x{n: 1..3} unless y{n}`
+  expect between(rules, Graph(links("a x b, b x c, a y c")), "a", "c") == ["only: a b c"]
+  expect between(rules, Graph(links("a x b, b x c, a y d, d y c")), "a", "c") == []
+}
+
+test "2^59 paths are ruled out without listing them" {
+  rules = `only source = from{1..99} unless another from{1..99}`
+  expect between(rules, Graph(lattice(60)), "a0", "b60") == []
+}

@@ -2,13 +2,20 @@
 
 import ./graph { Graph, NodeNumber }
 import ./link_path { LinkPath }
+import ./pattern { Pattern }
 import ./rule { Rule }
 import ./search { Reach, Shape }
 
 // What the end of the path is to its start. `counts` has the pattern's named repeats.
 pub data Relation { name: Text, counts: Map<Text, Int>, path: LinkPath }
 
-pub type Matcher { graph: read Graph, rule: read Rule, reach: Reach }
+pub type Matcher {
+  graph: read Graph,
+  rule: read Rule,
+  reach: Reach,
+  // A pattern that must be absent is searched for when it's first needed, once for all ends.
+  absent_reaches: Map<Pattern, Reach> = Map(),
+}
 
 pub fn Matcher.new(graph: Graph, rule: Rule, start: NodeNumber) -> Matcher {
   Matcher { graph, rule, reach: Reach(graph, rule.pattern, start) }
@@ -36,9 +43,41 @@ pub fn Matcher.first(edit self, end: NodeNumber) -> Relation? {
   first
 }
 
+// What must be absent is settled first, so that paths are never listed just to be refused.
 fn Matcher.with_shape(edit self, shape: Shape, end: NodeNumber, limit: Size?) -> List<Relation> {
-  @reach.paths(@graph, shape, end, limit)
-    .map(path => checked_relation(@graph, @rule, path, shape.repeats))
+  var spared = List<LinkPath>()
+  for absence in @rule.absences {
+    pattern = absence.pattern.with_counts(@rule.pattern.counts(shape.repeats))
+      else panic("a count has the same bounds wherever it's used")
+
+    for path in @two_paths(pattern, end) {
+      if not absence.spares_own_path { return [] }
+      spared.push_unique(path)
+    }
+  }
+
+  // A path that fits an `unless another` rules out every path but itself.
+  paths: List<LinkPath> = match spared {
+    [] => @reach.paths(@graph, shape, end, limit)
+    [only] if @rule.pattern.fits(@graph, only, shape.repeats) => [only]
+    else => []
+  }
+
+  paths.map(path => checked_relation(@graph, @rule, path, shape.repeats))
+}
+
+// Returns two different paths that fit a pattern, or as many as there are.
+fn Matcher.two_paths(edit self, pattern: Pattern, end: NodeNumber) -> List<LinkPath> {
+  reach = @absent_reaches.get_or_insert_by(pattern, () => Reach(@graph, pattern, @reach.start))
+  var found = List<LinkPath>()
+  for shape in reach.shapes_to(end) {
+    for path in reach.paths(@graph, shape, end, 2) {
+      found.push_unique(path)
+      if found.size == 2 { return found }
+    }
+  }
+
+  found
 }
 
 // Every relation is made here, so a bug in the search can't give a term a path that isn't there.

@@ -72,3 +72,16 @@ pub fn Pattern.counts(self, repeats: [Size]) -> Map<Text, Int> {
 
   counts
 }
+
+// Returns the pattern with some of its named repeats fixed, or none if one is out of its bounds.
+pub fn Pattern.with_counts(take self, counts: Map<Text, Int>) -> Pattern? {
+  for edit segment in @segments {
+    name = segment.name else continue
+    count = counts.get(name) else continue
+    if not segment.least <= count <= segment.most { return none }
+    segment.least = count
+    segment.most = count
+  }
+
+  self
+}

@@ -2,9 +2,13 @@
 
 import scan { Scanner }
 import ./pattern { Pattern }
-import ./syntax { parse_pattern }
+import ./syntax { is_at_pattern_end, parse_pattern, word_bytes }
 
-pub data Rule { name: Text, pattern: Pattern }
+pub data Rule { name: Text, pattern: Pattern, absences: List<Absence> = [] }
+
+// A pattern that no path between the two nodes may fit. `unless another` lets off the path that
+// supports the term.
+pub data Absence { pattern: Pattern, spares_own_path: Bool }
 
 // A mistake in a table's text. Lines and columns count from 1.
 pub data TableError { line: Int, column: Int, message: Text }
@@ -15,7 +19,8 @@ TableError is Shown {
 
 const name_ends = ascii_set("=\"#[\{")
 
-// Each line is `name = pattern`. A # starts a comment.
+// A rule is `name = pattern`, and then any number of `unless pattern` and `unless another pattern`,
+// each of which may begin a new line. A # starts a comment.
 pub fn parse_rules(text: Str) -> List<Rule> {
   var rules = List<Rule>()
 
@@ -32,8 +37,14 @@ pub fn parse_rules(text: Str) -> List<Rule> {
 
 fn parse_line(edit input: Scanner, edit rules: List<Rule>) {
   if input.skip_to_token() is none { return }
-  rules.push(parse_rule(edit input))
-  input.expect_end()
+  if not is_at_pattern_end(input) { rules.push(parse_rule(edit input)) }
+
+  edit rule = rules.last() else fail input.error("\"unless\" has to follow a rule")
+  while input.eat_keyword("unless", word_bytes) {
+    spares_own_path = input.eat_keyword("another", word_bytes)
+    pattern = parse_pattern(edit input, rule.pattern.segments)
+    rule.absences.push(Absence { pattern, spares_own_path })
+  }
 }
 
 fn parse_rule(edit input: Scanner) -> Rule {

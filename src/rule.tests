@@ -14,3 +14,11 @@ test "a mistake is reported with its line" {
   expect refusal("a =") == "line 1, column 4: expected a pattern"
   expect parse_rules("father parent[age = 3]") fails TableError { line: 1, column: 14, .. }
 }
+
+test "an unless belongs to the rule before it, on the same line or a later one" {
+  rules = parse_rules("a = x unless y unless another z\n  unless w\nb = x")
+  expect rules[0].absences.map(absence => absence.spares_own_path) == [false, true, false]
+  expect rules[1].absences == []
+  expect refusal("unless x") == `line 1, column 1: "unless" has to follow a rule`
+  expect refusal("a = x unless another") == "line 1, column 21: expected a pattern"
+}

@@ -38,7 +38,7 @@ pub fn parse_pattern(edit input: Scanner, outer: [Segment] = []) -> Pattern {
   Pattern { start_conditions, segments }
 }
 
-fn is_at_pattern_end(take ahead: Scanner) -> Bool {
+pub fn is_at_pattern_end(take ahead: Scanner) -> Bool {
   ahead.skip_to_token() is none or ahead.eat_keyword("unless", word_bytes)
 }
 
