@@ -1,6 +1,6 @@
 import ./src/helpers { lattice, links }
 
-fn summary(relation: Relation) -> Text { "{relation.name}: {relation.path.nodes.join(" ")}" }
+fn summary(relation: Relation) -> Text { "{relation.term}: {relation.path.nodes.join(" ")}" }
 
 fn between(rules: Str, known: Graph, from: Str, to: Str) -> List<Text> {
   terms = Table.parse(rules)
@@ -96,4 +96,10 @@ test "a pattern that must be absent can use the term's counts" {
 test "2^59 paths are ruled out without listing them" {
   rules = `only source = from{1..99} unless another from{1..99}`
   expect between(rules, Graph(lattice(60)), "a0", "b60") == []
+}
+
+test "a term is worded with its counts" {
+  rules = `supplier "{level:ordinal}-level supplier" = buys{level: 1..3}`
+  expect between(rules, Graph(links("a buys b, b buys c, a buys c")), "a", "c")
+    == ["first-level supplier: a c", "second-level supplier: a b c"]
 }

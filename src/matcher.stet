@@ -6,8 +6,9 @@ import ./pattern { Pattern }
 import ./rule { Rule }
 import ./search { Reach, Shape }
 
-// What the end of the path is to its start. `counts` has the pattern's named repeats.
-pub data Relation { name: Text, counts: Map<Text, Int>, path: LinkPath }
+// What the end of the path is to its start. `name` is the rule's, such as "cousin", `term` is its
+// wording, such as "second cousin", and `counts` has its pattern's named repeats.
+pub data Relation { name: Text, term: Text, counts: Map<Text, Size>, path: LinkPath }
 
 pub type Matcher {
   graph: read Graph,
@@ -88,5 +89,6 @@ fn checked_relation(graph: Graph, rule: Rule, path: LinkPath, repeats: [Size]) -
     panic("the search only finds real paths that fit their pattern")
   }
 
-  Relation { name: rule.name, counts: rule.pattern.counts(repeats), path }
+  counts = rule.pattern.counts(repeats)
+  Relation { name: rule.name, term: rule.wording.term(counts), counts, path }
 }

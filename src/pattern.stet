@@ -63,9 +63,11 @@ fn Step.fits(self, graph: Graph, path: LinkPath, at: Size) -> Bool {
     and all_hold(@conditions, graph, path.start(), path.nodes[at + 1])
 }
 
+pub fn Pattern.has_count(self, name: Str) -> Bool { @segments.any(segment => segment.name == name) }
+
 // Returns the repeats of the segments that have names.
-pub fn Pattern.counts(self, repeats: [Size]) -> Map<Text, Int> {
-  var counts = Map<Text, Int>()
+pub fn Pattern.counts(self, repeats: [Size]) -> Map<Text, Size> {
+  var counts = Map<Text, Size>()
   for index, segment in @segments {
     if segment.name is some(name) { counts[name] = repeats[index] }
   }
@@ -74,7 +76,7 @@ pub fn Pattern.counts(self, repeats: [Size]) -> Map<Text, Int> {
 }
 
 // Returns the pattern with some of its named repeats fixed, or none if one is out of its bounds.
-pub fn Pattern.with_counts(take self, counts: Map<Text, Int>) -> Pattern? {
+pub fn Pattern.with_counts(take self, counts: Map<Text, Size>) -> Pattern? {
   for edit segment in @segments {
     name = segment.name else continue
     count = counts.get(name) else continue

@@ -2,9 +2,10 @@
 
 import scan { Scanner }
 import ./pattern { Pattern }
-import ./syntax { is_at_pattern_end, parse_pattern, word_bytes }
+import ./syntax { is_at_pattern_end, parse_pattern, parse_quoted, word_bytes }
+import ./wording { Wording, parse_wording }
 
-pub data Rule { name: Text, pattern: Pattern, absences: List<Absence> = [] }
+pub data Rule { name: Text, wording: Wording, pattern: Pattern, absences: List<Absence> = [] }
 
 // A pattern that no path between the two nodes may fit. `unless another` lets off the path that
 // supports the term.
@@ -19,8 +20,8 @@ TableError is Shown {
 
 const name_ends = ascii_set("=\"#[\{")
 
-// A rule is `name = pattern`, and then any number of `unless pattern` and `unless another pattern`,
-// each of which may begin a new line. A # starts a comment.
+// A rule is `name = pattern` or `name "wording" = pattern`, and then any number of `unless pattern`
+// and `unless another pattern`, each of which may begin a new line. A # starts a comment.
 pub fn parse_rules(text: Str) -> List<Rule> {
   var rules = List<Rule>()
 
@@ -50,6 +51,17 @@ fn parse_line(edit input: Scanner, edit rules: List<Rule>) {
 fn parse_rule(edit input: Scanner) -> Rule {
   name = input.eat_until_one_of(name_ends).trim()
   if name.is_empty() { fail input.error("expected a relation's name") }
+
+  // The wording is read last, since it refers to the pattern's counts.
+  var at_wording = copy input
+  _ = parse_quoted(edit input)
   input.expect_token("=")
-  Rule { name, pattern: parse_pattern(edit input) }
+  pattern = parse_pattern(edit input)
+  wording = if at_wording.peek_byte() == '"' {
+    parse_wording(edit at_wording, pattern)
+  } else {
+    Wording { pieces: [:literal(name)] }
+  }
+
+  Rule { name, wording, pattern }
 }

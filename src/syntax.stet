@@ -143,7 +143,7 @@ fn parse_name(edit input: Scanner, wanted: Str) -> Text {
 }
 
 // A quote inside the text is written twice.
-fn parse_quoted(edit input: Scanner) -> Text {
+pub fn parse_quoted(edit input: Scanner) -> Text {
   var parts = List<Text>()
   while input.eat("\"") {
     parts.push(input.eat_until('"'))
