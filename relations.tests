@@ -103,3 +103,40 @@ test "a term is worded with its counts" {
   expect between(rules, Graph(links("a buys b, b buys c, a buys c")), "a", "c")
     == ["first-level supplier: a c", "second-level supplier: a b c"]
 }
+
+test "everyone who bears a relation is listed once, under the term for their path" {
+  terms = Table.parse(`
+    half sibling = parent ^parent unless another parent ^parent
+    sibling = parent ^parent
+    `)
+  expect terms.bearers(household(), "ann", "sibling").map(summary)
+    == ["sibling: ann dad bob", "half sibling: ann dad hal"]
+  expect terms.bearers(household(), "ann", "half sibling").map(summary)
+    == ["half sibling: ann dad hal"]
+  expect terms.bearers(household(), "dad", "sibling") == []
+}
+
+test "a relation can have several rules" {
+  terms = Table.parse("contact = y\ncontact = x")
+  found = terms.bearers(Graph(links("a x b, a x c, a y c")), "a", "contact")
+  expect found.map(relation => "{relation.path}") == ["a -x-> b", "a -y-> c"]
+}
+
+test "a list can be limited to given counts" {
+  terms = Table.parse(`supplier "tier {level}" = buys{level: 1..2}`)
+  known = Graph(links("a buys b, b buys c, a buys c, c buys d"))
+  expect terms.bearers(known, "a", "supplier").map(summary)
+    == ["tier 1: a b", "tier 1: a c", "tier 2: a c d"]
+  expect terms.bearers(known, "a", "supplier", [("level", 2)]).map(summary)
+    == ["tier 2: a b c", "tier 2: a c d"]
+  expect terms.bearers(known, "a", "supplier", [("level", 3)]) == []
+}
+
+test "a list of a relation or a count that the table doesn't have is refused" {
+  terms = Table.parse(`ancestor = parent{up: 1..9}`)
+  expect terms.bearers(household(), "zed", "ancestor") fails QueryError.unknown_node("zed")
+  expect terms.bearers(household(), "ann", "aunt") fails QueryError.unknown_relation("aunt")
+  expect terms.bearers(household(), "ann", "ancestor", [
+    ("down", 1),
+  ]) fails QueryError.unknown_counts(["down"])
+}

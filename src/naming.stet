@@ -9,12 +9,14 @@ import ./rule { Rule, TableError, parse_rules }
 pub type Table { rules: List<Rule> }
 
 // A misspelled name is refused, since an empty answer would look like "not related".
-pub type QueryError = unknown_node(Text)
+pub type QueryError = unknown_node(Text) | unknown_relation(Text) | unknown_counts(List<Text>)
 
 QueryError is Shown {
   fn text(self) -> Text {
     match self {
       :unknown_node(id) => "the graph has no node \"{id}\""
+      :unknown_relation(name) => "the table has no relation \"{name}\""
+      :unknown_counts(names) => "none of the relation's rules counts {names.join(" and ")}"
     }
   }
 }
@@ -25,11 +27,10 @@ pub fn Table.parse(text: Str) -> Table fails TableError { Table { rules: parse_r
 // Says what `to` is to `from`, or returns none if no rule fits. It's the first of `between`, but
 // is found without listing the other paths.
 pub fn Table.best(self, graph: Graph, from: Str, to: Str) -> Relation? fails QueryError {
-  start = find_node(graph, from)
+  var matcher = Matcher(graph, find_node(graph, from))
   end = find_node(graph, to)
   for rule in @rules {
-    var matcher = Matcher(graph, rule, start)
-    if matcher.first(end) is some(relation) { return relation }
+    if matcher.first(rule, end) is some(relation) { return relation }
   }
 
   none
@@ -38,15 +39,9 @@ pub fn Table.best(self, graph: Graph, from: Str, to: Str) -> Relation? fails Que
 // Returns all that `to` is to `from`, with one relation for each path that has a term. They're in
 // order of rank, and then shortest first.
 pub fn Table.between(self, graph: Graph, from: Str, to: Str) -> List<Relation> fails QueryError {
-  start = find_node(graph, from)
+  var matcher = Matcher(graph, find_node(graph, from))
   end = find_node(graph, to)
-  var ranked = List<Relation>()
-  for rule in @rules {
-    var matcher = Matcher(graph, rule, start)
-    ranked.append(matcher.all(end))
-  }
-
-  unhidden(ranked)
+  unhidden(@rules.flat_map(rule => matcher.all(rule, end)))
 }
 
 // A relation hides the later ones that have the same path.
@@ -59,6 +54,48 @@ fn unhidden(ranked: [Relation]) -> List<Relation> {
   }
 
   kept
+}
+
+// Lists everyone who is `from`'s `name`, once each, in order of their ids. With `counts`, such as
+// `[("level", 2)]`, it lists only those who are so with those counts.
+//
+// Each comes with their best path for that relation, and with the term that `between` gives that
+// path. So a list of siblings can have a "brother" in it.
+pub fn Table.bearers(
+  self,
+  graph: Graph,
+  from: Str,
+  name: Str,
+  counts: [(Text, Size)] = [],
+) -> List<Relation> fails QueryError {
+  var matcher = Matcher(graph, find_node(graph, from)), found = Map<Text, Relation>()
+  for rule in @rules_for(name, Map.of_pairs(counts)) {
+    for path in matcher.first_paths(rule) {
+      if not found.has(path.end()) { found[path.end()] = @name_path(edit matcher, path) }
+    }
+  }
+
+  found.values().sorted_by(relation => relation.path.end())
+}
+
+// Returns the rules that have this name and these counts, with the counts fixed.
+fn Table.rules_for(self, name: Str, counts: Map<Text, Size>) -> List<Rule> {
+  var rules = @rules.filter(rule => rule.name == name)
+  if rules.is_empty() { fail QueryError.unknown_relation(name) }
+
+  rules.retain(rule => counts.all((count_name, _) => rule.pattern.has_count(count_name)))
+  if rules.is_empty() { fail QueryError.unknown_counts(counts.keys()) }
+
+  rules.filter_map(rule => rule.pattern.with_counts(counts)
+    .map(pattern => Rule { ..rule, pattern }))
+}
+
+fn Table.name_path(self, edit matcher: Matcher, path: LinkPath) -> Relation {
+  for rule in @rules {
+    if matcher.along(rule, path) is some(relation) { return relation }
+  }
+
+  panic("the path was found by one of the table's rules")
 }
 
 fn find_node(graph: Graph, id: Str) -> NodeNumber {

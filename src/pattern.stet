@@ -38,6 +38,42 @@ pub fn Pattern.fits(self, graph: Graph, path: LinkPath, repeats: [Size]) -> Bool
   at == path.moves.size
 }
 
+// Returns all the repeats with which a path fits, starting with those that repeat the earlier
+// segments most.
+pub fn Pattern.repeats_along(self, graph: Graph, path: LinkPath) -> List<List<Size>> {
+  var splits: List<Split> = [Split { repeats: [], length: 0 }]
+  for segment in @segments {
+    splits = splits.flat_map(split => segment.extend(split, graph, path))
+  }
+
+  splits.retain(split => split.length == path.moves.size and @fits(graph, path, split.repeats))
+  splits.map(split => split.repeats)
+}
+
+// The repeats of a pattern's first segments, and how many of a path's links they take up.
+data Split { repeats: List<Size>, length: Size }
+
+fn Segment.extend(self, split: Split, graph: Graph, path: LinkPath) -> List<Split> {
+  var fitting: Size = 0
+  for at in split.length..path.moves.size {
+    if fitting / @steps.size == @most or not @steps[fitting % @steps.size].fits(graph, path, at) {
+      break
+    }
+
+    fitting += 1
+  }
+
+  var longer = List<Split>()
+  for count in reverse @least..fitting / @steps.size + 1 {
+    longer.push(Split {
+      repeats: split.repeats + [count],
+      length: split.length + count * @steps.size,
+    })
+  }
+
+  longer
+}
+
 fn Pattern.allows(self, repeats: [Size]) -> Bool {
   if repeats.size != @segments.size { return false }
   for index, segment in @segments {

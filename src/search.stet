@@ -25,7 +25,7 @@ data Front { shape: Shape, nodes: List<NodeNumber> }
 
 // What the first pass found.
 pub type Reach {
-  pub readonly start: NodeNumber,
+  start: NodeNumber,
   seen: Set<NodeNumber> = Set(),
   layers: List<Layer> = [],
   shapes: List<Shape> = [],
