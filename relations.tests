@@ -140,3 +140,9 @@ test "a list of a relation or a count that the table doesn't have is refused" {
     ("down", 1),
   ]) fails QueryError.unknown_counts(["down"])
 }
+
+test "a specific term hides a general one that's above it in the table" {
+  rules = "parent = parent\nfather = parent[sex = \"male\"]"
+  expect between(rules, household(), "ann", "dad") == ["father: ann dad"]
+  expect between(rules, household(), "ann", "mom") == ["parent: ann mom"]
+}

@@ -4,6 +4,7 @@ import ./graph { Graph, NodeNumber }
 import ./link_path { LinkPath }
 import ./matcher { Matcher, Relation }
 import ./rule { Rule, TableError, parse_rules }
+import ./specificity { ranked }
 
 // The rules are in order of rank, best first.
 pub type Table { rules: List<Rule> }
@@ -22,7 +23,9 @@ QueryError is Shown {
 }
 
 // Reads a table, in the form that README.md describes.
-pub fn Table.parse(text: Str) -> Table fails TableError { Table { rules: parse_rules(text) } }
+pub fn Table.parse(text: Str) -> Table fails TableError {
+  Table { rules: ranked(parse_rules(text)) }
+}
 
 // Says what `to` is to `from`, or returns none if no rule fits. It's the first of `between`, but
 // is found without listing the other paths.

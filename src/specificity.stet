@@ -1,0 +1,163 @@
+// Ranks a table's rules, so that a general one doesn't hide one that narrows it.
+//
+// A rule only moves if the earlier rule fits every path that it does, in any graph, so that it
+// could never have been given where it was written. That's judged by lining up the two patterns'
+// segments. Where they don't line up, the table's own order stands.
+
+import ./condition { Condition }
+import ./pattern { Pattern, Segment, Step }
+import ./rule { Absence, Rule }
+
+pub fn ranked(take rules: List<Rule>) -> List<Rule> {
+  var ordered = List<Rule>()
+  for rule in take rules {
+    ordered.insert(ordered.find_where(earlier => narrows(rule, earlier)) else ordered.size, rule)
+  }
+
+  ordered
+}
+
+fn narrows(specific: Rule, general: Rule) -> Bool {
+  alignments(specific.pattern, general.pattern).any(alignment => {
+    general.absences.all(absence => keeps_absence(specific, absence, alignment))
+  }) and outline(specific) != outline(general)
+}
+
+// How often a general segment is repeated, in terms of the specific pattern's counts.
+type Amount = fixed(Size) | named(Text) | unknown
+
+// A way for the general pattern's first segments to cover `covered` of the specific one's.
+data Alignment { covered: Size, amounts: Map<Text, Amount> }
+
+// Each general segment has to cover a run of the specific ones.
+fn alignments(specific: Pattern, general: Pattern) -> List<Alignment> {
+  if not has_all(specific.start_conditions, general.start_conditions) { return [] }
+
+  var partial: List<Alignment> = [Alignment { covered: 0, amounts: Map() }]
+  for segment in general.segments {
+    var longer = List<Alignment>()
+    for alignment in partial {
+      for end in alignment.covered..=specific.segments.size {
+        if alignment.extended(segment, specific, end) is some(next) { longer.push_unique(next) }
+      }
+    }
+
+    partial = longer
+  }
+
+  partial.filter(alignment => alignment.covered == specific.segments.size)
+}
+
+fn Alignment.extended(self, general: Segment, specific: Pattern, end: Size) -> Alignment? {
+  run = specific.segments[@covered..end]
+  if not is_run_within(run, general) { return none }
+  if not has_all(conditions_after(specific, end), general.end_conditions) { return none }
+
+  var amounts = @amounts
+  if general.name is some(name) {
+    amount = amount_of(run, general)
+    if amounts.get(name) is some(tied) and (tied != amount or amount is :unknown) { return none }
+    amounts[name] = amount
+  }
+
+  Alignment { covered: end, amounts }
+}
+
+fn is_run_within(run: [Segment], general: Segment) -> Bool {
+  var at: Size = 0
+  for segment in run {
+    // However often it's repeated, a segment has to end at the same place in the general group.
+    is_once = segment.least == 1 and segment.most == 1
+    if not is_once and segment.steps.size % general.steps.size != 0 { return false }
+
+    for step in segment.steps {
+      if not is_step_within(step, general.steps[at]) { return false }
+      at = (at + 1) % general.steps.size
+    }
+  }
+
+  at == 0
+    and fewest_links(run) >= fewest_links([general])
+    and most_links(run) <= most_links([general])
+}
+
+fn is_step_within(specific: Step, general: Step) -> Bool {
+  has_all(general.moves, specific.moves) and has_all(specific.conditions, general.conditions)
+}
+
+// What's known of the node that a pattern's first `end` segments lead to.
+fn conditions_after(pattern: Pattern, end: Size) -> List<Condition> {
+  last = pattern.segments[..end].last() else return pattern.start_conditions
+  if last.least == 0 { return last.end_conditions }
+  last.end_conditions + last.steps[last.steps.size - 1].conditions
+}
+
+fn amount_of(run: [Segment], general: Segment) -> Amount {
+  if run is [only] and only.steps.size == general.steps.size and only.name is some(name) {
+    return :named(name)
+  }
+
+  if fewest_links(run) != most_links(run) { return :unknown }
+  :fixed(Size(most_links(run) / general.steps.size))
+}
+
+// Whether the specific rule also needs an absence of the general one, with the same counts.
+fn keeps_absence(specific: Rule, general: Absence, alignment: Alignment) -> Bool {
+  var wanted = general.pattern
+  for edit segment in wanted.segments {
+    name = segment.name else continue
+    match alignment.amounts.get(name) {
+      // This count is the absence's own, so the specific rule mustn't tie it to one of its path's.
+      none => if specific.pattern.has_count(name) { return false }
+      some(:fixed(count)) => segment = Segment { ..segment, least: count, most: count, name: none }
+      some(:named(own_name)) => {
+        own = specific.pattern.segments.first_where(other => other.name == own_name)
+          else panic("the name is from the specific pattern")
+        segment = Segment { ..segment, least: own.least, most: own.most, name: own_name }
+      }
+      some(:unknown) => return false
+    }
+  }
+
+  specific.absences.any(
+    absence => absence.pattern == wanted
+      and (general.spares_own_path or not absence.spares_own_path)
+  )
+}
+
+// What two spellings of one rule have in common, such as `a{2}` and `a a`. Neither of those narrows
+// the other. The totals are for the longest path.
+data Outline {
+  fewest_links: i128,
+  choices: i128,
+  conditions: i128,
+  ties: Size,
+  absences: List<Bool>,
+}
+
+fn outline(rule: Rule) -> Outline {
+  pattern = rule.pattern
+  var choices: i128 = 0, conditions: i128 = pattern.start_conditions.size, ties: Size = 0
+  for index, segment in pattern.segments {
+    for step in segment.steps {
+      choices += i128(segment.most) * step.moves.size
+      conditions += i128(segment.most) * step.conditions.size
+    }
+
+    conditions += segment.end_conditions.size
+    if segment.least < segment.most and pattern.tied_to(index) is not none { ties += 1 }
+  }
+
+  absences = rule.absences.map(absence => absence.spares_own_path).sorted()
+  Outline { fewest_links: fewest_links(pattern.segments), choices, conditions, ties, absences }
+}
+
+fn fewest_links(run: [Segment]) -> i128 {
+  run.sum(segment => i128(segment.least) * segment.steps.size)
+}
+
+fn most_links(run: [Segment]) -> i128 {
+  run.sum(segment => i128(segment.most) * segment.steps.size)
+}
+
+fn has_all<T: Equal>(items: [T], wanted: [T]) -> Bool { wanted.all(item => items.has(item)) }

@@ -1,0 +1,53 @@
+import ./rule { parse_rules }
+
+fn order(text: Str) -> Text { ranked(parse_rules(text)).map(rule => rule.name).join(" ") }
+
+fn overtakes(later: Str, earlier: Str) -> Bool { order("a = {earlier}\nb = {later}") == "b a" }
+
+test "a rule moves to just ahead of the first that it narrows" {
+  expect order(`
+    spouse = spouse
+    ancestor = parent{1..9}
+    boss = boss
+    parent = parent
+    father = parent[sex = "male"]
+    `)
+    == "spouse father parent ancestor boss"
+}
+
+test "more tests, fewer moves, tighter bounds, tied counts and more absences each narrow a rule" {
+  (specific, general) = each(
+    (`x[has a, has b]`, `x[has b]`),
+    (`[has a] x`, `x`),
+    (`x x[has a]`, `x{1..3}[has a]`),
+    (`x`, `x|y`),
+    (`x x{0..2}`, `x{1..4}`),
+    (`x (y x){0..1} y`, `(x y){1..3}`),
+    (`x{n: 1..3} y{n}`, `x{1..3} y{1..3}`),
+    (`x x y y`, `x{n: 1..3} y{n}`),
+    (`x unless y`, `x`),
+    (`x unless y`, `x unless another y`),
+    (`x{m: 1..2} unless y{m}`, `x{n: 1..3} unless y{n}`),
+    (`x x unless y{2}`, `x{n: 1..3} unless y{n}`),
+  )
+  expect overtakes(specific, general) and not overtakes(general, specific)
+}
+
+test "a rule stays where it is if it fits a path that the earlier one doesn't" {
+  (later, earlier) = each(
+    (`x[has a]`, `x[has b]`),
+    (`x[has a]{1..3}`, `x`),
+    (`x[has a]{0..1}`, `x{0..3}[has a]`),
+    (`x{1..2} y`, `(x y){1..3}`),
+    (`x x y`, `x{n: 1..3} y{n}`),
+    (`x{1..2} y{1..2}`, `x{n: 1..3} y{n}`),
+    (`x[has a]`, `x unless y`),
+    (`x x{n: 1..2} unless y{n}`, `x{n: 1..3} unless y{n}`),
+  )
+  expect not overtakes(later, earlier)
+}
+
+test "of two spellings of one rule, the first stays first" {
+  (one, other) = each((`x`, `x`), (`x[has a]{2}`, `x[has a] x[has a]`), (`x{1..3}`, `x x{0..2}`))
+  expect not overtakes(one, other) and not overtakes(other, one)
+}
