@@ -1,0 +1,95 @@
+// Draws small worlds and rows for the model, and writes them as the package takes them.
+
+import random { Rng }
+import ./graph { Graph, Link, Node }
+import ./model { Ban, Check, Edge, Form, Group, Hop, Row, World }
+
+const kinds: List<Text> = ["x", "x", "y", "m"]
+const ways: List<Text> = ["x", "x", "^x", "^x", "y", "^y", "m", "^m"]
+
+pub fn draw_world(edit rng: Rng) -> World {
+  size = 2 + rng.below(5)
+  World {
+    ages: List.filled_by(size, _ => if rng.below(4) == 0 { none } else { some(rng.below(3)) }),
+    edges: List.filled_by(3 + rng.below(9), _ => Edge {
+      from: rng.below(size),
+      kind: kinds[rng.below(kinds.size)],
+      to: rng.below(size),
+    }),
+  }
+}
+
+pub fn draw_row(edit rng: Rng, term: Str) -> Row {
+  var named = Map<Text, Group>()
+  form = draw_form(edit rng, edit named)
+  bans = List.filled_by(rng.below(3), _ => Ban {
+    form: if rng.below(4) == 0 { form } else { draw_form(edit rng, edit named) },
+    is_another: rng.below(3) > 0,
+  })
+
+  Row { name: "kin{rng.below(2)}", term, form, bans }
+}
+
+// A group that has the name of one in `named` gets its bounds too.
+fn draw_form(edit rng: Rng, edit named: Map<Text, Group>) -> Form {
+  groups = List.filled_by(1 + rng.below(3), _ => {
+    least = rng.below(2)
+    group = Group {
+      hops: List.filled_by(1 + rng.below(5) / 4, _ => draw_hop(edit rng)),
+      least,
+      most: least + rng.below(4),
+      name: if rng.below(2) == 0 { none } else { "n{rng.below(3)}" },
+      end_check: draw_check(edit rng),
+    }
+
+    name = group.name else return group
+    first = named.get_or_insert(name, group)
+    Group { ..group, least: first.least, most: first.most }
+  })
+
+  Form { start_check: draw_check(edit rng), groups }
+}
+
+fn draw_hop(edit rng: Rng) -> Hop {
+  Hop {
+    ways: List.filled_by(1 + rng.below(3), _ => ways[rng.below(ways.size)]),
+    check: draw_check(edit rng),
+  }
+}
+
+fn draw_check(edit rng: Rng) -> Check {
+  if rng.below(5) == 0 { Check.all[rng.below(Check.all.size)] } else { :anything }
+}
+
+pub fn graph_of(world: World) -> Graph {
+  nodes = List.filled_by(world.ages.size, node => match world.ages[node] {
+    some(age) => Node("{node}", [("age", :number(age))])
+    none => Node("{node}")
+  })
+
+  Graph(world.edges.map(edge => Link("{edge.from}", edge.kind, "{edge.to}")), nodes, ["m"])
+}
+
+pub fn row_text(row: Row) -> Text {
+  outer = Set.of(row.form.groups.filter_map(group => group.name))
+  bans = row.bans.map(
+    ban => " unless {if ban.is_another { "another" } else { "" }} {form_text(ban.form, outer)}"
+  )
+  "{row.name} \"{row.term}\" = {form_text(row.form, Set())}{bans.join("")}"
+}
+
+fn form_text(form: Form, take bounded: Set<Text>) -> Text {
+  var text = "{form.start_check.written}"
+  for group in form.groups {
+    var repeat = "{group.least}..{group.most}"
+    if group.name is some(name) {
+      repeat = if bounded.has(name) { name } else { "{name}: {repeat}" }
+      bounded.add(name)
+    }
+
+    hops = group.hops.map(hop => hop.ways.join("|") + hop.check.written)
+    text.add(" ({hops.join(" ")})\{{repeat}}{group.end_check.written}")
+  }
+
+  text
+}
