@@ -61,6 +61,29 @@ fn draw_check(edit rng: Rng) -> Check {
   if rng.below(5) == 0 { Check.all[rng.below(Check.all.size)] } else { :anything }
 }
 
+// Returns a row that's a little different, and so may be narrower, wider or neither.
+pub fn altered(edit rng: Rng, take row: Row) -> Row {
+  for _ in 0..=rng.below(3) {
+    at = rng.below(row.form.groups.size)
+    var group = row.form.groups[at]
+    least = rng.below(3)
+    match rng.below(8) {
+      0 => group.hops[0].check = Check.all[rng.below(Check.all.size)]
+      1 => group.end_check = Check.all[rng.below(Check.all.size)]
+      2 => group.hops[0].ways.truncate(1)
+      3 => group = Group { ..group, least, most: least + rng.below(2), name: none }
+      4 => group.hops = group.hops + group.hops
+      5 => row.form.groups.insert(at, Group { ..group, least: rng.below(2), most: 1, name: none })
+      6 => row.bans.truncate(1)
+      else => for edit ban in row.bans { ban.is_another = not ban.is_another }
+    }
+
+    row.form.groups[at] = group
+  }
+
+  row
+}
+
 pub fn graph_of(world: World) -> Graph {
   nodes = List.filled_by(world.ages.size, node => match world.ages[node] {
     some(age) => Node("{node}", [("age", :number(age))])

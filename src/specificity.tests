@@ -1,4 +1,6 @@
+import random
 import ./rule { parse_rules }
+import ./samples { altered, draw_row, draw_world, row_text }
 
 fn order(text: Str) -> Text { ranked(parse_rules(text)).map(rule => rule.name).join(" ") }
 
@@ -50,4 +52,29 @@ test "a rule stays where it is if it fits a path that the earlier one doesn't" {
 test "of two spellings of one rule, the first stays first" {
   (one, other) = each((`x`, `x`), (`x[has a]{2}`, `x[has a] x[has a]`), (`x{1..3}`, `x x{0..2}`))
   expect not overtakes(one, other) and not overtakes(other, one)
+}
+
+test "by the model, a rule only overtakes one that fits all of its paths" {
+  set_time_limit(120s)
+  var compared = 0
+  for seed in 0..12_000 {
+    var rng = random.new(u64(seed))
+    var earlier = draw_row(edit rng, "term"), later = altered(edit rng, earlier)
+    if seed % 2 == 0 { swap(edit earlier, edit later) }
+    earlier.name = "a"
+    later.name = "b"
+    if order("{row_text(earlier)}\n{row_text(later)}") == "a b" { continue }
+
+    for _ in 0..10 {
+      world = draw_world(edit rng)
+      for _, rivals in world.walks(0).group_by(walk => walk.end()) {
+        for walk in rivals.filter(walk => not world.row_readings(later, walk, rivals).is_empty()) {
+          expect not world.row_readings(earlier, walk, rivals).is_empty()
+          compared += 1
+        }
+      }
+    }
+  }
+
+  expect compared > 3000
 }
