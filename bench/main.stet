@@ -60,9 +60,9 @@ fn time_chain() {
   _ = timed("a path of 10,000 mutual links", () => terms.best(graph, "0", "10000"))
 }
 
-// Every walk from the report up and back down to the view passes the view twice.
+// The report and the chart come from one table, so every longer walk between them passes it twice.
 fn time_lineage() {
-  links = pedigree(14, 2) + [Link("report", "parent", "0.0"), Link("chart", "parent", "0.0")]
+  links = pedigree(20, 50) + [Link("report", "parent", "0.0"), Link("chart", "parent", "0.0")]
   terms = Table.parse(`shares a source = parent{1..20} ^parent{1..20}`)
   _ = timed("lineage with a bottleneck", () => terms.between(Graph(links), "report", "chart"))
 }

@@ -47,7 +47,7 @@ pub fn Matcher.along(edit self, rule: Rule, path: LinkPath) -> Relation? {
   for repeats in rule.pattern.repeats_along(@graph, path) {
     end = @graph.number_of(path.end()) else panic("the path is one of the graph's")
     allowed = @allowed(rule, repeats, end)
-    if allowed is :any_path or allowed == :only(path) {
+    if allowed is :any_path or (allowed is :only(spared) and spared == path) {
       return checked_relation(@graph, rule, path, repeats)
     }
   }
@@ -78,7 +78,7 @@ fn Matcher.with_shape(
   limit: Size?,
 ) -> List<Relation> {
   paths: List<LinkPath> = match @allowed(rule, shape.repeats, end) {
-    :any_path => reach.paths(@graph, shape, end, limit)
+    :any_path => reach.paths(@graph, shape, limit)
     :only(path) if rule.pattern.fits(@graph, path, shape.repeats) => [path]
     :only(_) | :no_path => []
   }
@@ -108,7 +108,7 @@ fn Matcher.two_paths(edit self, pattern: Pattern, end: NodeNumber) -> List<LinkP
   reach = @absent_reaches.get_or_insert_by(pattern, () => Reach(@graph, pattern, @start))
   var found = List<LinkPath>()
   for shape in reach.shapes_to(end) {
-    for path in reach.paths(@graph, shape, end, 2) {
+    for path in reach.paths(@graph, shape, 2) {
       found.push_unique(path)
       if found.size == 2 { return found }
     }

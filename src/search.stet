@@ -1,56 +1,62 @@
 // Finds the paths from one node that fit a pattern.
 //
-// There can be exponentially many, so the search has two passes. The first goes forward a whole
-// layer of nodes at a time, and records how each node was reached, without asking whether a walk
-// repeats a node. The second follows those records back from one end, and never repeats a node.
-// It can stop at the first path that it finds.
+// There can be exponentially many, so the search has two passes. The first takes each step from all
+// of the nodes so far at once, and records how each node was reached. Some of the walks that it
+// records repeat a node. The second follows those records back from one end, and never repeats a
+// node. It can stop at the first path that it finds.
 
-import ./condition { all_hold }
+import ./condition { Condition, all_hold }
 import ./graph { Graph, Move, NodeNumber }
 import ./link_path { LinkPath }
 import ./pattern { Pattern, Step }
 
-// `move` is a position in the layer's moves.
-data Arrival { from: NodeNumber, move: Size }
+// A position in a Reach's stops. A stop comes after those that lead to it.
+type StopNumber = Size
 
-// The nodes that one step leads to from the previous layer, or from the start if there's none.
-data Layer { previous: Size?, moves: List<Move>, arrivals: Map<NodeNumber, List<Arrival>> }
+const origin: StopNumber = 0
 
-// One choice of how often to repeat each segment, with the number of links that it takes and the
-// layer that it ends in.
-pub type Shape { pub readonly repeats: List<Size>, pub readonly length: Size, layer: Size? }
+// `move` is a position in a Reach's moves.
+data Arrival { from: StopNumber, move: Size }
 
-// The nodes that the segments so far lead to, in order.
-data Front { shape: Shape, nodes: List<NodeNumber> }
+// A node, as it's reached at one place in the pattern. Its gate is the last stop that every walk to
+// it passes (its immediate dominator). Gates change no answer. They keep the search from trying
+// each of the walks that would have to come back through a bottleneck.
+data Stop { node: NodeNumber, gate: StopNumber, arrivals: List<Arrival> }
+
+// One choice of how often to repeat each segment, and the stops that it leads to, in order of their
+// nodes.
+data Front { repeats: List<Size>, length: Size, stops: List<StopNumber> }
+
+// The walks to one node that have the same repeats, and so the same number of links.
+pub type Shape { pub readonly repeats: List<Size>, pub readonly length: Size, end: StopNumber }
 
 // What the first pass found.
 pub type Reach {
-  start: NodeNumber,
-  seen: Set<NodeNumber> = Set(),
-  layers: List<Layer> = [],
-  shapes: List<Shape> = [],
-  shapes_by_end: Map<NodeNumber, List<Size>> = Map(),
+  stops: List<Stop>,
+  seen: Set<NodeNumber>,
+  moves: List<Move> = [],
+  shapes_by_end: Map<NodeNumber, List<Shape>> = Map(),
 }
 
 pub fn Reach.new(graph: Graph, pattern: Pattern, start: NodeNumber) -> Reach {
-  var reach = Reach { start }
-  start_id = graph.id_of(start)
-  if not all_hold(pattern.start_conditions, graph, start_id, start_id) { return reach }
+  var reach = Reach {
+    stops: [Stop { node: start, gate: origin, arrivals: [] }],
+    seen: Set.of([start]),
+  }
 
-  var fronts: List<Front> = [
-    Front { shape: Shape { repeats: [], length: 0, layer: none }, nodes: [start] },
-  ]
+  if not reach.meets(graph, pattern.start_conditions, start) { return reach }
+
+  var fronts: List<Front> = [Front { repeats: [], length: 0, stops: [origin] }]
   for index in 0..pattern.segments.size {
     fronts = fronts.flat_map(front => reach.after_segment(graph, pattern, index, front))
   }
 
-  fronts.sort_by(front => (front.shape.length, front.shape.repeats.map(count => -count)))
-  for front in take fronts {
-    for node in front.nodes {
-      reach.shapes_by_end.get_or_insert(node, []).push(reach.shapes.size)
+  fronts.sort_by(front => (front.length, front.repeats.map(count => -count)))
+  for front in fronts {
+    for end in front.stops {
+      shape = Shape { repeats: copy front.repeats, length: front.length, end }
+      reach.shapes_by_end.get_or_insert(reach.stops[end].node, []).push(shape)
     }
-
-    reach.shapes.push(front.shape)
   }
 
   reach
@@ -62,60 +68,85 @@ fn Reach.after_segment(
   graph: Graph,
   pattern: Pattern,
   index: Size,
-  take front: Front,
+  front: Front,
 ) -> List<Front> {
   segment = pattern.segments[index]
-  tied_count = pattern.tied_to(index).map(earlier => front.shape.repeats[earlier])
+  tied_count = pattern.tied_to(index).map(earlier => front.repeats[earlier])
   least = tied_count else segment.least
   most = tied_count else segment.most
 
-  var fronts = List<Front>()
+  var fronts = List<Front>(), reached = front.stops
   for count in 0..=most {
     if count > 0 {
-      for step in segment.steps { front = @after_step(graph, step, front) }
+      for step in segment.steps { reached = @after_step(graph, step, reached) }
     }
 
     // A walk with more links than there are nodes to go to has to repeat one.
-    if front.nodes.is_empty() or front.shape.length > @seen.size { break }
+    length = front.length + count * segment.steps.size
+    if reached.is_empty() or length >= @seen.size { break }
     if count < least { continue }
 
-    nodes = front.nodes.filter(
-      node => all_hold(segment.end_conditions, graph, graph.id_of(@start), graph.id_of(node))
-    )
-    if not nodes.is_empty() {
-      fronts.push(Front {
-        shape: Shape { ..front.shape, repeats: front.shape.repeats + [count] },
-        nodes,
-      })
+    stops = reached.filter(stop => @meets(graph, segment.end_conditions, @stops[stop].node))
+    if not stops.is_empty() {
+      fronts.push(Front { repeats: front.repeats + [count], length, stops })
     }
   }
 
   fronts
 }
 
-fn Reach.after_step(edit self, graph: Graph, step: Step, front: Front) -> Front {
+// Adds a stop for each node that a step leads to, and returns them in order of their nodes.
+fn Reach.after_step(edit self, graph: Graph, step: Step, stops: [StopNumber]) -> List<StopNumber> {
   var moves = step.moves.map(move => graph.canonical(move)).sorted()
   moves.dedup()
 
-  var arrivals = Map<NodeNumber, List<Arrival>>()
-  for from in front.nodes {
+  var arrivals_at = Map<NodeNumber, List<Arrival>>()
+  for from in stops {
     for position, move in moves {
-      for to in graph.neighbors_of(from, move) {
-        arrivals.get_or_insert(to, []).push(Arrival { from, move: position })
+      for to in graph.neighbors_of(@stops[from].node, move) {
+        if @seen.has(to) and @always_passes(from, node => node == to) { continue }
+        arrivals_at.get_or_insert(to, []).push(Arrival { from, move: @moves.size + position })
       }
     }
   }
 
-  arrivals.retain(
-    (node, _) => node != @start
-      and all_hold(step.conditions, graph, graph.id_of(@start), graph.id_of(node))
-  )
+  @moves.append(moves)
+  var added = List<StopNumber>()
+  for node in arrivals_at.keys().sorted() {
+    if not @meets(graph, step.conditions, node) { continue }
+    arrivals = replace(edit arrivals_at[node], [])
+    added.push(@stops.size)
+    @stops.push(Stop { node, gate: @gate_for(arrivals), arrivals })
+    @seen.add(node)
+  }
 
-  nodes = arrivals.keys().sorted()
-  shape = Shape { ..front.shape, length: front.shape.length + 1, layer: @layers.size }
-  @seen.extend(nodes)
-  @layers.push(Layer { previous: front.shape.layer, moves, arrivals })
-  Front { shape, nodes }
+  added
+}
+
+fn Reach.meets(self, graph: Graph, conditions: [Condition], node: NodeNumber) -> Bool {
+  all_hold(conditions, graph, graph.id_of(@stops[origin].node), graph.id_of(node))
+}
+
+fn Reach.gate_for(self, arrivals: [Arrival]) -> StopNumber {
+  var gate = arrivals[0].from
+  for arrival in arrivals {
+    var other = arrival.from
+    while gate != other {
+      if gate > other { gate = @stops[gate].gate } else { other = @stops[other].gate }
+    }
+  }
+
+  gate
+}
+
+// Whether a stop, or one that every walk to it passes, has a node that's sought.
+fn Reach.always_passes(self, take stop: StopNumber, is_sought: fn(NodeNumber) -> Bool) -> Bool {
+  while not is_sought(@stops[stop].node) {
+    if stop == origin { return false }
+    stop = @stops[stop].gate
+  }
+
+  true
 }
 
 // Returns the nodes that a path may end at. Some may have only walks that repeat a node.
@@ -123,54 +154,49 @@ pub fn Reach.ends(self) -> List<NodeNumber> { @shapes_by_end.keys() }
 
 // Returns the shapes that a path to this node may have. The shortest come first, and of those, the
 // ones that repeat their earlier segments most.
-pub fn Reach.shapes_to(self, end: NodeNumber) -> List<Shape> {
-  positions = @shapes_by_end.get(end) else return []
-  positions.map(position => @shapes[position])
+pub fn Reach.shapes_to(self, end: NodeNumber) -> [Shape] {
+  shapes = @shapes_by_end.get(end) else return []
+  shapes
 }
 
-// A node of the path that's being traced, and how many of its arrivals have been tried.
-data Visit { node: NodeNumber, layer: Size, tried: Size = 0 }
+// A stop of the path that's being traced, and how many of its arrivals have been tried.
+data Visit { stop: StopNumber, tried: Size = 0 }
 
-// Returns the paths that have one of the shapes from `shapes_to(end)`, in the order of
-// `LinkPath.comes_before`. With a limit, it returns only the first so many.
-pub fn Reach.paths(
-  self,
-  graph: Graph,
-  shape: Shape,
-  end: NodeNumber,
-  limit: Size?,
-) -> List<LinkPath> {
-  last_layer = shape.layer else return [@path_along(graph, [])]
-  var trail: List<Visit> = [Visit { node: end, layer: last_layer }]
-  var on_trail = Set.of([end]), found = List<LinkPath>()
+// Returns the paths that have a shape, in the order of `LinkPath.comes_before`. With a limit, it
+// returns only the first so many.
+pub fn Reach.paths(self, graph: Graph, shape: Shape, limit: Size?) -> List<LinkPath> {
+  var trail: List<Visit> = [Visit { stop: shape.end }]
+  var on_trail = Set.of([@stops[shape.end].node]), found = List<LinkPath>()
   while limit != found.size and edit trail.last() is some(visit) {
-    layer = @layers[visit.layer]
-    arrival = layer.arrivals[visit.node].get(visit.tried) else {
-      _ = on_trail.swap_remove(visit.node)
+    stop = @stops[visit.stop]
+    arrival = stop.arrivals.get(visit.tried) else {
+      is_whole = visit.stop == origin
+      _ = on_trail.swap_remove(stop.node)
       _ = trail.pop()
+      if is_whole { found.push(@path_along(graph, trail)) }
       continue
     }
 
     visit.tried += 1
-    previous = layer.previous else {
-      found.push(@path_along(graph, trail))
+
+    // The only way to a stop is from its gate, which is already known to be clear of the trail.
+    if stop.arrivals.size > 1 and @always_passes(arrival.from, node => on_trail.has(node)) {
       continue
     }
 
-    if on_trail.has(arrival.from) { continue }
-    on_trail.add(arrival.from)
-    trail.push(Visit { node: arrival.from, layer: previous })
+    on_trail.add(@stops[arrival.from].node)
+    trail.push(Visit { stop: arrival.from })
   }
 
   found
 }
 
 fn Reach.path_along(self, graph: Graph, trail: [Visit]) -> LinkPath {
-  var nodes: List<Text> = [graph.id_of(@start)], moves = List<Move>()
+  var nodes: List<Text> = [graph.id_of(@stops[origin].node)], moves = List<Move>()
   for visit in reverse trail {
-    layer = @layers[visit.layer]
-    moves.push(layer.moves[layer.arrivals[visit.node][visit.tried - 1].move])
-    nodes.push(graph.id_of(visit.node))
+    stop = @stops[visit.stop]
+    moves.push(@moves[stop.arrivals[visit.tried - 1].move])
+    nodes.push(graph.id_of(stop.node))
   }
 
   LinkPath { nodes, moves }

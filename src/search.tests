@@ -1,4 +1,5 @@
 import scan
+import ./graph { Link }
 import ./helpers { lattice, links }
 import ./syntax { parse_pattern }
 
@@ -9,7 +10,7 @@ fn found(graph: Graph, text: Str, from: Str, to: Str, limit: Size? = none) -> Li
   end = graph.number_of(to) else panic("the test names its own nodes")
   reach = Reach(graph, parse_pattern(edit input), start)
   reach.shapes_to(end).flat_map(shape => {
-    reach.paths(graph, shape, end, limit).map(path => "{path.nodes.join(" ")} {shape.repeats}")
+    reach.paths(graph, shape, limit).map(path => "{path.nodes.join(" ")} {shape.repeats}")
   })
 }
 
@@ -48,4 +49,18 @@ test "the largest bound doesn't keep a search going round a cycle" {
 
 test "a search can stop at the first of 2^59 paths" {
   expect found(Graph(lattice(60)), `from{1..99}`, "a0", "b60", limit: 1).size == 1
+}
+
+test "walks that would have to come back through a bottleneck aren't tried one by one" {
+  // Only "side" leads round the bottleneck at a0, and it has no way into the lattice.
+  around = "report from a0, chart from a0, report from side, side from top, a0 from top"
+  graph = Graph(lattice(60) + links(around))
+  expect found(graph, `from{1..99} ^from{1..99}`, "report", "chart")
+    == ["report a0 chart [1, 1]", "report side top a0 chart [2, 2]"]
+}
+
+test "a search doesn't go back and forth along mutual links" {
+  graph = Graph(List.filled_by(500, at => Link("{at}", "x", "{at + 1}")), mutual: ["x"])
+  var input = scan.new(`x{1..9999}`)
+  expect Reach(graph, parse_pattern(edit input), 0).stops.size == 501
 }

@@ -23,11 +23,11 @@ pub fn parse_pattern(edit input: Scanner, outer: [Segment] = []) -> Pattern {
   if is_at_pattern_end(input) { fail input.error("expected a pattern") }
 
   start_conditions = parse_tests(edit input)
-  var segments = List<Segment>()
+  var segments = copy outer
   while not is_at_pattern_end(input) {
     var segment = Segment { steps: parse_steps(edit input) }
     if input.eat_token("\{") {
-      parse_repeat(edit input, edit segment, outer + segments)
+      parse_repeat(edit input, edit segment, segments)
       input.expect_token("}")
     }
 
@@ -35,7 +35,7 @@ pub fn parse_pattern(edit input: Scanner, outer: [Segment] = []) -> Pattern {
     segments.push(segment)
   }
 
-  Pattern { start_conditions, segments }
+  Pattern { start_conditions, segments: segments.split_off(outer.size) }
 }
 
 pub fn is_at_pattern_end(take ahead: Scanner) -> Bool {
