@@ -43,13 +43,35 @@ pub type Graph {
 // `mutual`, as "spouse" might be, holds both ways.
 pub fn Graph.new(links: [Link], nodes: [Node] = [], mutual: [Text] = []) -> Graph
     fails DuplicateNode {
+  // No link is lost, and none is made up.
+  claim if succeeds {
+    every link: Link { result.links.has(link) == links.has(link) }
+  }
+
+  indexed(in_order(links), attributes_by_id(nodes), Set.of(mutual))
+}
+
+fn attributes_by_id(nodes: [Node]) -> Map<Text, Map<Text, Value>> {
   var attributes = Map<Text, Map<Text, Value>>()
   for node in nodes {
     if attributes.has(node.id) { fail DuplicateNode { id: node.id } }
     attributes[node.id] = node.attributes
   }
 
-  indexed(in_order(links), attributes, Set.of(mutual))
+  attributes
+}
+
+// Queries depend on nothing but their arguments, so the same graph means the same answers.
+pub proof fn link_order_is_ignored(links: [Link], shuffled: [Link], nodes: [Node], mutual: [Text]) {
+  require every link in links { shuffled.has(link) }
+  require every link in shuffled { links.has(link) }
+
+  claim if Graph.new(links, nodes, mutual) returns one
+      and Graph.new(shuffled, nodes, mutual) returns other {
+    identical(one, other)
+  }
+
+  same_members_sorted(in_order(links), in_order(shuffled), (a, b) => a < b)
 }
 
 // Nothing after this sees the order that the links came in, or how often each was given.

@@ -24,8 +24,16 @@ pub fn LinkPath.end(self) -> Str { @nodes[@moves.size] }
 
 // Whether each move follows one of the graph's links, and no node is visited twice.
 internal fn LinkPath.is_real(self, graph: Graph) -> Bool {
+  claim result
+    == ((every at, move in @moves { graph.leads(@nodes[at], move, @nodes[at + 1]) })
+      and every later in 0..@nodes.size {
+        every earlier in 0..later { @nodes[earlier] != @nodes[later] }
+      })
+
   var visited = Set<Text>()
   for at, node in @nodes {
+    invariant every id: Text { visited.has(id) == @nodes[..at].has(id) }
+
     if visited.has(node) { return false }
     if at > 0 and not graph.leads(@nodes[at - 1], @moves[at - 1], node) { return false }
     visited.add(node)

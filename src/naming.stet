@@ -48,9 +48,29 @@ pub fn Table.between(self, graph: Graph, from: Str, to: Str) -> List<Relation> f
 }
 
 // A relation hides the later ones that have the same path.
-fn unhidden(ranked: [Relation]) -> List<Relation> {
+fn unhidden(found: [Relation]) -> List<Relation> {
+  // No path has two terms, and no path is lost.
+  claim every later in 0..result.size {
+    every earlier in 0..later { result[earlier].path != result[later].path }
+  }
+
+  claim every relation in found {
+    any kept in result { kept.path == relation.path }
+  }
+
+  // The term that a path keeps is the first that it had, and nothing is made up.
+  claim every at, relation in found {
+    if every earlier in 0..at { found[earlier].path != relation.path } {
+      any kept in result { identical(kept, relation) }
+    }
+  }
+
+  claim every kept in result {
+    any relation in found { identical(kept, relation) }
+  }
+
   var named = Set<LinkPath>(), kept = List<Relation>()
-  for relation in ranked {
+  for relation in found {
     if named.has(relation.path) { continue }
     named.add(relation.path)
     kept.push(relation)
