@@ -146,3 +146,34 @@ test "a specific term hides a general one that's above it in the table" {
   expect between(rules, household(), "ann", "dad") == ["father: ann dad"]
   expect between(rules, household(), "ann", "mom") == ["parent: ann mom"]
 }
+
+test "a path can be far longer than the stack is deep" {
+  chain = Graph(List.filled_by(100_000, at => Link("{at}", "next", "{at + 1}")))
+  found = Table.parse(`later "{n} on" = next{n: 1..1000000}`).best(chain, "0", "100000")
+  expect found?.term == "100000 on"
+}
+
+const every_feature =
+  `a "{n:repeat é} {n}" = [no link ^x] (parent|"é"[sex = "male"]){n: 0..2} ^parent{n}`
+    + ` unless another parent{1..72057594037927936}[born <= start.born, born > -3] # Why.`
+
+test "a table with any part cut out is refused, or else answers" {
+  chars = every_feature.char_list()
+  _ = Table.parse(every_feature)
+  for start in 0..chars.size {
+    for end in start..=chars.size {
+      var text = every_feature + "\n"
+      for at, char in chars {
+        if not start <= at < end { text.push_char(char) }
+      }
+
+      terms = Table.parse(text) catch error {
+        expect error.line == 2
+        continue
+      }
+
+      expect terms.best(household(), "ann", "hal")
+        == terms.between(household(), "ann", "hal").first()
+    }
+  }
+}
