@@ -12,3 +12,15 @@
 4. No relation is lost: every path that has a term is returned, and the best term is the first of those.
 5. A list of those who bear a relation has everyone who does, once, and nobody else.
 6. The order of my links never changes an answer.
+
+## Other rules
+- A path is its links, so links of two kinds between the same nodes are two paths. A link that's given twice is one, and so is a mutual link that's given both ways.
+- A mutual link is always reported as followed forward.
+- A link from a node to itself is accepted, and `has link` sees it, but it's in no path.
+- A node exists if a link or the list of nodes names it. One that's in that list twice is refused. If a `Node` is given an attribute twice, the last value counts.
+- Ids, kinds and texts are compared by their bytes. A text and a number are unequal, and neither is less.
+- A node is related to itself only by a pattern that fits a path of no links, such as `parent{0}`.
+- A path that rules a term out also has to visit no node twice.
+- If a path fits a rule with several counts, the earlier repeats take as many steps as they can without breaking an `unless`.
+- Paths of the same rank and length are ordered by their ids and kinds of link, read from the far end.
+- `bearers` gives a node's first path by the best rule of that name that reaches it, with the term and counts that `between` gives that path. So those may not be the counts that were asked for. Rules that lack a count that's asked for are left out.

@@ -1,3 +1,95 @@
 # relations
 
-A Stet package that picks the term for how two nodes are related, from a table of ranked patterns over the links between them.
+A Stet package that picks the term for how two nodes are related, such as "half sibling" or "second-level supplier". You give it typed links and a table of ranked patterns. It returns the term, its counts and the path that supports it.
+
+Add it to your program with `stet add DIR local/relations`, where DIR is this folder.
+
+```stet
+import local/relations { Graph, Link, Node, Table }
+
+fn main() {
+  terms = Table.parse(`
+    overseas supplier = buys_from[country != start.country]
+    supplier "{level:ordinal}-level supplier" = buys_from{level: 1..5}
+    `)
+
+  graph = Graph(
+    [Link("shop", "buys_from", "bakery"), Link("bakery", "buys_from", "mill")],
+    [Node("shop", [("country", :text("UK"))]), Node("bakery", [("country", :text("France"))])],
+  )
+
+  // second-level supplier: shop -buys_from-> bakery -buys_from-> mill
+  if terms.best(graph, "shop", "mill") is some(relation) {
+    Console.print("{relation.term}: {relation.path}")
+  }
+
+  // bakery: overseas supplier
+  // mill: second-level supplier
+  for relation in terms.bearers(graph, "shop", "supplier") {
+    Console.print("{relation.path.end()}: {relation.term}")
+  }
+}
+```
+
+demo/ has a family tree, and a table of English terms for relatives to start from. To see it, run `stet build demo/main.stet -o tmp/demo && tmp/demo`.
+
+## Calls
+
+| Call | What it does |
+|-|-|
+| `Graph(links, nodes, mutual)` | Builds a graph. Only `links` is required. `nodes` gives attributes, which are texts or whole numbers. `mutual` lists the kinds of link that hold both ways, such as "spouse". |
+| `Table.parse(text)` | Reads a table, or fails with the line and column of a mistake. |
+| `terms.best(graph, from, to)` | Says what `to` is to `from`, or returns none. |
+| `terms.between(graph, from, to)` | Returns a relation for each path that has a term, best first: by rank, and then by length. |
+| `terms.bearers(graph, from, name)` | Lists everyone who is `from`'s `name`, once each, in order of their ids. Each has the most specific term for their path. To list only those with given counts, add an argument such as `[("level", 2)]`. |
+
+A `Relation` has its rule's `name`, the worded `term`, a map of `counts`, and a `path` with its `nodes` and `moves`. A query fails if it names a node, a relation or a count that doesn't exist.
+
+## Tables
+
+Each line is `name = pattern` or `name "wording" = pattern`, and several lines may have the same name. `#` starts a comment. A kind of link or an attribute needs quotes if it has anything but ASCII letters, digits, `_` and `-`, or could be taken for a keyword. Inside quotes, write a quote twice.
+
+| Pattern | It fits |
+|-|-|
+| `parent` | a link of that kind. `Link("ann", "parent", "bob")` leads from Ann to Bob |
+| `^parent` | such a link, followed backward |
+| `parent ^parent` | one step and then the other |
+| `owns\|leases` | either kind of link |
+| `boss{2}`, `boss{0..5}` | a step that's repeated |
+| `(written_by reads){1..5}` | a group of steps that's repeated |
+| `boss{level: 1..5}` | the same, and the count is returned as "level" |
+| `boss{n: 1..5} ^boss{n}` | as many steps down as up |
+| `parent[sex = "male", born < 1950]` | a step to a node that passes all of the tests |
+| `parent[has title]{1..5}` | steps that each reach such a node |
+| `parent{1..5}[has title]` | steps that end at one |
+| `[has title] parent` | a step that starts at one |
+| `parent spouse unless parent` | a path, if no path between the same two nodes fits the second pattern |
+| `parent ^parent unless another parent ^parent` | a path, if no other path does |
+
+- **Tests** compare an attribute, by `=`, `!=`, `<`, `<=`, `>` or `>=`, with a number, a text or one of the first node's attributes, as in `born < start.born`. No comparison holds of a missing attribute. `has title` and `no title` ask about an attribute, and `has link ^boss` and `no link boss` about links.
+- **`unless`** can be used several times, and may begin a new line. Its pattern can use the rule's counts, as in `unless owns{level}`.
+- **A wording** can have a count as `{n}` (2), `{n:ordinal}` (second), `{n:times}` (twice) or `{n:repeat great-}` (great-great-). Write `{{` for a brace.
+- **Rank** is the order of the lines, and a path gets the term of the first rule that fits it. But a rule that narrows an earlier one, by more tests, fewer kinds of link, tighter bounds, tied counts or more `unless`, is ranked just ahead of it. So "father" hides "parent" in either order. That goes by how the patterns are written, and doesn't see that `age > 60` narrows `age > 18`, or that `a{2}[has b]` narrows `a a`. If in doubt, put the specific rule first.
+
+## Speed
+
+A query's time and memory grow with the links that its patterns can reach from `from`, for each choice of counts. `best` and `bearers` don't list the paths that they pass over. `between` returns every path, and a dense graph can have exponentially many. Finding even one path that repeats no node is NP-hard, so a long pattern that doubles back through a dense graph can be slow in any query. There's no limit on a query's work, so set one around it if strangers write the tables.
+
+bench/main.stet times graphs of a million links. On one machine, building one took under a second, the best term for two people by the demo's table took 70 ms, and listing a million reports took 4 s.
+
+## What's proved and what's tested
+
+Proved, for calls that return:
+- The same links, in any order and with any repeats, build an identical graph. So their order can't change an answer.
+- The graph's record of links has just those that you gave it.
+- Of the relations that were found, `between` keeps the first for each path and drops the others. No path has two terms, and no path that was found is lost. Finding and ranking them is only tested.
+
+Checked on every call, with a panic if it were ever false:
+- Each relation's path follows recorded links and visits no node twice. That check is proved to mean what it says, given the lookup of one link.
+- The path fits its rule's pattern, with its counts. That check is only tested.
+
+Only tested, against a brute-force model on thousands of small graphs and tables:
+- Every path between the two nodes is found, patterns that must be absent are, `best` is the first of `between`, and `bearers` lists the right nodes.
+- A rule is only ranked ahead of an earlier one that fits all of its paths.
+
+Reading tables, wording terms and noticing that a rule narrows another are tested by examples.
