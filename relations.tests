@@ -34,6 +34,29 @@ test "a specific term hides a general one for the same path, and only for that p
     == ["paternal sibling: ann dad bob", "sibling: ann mom bob"]
 }
 
+test "a node has to pass every test in a bracket" {
+  (sex, born, term) =
+    each(("male", 1980, "elder brother"), ("male", 2000, "sibling"), ("female", 1980, "sibling"))
+  rules = `
+    elder brother = parent ^parent[sex = "male", born < start.born]
+    sibling = parent ^parent
+    `
+  people = [
+    Node("ann", [("born", :number(1990))]),
+    Node("kim", [("sex", :text(sex)), ("born", :number(born))]),
+  ]
+  known = Graph(links("ann parent mom, kim parent mom"), people)
+  expect between(rules, known, "ann", "kim") == ["{term}: ann mom kim"]
+}
+
+test "a test for a mutual link sees it from both ends, whichever way it's written" {
+  move = each("spouse", "^spouse")
+  rules = "unmarried = knows[no link {move}]\nmarried = knows[has link {move}]"
+  known = Graph(links("a knows b, a knows c, a knows d, b spouse c"), mutual: ["spouse"])
+  expect ["b", "c", "d"].flat_map(to => between(rules, known, "a", to))
+    == ["married: a b", "married: a c", "unmarried: a d"]
+}
+
 test "two links between the same nodes are different paths" {
   known = Graph(links("a boss b, b spouse a"), mutual: ["spouse"])
   expect between("spouse = spouse\npartner = ^spouse\nboss = boss", known, "a", "b")
@@ -130,6 +153,19 @@ test "a list can be limited to given counts" {
   expect terms.bearers(known, "a", "supplier", [("level", 2)]).map(summary)
     == ["tier 2: a b c", "tier 2: a c d"]
   expect terms.bearers(known, "a", "supplier", [("level", 3)]) == []
+}
+
+test "a list with several counts leaves out a rule that lacks one of them" {
+  terms = Table.parse(`
+    kin = x{up: 1..2}
+    kin = x{up: 1..2} y{down: 1..2}
+    kin = z{aside: 1..2}
+    `)
+  known = Graph(links("a x b, b y c, c y d"))
+  expect terms.bearers(known, "a", "kin", [("up", 1), ("down", 2)]).map(summary) == ["kin: a b c d"]
+
+  apart: List<(Text, Size)> = [("up", 1), ("aside", 1)]
+  expect terms.bearers(known, "a", "kin", apart) fails QueryError.unknown_counts(["up", "aside"])
 }
 
 test "a list of a relation or a count that the table doesn't have is refused" {

@@ -9,20 +9,20 @@ pub data World { ages: List<Int?>, edges: List<Edge> }
 // A way is a kind of link, with a ^ before it if the link is followed backward.
 pub data Walk { nodes: List<Int>, ways: List<Text> }
 
-pub table Check | written: Str {
-  anything      | ""
-  young         | "[age < 2]"
-  not_one       | "[age != 1]"
-  older         | "[age > start.age]"
-  ageless       | "[no age]"
-  followed      | "[has link ^x]"
-}
+// An age is compared, by a symbol such as "<", with a number or with the age of the walk's start.
+pub type Check =
+  | age(Text, Int)
+  | age_to_start(Text)
+  | aged
+  | ageless
+  | linked(Text)
+  | unlinked(Text)
 
-pub data Hop { ways: List<Text>, check: Check }
+pub data Hop { ways: List<Text>, checks: List<Check> }
 
-pub data Group { hops: List<Hop>, least: Int, most: Int, name: Text?, end_check: Check }
+pub data Group { hops: List<Hop>, least: Int, most: Int, name: Text?, end_checks: List<Check> }
 
-pub data Form { start_check: Check, groups: List<Group> }
+pub data Form { start_checks: List<Check>, groups: List<Group> }
 
 pub data Ban { form: Form, is_another: Bool }
 
@@ -60,18 +60,33 @@ fn World.exits(self, node: Int) -> List<(Text, Int)> {
   exits
 }
 
-fn Hop.takes(self, way: Str) -> Bool { @ways.has(way) or (way == "m" and @ways.has("^m")) }
+fn is_way(written: Str, way: Str) -> Bool { written == way or (written == "^m" and way == "m") }
 
-fn World.passes(self, check: Check, walk: Walk, at: Int) -> Bool {
+fn Hop.takes(self, way: Str) -> Bool { @ways.any(written => is_way(written, way)) }
+
+fn World.passes(self, checks: [Check], walk: Walk, at: Int) -> Bool {
   node = walk.nodes[at]
-  match check {
-    :anything => true
-    :young => @ages[node] is some(age) and age < 2
-    :not_one => @ages[node] is some(age) and age != 1
-    :older => @ages[node] is some(age) and @ages[walk.nodes[0]] is some(first) and age > first
-    :ageless => @ages[node] is none
-    :followed => @edges.any(edge => edge.kind == "x" and edge.to == node)
+  for check in checks {
+    is_passed = match check {
+      :age(symbol, other) => compares(@ages[node], symbol, other)
+      :age_to_start(symbol) => compares(@ages[node], symbol, @ages[walk.nodes[0]])
+      :aged => @ages[node] is not none
+      :ageless => @ages[node] is none
+      :linked(written) => @exits(node).any(((way, _)) => is_way(written, way))
+      :unlinked(written) => @exits(node).all(((way, _)) => not is_way(written, way))
+    }
+
+    if not is_passed { return false }
   }
+
+  true
+}
+
+fn compares(age: Int?, symbol: Str, other: Int?) -> Bool {
+  left = age else return false
+  right = other else return false
+  if left == right { return symbol is "=" | "<=" | ">=" }
+  symbol == "!=" or symbol.starts_with(if left < right { "<" } else { ">" })
 }
 
 // Returns the counts for each way that the groups fit the rest of a walk, greediest first.
@@ -82,10 +97,10 @@ fn World.readings(self, groups: [Group], walk: Walk, at: Int, counts: Counts) ->
     end = at + count * group.hops.size
     if end > walk.ways.size { continue }
 
-    var is_fit = @passes(group.end_check, walk, end), named = copy counts
+    var is_fit = @passes(group.end_checks, walk, end), named = copy counts
     for index in at..end {
       hop = group.hops[(index - at) % group.hops.size]
-      if not hop.takes(walk.ways[index]) or not @passes(hop.check, walk, index + 1) {
+      if not hop.takes(walk.ways[index]) or not @passes(hop.checks, walk, index + 1) {
         is_fit = false
       }
     }
@@ -98,7 +113,7 @@ fn World.readings(self, groups: [Group], walk: Walk, at: Int, counts: Counts) ->
 }
 
 fn World.form_readings(self, form: Form, walk: Walk, counts: Counts) -> List<Counts> {
-  if @passes(form.start_check, walk, 0) { @readings(form.groups, walk, 0, counts) } else { [] }
+  if @passes(form.start_checks, walk, 0) { @readings(form.groups, walk, 0, counts) } else { [] }
 }
 
 // Returns each of the counts with which a row fits a walk. The rivals are all the walks between

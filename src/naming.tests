@@ -73,23 +73,30 @@ fn Trial.rank_of(self, answer: Answer) -> Int {
 
 test "those who bear a relation are the model's, each with their best path for it" {
   set_time_limit(120s)
-  var compared = 0
+  var compared = 0, with_several_counts = 0
   for seed in 0..1500 {
     trial = Trial(seed)
-    asked = trial.rows[seed % 4]
-    var counts = List<(Text, Size)>()
-    if seed % 3 > 0 and asked.form.groups[0].name is some(name) { counts.push((name, seed % 3)) }
-
-    found = trial.terms.bearers(trial.graph, "0", asked.name, counts).map(answer_of)
-    expected = List
-      .filled_by(trial.world.ages.size, end => trial.best_for(asked.name, counts, end))
-      .filter(choices => not choices.is_empty())
-    expect found.size == expected.size
-    for index, answer in found { expect expected[index].has(answer) }
-    compared += found.size
+    for (name, counts) in trial.rows.flat_map(row => questions(row, seed)) {
+      found = trial.terms.bearers(trial.graph, "0", name, counts).map(answer_of)
+      expected = List
+        .filled_by(trial.world.ages.size, end => trial.best_for(name, counts, end))
+        .filter(choices => not choices.is_empty())
+      expect found.size == expected.size
+      for index, answer in found { expect expected[index].has(answer) }
+      compared += found.size
+      if counts.size > 1 { with_several_counts += found.size }
+    }
   }
 
-  expect compared > 1000
+  expect compared > 1000 and with_several_counts > 50
+}
+
+// Asks for a row's relation with none of its counts, then its first, its first two, and so on.
+fn questions(row: Row, seed: Size) -> List<(Text, List<(Text, Size)>)> {
+  var rng = random.new(u64(seed))
+  names = Set.of(row.form.groups.filter_map(group => group.name)).keys()
+  counts = names.map(name => (name, Size([0, 1, 1, 2][rng.below(4)])))
+  List.filled_by(counts.size + 1, size => (row.name, copy counts[..size]))
 }
 
 // Returns the answers for the shortest walks that fit the first row of a name that any walk fits.

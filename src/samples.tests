@@ -6,6 +6,7 @@ import ./model { Ban, Check, Edge, Form, Group, Hop, Row, World }
 
 const kinds: List<Text> = ["x", "x", "y", "m"]
 const ways: List<Text> = ["x", "x", "^x", "^x", "y", "^y", "m", "^m"]
+const symbols: List<Text> = ["=", "!=", "<", "<=", ">", ">="]
 
 pub fn draw_world(edit rng: Rng) -> World {
   size = 2 + rng.below(5)
@@ -39,7 +40,7 @@ fn draw_form(edit rng: Rng, edit named: Map<Text, Group>) -> Form {
       least,
       most: least + rng.below(4),
       name: if rng.below(2) == 0 { none } else { "n{rng.below(3)}" },
-      end_check: draw_check(edit rng),
+      end_checks: draw_checks(edit rng),
     }
 
     name = group.name else return group
@@ -47,18 +48,35 @@ fn draw_form(edit rng: Rng, edit named: Map<Text, Group>) -> Form {
     Group { ..group, least: first.least, most: first.most }
   })
 
-  Form { start_check: draw_check(edit rng), groups }
+  Form { start_checks: draw_checks(edit rng), groups }
 }
 
 fn draw_hop(edit rng: Rng) -> Hop {
   Hop {
     ways: List.filled_by(1 + rng.below(3), _ => ways[rng.below(ways.size)]),
-    check: draw_check(edit rng),
+    checks: draw_checks(edit rng),
   }
 }
 
+fn draw_checks(edit rng: Rng) -> List<Check> {
+  if rng.below(5) == 0 { draw_bracket(edit rng) } else { [] }
+}
+
+fn draw_bracket(edit rng: Rng) -> List<Check> {
+  List.filled_by([0, 1, 1, 2, 2, 3][rng.below(6)], _ => draw_check(edit rng))
+}
+
 fn draw_check(edit rng: Rng) -> Check {
-  if rng.below(5) == 0 { Check.all[rng.below(Check.all.size)] } else { :anything }
+  symbol = symbols[rng.below(symbols.size)]
+  way = ways[rng.below(ways.size)]
+  match rng.below(8) {
+    0 => :aged
+    1 => :ageless
+    2 => :linked(way)
+    3 => :unlinked(way)
+    4 => :age_to_start(symbol)
+    else => :age(symbol, rng.below(3))
+  }
 }
 
 // Returns a row that's a little different, and so may be narrower, wider or neither.
@@ -68,8 +86,8 @@ pub fn altered(edit rng: Rng, take row: Row) -> Row {
     var group = row.form.groups[at]
     least = rng.below(3)
     match rng.below(8) {
-      0 => group.hops[0].check = Check.all[rng.below(Check.all.size)]
-      1 => group.end_check = Check.all[rng.below(Check.all.size)]
+      0 => group.hops[0].checks = draw_bracket(edit rng)
+      1 => group.end_checks = draw_bracket(edit rng)
       2 => group.hops[0].ways.truncate(1)
       3 => group = Group { ..group, least, most: least + rng.below(2), name: none }
       4 => group.hops = group.hops + group.hops
@@ -102,7 +120,7 @@ pub fn row_text(row: Row) -> Text {
 }
 
 fn form_text(form: Form, take bounded: Set<Text>) -> Text {
-  var text = "{form.start_check.written}"
+  var text = checks_text(form.start_checks)
   for group in form.groups {
     var repeat = "{group.least}..{group.most}"
     if group.name is some(name) {
@@ -110,9 +128,22 @@ fn form_text(form: Form, take bounded: Set<Text>) -> Text {
       bounded.add(name)
     }
 
-    hops = group.hops.map(hop => hop.ways.join("|") + hop.check.written)
-    text.add(" ({hops.join(" ")})\{{repeat}}{group.end_check.written}")
+    hops = group.hops.map(hop => hop.ways.join("|") + checks_text(hop.checks))
+    text.add(" ({hops.join(" ")})\{{repeat}}{checks_text(group.end_checks)}")
   }
 
   text
+}
+
+fn checks_text(checks: [Check]) -> Text {
+  written = checks.map(check => match check {
+    :age(symbol, other) => "age {symbol} {other}"
+    :age_to_start(symbol) => "age {symbol} start.age"
+    :aged => "has age"
+    :ageless => "no age"
+    :linked(way) => "has link {way}"
+    :unlinked(way) => "no link {way}"
+  })
+
+  if checks.is_empty() { "" } else { "[{written.join(", ")}]" }
 }
