@@ -68,6 +68,25 @@ test "rank counts for more than length" {
     == ["far: a b c", "near: a c"]
 }
 
+test "paths of one rank and length are ordered from the far end, by id, kind and direction" {
+  terms = Table.parse(`kin = x y|^y|z`)
+  known = Graph(links("a x 9, a x 10, 9 y b, 10 z b, b y 10, 10 y b"))
+  found = terms.between(known, "a", "b")
+  expect found.map(relation => "{relation.path}")
+    == ["a -x-> 10 -y-> b", "a -x-> 10 <-y- b", "a -x-> 10 -z-> b", "a -x-> 9 -y-> b"]
+  expect terms.best(known, "a", "b") == found[0]
+  expect terms.bearers(known, "a", "kin") == [found[0]]
+}
+
+test "paths with different counts are ordered from the far end too" {
+  terms = Table.parse(`kin = x{up: 0..3} y{down: 0..3}`)
+  known = Graph(links("a x b, b x e, e y f, a x c, c y d, d y f"))
+  found = terms.between(known, "a", "f")
+  expect found.map(summary) == ["kin: a c d f", "kin: a b e f"]
+  expect terms.best(known, "a", "f") == found[0]
+  expect terms.bearers(known, "a", "kin").last() == found[0]
+}
+
 test "a path that fits a pattern in two ways is given once" {
   terms = Table.parse(`line = x{first: 0..2} x{second: 0..2}`)
   found = terms.between(Graph(links("a x b, b x c")), "a", "c")

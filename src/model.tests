@@ -30,7 +30,7 @@ pub data Row { name: Text, term: Text, form: Form, bans: List<Ban> }
 
 pub type Counts = Map<Text, Int>
 
-// Returns every walk from a node that visits no node twice.
+// Returns every walk from a node that visits no node twice, in the order that NOTES.md gives.
 pub fn World.walks(self, start: Int) -> List<Walk> {
   var walks: List<Walk> = [Walk { nodes: [start], ways: [] }], done = 0
   while done < walks.size {
@@ -44,7 +44,16 @@ pub fn World.walks(self, start: Int) -> List<Walk> {
     done += 1
   }
 
-  walks
+  walks.sorted_by(walk => (walk.ways.size, walk.from_far_end()))
+}
+
+// Each link's nearer node, its kind and whether it's followed backward, last link first.
+fn Walk.from_far_end(self) -> List<(Int, Text, Bool)> {
+  links = List.filled_by(@ways.size, at => {
+    (@nodes[at], "{@ways[at].trim_prefix("^")}", @ways[at].starts_with("^"))
+  })
+
+  links.reversed()
 }
 
 pub fn Walk.end(self) -> Int { @nodes[@ways.size] }

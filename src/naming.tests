@@ -56,9 +56,7 @@ test "the relations between two nodes are the model's, in order, and the best is
       walks = trial.world.walks(0).filter(walk => walk.end() == end)
       expected = walks.filter_map(walk => trial.answer(walk, walks))
       found = trial.terms.between(trial.graph, "0", "{end}")
-      answers = found.map(answer_of)
-      expect answers.size == expected.size and expected.all(answer => answers.has(answer))
-      expect answers.map(answer => (trial.rank_of(answer), answer.walk.ways.size)).is_sorted()
+      expect found.map(answer_of) == expected.sorted_by(answer => trial.rank_of(answer))
       expect trial.terms.best(trial.graph, "0", "{end}") == found.first()
       compared += found.size
     }
@@ -78,11 +76,8 @@ test "those who bear a relation are the model's, each with their best path for i
     trial = Trial(seed)
     for (name, counts) in trial.rows.flat_map(row => questions(row, seed)) {
       found = trial.terms.bearers(trial.graph, "0", name, counts).map(answer_of)
-      expected = List
-        .filled_by(trial.world.ages.size, end => trial.best_for(name, counts, end))
-        .filter(choices => not choices.is_empty())
-      expect found.size == expected.size
-      for index, answer in found { expect expected[index].has(answer) }
+      ends = List.filled_by(trial.world.ages.size, end => end)
+      expect found == ends.filter_map(end => trial.best_for(name, counts, end))
       compared += found.size
       if counts.size > 1 { with_several_counts += found.size }
     }
@@ -99,19 +94,16 @@ fn questions(row: Row, seed: Size) -> List<(Text, List<(Text, Size)>)> {
   List.filled_by(counts.size + 1, size => (row.name, copy counts[..size]))
 }
 
-// Returns the answers for the shortest walks that fit the first row of a name that any walk fits.
-fn Trial.best_for(self, name: Str, counts: [(Text, Size)], end: Int) -> List<Answer> {
+// Returns the answer for the first walk that fits the first row of a name that any walk fits.
+fn Trial.best_for(self, name: Str, counts: [(Text, Size)], end: Int) -> Answer? {
   walks = @world.walks(0).filter(walk => walk.end() == end)
   for row in @rows.filter(row => row.name == name) {
     fitting = walks.filter(walk => @world.row_readings(row, walk, walks)
       .any(reading => { counts.all(((key, count)) => reading.get(key) == count) }))
-    shortest = fitting.map(walk => walk.ways.size).min() else continue
-    return fitting
-      .filter(walk => walk.ways.size == shortest)
-      .filter_map(walk => @answer(walk, walks))
+    if fitting.first() is some(walk) { return @answer(walk, walks) }
   }
 
-  []
+  none
 }
 
 test "shuffling or repeating the links changes no answer" {
