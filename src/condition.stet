@@ -47,7 +47,7 @@ fn Feature.is_on(self, graph: Graph, node: Str) -> Bool {
   }
 }
 
-fn Comparison.holds(self, left: Value, right: Value) -> Bool {
+pub fn Comparison.holds(self, left: Value, right: Value) -> Bool {
   match self {
     :equal => left == right
     :unequal => left != right
