@@ -202,6 +202,17 @@ test "a specific term hides a general one that's above it in the table" {
   expect between(rules, household(), "ann", "mom") == ["parent: ann mom"]
 }
 
+test "a specific term hides a general one that's written another way" {
+  (rules, term) = each(
+    ("grandparent = knows knows\ngrandfather = knows\{2}[sex = \"male\"]", "grandfather: a b c"),
+    ("adult = knows[age > 18]\nsenior = knows[age > 60]", "senior: a c"),
+    ("titled = knows[has title]\nduke = knows[title = \"duke\"]", "duke: a c"),
+  )
+  duke = Node("c", [("sex", :text("male")), ("age", :number(70)), ("title", :text("duke"))])
+  known = Graph(links("a knows b, b knows c, a knows c"), [duke])
+  expect between(rules, known, "a", "c") == [term]
+}
+
 test "a path can be far longer than the stack is deep" {
   chain = Graph(List.filled_by(100_000, at => Link("{at}", "next", "{at + 1}")))
   found = Table.parse(`later "{n} on" = next{n: 1..1000000}`).best(chain, "0", "100000")

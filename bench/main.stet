@@ -67,7 +67,17 @@ fn time_lineage() {
   _ = timed("lineage with a bottleneck", () => terms.between(Graph(links), "report", "chart"))
 }
 
+// Each rule is compared with all of the earlier ones.
+fn time_tables() {
+  _ = timed("reading the family table", () => Table.parse(family_rules))
+  jobs = List.filled_by(1000, job => "job {job} = boss\{1..5} ^boss[job = {job}]")
+  _ = timed("reading 1,000 rules", () => Table.parse(jobs.join("\n")))
+  endless = "chain = next\{1..1000000}\nshorter = next\{1..100000}"
+  _ = timed("reading two rules with huge bounds", () => Table.parse(endless))
+}
+
 fn main() {
+  time_tables()
   time_family()
   time_company(8)
   time_company(1_000_000)

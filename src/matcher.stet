@@ -89,11 +89,8 @@ fn Matcher.with_shape(
 fn Matcher.allowed(edit self, rule: Rule, repeats: [Size], end: NodeNumber) -> Allowed {
   var allowed = Allowed.any_path
   for absence in rule.absences {
-    pattern = absence.pattern.with_counts(rule.pattern.counts(repeats))
-      else panic("a count has the same bounds wherever it's used")
-
     // A path that fits an `unless another` rules out every path but itself.
-    for path in @two_paths(pattern, end) {
+    for path in @two_paths(rule.forbidden(absence, repeats), end) {
       if not absence.spares_own_path { return :no_path }
       if allowed is :only(other) and other != path { return :no_path }
       allowed = :only(path)

@@ -123,3 +123,11 @@ pub fn Pattern.with_counts(take self, counts: Map<Text, Size>) -> Pattern? {
 
   self
 }
+
+pub fn fewest_links(run: [Segment]) -> i128 {
+  run.sum(segment => i128(segment.least) * segment.steps.size)
+}
+
+pub fn most_links(run: [Segment]) -> i128 {
+  run.sum(segment => i128(segment.most) * segment.steps.size)
+}

@@ -11,6 +11,12 @@ pub data Rule { name: Text, wording: Wording, pattern: Pattern, absences: List<A
 // supports the term.
 pub data Absence { pattern: Pattern, spares_own_path: Bool }
 
+// Returns an absence's pattern, for a path that fits the rule with these repeats.
+pub fn Rule.forbidden(self, absence: Absence, repeats: [Size]) -> Pattern {
+  absence.pattern.with_counts(@pattern.counts(repeats))
+    else panic("a count has the same bounds wherever it's used")
+}
+
 // A mistake in a table's text. Lines and columns count from 1.
 pub data TableError { line: Int, column: Int, message: Text }
 

@@ -1,12 +1,19 @@
 // Ranks a table's rules, so that a general one doesn't hide one that narrows it.
 //
 // A rule only moves if the earlier rule fits every path that it does, in any graph, so that it
-// could never have been given where it was written. That's judged by lining up the two patterns'
-// segments. Where they don't line up, the table's own order stands.
+// could never have been given where it was written. That's judged by what the patterns mean. If
+// their bounds are too large for that, it's judged by lining up their segments, and where they
+// don't line up, the table's own order stands.
 
 import ./condition { Condition }
-import ./pattern { Pattern, Segment, Step }
+import ./containment { is_within }
+import ./pattern { Pattern, Segment, Step, fewest_links, most_links }
 import ./rule { Absence, Rule }
+import ./sketch { Budget, Fact, Sketch }
+
+// The work that one question about two rules may take, so that no table is slow to read. It's
+// about 10 ms.
+const budget_steps = 400_000
 
 pub fn ranked(take rules: List<Rule>) -> List<Rule> {
   var ordered = List<Rule>()
@@ -18,9 +25,25 @@ pub fn ranked(take rules: List<Rule>) -> List<Rule> {
 }
 
 fn narrows(specific: Rule, general: Rule) -> Bool {
+  if not (known_within(specific, general) else lines_up(specific, general)) { return false }
+
+  // Of two rules that fit the same paths, the first stays first.
+  is_same = known_within(general, specific)
+    else (lines_up(general, specific) or outline(specific) == outline(general))
+  not is_same
+}
+
+// Returns none if it would take too long to tell.
+fn known_within(specific: Rule, general: Rule) -> Bool? {
+  var budget = Budget { left: budget_steps }
+  is_within(specific, general, edit budget) catch _ { none }
+}
+
+// This takes no longer for large bounds. It's right when it says yes, but it often says no wrongly.
+fn lines_up(specific: Rule, general: Rule) -> Bool {
   alignments(specific.pattern, general.pattern).any(alignment => {
     general.absences.all(absence => keeps_absence(specific, absence, alignment))
-  }) and outline(specific) != outline(general)
+  })
 }
 
 // How often a general segment is repeated, in terms of the specific pattern's counts.
@@ -31,7 +54,7 @@ data Alignment { covered: Size, amounts: Map<Text, Amount> }
 
 // Each general segment has to cover a run of the specific ones.
 fn alignments(specific: Pattern, general: Pattern) -> List<Alignment> {
-  if not has_all(specific.start_conditions, general.start_conditions) { return [] }
+  if not implies(specific.start_conditions, general.start_conditions) { return [] }
 
   var partial: List<Alignment> = [Alignment { covered: 0, amounts: Map() }]
   for segment in general.segments {
@@ -51,7 +74,7 @@ fn alignments(specific: Pattern, general: Pattern) -> List<Alignment> {
 fn Alignment.extended(self, general: Segment, specific: Pattern, end: Size) -> Alignment? {
   run = specific.segments[@covered..end]
   if not is_run_within(run, general) { return none }
-  if not has_all(conditions_after(specific, end), general.end_conditions) { return none }
+  if not implies(conditions_after(specific, end), general.end_conditions) { return none }
 
   var amounts = @amounts
   if general.name is some(name) {
@@ -82,7 +105,8 @@ fn is_run_within(run: [Segment], general: Segment) -> Bool {
 }
 
 fn is_step_within(specific: Step, general: Step) -> Bool {
-  has_all(general.moves, specific.moves) and has_all(specific.conditions, general.conditions)
+  specific.moves.all(move => general.moves.has(move))
+    and implies(specific.conditions, general.conditions)
 }
 
 // What's known of the node that a pattern's first `end` segments lead to.
@@ -152,12 +176,14 @@ fn outline(rule: Rule) -> Outline {
   Outline { fewest_links: fewest_links(pattern.segments), choices, conditions, ties, absences }
 }
 
-fn fewest_links(run: [Segment]) -> i128 {
-  run.sum(segment => i128(segment.least) * segment.steps.size)
+// Whether a node that meets the known conditions meets the wanted ones, wherever it is in a path.
+fn implies(known: [Condition], wanted: [Condition]) -> Bool {
+  if wanted.all(condition => known.has(condition)) { return true }
+  var budget = Budget { left: budget_steps }
+  any_node(known).is_covered_by([any_node(wanted)], edit budget) catch _ { false }
 }
 
-fn most_links(run: [Segment]) -> i128 {
-  run.sum(segment => i128(segment.most) * segment.steps.size)
+// The node isn't at 0, since that's the start, and no link is said to lead to it.
+fn any_node(conditions: [Condition]) -> Sketch {
+  Sketch { moves: [], facts: conditions.map(condition => Fact { at: 1, condition }) }
 }
-
-fn has_all<T: Equal>(items: [T], wanted: [T]) -> Bool { wanted.all(item => items.has(item)) }

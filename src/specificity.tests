@@ -28,9 +28,41 @@ test "more tests, fewer moves, tighter bounds, tied counts and more absences eac
     (`x{n: 1..3} y{n}`, `x{1..3} y{1..3}`),
     (`x x y y`, `x{n: 1..3} y{n}`),
     (`x unless y`, `x`),
-    (`x unless y`, `x unless another y`),
+    (`x|y unless y`, `x|y unless another y`),
     (`x{m: 1..2} unless y{m}`, `x{n: 1..3} unless y{n}`),
     (`x x unless y{2}`, `x{n: 1..3} unless y{n}`),
+  )
+  expect overtakes(specific, general) and not overtakes(general, specific)
+}
+
+test "a rule narrows another by what it means, however it's written" {
+  (specific, general) = each(
+    (`parent{2}[sex = "male"]`, `parent parent`),
+    (`knows[age > 60]`, `knows[age > 18]`),
+    (`knows[title = "duke"]`, `knows[has title]`),
+    (`x{0..2} x[has a]`, `x x{0..2}`),
+    (`(x y){2}[has a]`, `x (y x){0..5} y`),
+    (`x|y`, `x{0..1} y{0..1}`),
+    (`x{n: 1..2} x{n}`, `(x x){1..3}`),
+    (`x{1..20} y{1..20}[age > 60]`, `x x{0..19} y{0..19} y[age > 18]`),
+    (`x x[has a]`, `x[has link x] x`),
+    (`x|y[has a] unless y`, `x`),
+    (`x unless y{1..3}`, `x unless y y`),
+    (`x unless y unless z[has a]`, `x unless y|z[a = 1]`),
+    (`x[has a] unless another y`, `x unless y`),
+    (`x[has a]`, `x unless y[no a]`),
+    (`[no link y] x`, `x unless y z`),
+  )
+  expect overtakes(specific, general) and not overtakes(general, specific)
+}
+
+test "rules whose bounds are too large to write out are ranked if they line up" {
+  (specific, general) = each(
+    (`x[age > 60]{1..72057594037927936}`, `x[age > 18]{1..72057594037927936}`),
+    (`x{1..1000000}[title = "duke"]`, `x{1..1000000}[has title]`),
+    (`x{1..100000}`, `x{1..1000000}`),
+    (`x{n: 1..1000000} ^x{n}`, `x{1..1000000} ^x{1..1000000}`),
+    (`x{1..1000000} unless y{1..1000000}`, `x{1..1000000}`),
   )
   expect overtakes(specific, general) and not overtakes(general, specific)
 }
@@ -45,12 +77,24 @@ test "a rule stays where it is if it fits a path that the earlier one doesn't" {
     (`x{1..2} y{1..2}`, `x{n: 1..3} y{n}`),
     (`x[has a]`, `x unless y`),
     (`x x{n: 1..2} unless y{n}`, `x{n: 1..3} unless y{n}`),
+    (`x[age > 60]`, `x[age > 18, age < 99]`),
+    (`x[has a]{1..1000001}`, `x{1..1000000}`),
+    // If x is mutual, the path is itself a ^x.
+    (`x[has a] unless another ^x`, `x unless ^x`),
   )
   expect not overtakes(later, earlier)
 }
 
 test "of two spellings of one rule, the first stays first" {
-  (one, other) = each((`x`, `x`), (`x[has a]{2}`, `x[has a] x[has a]`), (`x{1..3}`, `x x{0..2}`))
+  (one, other) = each(
+    (`x`, `x`),
+    (`x[has a]{2}`, `x[has a] x[has a]`),
+    (`x{1..3}`, `x x{0..2}`),
+    (`x|y`, `y|x|x`),
+    (`x unless y`, `x unless another y`),
+    (`x[age > 2]`, `x[age >= 3, has age]`),
+    (`x{1..1000000}`, `x x{0..999999}`),
+  )
   expect not overtakes(one, other) and not overtakes(other, one)
 }
 
@@ -63,7 +107,11 @@ test "by the model, a rule only overtakes one that fits all of its paths" {
     if seed % 2 == 0 { swap(edit earlier, edit later) }
     earlier.name = "a"
     later.name = "b"
-    if order("{row_text(earlier)}\n{row_text(later)}") == "a b" { continue }
+    text = "{row_text(earlier)}\n{row_text(later)}"
+    [general, specific] = parse_rules(text) else panic("there are two rows")
+
+    // These bounds are small, so ranking never lines them up. That's tried here too.
+    if order(text) == "a b" and not lines_up(specific, general) { continue }
 
     for _ in 0..10 {
       world = draw_world(edit rng)

@@ -1,0 +1,151 @@
+// Says whether one rule fits every path that another does, in any graph, however they're written.
+//
+// It writes each pattern out for every choice of its repeats. The shortest come first, so rules
+// that differ are usually told apart at once.
+
+import ./pattern { Pattern, fewest_links, most_links }
+import ./rule { Absence, Rule }
+import ./sketch { Budget, Fact, Sketch }
+
+// A rule with one choice of its repeats. The absences have its counts in them.
+data Reading { sketch: Sketch, absences: List<Absence> }
+
+// The answer is exact if `general` has no absences. Otherwise it may be a false no.
+pub fn is_within(specific: Rule, general: Rule, edit budget: Budget) -> Bool {
+  (shortest, longest) = length_bounds(specific.pattern)
+  for length in shortest..=longest {
+    general_readings = readings(general, length, edit budget)
+    for reading in readings(specific, length, edit budget) {
+      // A path that fits a plain `unless` rules itself out, so the general rule needn't fit it.
+      var covers = reading.ruled_out(length, false, edit budget)
+      for other in general_readings {
+        if other.absences.all(absence => reading.rules_out(absence, edit budget)) {
+          covers.push(other.sketch)
+        }
+      }
+
+      if not reading.sketch.is_covered_by(covers, edit budget) { return false }
+    }
+  }
+
+  true
+}
+
+// Whether a path that the absence forbids could never be there along with this reading.
+fn Reading.rules_out(self, absence: Absence, edit budget: Budget) -> Bool {
+  budget.spend(1)
+  if @absences.has(absence) { return true }
+
+  (shortest, longest) = length_bounds(absence.pattern)
+  for length in shortest..=longest {
+    for rival in sketches(absence.pattern, length, edit budget) {
+      is_another = absence.spares_own_path or not @may_be(rival, edit budget)
+
+      // A node has only one path to itself, and none but that has no links.
+      if is_another and (length == 0 or @sketch.moves.is_empty()) { continue }
+      covers = @ruled_out(length, is_another, edit budget)
+      if not @with_same_ends(rival).is_covered_by(covers, edit budget) { return false }
+    }
+  }
+
+  true
+}
+
+// Returns the paths of a length that can't be there. More can't if they aren't the supporting path.
+fn Reading.ruled_out(self, length: Size, is_another: Bool, edit budget: Budget) -> List<Sketch> {
+  @absences
+    .filter(absence => is_another or not absence.spares_own_path)
+    .flat_map(absence => sketches(absence.pattern, length, edit budget))
+}
+
+// Whether the supporting path may fit a rival. Directions don't count, as a kind may be mutual.
+fn Reading.may_be(self, rival: Sketch, edit budget: Budget) -> Bool {
+  if rival.moves.size != @sketch.moves.size { return false }
+  var both = Sketch { moves: @sketch.moves, facts: @sketch.facts + rival.facts }
+  for at, edit moves in both.moves {
+    moves.retain(move => rival.moves[at].any(other => other.kind == move.kind))
+  }
+
+  both.is_possible(edit budget)
+}
+
+// A rival joins the same two nodes as the supporting path, so what's known of those holds for it.
+fn Reading.with_same_ends(self, take rival: Sketch) -> Sketch {
+  for fact in @sketch.facts {
+    if fact.at == 0 { rival.facts.push(fact) }
+    if fact.at == @sketch.moves.size { rival.facts.push(Fact { ..fact, at: rival.moves.size }) }
+  }
+
+  rival
+}
+
+// Either is cut down to the largest Size, which is far more links than any budget allows.
+fn length_bounds(pattern: Pattern) -> (Size, Size) {
+  largest: i128 = 1 << 56
+  (
+    Size(min(fewest_links(pattern.segments), largest)),
+    Size(min(most_links(pattern.segments), largest)),
+  )
+}
+
+fn readings(rule: Rule, length: Size, edit budget: Budget) -> List<Reading> {
+  repeats_for(rule.pattern, length, edit budget).map(repeats => Reading {
+    sketch: written_out(rule.pattern, repeats, edit budget),
+    absences: rule.absences.map(absence => Absence {
+      ..absence,
+      pattern: rule.forbidden(absence, repeats),
+    }),
+  })
+}
+
+fn sketches(pattern: Pattern, length: Size, edit budget: Budget) -> List<Sketch> {
+  repeats_for(pattern, length, edit budget)
+    .map(repeats => written_out(pattern, repeats, edit budget))
+}
+
+// Returns each choice of repeats that makes a path of this many links.
+fn repeats_for(pattern: Pattern, length: Size, edit budget: Budget) -> List<List<Size>> {
+  budget.spend(1 + length)
+  var partial: List<(List<Size>, Int)> = [([], length)]
+  for index, segment in pattern.segments {
+    later_links = Int(min(most_links(pattern.segments[index + 1..]), length))
+    var longer = List<(List<Size>, Int)>()
+    for (repeats, left) in partial {
+      tied_count = pattern.tied_to(index).map(earlier => repeats[earlier])
+      least = max(tied_count else segment.least, (left - later_links).ceil_div(segment.steps.size))
+      most = min(tied_count else segment.most, left / segment.steps.size)
+      for count in least..most + 1 {
+        budget.spend(pattern.segments.size)
+        longer.push((repeats + [Size(count)], left - count * segment.steps.size))
+      }
+    }
+
+    partial = longer
+  }
+
+  partial.filter_map(((repeats, left)) => if left == 0 { repeats } else { none })
+}
+
+fn written_out(pattern: Pattern, repeats: [Size], edit budget: Budget) -> Sketch {
+  var sketch = Sketch {
+    moves: [],
+    facts: pattern.start_conditions.map(condition => Fact { at: 0, condition }),
+  }
+
+  for index, segment in pattern.segments {
+    for _ in 0..repeats[index] {
+      for step in segment.steps {
+        budget.spend(step.moves.size + step.conditions.size)
+        sketch.moves.push(step.moves)
+        sketch.facts += step.conditions.map(condition => Fact { at: sketch.moves.size, condition })
+      }
+    }
+
+    sketch.facts += segment.end_conditions.map(condition => Fact {
+      at: sketch.moves.size,
+      condition,
+    })
+  }
+
+  sketch
+}
