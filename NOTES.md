@@ -1,7 +1,7 @@
 # Notes
 
 ## Open questions about the spec
-- **What makes one term "more specific" than another?** The spec speaks both of ranks and of specific terms. Here a rule's rank is its place in the table. But a rule that plainly narrows an earlier one, as "father" does "parent", is moved ahead of it, since it could never be given otherwise.
+- **What makes one term "more specific" than another?** The spec speaks both of ranks and of specific terms. Here a rule's rank is its place in the table. But a rule that fits only some of the paths that an earlier one does, as with "father" and "parent", is moved ahead of it, since it could never be given otherwise. If neither of two rules narrows the other, the table decides. Rule 3 falls short in three cases, which README.md lists under Rank.
 - **Does a brother "bear" the relation "sibling", though his term hides it?** Here he does. A list of siblings has him in it, under the term "brother".
 - **May a pattern that must be absent use the supporting path?** "Half sibling" needs a no, and "indirect supplier" a yes. So a table can say either: `unless another` or `unless`.
 
@@ -20,6 +20,7 @@
 - A node exists if a link or the list of nodes names it. One that's in that list twice is refused. If a `Node` is given an attribute twice, the last value counts.
 - Ids, kinds and texts are compared by their bytes. A text and a number are unequal, and neither is less.
 - A node is related to itself only by a pattern that fits a path of no links, such as `parent{0}`.
+- Of two rules that fit the same paths, the first is given, however each is written.
 - A path that rules a term out also has to visit no node twice.
 - If a path fits a rule with several counts, the earlier repeats take as many steps as they can without breaking an `unless`.
 - Paths of the same rank and length are compared a link at a time from the far end: by the id of the node that the link is followed from, then by its kind, and then forward before backward.

@@ -69,7 +69,10 @@ Each line is `name = pattern` or `name "wording" = pattern`, and several lines m
 - **Tests** compare an attribute, by `=`, `!=`, `<`, `<=`, `>` or `>=`, with a number, a text or one of the first node's attributes, as in `born < start.born`. No comparison holds of a missing attribute. `has title` and `no title` ask about an attribute, and `has link ^boss` and `no link boss` about links.
 - **`unless`** can be used several times, and may begin a new line. Its pattern can use the rule's counts, as in `unless owns{level}`.
 - **A wording** can have a count as `{n}` (2), `{n:ordinal}` (second), `{n:times}` (twice) or `{n:repeat great-}` (great-great-). Write `{{` for a brace.
-- **Rank** is the order of the lines, and a path gets the term of the first rule that fits it. But a rule that narrows an earlier one, by more tests, fewer kinds of link, tighter bounds, tied counts or more `unless`, is ranked just ahead of it. So "father" hides "parent" in either order. That goes by how the patterns are written, and doesn't see that `age > 60` narrows `age > 18`, or that `a{2}[has b]` narrows `a a`. If in doubt, put the specific rule first.
+- **Rank** is the order of the lines, and a path gets the term of the first rule that fits it. But a rule that narrows an earlier one is ranked just ahead of it. It does so if the earlier rule fits every path that it fits, in any graph, and some others too. So "father" hides "parent" in either order, and `age > 60` hides `age > 18`, however they're written. In these cases a narrower rule may be missed, so put it first:
+  - It's only narrower because a kind of link is mutual, which a table doesn't know. So write a mutual kind without `^`.
+  - The bounds are too large to try every count, and the two rules aren't written step for step alike. Two repeats of `{1..20}` are small enough.
+  - The earlier rule has an `unless`, and which of its counts apply depends on the graph.
 
 ## Speed
 

@@ -224,6 +224,7 @@ const every_feature =
     + ` unless another parent{1..72057594037927936}[born <= start.born, born > -3] # Why.`
 
 test "a table with any part cut out is refused, or else answers" {
+  set_time_limit(120s)
   chars = every_feature.char_list()
   _ = Table.parse(every_feature)
   for start in 0..chars.size {

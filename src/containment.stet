@@ -39,12 +39,16 @@ fn Reading.rules_out(self, absence: Absence, edit budget: Budget) -> Bool {
   (shortest, longest) = length_bounds(absence.pattern)
   for length in shortest..=longest {
     for rival in sketches(absence.pattern, length, edit budget) {
-      is_another = absence.spares_own_path or not @may_be(rival, edit budget)
+      if @as_another(rival) is some(another)
+          and not another.is_covered_by(@ruled_out(length, true, edit budget), edit budget) {
+        return false
+      }
 
-      // A node has only one path to itself, and none but that has no links.
-      if is_another and (length == 0 or @sketch.moves.is_empty()) { continue }
-      covers = @ruled_out(length, is_another, edit budget)
-      if not @with_same_ends(rival).is_covered_by(covers, edit budget) { return false }
+      if not absence.spares_own_path
+          and @as_own(rival) is some(own)
+          and not own.is_covered_by(@ruled_out(length, false, edit budget), edit budget) {
+        return false
+      }
     }
   }
 
@@ -58,19 +62,28 @@ fn Reading.ruled_out(self, length: Size, is_another: Bool, edit budget: Budget) 
     .flat_map(absence => sketches(absence.pattern, length, edit budget))
 }
 
-// Whether the supporting path may fit a rival. Directions don't count, as a kind may be mutual.
-fn Reading.may_be(self, rival: Sketch, edit budget: Budget) -> Bool {
-  if rival.moves.size != @sketch.moves.size { return false }
-  var both = Sketch { moves: @sketch.moves, facts: @sketch.facts + rival.facts }
-  for at, edit moves in both.moves {
-    moves.retain(move => rival.moves[at].any(other => other.kind == move.kind))
+// Returns a rival's paths that may be the supporting one. Directions don't count, since a kind of
+// link may be mutual.
+fn Reading.as_own(self, take rival: Sketch) -> Sketch? {
+  if rival.moves.size != @sketch.moves.size { return none }
+  for at, edit moves in rival.moves {
+    moves.retain(move => @sketch.moves[at].any(own => own.kind == move.kind))
   }
 
-  both.is_possible(edit budget)
+  rival.facts += @sketch.facts
+  rival
 }
 
-// A rival joins the same two nodes as the supporting path, so what's known of those holds for it.
-fn Reading.with_same_ends(self, take rival: Sketch) -> Sketch {
+// Returns a rival's paths that may be there beside the supporting one, between the same two nodes.
+fn Reading.as_another(self, take rival: Sketch) -> Sketch? {
+  // A node has only one path to itself, and no other path has no links.
+  if rival.moves.is_empty() or @sketch.moves.is_empty() { return none }
+
+  // Two nodes have only one link of a kind and direction.
+  if @sketch.moves is [[own]] and rival.moves.size == 1 {
+    rival.moves[0].retain(move => move != own)
+  }
+
   for fact in @sketch.facts {
     if fact.at == 0 { rival.facts.push(fact) }
     if fact.at == @sketch.moves.size { rival.facts.push(Fact { ..fact, at: rival.moves.size }) }
@@ -88,13 +101,19 @@ fn length_bounds(pattern: Pattern) -> (Size, Size) {
   )
 }
 
+// A path of one link has a reading for each of its moves, so that `as_another` knows which it is.
 fn readings(rule: Rule, length: Size, edit budget: Budget) -> List<Reading> {
-  repeats_for(rule.pattern, length, edit budget).map(repeats => Reading {
-    sketch: written_out(rule.pattern, repeats, edit budget),
-    absences: rule.absences.map(absence => Absence {
-      ..absence,
-      pattern: rule.forbidden(absence, repeats),
-    }),
+  repeats_for(rule.pattern, length, edit budget).flat_map(repeats => {
+    whole = Reading {
+      sketch: written_out(rule.pattern, repeats, edit budget),
+      absences: rule.absences.map(absence => Absence {
+        ..absence,
+        pattern: rule.forbidden(absence, repeats),
+      }),
+    }
+
+    [moves] = whole.sketch.moves else return [whole]
+    moves.map(move => Reading { ..whole, sketch: Sketch { ..whole.sketch, moves: [[move]] } })
   })
 }
 

@@ -3,8 +3,10 @@
 
 pub data Edge { from: Int, kind: Text, to: Int }
 
+pub type Age = years(Int) | words(Text)
+
 // The nodes are the positions in `ages`. Links of the kind "m" are mutual.
-pub data World { ages: List<Int?>, edges: List<Edge> }
+pub data World { ages: List<Age?>, edges: List<Edge> }
 
 // A way is a kind of link, with a ^ before it if the link is followed backward.
 pub data Walk { nodes: List<Int>, ways: List<Text> }
@@ -77,7 +79,7 @@ fn World.passes(self, checks: [Check], walk: Walk, at: Int) -> Bool {
   node = walk.nodes[at]
   for check in checks {
     is_passed = match check {
-      :age(symbol, other) => compares(@ages[node], symbol, other)
+      :age(symbol, other) => compares(@ages[node], symbol, :years(other))
       :age_to_start(symbol) => compares(@ages[node], symbol, @ages[walk.nodes[0]])
       :aged => @ages[node] is not none
       :ageless => @ages[node] is none
@@ -91,11 +93,16 @@ fn World.passes(self, checks: [Check], walk: Walk, at: Int) -> Bool {
   true
 }
 
-fn compares(age: Int?, symbol: Str, other: Int?) -> Bool {
-  left = age else return false
-  right = other else return false
-  if left == right { return symbol is "=" | "<=" | ">=" }
-  symbol == "!=" or symbol.starts_with(if left < right { "<" } else { ">" })
+fn compares(age: Age?, symbol: Str, other: Age?) -> Bool {
+  if age is none or other is none { return false }
+  if age == other { return symbol is "=" | "<=" | ">=" }
+  is_less = match (age, other) {
+    (some(:years(left)), some(:years(right))) => left < right
+    (some(:words(left)), some(:words(right))) => left < right
+    else => return symbol == "!="
+  }
+
+  symbol == "!=" or symbol.starts_with(if is_less { "<" } else { ">" })
 }
 
 // Returns the counts for each way that the groups fit the rest of a walk, greediest first.

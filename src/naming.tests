@@ -1,13 +1,15 @@
 import random
 import ./model { Counts, Row, Walk, World }
 import ./samples { draw_row, draw_world, graph_of, row_text }
+import ./universe { Universe, in_rank }
 
-// A world and a table, for the model and for the package. The rows are in the package's order of
-// rank, which specificity.tests checks.
+// A world and a table, for the model and for the package. The rows are in order of rank.
 data Trial { world: World, rows: List<Row>, graph: Graph, terms: Table }
 
 data Answer { term: Text, counts: Counts, walk: Walk }
 
+// These rows are too varied for the model to rank, so it takes the package's order. It ranks
+// smaller ones itself, in a test below.
 fn Trial.new(seed: Size) -> Trial {
   var rng = random.new(u64(seed))
   world = draw_world(edit rng)
@@ -50,19 +52,51 @@ fn answer_of(relation: Relation) -> Answer {
 test "the relations between two nodes are the model's, in order, and the best is the first" {
   set_time_limit(120s)
   var compared = 0
-  for seed in 0..1500 {
-    trial = Trial(seed)
-    for end in 0..trial.world.ages.size {
-      walks = trial.world.walks(0).filter(walk => walk.end() == end)
-      expected = walks.filter_map(walk => trial.answer(walk, walks))
-      found = trial.terms.between(trial.graph, "0", "{end}")
-      expect found.map(answer_of) == expected.sorted_by(answer => trial.rank_of(answer))
-      expect trial.terms.best(trial.graph, "0", "{end}") == found.first()
-      compared += found.size
+  for seed in 0..1500 { compared += Trial(seed).compare_between() }
+  expect compared > 3000
+}
+
+test "a path gets the most specific term that fits it, by the model's own order of rank" {
+  set_time_limit(120s)
+  pool = each(Universe.all).measured_rows(100)
+  var rng = random.new(2), compared = 0
+  for _ in 0..300 {
+    var written = copy pool
+    rng.shuffle(edit written)
+    written.truncate(6)
+
+    world = draw_world(edit rng)
+    terms = Table.parse(written.map(measured => row_text(measured.row)).join("\n"))
+    rows = in_rank(written).map(measured => measured.row)
+    compared += Trial { world, rows, graph: graph_of(world), terms }.compare_between()
+
+    // However the rows are ranked, no term is given where a narrower one fits.
+    by_term = Map.of(written, measured => (measured.row.term, measured))
+    for end, rivals in world.walks(0).group_by(walk => walk.end()) {
+      for given in terms.between(graph_of(world), "0", "{end}").map(answer_of) {
+        for narrower in written.filter(other => other.narrows(by_term[given.term])) {
+          expect world.row_readings(narrower.row, given.walk, rivals).is_empty()
+        }
+      }
     }
   }
 
-  expect compared > 3000
+  expect compared > 300
+}
+
+// Returns how many relations were compared.
+fn Trial.compare_between(self) -> Int {
+  var compared = 0
+  for end in 0..@world.ages.size {
+    walks = @world.walks(0).filter(walk => walk.end() == end)
+    expected = walks.filter_map(walk => @answer(walk, walks))
+    found = @terms.between(@graph, "0", "{end}")
+    expect found.map(answer_of) == expected.sorted_by(answer => @rank_of(answer))
+    expect @terms.best(@graph, "0", "{end}") == found.first()
+    compared += found.size
+  }
+
+  compared
 }
 
 fn Trial.rank_of(self, answer: Answer) -> Int {

@@ -2,21 +2,29 @@
 
 import random { Rng }
 import ./graph { Graph, Link, Node }
-import ./model { Ban, Check, Edge, Form, Group, Hop, Row, World }
+import ./model { Age, Ban, Check, Edge, Form, Group, Hop, Row, World }
 
 const kinds: List<Text> = ["x", "x", "y", "m"]
 const ways: List<Text> = ["x", "x", "^x", "^x", "y", "^y", "m", "^m"]
-const symbols: List<Text> = ["=", "!=", "<", "<=", ">", ">="]
+pub const symbols: List<Text> = ["=", "!=", "<", "<=", ">", ">="]
 
 pub fn draw_world(edit rng: Rng) -> World {
   size = 2 + rng.below(5)
   World {
-    ages: List.filled_by(size, _ => if rng.below(4) == 0 { none } else { some(rng.below(3)) }),
+    ages: List.filled_by(size, _ => draw_age(edit rng)),
     edges: List.filled_by(3 + rng.below(9), _ => Edge {
       from: rng.below(size),
       kind: kinds[rng.below(kinds.size)],
       to: rng.below(size),
     }),
+  }
+}
+
+fn draw_age(edit rng: Rng) -> Age? {
+  match rng.below(8) {
+    0 | 1 => none
+    2 => :words(["old", "young"][rng.below(2)])
+    else => :years(rng.below(3))
   }
 }
 
@@ -104,7 +112,8 @@ pub fn altered(edit rng: Rng, take row: Row) -> Row {
 
 pub fn graph_of(world: World) -> Graph {
   nodes = List.filled_by(world.ages.size, node => match world.ages[node] {
-    some(age) => Node("{node}", [("age", :number(age))])
+    some(:years(age)) => Node("{node}", [("age", :number(age))])
+    some(:words(age)) => Node("{node}", [("age", :text(age))])
     none => Node("{node}")
   })
 

@@ -1,6 +1,7 @@
 import random
 import ./rule { parse_rules }
 import ./samples { altered, draw_row, draw_world, row_text }
+import ./universe { Universe }
 
 fn order(text: Str) -> Text { ranked(parse_rules(text)).map(rule => rule.name).join(" ") }
 
@@ -52,6 +53,7 @@ test "a rule narrows another by what it means, however it's written" {
     (`x[has a] unless another y`, `x unless y`),
     (`x[has a]`, `x unless y[no a]`),
     (`[no link y] x`, `x unless y z`),
+    (`x[has a] unless x{2..5}`, `x unless another x{1..5}`),
   )
   expect overtakes(specific, general) and not overtakes(general, specific)
 }
@@ -125,4 +127,19 @@ test "by the model, a rule only overtakes one that fits all of its paths" {
   }
 
   expect compared > 3000
+}
+
+test "a rule overtakes another just when the model finds it more specific" {
+  set_time_limit(120s)
+  rows = each(Universe.all).measured_rows(250)
+  rules = rows.flat_map(measured => parse_rules(row_text(measured.row)))
+  var narrower = 0
+  for later, specific in rows {
+    for earlier, general in rows {
+      expect narrows(rules[later], rules[earlier]) == specific.narrows(general)
+      if specific.narrows(general) and not specific.fits.is_empty() { narrower += 1 }
+    }
+  }
+
+  expect narrower > 2000
 }
