@@ -36,7 +36,42 @@ pub type Graph {
   ids: List<Text>,
   numbers: Map<Text, NodeNumber>,
   attributes: Map<Text, Map<Text, Value>>,
-  neighbors: Map<Move, Map<NodeNumber, List<NodeNumber>>>,
+  neighbors: Index,
+}
+  // Each node has one number, and both ends of each link are nodes.
+  claim every id, number in @numbers { number < @ids.size and @ids[number] == id }
+  claim every number, id in @ids { @numbers.get(id) == number }
+  claim every link in @links { @numbers.has(link.from) and @numbers.has(link.to) }
+  // The index has each link from both of its ends, and nothing else.
+  claim every from: NodeNumber {
+    every move: Move {
+      every to: NodeNumber {
+        is_listed(@neighbors, from, move, to)
+          == any link in @links { is_crossed(link, @numbers, @mutual_kinds, from, move, to) }
+      }
+    }
+  }
+
+type Index = Map<Move, Map<NodeNumber, List<NodeNumber>>>
+
+spec fn is_listed(index: Index, from: NodeNumber, move: Move, to: NodeNumber) -> Bool {
+  index.get(move) is some(by_node) and by_node.get(from) is some(others) and others.has(to)
+}
+
+// Whether a canonical move along this link leads from one node to the other.
+spec fn is_crossed(
+  link: Link,
+  numbers: Map<Text, NodeNumber>,
+  mutual_kinds: Set<Text>,
+  from: NodeNumber,
+  move: Move,
+  to: NodeNumber,
+) -> Bool {
+  move.kind == link.kind
+    and ((not move.is_backward and numbers.get(link.from) == from and numbers.get(link.to) == to)
+      or (move.is_backward != mutual_kinds.has(link.kind)
+        and numbers.get(link.to) == from
+        and numbers.get(link.from) == to))
 }
 
 // A node only has to be in `nodes` if it has attributes, or no links. A link whose kind is in
@@ -48,12 +83,46 @@ pub fn Graph.new(links: [Link], nodes: [Node] = [], mutual: [Text] = []) -> Grap
     every link: Link { result.links.has(link) == links.has(link) }
   }
 
+  claim if succeeds {
+    every kind: Text { result.mutual_kinds.has(kind) == mutual.has(kind) }
+  }
+
+  // Each node has the attributes that it was given, and only a node that's given twice is refused.
+  claim if succeeds {
+    (every node in nodes {
+      identical(result.attributes.get(node.id), some(node.attributes))
+    })
+      and every id, _ in result.attributes {
+        any node in nodes { node.id == id }
+      }
+  }
+
+  claim succeeds == nodes.all_distinct(node => node.id)
+
   indexed(in_order(links), attributes_by_id(nodes), Set.of(mutual))
 }
 
 fn attributes_by_id(nodes: [Node]) -> Map<Text, Map<Text, Value>> {
+  claim if succeeds {
+    (every node in nodes { identical(result.get(node.id), some(node.attributes)) })
+      and every id, _ in result {
+        any node in nodes { node.id == id }
+      }
+  }
+
+  claim succeeds == nodes.all_distinct(node => node.id)
+
   var attributes = Map<Text, Map<Text, Value>>()
-  for node in nodes {
+  for at, node in nodes {
+    invariant nodes[..at].all_distinct(done => done.id)
+    invariant every done in nodes[..at] {
+      identical(attributes.get(done.id), some(done.attributes))
+    }
+
+    invariant every id, _ in attributes {
+      any done in nodes[..at] { done.id == id }
+    }
+
     if attributes.has(node.id) { fail DuplicateNode { id: node.id } }
     attributes[node.id] = node.attributes
   }
@@ -76,6 +145,8 @@ pub proof fn link_order_is_ignored(links: [Link], shuffled: [Link], nodes: [Node
 
 // Nothing after this sees the order that the links came in, or how often each was given.
 fn in_order(links: [Link]) -> List<Link> {
+  claim every link: Link { result.has(link) == links.has(link) }
+
   var ordered = links.sorted()
   ordered.dedup()
   ordered
@@ -86,15 +157,26 @@ fn indexed(
   take attributes: Map<Text, Map<Text, Value>>,
   take mutual_kinds: Set<Text>,
 ) -> Graph {
+  claim every link: Link { result.links.has(link) == links.has(link) }
+  claim identical(result.attributes, old attributes)
+  claim identical(result.mutual_kinds, old mutual_kinds)
+
   var mentioned = Set.of(attributes.keys())
-  for link in links {
+  for at, link in links {
+    invariant every done in links[..at] { mentioned.has(done.from) and mentioned.has(done.to) }
+
     mentioned.add(link.from)
     mentioned.add(link.to)
   }
 
   ids = mentioned.keys().sorted()
   var numbers = Map<Text, NodeNumber>()
-  for number, id in ids { numbers[id] = number }
+  for number, id in ids {
+    invariant every done in 0..number { numbers.get(ids[done]) == done }
+    invariant every known, done in numbers { done < number and ids[done] == known }
+
+    numbers[id] = number
+  }
 
   neighbors = neighbors_by_move(links, numbers, mutual_kinds)
   Graph { links: Set.of(links), mutual_kinds, ids, numbers, attributes, neighbors }
@@ -104,27 +186,79 @@ fn neighbors_by_move(
   links: [Link],
   numbers: Map<Text, NodeNumber>,
   mutual_kinds: Set<Text>,
-) -> Map<Move, Map<NodeNumber, List<NodeNumber>>> {
-  var neighbors = Map<Move, Map<NodeNumber, List<NodeNumber>>>()
-  for link in links {
+) -> Index {
+  claim every from: NodeNumber {
+    every move: Move {
+      every to: NodeNumber {
+        is_listed(result, from, move, to)
+          == any link in links { is_crossed(link, numbers, mutual_kinds, from, move, to) }
+      }
+    }
+  }
+
+  var neighbors: Index = Map()
+  for at, link in links {
+    invariant every from: NodeNumber {
+      every move: Move {
+        every to: NodeNumber {
+          is_listed(neighbors, from, move, to)
+            == any done in links[..at] { is_crossed(done, numbers, mutual_kinds, from, move, to) }
+        }
+      }
+    }
+
     from = numbers[link.from]
     to = numbers[link.to]
     along = Move { kind: link.kind }
     against = Move { ..along, is_backward: not mutual_kinds.has(link.kind) }
-    neighbors.get_or_insert(along, Map()).get_or_insert(from, []).push(to)
-    neighbors.get_or_insert(against, Map()).get_or_insert(to, []).push(from)
+    add_neighbor(edit neighbors, from, along, to)
+    add_neighbor(edit neighbors, to, against, from)
   }
 
   // A mutual link that was given both ways is still one link.
+  spec with_repeats = neighbors
   for kind in mutual_kinds {
-    edit by_node = neighbors.get(Move { kind }) else continue
-    for _, edit others in by_node {
-      others.sort()
-      others.dedup()
+    invariant every from: NodeNumber {
+      every move: Move {
+        every to: NodeNumber {
+          is_listed(neighbors, from, move, to) == is_listed(with_repeats, from, move, to)
+        }
+      }
     }
+
+    edit by_node = neighbors.get(Move { kind }) else continue
+    drop_repeats(edit by_node)
   }
 
   neighbors
+}
+
+fn add_neighbor(edit index: Index, node: NodeNumber, way: Move, neighbor: NodeNumber) {
+  claim every from: NodeNumber {
+    every move: Move {
+      every to: NodeNumber {
+        is_listed(index, from, move, to)
+          == (is_listed(old index, from, move, to)
+            or (from == node and move == way and to == neighbor))
+      }
+    }
+  }
+
+  index.get_or_insert(way, Map()).get_or_insert(node, []).push(neighbor)
+}
+
+fn drop_repeats(edit by_node: Map<NodeNumber, List<NodeNumber>>) {
+  claim every from: NodeNumber {
+    every to: NodeNumber {
+      (by_node.get(from) is some(after) and after.has(to))
+        == ((old by_node).get(from) is some(before) and before.has(to))
+    }
+  }
+
+  for _, edit others in by_node {
+    others.sort()
+    others.dedup()
+  }
 }
 
 internal fn Graph.number_of(self, id: Str) -> NodeNumber? { @numbers.get(id) }
@@ -143,14 +277,44 @@ internal fn Graph.canonical(self, move: Move) -> Move {
 
 // Returns the nodes that a canonical move leads to, each of them once.
 internal fn Graph.neighbors_of(self, node: NodeNumber, move: Move) -> [NodeNumber] {
+  claim every to in result { to < @ids.size }
+  claim if node < @ids.size and move == @canonical(move) {
+    every to: Text {
+      @joins(@ids[node], move, to) == (@numbers.get(to) is some(number) and result.has(number))
+    }
+  }
+
   by_node = @neighbors.get(move) else return []
   found = by_node.get(node) else return []
   found
 }
 
+// Whether a move leads anywhere from a node.
+internal fn Graph.has_link(self, from: Str, move: Move) -> Bool {
+  claim result == any to: Text { @joins(from, move, to) }
+
+  @number_of(from) is some(number) and not @neighbors_of(number, @canonical(move)).is_empty()
+}
+
+// What it means for a move to lead from one node to another. A link is followed the way that the
+// move says, or either way if it's mutual.
+internal spec fn Graph.joins(self, from: Str, move: Move, to: Str) -> Bool {
+  any link in @links {
+    link.kind == move.kind
+      and ((link.from == from
+          and link.to == to
+          and (not move.is_backward or @mutual_kinds.has(link.kind)))
+        or (link.from == to
+          and link.to == from
+          and (move.is_backward or @mutual_kinds.has(link.kind))))
+  }
+}
+
 // Whether a move leads from one node to the other. It reads the links and not the index, so it can
 // check what a search of the index finds.
 internal fn Graph.leads(self, from: Str, move: Move, to: Str) -> Bool {
+  claim result == @joins(from, move, to)
+
   is_mutual = @mutual_kinds.has(move.kind)
   ((is_mutual or not move.is_backward) and @links.has(Link(from, move.kind, to)))
     or ((is_mutual or move.is_backward) and @links.has(Link(to, move.kind, from)))

@@ -25,7 +25,7 @@ pub fn LinkPath.end(self) -> Str { @nodes[@moves.size] }
 // Whether each move follows one of the graph's links, and no node is visited twice.
 internal fn LinkPath.is_real(self, graph: Graph) -> Bool {
   claim result
-    == ((every at, move in @moves { graph.leads(@nodes[at], move, @nodes[at + 1]) })
+    == ((every at, move in @moves { graph.joins(@nodes[at], move, @nodes[at + 1]) })
       and every later in 0..@nodes.size {
         every earlier in 0..later { @nodes[earlier] != @nodes[later] }
       })
