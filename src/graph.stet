@@ -114,7 +114,6 @@ fn attributes_by_id(nodes: [Node]) -> Map<Text, Map<Text, Value>> {
 
   var attributes = Map<Text, Map<Text, Value>>()
   for at, node in nodes {
-    invariant nodes[..at].all_distinct(done => done.id)
     invariant every done in nodes[..at] {
       identical(attributes.get(done.id), some(done.attributes))
     }

@@ -22,13 +22,19 @@ pub fn LinkPath.start(self) -> Str { @nodes[0] }
 
 pub fn LinkPath.end(self) -> Str { @nodes[@moves.size] }
 
-// Whether each move follows one of the graph's links, and no node is visited twice.
+// Each move follows one of the graph's links, and no node is visited twice.
+internal spec fn LinkPath.is_in(self, graph: Graph) -> Bool {
+  @is_simple() and every at, move in @moves { graph.joins(@nodes[at], move, @nodes[at + 1]) }
+}
+
+internal spec fn LinkPath.is_simple(self) -> Bool {
+  every later in 0..@nodes.size {
+    every earlier in 0..later { @nodes[earlier] != @nodes[later] }
+  }
+}
+
 internal fn LinkPath.is_real(self, graph: Graph) -> Bool {
-  claim result
-    == ((every at, move in @moves { graph.joins(@nodes[at], move, @nodes[at + 1]) })
-      and every later in 0..@nodes.size {
-        every earlier in 0..later { @nodes[earlier] != @nodes[later] }
-      })
+  claim result == @is_in(graph)
 
   var visited = Set<Text>()
   for at, node in @nodes {

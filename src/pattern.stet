@@ -105,8 +105,6 @@ fn Segment.rounds(self, graph: Graph, path: LinkPath, at: Size, limit: Size) -> 
   claim result == limit or not takes_steps(@steps, graph, path, at + @links(result))
 
   for round in 0..limit {
-    invariant @goes_round(graph, path, at, round)
-
     if not fit_steps(@steps, graph, path, at + round * @steps.size) { return round }
   }
 

@@ -4,11 +4,16 @@
 // of the nodes so far at once, and records how each node was reached. Some of the walks that it
 // records repeat a node. The second follows those records back from one end, and never repeats a
 // node. It can stop at the first path that it finds.
+//
+// The claims say that neither pass loses a path. Their terms and lemmas are in search_proofs.stet.
+// That the paths are real is checked where they're used, and their order is only tested.
 
-import ./condition { Condition, all_hold }
+part search_proofs
+
+import ./condition { Condition, all_hold, passes_all }
 import ./graph { Graph, Move, NodeNumber }
 import ./link_path { LinkPath }
-import ./pattern { Pattern, Step }
+import ./pattern { Pattern, Segment, Step, links_before, takes_steps }
 
 // A position in a Reach's stops. A stop comes after those that lead to it.
 type StopNumber = Size
@@ -17,6 +22,8 @@ const origin: StopNumber = 0
 
 // `move` is a position in a Reach's moves.
 data Arrival { from: StopNumber, move: Size }
+
+type ArrivalsByNode = Map<NodeNumber, List<Arrival>>
 
 // A node, as it's reached at one place in the pattern. Its gate is the last stop that every walk to
 // it passes (its immediate dominator). Gates change no answer. They keep the search from trying
@@ -37,8 +44,21 @@ pub type Reach {
   moves: List<Move> = [],
   shapes_by_end: Map<NodeNumber, List<Shape>> = Map(),
 }
+  claim @stops.size > 0 and @stops[origin].arrivals.is_empty()
+  // Each arrival is from an earlier stop, which every walk reaches through the gate.
+  claim every number, stop in @stops {
+    @seen.has(stop.node)
+      and (number == origin or stop.gate < number)
+      and every arrival in stop.arrivals {
+        arrival.from < number
+          and arrival.move < @moves.size
+          and is_gate_of(@stops, stop.gate, arrival.from)
+      }
+  }
 
 pub fn Reach.new(graph: Graph, pattern: Pattern, start: NodeNumber) -> Reach {
+  claim result.misses_nothing(graph, pattern, start)
+
   var reach = Reach {
     stops: [Stop { node: start, gate: origin, arrivals: [] }],
     seen: Set.of([start]),
@@ -48,18 +68,83 @@ pub fn Reach.new(graph: Graph, pattern: Pattern, start: NodeNumber) -> Reach {
 
   var fronts: List<Front> = [Front { repeats: [], length: 0, stops: [origin] }]
   for index in 0..pattern.segments.size {
-    fronts = fronts.flat_map(front => reach.after_segment(graph, pattern, index, front))
+    invariant every path: LinkPath {
+      every repeats: List<Size> {
+        if is_match(graph, pattern, start, path, repeats) {
+          any front in fronts {
+            reach.is_on_course(graph, pattern, path, repeats, index, front)
+          }
+        }
+      }
+    }
+
+    fronts = reach.after_fronts(graph, pattern, index, fronts)
   }
 
   fronts.sort_by(front => (front.length, front.repeats.map(count => -count)))
-  for front in fronts {
-    for end in front.stops {
+  reach.shapes_by_end = reach.shapes_of(fronts)
+  reach
+}
+
+fn Reach.shapes_of(self, fronts: [Front]) -> Map<NodeNumber, List<Shape>> {
+  proved require every front in fronts { @has_stops(front.stops) }
+
+  claim every front in fronts {
+    every end in front.stops { has_shape(result, @stops[end].node, front, end) }
+  }
+
+  var shapes = Map<NodeNumber, List<Shape>>()
+  for at, front in fronts {
+    for position, end in front.stops {
+      invariant every done in fronts[..at] {
+        every stop in done.stops { has_shape(shapes, @stops[stop].node, done, stop) }
+      }
+
+      invariant every stop in front.stops[..position] {
+        has_shape(shapes, @stops[stop].node, front, stop)
+      }
+
       shape = Shape { repeats: copy front.repeats, length: front.length, end }
-      reach.shapes_by_end.get_or_insert(reach.stops[end].node, []).push(shape)
+      add_to(edit shapes, @stops[end].node, shape)
     }
   }
 
-  reach
+  shapes
+}
+
+fn add_to<T: Owned>(edit lists: Map<NodeNumber, List<T>>, node: NodeNumber, take item: T) {
+  claim every other: NodeNumber {
+    identical(
+      items_at(lists, other),
+      items_at(old lists, other) + if other == node { [old item] } else { [] },
+    )
+  }
+
+  lists.get_or_insert(node, []).push(item)
+}
+
+fn Reach.after_fronts(
+  edit self,
+  graph: Graph,
+  pattern: Pattern,
+  index: Size,
+  fronts: [Front],
+) -> List<Front> {
+  proved require index < pattern.segments.size
+  proved require every front in fronts { @has_stops(front.stops) }
+
+  claim every front in result { @has_stops(front.stops) }
+  claim @carries_on(old self, graph, pattern, index, fronts, result)
+
+  var longer = List<Front>()
+  for front in fronts {
+    spec before = self
+    longer.append(@after_segment(graph, pattern, index, front))
+    proof all_records_stay(old self, before, graph)
+    proof all_records_stay(before, self, graph)
+  }
+
+  longer
 }
 
 // Returns a front for each number of repeats that leads anywhere.
@@ -70,23 +155,55 @@ fn Reach.after_segment(
   index: Size,
   front: Front,
 ) -> List<Front> {
+  proved require index < pattern.segments.size and @has_stops(front.stops)
+
+  claim @extends(old self)
+  claim every next in result { @has_stops(next.stops) }
+  claim @carries_on(old self, graph, pattern, index, [front], result)
+
   segment = pattern.segments[index]
   tied_count = pattern.tied_to(index).map(earlier => front.repeats[earlier])
   least = tied_count else segment.least
   most = tied_count else segment.most
 
   var fronts = List<Front>(), reached = front.stops
-  for count in 0..=most {
-    if count > 0 {
-      for step in segment.steps { reached = @after_step(graph, step, reached) }
+  for count in 0..most + 1 {
+    invariant @extends(old self) and @has_stops(reached)
+    invariant every next in fronts { @has_stops(next.stops) }
+    invariant every path: LinkPath {
+      every repeats: List<Size> {
+        if (old self).is_on_course(graph, pattern, path, repeats, index, front) {
+          if repeats[index] < count {
+            any next in fronts {
+              @is_on_course(graph, pattern, path, repeats, index + 1, next)
+            }
+          } else {
+            @records_any(graph, path, front.length + segment.links(max(count - 1, 0)), reached)
+          }
+        }
+      }
     }
+
+    spec before = self
+    if count > 0 { reached = @after_steps(graph, segment.steps, reached) }
+    proof all_records_stay(before, self, graph)
 
     // A walk with more links than there are nodes to go to has to repeat one.
     length = front.length + count * segment.steps.size
+    prove every path: LinkPath {
+      every repeats: List<Size> {
+        if (old self).is_on_course(graph, pattern, path, repeats, index, front)
+            and repeats[index] >= count {
+          @records_any(graph, path, length, reached)
+        }
+      }
+    }
+
+    proof all_paths_fit_in_seen(self, graph)
     if reached.is_empty() or length >= @seen.size { break }
     if count < least { continue }
 
-    stops = reached.filter(stop => @meets(graph, segment.end_conditions, @stops[stop].node))
+    stops = @meeting(graph, segment.end_conditions, reached)
     if not stops.is_empty() {
       fronts.push(Front { repeats: front.repeats + [count], length, stops })
     }
@@ -95,54 +212,239 @@ fn Reach.after_segment(
   fronts
 }
 
-// Adds a stop for each node that a step leads to, and returns them in order of their nodes.
-fn Reach.after_step(edit self, graph: Graph, step: Step, stops: [StopNumber]) -> List<StopNumber> {
-  var moves = step.moves.map(move => graph.canonical(move)).sorted()
-  moves.dedup()
+// Returns the stops whose nodes meet the conditions.
+fn Reach.meeting(
+  self,
+  graph: Graph,
+  conditions: [Condition],
+  stops: [StopNumber],
+) -> List<StopNumber> {
+  proved require @has_stops(stops)
 
-  var arrivals_at = Map<NodeNumber, List<Arrival>>()
-  for from in stops {
-    for position, move in moves {
-      for to in graph.neighbors_of(@stops[from].node, move) {
-        if @seen.has(to) and @always_passes(from, node => node == to) { continue }
-        arrivals_at.get_or_insert(to, []).push(Arrival { from, move: @moves.size + position })
+  claim @has_stops(result)
+  claim every path: LinkPath {
+    every at in 0..path.nodes.size {
+      if @records_any(graph, path, at, stops)
+          and passes_all(conditions, graph, path.nodes[0], path.nodes[at]) {
+        @records_any(graph, path, at, result)
       }
     }
   }
 
-  @moves.append(moves)
-  var added = List<StopNumber>()
-  for node in arrivals_at.keys().sorted() {
-    if not @meets(graph, step.conditions, node) { continue }
-    arrivals = replace(edit arrivals_at[node], [])
-    added.push(@stops.size)
-    @stops.push(Stop { node, gate: @gate_for(arrivals), arrivals })
-    @seen.add(node)
+  stops.filter(stop => @meets(graph, conditions, @stops[stop].node))
+}
+
+fn Reach.after_steps(
+  edit self,
+  graph: Graph,
+  steps: [Step],
+  take stops: List<StopNumber>,
+) -> List<StopNumber> {
+  proved require @has_stops(stops)
+
+  claim @extends(old self) and @has_stops(result)
+  claim @has_stepped(old self, graph, steps, old stops, result)
+
+  for step in steps { stops = @after_step(graph, step, stops) }
+  stops
+}
+
+// Adds a stop for each node that a step leads to, and returns them in order of their nodes.
+fn Reach.after_step(edit self, graph: Graph, step: Step, stops: [StopNumber]) -> List<StopNumber> {
+  proved require @has_stops(stops)
+
+  claim @extends(old self) and @has_stops(result)
+  claim @has_stepped(old self, graph, [step], stops, result)
+
+  moves = canonical_moves(graph, step)
+  arrivals_at = @arrivals_from(graph, moves, stops)
+  spec followed = arrivals_at
+  @moves.extend(moves)
+  added = @add_stops(graph, step.conditions, arrivals_at)
+  prove every path: LinkPath {
+    every at in 0..path.nodes.size {
+      every from in stops {
+        if path.is_in(graph)
+            and (old self).records(graph, path, at, from)
+            and step.describes(graph, path, at) {
+          @records_any(graph, path, at + 1, added)
+        }
+      }
+    }
+  } by {
+    step_has_arrival(old self, graph, path, at, from, moves, followed)
+    records_stay(old self, self, graph, path, at, from)
   }
 
   added
 }
 
+fn canonical_moves(graph: Graph, step: Step) -> List<Move> {
+  claim every move in step.moves { result.has(graph.canonical(move)) }
+
+  var moves = step.moves.map(move => graph.canonical(move)).sorted()
+  moves.dedup()
+  moves
+}
+
+// The arrivals refer to the moves as if they'd been added to the end of the Reach's.
+fn Reach.arrivals_from(self, graph: Graph, moves: [Move], stops: [StopNumber]) -> ArrivalsByNode {
+  proved require @has_stops(stops)
+
+  claim are_in_range(result, @stops.size, @moves.size + moves.size)
+  claim every from in stops {
+    every position, move in moves {
+      @has_followed(result, graph, from, move, @moves.size + position)
+    }
+  }
+
+  var arrivals_at: ArrivalsByNode = Map()
+  for at, from in stops {
+    invariant are_in_range(arrivals_at, @stops.size, @moves.size + moves.size)
+    invariant every done in stops[..at] {
+      every position, move in moves {
+        @has_followed(arrivals_at, graph, done, move, @moves.size + position)
+      }
+    }
+
+    spec before = arrivals_at
+    for position, move in moves {
+      invariant are_in_range(arrivals_at, @stops.size, @moves.size + moves.size)
+      invariant has_all_of(arrivals_at, before)
+      invariant every done in 0..position {
+        @has_followed(arrivals_at, graph, from, moves[done], @moves.size + done)
+      }
+
+      @follow(edit arrivals_at, graph, move, Arrival { from, move: @moves.size + position })
+    }
+  }
+
+  arrivals_at
+}
+
+// Records an arrival at each node that a move leads to, unless every walk has already been there.
+fn Reach.follow(
+  self,
+  edit arrivals_at: ArrivalsByNode,
+  graph: Graph,
+  move: Move,
+  arrival: Arrival,
+) {
+  proved require arrival.from < @stops.size
+
+  claim has_all_of(arrivals_at, old arrivals_at)
+  claim every node: NodeNumber {
+    every added in items_at(arrivals_at, node) {
+      added == arrival or items_at(old arrivals_at, node).has(added)
+    }
+  }
+
+  claim @has_followed(arrivals_at, graph, arrival.from, move, arrival.move)
+
+  neighbors = graph.neighbors_of(@stops[arrival.from].node, move)
+  for to in neighbors {
+    invariant has_all_of(arrivals_at, old arrivals_at)
+
+    if @seen.has(to) and @always_passes(arrival.from, node => node == to) { continue }
+    add_to(edit arrivals_at, to, arrival)
+  }
+}
+
+fn Reach.add_stops(
+  edit self,
+  graph: Graph,
+  conditions: [Condition],
+  take arrivals_at: ArrivalsByNode,
+) -> List<StopNumber> {
+  proved require are_in_range(arrivals_at, @stops.size, @moves.size)
+
+  claim @extends(old self) and @has_stops(result)
+  claim every node, arrivals in old arrivals_at {
+    is_refused(graph, conditions, @stops[origin].node, node) or any stop in result {
+      @stops[stop].node == node and @stops[stop].arrivals == arrivals
+    }
+  }
+
+  var added = List<StopNumber>()
+  nodes = arrivals_at.keys().sorted()
+  for at, node in nodes {
+    invariant @extends(old self) and @has_stops(added)
+    invariant every later in at..nodes.size {
+      items_at(arrivals_at, nodes[later]) == items_at(old arrivals_at, nodes[later])
+    }
+
+    invariant every done in nodes[..at] {
+      is_refused(graph, conditions, @stops[origin].node, done) or any stop in added {
+        @stops[stop].node == done and @stops[stop].arrivals == items_at(old arrivals_at, done)
+      }
+    }
+
+    if not @meets(graph, conditions, node) { continue }
+    added.push(@stops.size)
+    @add_stop(node, replace(edit arrivals_at[node], []))
+  }
+
+  added
+}
+
+fn Reach.add_stop(edit self, node: NodeNumber, take arrivals: List<Arrival>) {
+  proved require every arrival in arrivals {
+    arrival.from < @stops.size and arrival.move < @moves.size
+  }
+
+  claim @extends(old self) and @stops.size == old @stops.size + 1
+  claim @stops[old @stops.size].node == node and @stops[old @stops.size].arrivals == old arrivals
+
+  @stops.push(Stop { node, gate: @gate_for(arrivals), arrivals })
+  @seen.add(node)
+  proof all_gates_stay(old @stops, @stops)
+}
+
 fn Reach.meets(self, graph: Graph, conditions: [Condition], node: NodeNumber) -> Bool {
+  claim result or is_refused(graph, conditions, @stops[origin].node, node)
+
   all_hold(conditions, graph, graph.id_of(@stops[origin].node), graph.id_of(node))
 }
 
 fn Reach.gate_for(self, arrivals: [Arrival]) -> StopNumber {
+  proved require every arrival in arrivals { arrival.from < @stops.size }
+
+  claim result < @stops.size
+  claim every arrival in arrivals { is_gate_of(@stops, result, arrival.from) }
+
   var gate = arrivals[0].from
-  for arrival in arrivals {
-    var other = arrival.from
-    while gate != other {
-      if gate > other { gate = @stops[gate].gate } else { other = @stops[other].gate }
-    }
+  for arrival in arrivals { gate = @common_gate(gate, arrival.from) }
+  gate
+}
+
+fn Reach.common_gate(self, one: StopNumber, other: StopNumber) -> StopNumber {
+  proved require one < @stops.size and other < @stops.size
+
+  claim result < @stops.size
+    and is_gate_of(@stops, result, one)
+    and is_gate_of(@stops, result, other)
+
+  var left = one, right = other
+  while left != right {
+    proof gates_chain(@stops, @stops[left].gate, left, one)
+    proof gates_chain(@stops, @stops[right].gate, right, other)
+    if left > right { left = @stops[left].gate } else { right = @stops[right].gate }
   }
 
-  gate
+  left
 }
 
 // Whether a stop, or one that every walk to it passes, has a node that's sought.
 fn Reach.always_passes(self, take stop: StopNumber, is_sought: fn(NodeNumber) -> Bool) -> Bool {
+  claim if result {
+    any gate in 0..@stops.size {
+      is_gate_of(@stops, gate, old stop) and is_sought(@stops[gate].node)
+    }
+  }
+
   while not is_sought(@stops[stop].node) {
     if stop == origin { return false }
+    proof gates_chain(@stops, @stops[stop].gate, stop, old stop)
     stop = @stops[stop].gate
   }
 
@@ -165,15 +467,34 @@ data Visit { stop: StopNumber, tried: Size = 0 }
 // Returns the paths that have a shape, in the order of `LinkPath.comes_before`. With a limit, it
 // returns only the first so many.
 pub fn Reach.paths(self, graph: Graph, shape: Shape, limit: Size?) -> List<LinkPath> {
+  claim every path: LinkPath {
+    if path.is_simple() and @has_walk(graph, shape, path) {
+      result.has(path) or limit == result.size
+    }
+  }
+
   var trail: List<Visit> = [Visit { stop: shape.end }]
   var on_trail = Set.of([@stops[shape.end].node]), found = List<LinkPath>()
   while limit != found.size and edit trail.last() is some(visit) {
+    invariant @is_trail(trail)
+    invariant every node in on_trail {
+      any passed in trail { @stops[passed.stop].node == node }
+    }
+
+    invariant every path: LinkPath {
+      if path.is_simple() and @has_walk(graph, shape, path) {
+        found.has(path) or @is_pending(graph, path, trail)
+      }
+    }
+
+    spec before = trail
     stop = @stops[visit.stop]
     arrival = stop.arrivals.get(visit.tried) else {
       is_whole = visit.stop == origin
       _ = on_trail.swap_remove(stop.node)
       _ = trail.pop()
       if is_whole { found.push(@path_along(graph, trail)) }
+      proof backing_up_loses_nothing(self, graph, before)
       continue
     }
 
@@ -181,19 +502,32 @@ pub fn Reach.paths(self, graph: Graph, shape: Shape, limit: Size?) -> List<LinkP
 
     // The only way to a stop is from its gate, which is already known to be clear of the trail.
     if stop.arrivals.size > 1 and @always_passes(arrival.from, node => on_trail.has(node)) {
+      proof skipping_loses_nothing(self, graph, before, trail)
       continue
     }
 
     on_trail.add(@stops[arrival.from].node)
     trail.push(Visit { stop: arrival.from })
+    proof going_on_loses_nothing(self, graph, before, trail)
   }
 
   found
 }
 
 fn Reach.path_along(self, graph: Graph, trail: [Visit]) -> LinkPath {
+  claim every path: LinkPath {
+    if @is_whole_trail(graph, path, trail) { result == path }
+  }
+
   var nodes: List<Text> = [graph.id_of(@stops[origin].node)], moves = List<Move>()
-  for visit in reverse trail {
+  for depth, visit in reverse trail {
+    invariant moves.size == trail.size - depth and nodes.size == moves.size + 1
+    invariant every path: LinkPath {
+      if @is_whole_trail(graph, path, trail) {
+        nodes == path.nodes[..nodes.size] and moves == path.moves[..moves.size]
+      }
+    }
+
     stop = @stops[visit.stop]
     moves.push(@moves[stop.arrivals[visit.tried - 1].move])
     nodes.push(graph.id_of(stop.node))
