@@ -3,69 +3,187 @@
 import ./graph { Graph, NodeNumber }
 import ./link_path { LinkPath }
 import ./pattern { Pattern }
-import ./rule { Rule }
+import ./rule { Absence, Rule }
 import ./search { Reach, Shape }
 
 // What the end of the path is to its start. `name` is the rule's, such as "cousin", `term` is its
 // wording, such as "second cousin", and `counts` has its pattern's named repeats.
 pub data Relation { name: Text, term: Text, counts: Map<Text, Size>, path: LinkPath }
 
+// The rule applies to the relation's path with its counts, and gives it its name and its term.
+internal spec fn Relation.is_by(self, rule: Rule, graph: Graph) -> Bool {
+  @name == rule.name
+    and rule.wording.term(@counts) returns _
+    and @term == rule.wording.term(@counts)
+    and any repeats: List<Size> {
+      rule.applies_with(graph, @path, repeats) and rule.pattern.has_just_counts(repeats, @counts)
+    }
+}
+
 pub type Matcher {
-  graph: read Graph,
-  start: NodeNumber,
+  pub readonly graph: read Graph,
+  pub readonly start: NodeNumber,
   // A pattern that must be absent is searched for when it's first needed, once for all ends.
   absent_reaches: Map<Pattern, Reach> = Map(),
+}
+  claim every pattern, reach in @absent_reaches { reach.misses_nothing(@graph, pattern, @start) }
+  claim every method { identical(@graph, old @graph) and @start == old @start }
+
+pub spec fn runs(path: LinkPath, graph: Graph, start: NodeNumber, end: NodeNumber) -> Bool {
+  graph.number_of(path.start()) == start and graph.number_of(path.end()) == end
 }
 
 // The paths to one node that a rule's absences leave open.
 type Allowed = any_path | only(LinkPath) | no_path
+
+fn Allowed.has(self, path: LinkPath) -> Bool {
+  match self {
+    :any_path => true
+    :only(spared) => spared == path
+    :no_path => false
+  }
+}
 
 pub fn Matcher.new(graph: Graph, start: NodeNumber) -> Matcher { Matcher { graph, start } }
 
 // Returns the relations in the order of their paths. A path that fits in several ways is there once
 // for each, in the order of their shapes.
 pub fn Matcher.all(edit self, rule: Rule, end: NodeNumber) -> List<Relation> {
+  claim every relation in result {
+    relation.is_by(rule, @graph) and runs(relation.path, @graph, @start, end)
+  }
+
+  claim every path: LinkPath {
+    if runs(path, @graph, @start, end) and rule.applies(@graph, path) {
+      any relation in result { relation.path == path }
+    }
+  }
+
   reach = Reach(@graph, rule.pattern, @start)
-  var found = reach.shapes_to(end).flat_map(shape => @with_shape(rule, reach, shape, end, none))
+  shapes = reach.shapes_to(end)
+  var found = List<Relation>()
+  for at, shape in shapes {
+    invariant every relation in found {
+      relation.is_by(rule, @graph) and runs(relation.path, @graph, @start, end)
+    }
+
+    invariant every done in shapes[..at] {
+      every path: LinkPath {
+        if @is_sought(rule, reach, done, end, path) {
+          any relation in found { relation.path == path }
+        }
+      }
+    }
+
+    found.append(@with_shape(rule, reach, shape, end, none))
+  }
+
   found.sort_with((a, b) => a.path.comes_before(b.path))
   found
 }
 
 // Returns the first of `all(rule, end)`, without finding the others.
 pub fn Matcher.first(edit self, rule: Rule, end: NodeNumber) -> Relation? {
+  claim @is_found(rule, end, result)
+
   @first_in(rule, Reach(@graph, rule.pattern, @start), end)
+}
+
+// It's a relation to `end` by this rule, and is only none if there isn't one.
+pub spec fn Matcher.is_found(self, rule: Rule, end: NodeNumber, found: Relation?) -> Bool {
+  match found {
+    some(relation) => relation.is_by(rule, @graph) and runs(relation.path, @graph, @start, end)
+    none => every path: LinkPath {
+      not (runs(path, @graph, @start, end) and rule.applies(@graph, path))
+    }
+  }
 }
 
 // Returns the path of the first relation to each node that has one.
 pub fn Matcher.first_paths(edit self, rule: Rule) -> List<LinkPath> {
+  claim every path in result {
+    rule.applies(@graph, path) and @graph.number_of(path.start()) == @start
+  }
+
+  claim every path: LinkPath {
+    if rule.applies(@graph, path) and @graph.number_of(path.start()) == @start {
+      any first in result { first.end() == path.end() }
+    }
+  }
+
   reach = Reach(@graph, rule.pattern, @start)
-  reach.ends().filter_map(end => @first_in(rule, reach, end)?.path)
+  ends = reach.ends()
+  var paths = List<LinkPath>()
+  for at, end in ends {
+    invariant every path in paths {
+      rule.applies(@graph, path) and @graph.number_of(path.start()) == @start
+    }
+
+    invariant every done in ends[..at] {
+      every path: LinkPath {
+        if rule.applies(@graph, path) and runs(path, @graph, @start, done) {
+          any first in paths { first.end() == path.end() }
+        }
+      }
+    }
+
+    if @first_in(rule, reach, end) is some(relation) { paths.push(relation.path) }
+  }
+
+  paths
 }
 
-// Returns the first relation in `all` that has this path, which has to be from the start.
+// Returns the first relation in `all` that has this path.
 pub fn Matcher.along(edit self, rule: Rule, path: LinkPath) -> Relation? {
-  for repeats in rule.pattern.repeats_along(@graph, path) {
+  proved require path.is_in(@graph) and @graph.number_of(path.start()) == @start
+
+  claim if result is some(relation) { relation.is_by(rule, @graph) and relation.path == path }
+  claim if result is none { not rule.applies(@graph, path) }
+
+  choices = rule.pattern.repeats_along(@graph, path)
+  for at, repeats in choices {
+    invariant every done in choices[..at] { not rule.applies_with(@graph, path, done) }
+
     end = @graph.number_of(path.end()) else panic("the path is one of the graph's")
-    allowed = @allowed(rule, repeats, end)
-    if allowed is :any_path or (allowed is :only(spared) and spared == path) {
-      return checked_relation(@graph, rule, path, repeats)
-    }
+    if @allowed(rule, repeats, end).has(path) { return @relation(rule, path, repeats) }
   }
 
   none
 }
 
 fn Matcher.first_in(edit self, rule: Rule, reach: Reach, end: NodeNumber) -> Relation? {
+  proved require reach.misses_nothing(@graph, rule.pattern, @start)
+
+  claim @is_found(rule, end, result)
+
+  shapes = reach.shapes_to(end)
   var first: Relation? = none
-  for shape in reach.shapes_to(end) {
-    if first is some(known) and known.path.moves.size < shape.length { break }
-    for found in @with_shape(rule, reach, shape, end, 1) {
-      if first is some(known) and not found.path.comes_before(known.path) { continue }
-      first = found
+  for at, shape in shapes {
+    invariant first is none or @is_found(rule, end, first)
+    invariant first is not none or every done in shapes[..at] {
+      every path: LinkPath { not @is_sought(rule, reach, done, end, path) }
     }
+
+    if first is some(known) and known.path.moves.size < shape.length { break }
+    found = @with_shape(rule, reach, shape, end, 1).pop() else continue
+    if first is some(known) and not found.path.comes_before(known.path) { continue }
+    first = found
   }
 
   first
+}
+
+spec fn Matcher.is_sought(
+  self,
+  rule: Rule,
+  reach: Reach,
+  shape: Shape,
+  end: NodeNumber,
+  path: LinkPath,
+) -> Bool {
+  runs(path, @graph, @start, end)
+    and rule.applies_with(@graph, path, shape.repeats)
+    and reach.has_walk(@graph, shape, path)
 }
 
 // What must be absent is settled first, so that paths are never listed just to be refused.
@@ -77,35 +195,89 @@ fn Matcher.with_shape(
   end: NodeNumber,
   limit: Size?,
 ) -> List<Relation> {
+  claim every relation in result {
+    relation.is_by(rule, @graph) and runs(relation.path, @graph, @start, end)
+  }
+
+  claim every path: LinkPath {
+    if @is_sought(rule, reach, shape, end, path) {
+      limit == result.size or any relation in result { relation.path == path }
+    }
+  }
+
   paths: List<LinkPath> = match @allowed(rule, shape.repeats, end) {
     :any_path => reach.paths(@graph, shape, limit)
     :only(path) if rule.pattern.fits(@graph, path, shape.repeats) => [path]
     :only(_) | :no_path => []
   }
 
-  paths.map(path => checked_relation(@graph, rule, path, shape.repeats))
+  @check(paths, rule.pattern, shape.repeats, end)
+  paths.map(path => @relation(rule, path, shape.repeats))
 }
 
 fn Matcher.allowed(edit self, rule: Rule, repeats: [Size], end: NodeNumber) -> Allowed {
+  claim @is_left_open(result, rule, rule.absences, repeats, end)
+
   var allowed = Allowed.any_path
-  for absence in rule.absences {
+  for at, absence in rule.absences {
+    invariant @is_left_open(allowed, rule, rule.absences[..at], repeats, end)
+
     // A path that fits an `unless another` rules out every path but itself.
-    for path in @two_paths(rule.forbidden(absence, repeats), end) {
-      if not absence.spares_own_path { return :no_path }
-      if allowed is :only(other) and other != path { return :no_path }
-      allowed = :only(path)
+    match @two_paths(rule.forbidden(absence, repeats), end) {
+      [] => {}
+      [path] if absence.spares_own_path and allowed.has(path) => allowed = :only(copy path)
+      else => return :no_path
     }
   }
 
   allowed
 }
 
+spec fn Matcher.is_left_open(
+  self,
+  allowed: Allowed,
+  rule: Rule,
+  absences: [Absence],
+  repeats: [Size],
+  end: NodeNumber,
+) -> Bool {
+  every path: LinkPath {
+    if rule.pattern.is_allowed(repeats) and runs(path, @graph, @start, end) {
+      allowed.has(path)
+        == every absence in absences { rule.is_absent(absence, @graph, path, repeats) }
+    }
+  }
+}
+
 // Returns two different paths that fit a pattern, or as many as there are.
 fn Matcher.two_paths(edit self, pattern: Pattern, end: NodeNumber) -> List<LinkPath> {
-  reach = @absent_reaches.get_or_insert_by(pattern, () => Reach(@graph, pattern, @start))
+  claim every path in result { @is_fitting(pattern, end, path) }
+  claim (result.size == 2 and result[0] != result[1])
+    or (result.size < 2 and every path: LinkPath {
+      if @is_fitting(pattern, end, path) { result.has(path) }
+    })
+
+  if not @absent_reaches.has(pattern) { @absent_reaches[pattern] = Reach(@graph, pattern, @start) }
+  reach = @absent_reaches[pattern]
+  shapes = reach.shapes_to(end)
   var found = List<LinkPath>()
-  for shape in reach.shapes_to(end) {
-    for path in reach.paths(@graph, shape, 2) {
+  for at, shape in shapes {
+    invariant found.size < 2 and every path in found { @is_fitting(pattern, end, path) }
+    invariant every done in shapes[..at] {
+      every path: LinkPath {
+        if path.is_simple() and reach.has_walk(@graph, done, path) { found.has(path) }
+      }
+    }
+
+    paths = reach.paths(@graph, shape, 2)
+    @check(paths, pattern, shape.repeats, end)
+    if paths is [one, other] and one == other { panic("the search finds each path once") }
+    spec before = found
+    for position, path in paths {
+      invariant found.size < 2 and every known in found { @is_fitting(pattern, end, known) }
+      invariant (every known in before { found.has(known) })
+        and every known in paths[..position] { found.has(known) }
+
       found.push_unique(path)
       if found.size == 2 { return found }
     }
@@ -114,13 +286,32 @@ fn Matcher.two_paths(edit self, pattern: Pattern, end: NodeNumber) -> List<LinkP
   found
 }
 
-// Every relation is made here, so a bug in the search can't give a term a path that isn't there.
-fn checked_relation(graph: Graph, rule: Rule, path: LinkPath, repeats: [Size]) -> Relation {
-  claim result.path.is_real(graph) and rule.pattern.fits(graph, result.path, repeats)
+spec fn Matcher.is_fitting(self, pattern: Pattern, end: NodeNumber, path: LinkPath) -> Bool {
+  path.is_in(@graph)
+    and runs(path, @graph, @start, end)
+    and any repeats: List<Size> { pattern.describes(@graph, path, repeats) }
+}
 
-  if not (path.is_real(graph) and rule.pattern.fits(graph, path, repeats)) {
-    panic("the search only finds real paths that fit their pattern")
+// All that the search finds comes through here, so a bug in it can't give a term, or rule one out,
+// by a path that isn't there.
+fn Matcher.check(self, paths: [LinkPath], pattern: Pattern, repeats: [Size], end: NodeNumber) {
+  claim every path in paths {
+    path.is_in(@graph)
+      and runs(path, @graph, @start, end)
+      and pattern.describes(@graph, path, repeats)
   }
+
+  for path in paths {
+    has_ends = path.start() == @graph.id_of(@start) and path.end() == @graph.id_of(end)
+    if not (has_ends and path.is_real(@graph) and pattern.fits(@graph, path, repeats)) {
+      panic("the search only finds real paths that join the two nodes and fit their pattern")
+    }
+  }
+}
+
+fn Matcher.relation(self, rule: Rule, path: LinkPath, repeats: [Size]) -> Relation {
+  claim result.path == path
+  claim if rule.applies_with(@graph, path, repeats) { result.is_by(rule, @graph) }
 
   counts = rule.pattern.counts(repeats)
   Relation { name: rule.name, term: rule.wording.term(counts), counts, path }

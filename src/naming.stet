@@ -114,6 +114,9 @@ fn Table.rules_for(self, name: Str, counts: Map<Text, Size>) -> List<Rule> {
 }
 
 fn Table.name_path(self, edit matcher: Matcher, path: LinkPath) -> Relation {
+  proved require path.is_in(matcher.graph)
+    and matcher.graph.number_of(path.start()) == matcher.start
+
   for rule in @rules {
     if matcher.along(rule, path) is some(relation) { return relation }
   }

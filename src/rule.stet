@@ -1,7 +1,9 @@
 // The rows of a table, and reading them from text.
 
 import scan { Scanner }
-import ./pattern { Pattern }
+import ./graph { Graph }
+import ./link_path { LinkPath }
+import ./pattern { Pattern, fixing_keeps_paths }
 import ./syntax { is_at_pattern_end, parse_pattern, parse_quoted, word_bytes }
 import ./wording { Wording, parse_wording }
 
@@ -11,10 +13,79 @@ pub data Rule { name: Text, wording: Wording, pattern: Pattern, absences: List<A
 // supports the term.
 pub data Absence { pattern: Pattern, spares_own_path: Bool }
 
+// What it means for a rule to apply to a path, with some repeats or other.
+pub spec fn Rule.applies(self, graph: Graph, path: LinkPath) -> Bool {
+  any repeats: List<Size> { @applies_with(graph, path, repeats) }
+}
+
+// The path is one of the graph's, it fits the pattern, and what must be absent is.
+pub spec fn Rule.applies_with(self, graph: Graph, path: LinkPath, repeats: [Size]) -> Bool {
+  path.is_in(graph)
+    and @pattern.describes(graph, path, repeats)
+    and every absence in @absences { @is_absent(absence, graph, path, repeats) }
+}
+
+// No path of the graph between the same two nodes is forbidden, unless it's let off.
+pub spec fn Rule.is_absent(
+  self,
+  absence: Absence,
+  graph: Graph,
+  path: LinkPath,
+  repeats: [Size],
+) -> Bool {
+  every rival: LinkPath {
+    if rival.is_in(graph)
+        and rival.start() == path.start()
+        and rival.end() == path.end()
+        and @forbids(absence, repeats, graph, rival) {
+      absence.spares_own_path and rival == path
+    }
+  }
+}
+
+// The rival fits the absence's pattern, with the rule's counts wherever it uses them.
+pub spec fn Rule.forbids(
+  self,
+  absence: Absence,
+  repeats: [Size],
+  graph: Graph,
+  rival: LinkPath,
+) -> Bool {
+  any others: List<Size> {
+    absence.pattern.describes(graph, rival, others)
+      and @pattern.agrees(repeats, absence.pattern, others)
+  }
+}
+
 // Returns an absence's pattern, for a path that fits the rule with these repeats.
 pub fn Rule.forbidden(self, absence: Absence, repeats: [Size]) -> Pattern {
-  absence.pattern.with_counts(@pattern.counts(repeats))
-    else panic("a count has the same bounds wherever it's used")
+  claim every graph: Graph {
+    every rival: LinkPath {
+      if @pattern.is_allowed(repeats) {
+        @forbids(absence, repeats, graph, rival)
+          == any others: List<Size> { result.describes(graph, rival, others) }
+      }
+    }
+  }
+
+  counts = @pattern.counts(repeats)
+  fixed =
+    absence.pattern.with_counts(counts) else panic("a count has the same bounds wherever it's used")
+  prove every graph: Graph {
+    every rival: LinkPath {
+      every others: List<Size> {
+        if @pattern.is_allowed(repeats) {
+          fixed.describes(graph, rival, others)
+            == (absence.pattern.describes(graph, rival, others)
+              and @pattern.agrees(repeats, absence.pattern, others))
+        }
+      }
+    }
+  } by {
+    fixing_keeps_paths(absence.pattern, fixed, counts, graph, rival, others)
+  }
+
+  fixed
 }
 
 // A mistake in a table's text. Lines and columns count from 1.
