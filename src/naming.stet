@@ -1,5 +1,7 @@
 // A table of ranked rules, and the questions that it answers about a graph.
 
+part naming_proofs
+
 import ./graph { Graph, NodeNumber }
 import ./link_path { LinkPath }
 import ./matcher { Matcher, Relation }
@@ -27,12 +29,54 @@ pub fn Table.parse(text: Str) -> Table fails TableError {
   Table { rules: ranked(parse_rules(text)) }
 }
 
+// The position of the first rule that applies to a path, or the number of rules if none does.
+spec fn Table.rank(self, graph: Graph, path: LinkPath) -> Int {
+  opaque
+
+  claim 0 <= result <= @rules.size
+  claim result == @rules.size or @rules[result].applies(graph, path)
+  claim every better in 0..result { not @rules[better].applies(graph, path) }
+
+  @rules.find_where(rule => rule.applies(graph, path)) else @rules.size
+}
+
+spec fn Table.has_term(self, graph: Graph, path: LinkPath) -> Bool {
+  @rank(graph, path) < @rules.size
+}
+
+// The relation is by the first rule that applies to its path, so no better term is hidden.
+spec fn Table.gives(self, graph: Graph, relation: Relation) -> Bool {
+  @has_term(graph, relation.path) and relation.is_by(@rules[@rank(graph, relation.path)], graph)
+}
+
+spec fn joins(path: LinkPath, from: Str, to: Str) -> Bool {
+  path.start() == from and path.end() == to
+}
+
 // Says what `to` is to `from`, or returns none if no rule fits. It's the first of `between`, but
 // is found without listing the other paths.
 pub fn Table.best(self, graph: Graph, from: Str, to: Str) -> Relation? fails QueryError {
+  claim succeeds == (graph.number_of(from) is not none and graph.number_of(to) is not none)
+  claim if succeeds and result is some(relation) {
+    @gives(graph, relation) and joins(relation.path, from, to)
+  }
+
+  // It's only none if no path has a term, and no path has a term of a better rank.
+  claim if succeeds {
+    every path: LinkPath {
+      if joins(path, from, to) and @has_term(graph, path) {
+        result is some(relation) and @rank(graph, relation.path) <= @rank(graph, path)
+      }
+    }
+  }
+
   var matcher = Matcher(graph, find_node(graph, from))
   end = find_node(graph, to)
-  for rule in @rules {
+  for at, rule in @rules {
+    invariant every path: LinkPath {
+      if joins(path, from, to) { @rank(graph, path) >= at }
+    }
+
     if matcher.first(rule, end) is some(relation) { return relation }
   }
 
@@ -42,9 +86,49 @@ pub fn Table.best(self, graph: Graph, from: Str, to: Str) -> Relation? fails Que
 // Returns all that `to` is to `from`, with one relation for each path that has a term. They're in
 // order of rank, and then shortest first.
 pub fn Table.between(self, graph: Graph, from: Str, to: Str) -> List<Relation> fails QueryError {
-  var matcher = Matcher(graph, find_node(graph, from))
+  claim succeeds == (graph.number_of(from) is not none and graph.number_of(to) is not none)
+  claim if succeeds {
+    every relation in result { @gives(graph, relation) and joins(relation.path, from, to) }
+  }
+
+  // No path that has a term is lost.
+  claim if succeeds {
+    every path: LinkPath {
+      if joins(path, from, to) and @has_term(graph, path) {
+        any relation in result { relation.path == path }
+      }
+    }
+  }
+
+  // No path has two terms, and the better ranks come first.
+  claim if succeeds {
+    every later in 0..result.size {
+      every earlier in 0..later {
+        result[earlier].path != result[later].path
+          and @rank(graph, result[earlier].path) <= @rank(graph, result[later].path)
+      }
+    }
+  }
+
+  var matcher = Matcher(graph, find_node(graph, from)), found = List<Relation>()
   end = find_node(graph, to)
-  unhidden(@rules.flat_map(rule => matcher.all(rule, end)))
+  spec var ranks: [Int] = []
+  for at, rule in @rules {
+    invariant @are_all_ranked(graph, from, to, found, ranks, at)
+
+    more = matcher.all(rule, end)
+    proof one_more_rank(self, graph, from, to, found, ranks, at, more)
+    spec ranks += more.map(_ => Int(at))
+    found.append(more)
+  }
+
+  proof first_terms_are_best(self, graph, from, to, found, ranks)
+  unhidden(found)
+}
+
+// Where a path first comes among the relations.
+spec fn first_at(found: [Relation], path: LinkPath) -> Int {
+  found.find_where(relation => relation.path == path) else found.size
 }
 
 // A relation hides the later ones that have the same path.
@@ -69,8 +153,21 @@ fn unhidden(found: [Relation]) -> List<Relation> {
     any relation in found { identical(kept, relation) }
   }
 
+  // Those that are kept stay in the order that they had.
+  claim every kept in result { identical(found.get(first_at(found, kept.path)), some(kept)) }
+  claim every later in 0..result.size {
+    every earlier in 0..later {
+      first_at(found, result[earlier].path) < first_at(found, result[later].path)
+    }
+  }
+
   var named = Set<LinkPath>(), kept = List<Relation>()
-  for relation in found {
+  for at, relation in found {
+    invariant every path: LinkPath { named.has(path) == (first_at(found, path) < at) }
+    invariant every done in kept {
+      first_at(found, done.path) < at and identical(found[first_at(found, done.path)], done)
+    }
+
     if named.has(relation.path) { continue }
     named.add(relation.path)
     kept.push(relation)

@@ -1,0 +1,73 @@
+// The lemmas behind the claims on a table's queries.
+
+part of naming
+
+// These are the relations by the first `count` rules, in order, and `ranks` has each one's rule.
+spec fn Table.are_all_ranked(
+  self,
+  graph: Graph,
+  from: Str,
+  to: Str,
+  found: [Relation],
+  ranks: [Int],
+  count: Int,
+) -> Bool {
+  ranks.size == found.size
+    and count <= @rules.size
+    and (every at, relation in found {
+      0 <= ranks[at] < count
+        and relation.is_by(@rules[ranks[at]], graph)
+        and joins(relation.path, from, to)
+    })
+    and (every later in 0..ranks.size {
+      every earlier in 0..later { ranks[earlier] <= ranks[later] }
+    })
+    and every path: LinkPath {
+      if joins(path, from, to) and @rank(graph, path) < count {
+        any at, relation in found { relation.path == path and ranks[at] == @rank(graph, path) }
+      }
+    }
+}
+
+proof fn one_more_rank(
+  terms: Table,
+  graph: Graph,
+  from: Str,
+  to: Str,
+  found: [Relation],
+  ranks: [Int],
+  count: Int,
+  more: [Relation],
+) {
+  require terms.are_all_ranked(graph, from, to, found, ranks, count), 0 <= count < terms.rules.size
+  require every relation in more {
+    relation.is_by(terms.rules[count], graph) and joins(relation.path, from, to)
+  }
+
+  require every path: LinkPath {
+    if joins(path, from, to) and terms.rules[count].applies(graph, path) {
+      any relation in more { relation.path == path }
+    }
+  }
+
+  claim terms.are_all_ranked(graph, from, to, found + more, ranks + more.map(_ => count), count + 1)
+}
+
+proof fn first_terms_are_best(
+  terms: Table,
+  graph: Graph,
+  from: Str,
+  to: Str,
+  found: [Relation],
+  ranks: [Int],
+) {
+  require terms.are_all_ranked(graph, from, to, found, ranks, terms.rules.size)
+
+  claim every at, relation in found {
+    if is_first_for_path(found, at) { ranks[at] == terms.rank(graph, relation.path) }
+  }
+}
+
+spec fn is_first_for_path(found: [Relation], at: Int) -> Bool {
+  0 <= at < found.size and every earlier in 0..at { found[earlier].path != found[at].path }
+}
