@@ -5,6 +5,7 @@ part naming_proofs
 import ./graph { Graph, NodeNumber }
 import ./link_path { LinkPath }
 import ./matcher { Matcher, Relation }
+import ./pattern { fixing_keeps_paths }
 import ./rule { Rule, TableError, parse_rules }
 import ./specificity { ranked }
 
@@ -188,31 +189,175 @@ pub fn Table.bearers(
   name: Str,
   counts: [(Text, Size)] = [],
 ) -> List<Relation> fails QueryError {
-  var matcher = Matcher(graph, find_node(graph, from)), found = Map<Text, Relation>()
-  for rule in @rules_for(name, Map.of_pairs(counts)) {
-    for path in matcher.first_paths(rule) {
-      if not found.has(path.end()) { found[path.end()] = @name_path(edit matcher, path) }
+  spec asked = Map.of_pairs(counts)
+
+  claim succeeds
+    == (graph.number_of(from) is not none
+      and any rule in @rules { is_asked_for(rule, name, asked) })
+  claim if succeeds {
+    every relation in result {
+      @gives(graph, relation)
+        and relation.path.start() == from
+        and @shows(graph, relation.path, name, asked)
     }
+  }
+
+  // Nobody is left out, and nobody is listed twice.
+  claim if succeeds {
+    every path: LinkPath {
+      if path.start() == from and @shows(graph, path, name, asked) {
+        any relation in result { relation.path.end() == path.end() }
+      }
+    }
+  }
+
+  claim if succeeds {
+    every later in 0..result.size {
+      every earlier in 0..later { result[earlier].path.end() < result[later].path.end() }
+    }
+  }
+
+  var matcher = Matcher(graph, find_node(graph, from)), found = Map<Text, Relation>()
+  rules = @rules_for(name, Map.of_pairs(counts))
+  for at, rule in rules {
+    invariant every id, relation in found {
+      relation.path.end() == id
+        and @gives(graph, relation)
+        and relation.path.start() == from
+        and @shows(graph, relation.path, name, asked)
+    }
+
+    invariant every done in rules[..at] {
+      every path: LinkPath {
+        if path.start() == from and done.applies(graph, path) { found.has(path.end()) }
+      }
+    }
+
+    @add_bearers(edit found, edit matcher, rule)
+  }
+
+  in_order_of_ends(found)
+}
+
+fn in_order_of_ends(found: Map<Text, Relation>) -> List<Relation> {
+  proved require every id, relation in found { relation.path.end() == id }
+
+  claim every relation in result { identical(found.get(relation.path.end()), some(relation)) }
+  claim every id, _ in found {
+    any relation in result { relation.path.end() == id }
+  }
+
+  claim every later in 0..result.size {
+    every earlier in 0..later { result[earlier].path.end() < result[later].path.end() }
   }
 
   found.values().sorted_by(relation => relation.path.end())
 }
 
+// Adds those whom a rule reaches, unless they're there already.
+fn Table.add_bearers(self, edit found: Map<Text, Relation>, edit matcher: Matcher, rule: Rule) {
+  claim identical(matcher.graph, old matcher.graph) and matcher.start == old matcher.start
+  claim every id, _ in old found { found.has(id) }
+  claim every id, relation in found {
+    identical((old found).get(id), some(relation))
+      or (relation.path.end() == id
+        and @gives(matcher.graph, relation)
+        and rule.applies(matcher.graph, relation.path)
+        and matcher.graph.number_of(relation.path.start()) == matcher.start)
+  }
+
+  claim every path: LinkPath {
+    if rule.applies(matcher.graph, path)
+        and matcher.graph.number_of(path.start()) == matcher.start {
+      found.has(path.end())
+    }
+  }
+
+  for path in matcher.first_paths(rule) {
+    if not found.has(path.end()) { found[path.end()] = @name_path(edit matcher, path) }
+  }
+}
+
+// The path shows that its end is its start's `name`, with these counts, whatever term it's given.
+spec fn Table.shows(
+  self,
+  graph: Graph,
+  path: LinkPath,
+  name: Str,
+  counts: Map<Text, Size>,
+) -> Bool {
+  any rule in @rules {
+    is_asked_for(rule, name, counts) and applies_with_counts(rule, graph, path, counts)
+  }
+}
+
+spec fn applies_with_counts(
+  rule: Rule,
+  graph: Graph,
+  path: LinkPath,
+  counts: Map<Text, Size>,
+) -> Bool {
+  any repeats: List<Size> {
+    rule.applies_with(graph, path, repeats) and rule.pattern.keeps_counts(repeats, counts)
+  }
+}
+
+spec fn is_asked_for(rule: Rule, name: Str, counts: Map<Text, Size>) -> Bool {
+  rule.name == name and every count_name, _ in counts {
+    any segment in rule.pattern.segments { segment.name == count_name }
+  }
+}
+
 // Returns the rules that have this name and these counts, with the counts fixed.
 fn Table.rules_for(self, name: Str, counts: Map<Text, Size>) -> List<Rule> {
+  claim succeeds == any rule in @rules { is_asked_for(rule, name, counts) }
+  claim if succeeds {
+    every graph: Graph {
+      every path: LinkPath {
+        @shows(graph, path, name, counts) == any rule in result { rule.applies(graph, path) }
+      }
+    }
+  }
+
   var rules = @rules.filter(rule => rule.name == name)
   if rules.is_empty() { fail QueryError.unknown_relation(name) }
 
   rules.retain(rule => counts.all((count_name, _) => rule.pattern.has_count(count_name)))
   if rules.is_empty() { fail QueryError.unknown_counts(counts.keys()) }
 
-  rules.filter_map(rule => rule.pattern.with_counts(counts)
-    .map(pattern => Rule { ..rule, pattern }))
+  rules.filter_map(rule => with_counts(rule, counts))
+}
+
+fn with_counts(rule: Rule, counts: Map<Text, Size>) -> Rule? {
+  claim every graph: Graph {
+    every path: LinkPath {
+      (result is some(fixed) and fixed.applies(graph, path))
+        == applies_with_counts(rule, graph, path, counts)
+    }
+  }
+
+  fixed = Rule { ..rule, pattern: try rule.pattern.with_counts(counts) }
+  prove every graph: Graph {
+    every path: LinkPath {
+      every repeats: List<Size> {
+        fixed.applies_with(graph, path, repeats)
+          == (rule.applies_with(graph, path, repeats)
+            and rule.pattern.keeps_counts(repeats, counts))
+      }
+    }
+  } by {
+    fixing_keeps_paths(rule.pattern, fixed.pattern, counts, graph, path, repeats)
+  }
+
+  fixed
 }
 
 fn Table.name_path(self, edit matcher: Matcher, path: LinkPath) -> Relation {
   proved require path.is_in(matcher.graph)
     and matcher.graph.number_of(path.start()) == matcher.start
+
+  claim identical(matcher.graph, old matcher.graph) and matcher.start == old matcher.start
+  claim result.path == path and @gives(matcher.graph, result)
 
   for rule in @rules {
     if matcher.along(rule, path) is some(relation) { return relation }
