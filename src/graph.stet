@@ -99,7 +99,18 @@ pub fn Graph.new(links: [Link], nodes: [Node] = [], mutual: [Text] = []) -> Grap
 
   claim succeeds == nodes.all_distinct(node => node.id)
 
+  // A node exists just if a link or the list of nodes names it.
+  claim if succeeds {
+    every id: Text {
+      result.numbers.has(id) == (result.attributes.has(id) or is_linked(links, id))
+    }
+  }
+
   indexed(in_order(links), attributes_by_id(nodes), Set.of(mutual))
+}
+
+spec fn is_linked(links: [Link], id: Str) -> Bool {
+  any link in links { link.from == id or link.to == id }
 }
 
 fn attributes_by_id(nodes: [Node]) -> Map<Text, Map<Text, Value>> {
@@ -157,12 +168,18 @@ fn indexed(
   take mutual_kinds: Set<Text>,
 ) -> Graph {
   claim every link: Link { result.links.has(link) == links.has(link) }
+  claim every id: Text {
+    result.numbers.has(id) == (result.attributes.has(id) or is_linked(links, id))
+  }
+
   claim identical(result.attributes, old attributes)
   claim identical(result.mutual_kinds, old mutual_kinds)
 
   var mentioned = Set.of(attributes.keys())
   for at, link in links {
-    invariant every done in links[..at] { mentioned.has(done.from) and mentioned.has(done.to) }
+    invariant every id: Text {
+      mentioned.has(id) == (attributes.has(id) or is_linked(links[..at], id))
+    }
 
     mentioned.add(link.from)
     mentioned.add(link.to)

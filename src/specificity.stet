@@ -16,6 +16,9 @@ import ./sketch { Budget, Fact, Sketch }
 const budget_steps = 400_000
 
 pub fn ranked(take rules: List<Rule>) -> List<Rule> {
+  // No rule is lost, repeated or changed.
+  claim is_permutation(result, old rules)
+
   var ordered = List<Rule>()
   for rule in take rules {
     ordered.insert(ordered.find_where(earlier => narrows(rule, earlier)) else ordered.size, rule)
