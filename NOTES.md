@@ -24,4 +24,4 @@
 - A path that rules a term out also has to visit no node twice.
 - If a path fits a rule with several counts, the earlier repeats take as many steps as they can without breaking an `unless`.
 - Paths of the same rank and length are compared a link at a time from the far end: by the id of the node that the link is followed from, then by its kind, and then forward before backward.
-- `bearers` gives a node's first path by the best rule of that name that reaches it, with the term and counts that `between` gives that path. So those may not be the counts that were asked for. Rules that lack a count that's asked for are left out.
+- `bearers` gives a node's first path by the best rule of that name that reaches it, with the term and counts that `between` gives that path. So those may not be the counts that were asked for. Rules that lack a count that's asked for are left out. If a count is asked for twice, the last value is used.

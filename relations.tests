@@ -196,6 +196,20 @@ test "a list of a relation or a count that the table doesn't have is refused" {
   ]) fails QueryError.unknown_counts(["down"])
 }
 
+test "a refusal says what it's about" {
+  expect "{QueryError.unknown_node("zed")}" == `the graph has no node "zed"`
+  expect "{QueryError.unknown_relation("aunt")}" == `the table has no relation "aunt"`
+  expect "{QueryError.unknown_counts(["up", "down"])}"
+    == "none of the relation's rules counts up and down"
+  expect "{DuplicateNode { id: "ann" }}" == `the node "ann" is given twice`
+}
+
+test "of a count that's asked for twice, the last is used" {
+  terms = Table.parse(`kin = x{n: 1..2}`)
+  expect terms.bearers(Graph(links("a x b, b x c")), "a", "kin", [("n", 1), ("n", 2)]).map(summary)
+    == ["kin: a b c"]
+}
+
 test "a specific term hides a general one that's above it in the table" {
   rules = "parent = parent\nfather = parent[sex = \"male\"]"
   expect between(rules, household(), "ann", "dad") == ["father: ann dad"]

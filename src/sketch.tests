@@ -23,6 +23,7 @@ test "a test covers one that implies it, and not the other way round" {
   (narrow, wide) = each(
     (`x[age > 60]`, `x[age > 18]`),
     (`x[age > 60]`, `x[age != "old"]`),
+    (`x[age < -9223372036854775806]`, `x[age < 0]`),
     (`x[title = "duke"]`, `x[has title]`),
     (`x[title < "b"]`, `x[title <= "b"]`),
     (`x[age >= 3, age <= 4, age != 3]`, `x[age >= 4]`),
@@ -40,6 +41,7 @@ test "a test doesn't cover one that only nearly implies it" {
     (`x[age > 60]`, `x[height > 18]`),
     (`x[age > 60] x`, `x x[age > 18]`),
     (`x[age != 3]`, `x[age >= -9223372036854775808]`),
+    (`x[age < -9223372036854775807]`, `x[has title]`),
     (`x[title > "a"]`, `x[title >= "aa"]`),
     (`[age > 5] x[age > start.age]`, `x[age > 7]`),
     (`x`, `x[has link x]`),

@@ -53,6 +53,8 @@ test "a rule narrows another by what it means, however it's written" {
     (`x[has a] unless another y`, `x unless y`),
     (`x[has a]`, `x unless y[no a]`),
     (`[no link y] x`, `x unless y z`),
+    (`x[a = 1] y unless another x[no a] y`, `x y unless x[no a] y`),
+    (`x{2}[has a] unless y{1..1000000}`, `x x unless y{1..1000000}`),
     (`x[has a] unless x{2..5}`, `x unless another x{1..5}`),
   )
   expect overtakes(specific, general) and not overtakes(general, specific)
@@ -81,10 +83,23 @@ test "a rule stays where it is if it fits a path that the earlier one doesn't" {
     (`x x{n: 1..2} unless y{n}`, `x{n: 1..3} unless y{n}`),
     (`x[age > 60]`, `x[age > 18, age < 99]`),
     (`x[has a]{1..1000001}`, `x{1..1000000}`),
+    (`[has a] x`, `[has a]`),
+    (`x[has a] x`, `x x unless y[no a]`),
+    (`x[has a]`, `x unless y[no a] y`),
+    (`x{n: 1..3} unless y{n}`, `x{1..3} unless y{n: 1..3}`),
+    (`x x{0..2} z{n: 1..3} unless y{n}`, `x{n: 1..3} z{1..3} unless y{n}`),
     // If x is mutual, the path is itself a ^x.
     (`x[has a] unless another ^x`, `x unless ^x`),
   )
   expect not overtakes(later, earlier)
+
+  [general, specific] = parse_rules("a = {earlier}\nb = {later}") else panic("there are two rules")
+  expect not lines_up(specific, general)
+}
+
+test "a rule stays where it is if its tests would take too long to compare" {
+  tests = List.filled_by(30, at => "a{at} < start.a{at + 1}")
+  expect not overtakes("x[{tests.join(", ")}]", `x[has b]`)
 }
 
 test "of two spellings of one rule, the first stays first" {
@@ -96,6 +111,7 @@ test "of two spellings of one rule, the first stays first" {
     (`x unless y`, `x unless another y`),
     (`x[age > 2]`, `x[age >= 3, has age]`),
     (`x{1..1000000}`, `x x{0..999999}`),
+    (`x|y{1..1000000}`, `y|x|x{1..1000000}`),
   )
   expect not overtakes(one, other) and not overtakes(other, one)
 }
