@@ -99,7 +99,7 @@ test "a rule stays where it is if it fits a path that the earlier one doesn't" {
 
 test "a rule stays where it is if its tests would take too long to compare" {
   tests = List.filled_by(30, at => "a{at} < start.a{at + 1}")
-  expect not overtakes("x[{tests.join(", ")}]", `x[has b]`)
+  expect not overtakes("x[{tests.join(", ")}]", `x|y[has b]`)
 }
 
 test "of two spellings of one rule, the first stays first" {
