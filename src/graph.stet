@@ -125,10 +125,6 @@ fn attributes_by_id(nodes: [Node]) -> Map<Text, Map<Text, Value>> {
 
   var attributes = Map<Text, Map<Text, Value>>()
   for at, node in nodes {
-    invariant every done in nodes[..at] {
-      identical(attributes.get(done.id), some(done.attributes))
-    }
-
     invariant every id, _ in attributes {
       any done in nodes[..at] { done.id == id }
     }

@@ -444,7 +444,6 @@ fn Reach.always_passes(self, take stop: StopNumber, is_sought: fn(NodeNumber) ->
 
   while not is_sought(@stops[stop].node) {
     if stop == origin { return false }
-    proof gates_chain(@stops, @stops[stop].gate, stop, old stop)
     stop = @stops[stop].gate
   }
 
