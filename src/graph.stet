@@ -273,17 +273,26 @@ fn drop_repeats(edit by_node: Map<NodeNumber, List<NodeNumber>>) {
   }
 }
 
-internal fn Graph.number_of(self, id: Str) -> NodeNumber? { @numbers.get(id) }
+internal fn Graph.number_of(self, id: Str) -> NodeNumber? {
+  claim result == @ids.find_where(other => other == id)
+
+  @numbers.get(id)
+}
 
 internal fn Graph.id_of(self, node: NodeNumber) -> Str { @ids[node] }
 
 internal fn Graph.attribute(self, id: Str, name: Str) -> read Value? {
+  claim if @attributes.get(id) is some(own) { result == own.get(name) } else { result is none }
+
   (try @attributes.get(id)).get(name)
 }
 
 // A mutual link has no direction, so it's always said to be followed forward. That leaves each
 // path with only one spelling.
 internal fn Graph.canonical(self, move: Move) -> Move {
+  claim result.kind == move.kind
+  claim result.is_backward == (move.is_backward and not @mutual_kinds.has(move.kind))
+
   if @mutual_kinds.has(move.kind) { Move { kind: move.kind } } else { move }
 }
 

@@ -18,9 +18,17 @@ LinkPath is Shown {
   }
 }
 
-pub fn LinkPath.start(self) -> Str { @nodes[0] }
+pub fn LinkPath.start(self) -> Str {
+  claim @nodes.first() == result
 
-pub fn LinkPath.end(self) -> Str { @nodes[@moves.size] }
+  @nodes[0]
+}
+
+pub fn LinkPath.end(self) -> Str {
+  claim @nodes.last() == result
+
+  @nodes[@moves.size]
+}
 
 // Each move follows one of the graph's links, and no node is visited twice.
 internal spec fn LinkPath.is_in(self, graph: Graph) -> Bool {

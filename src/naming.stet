@@ -347,6 +347,7 @@ fn with_counts(rule: Rule, counts: Map<Text, Size>) -> Rule? {
     }
   } by {
     fixing_keeps_paths(rule.pattern, fixed.pattern, counts, graph, path, repeats)
+    fixing_keeps_absences(rule, fixed, counts, graph, path, repeats)
   }
 
   fixed

@@ -71,3 +71,27 @@ proof fn first_terms_are_best(
 spec fn is_first_for_path(found: [Relation], at: Int) -> Bool {
   0 <= at < found.size and every earlier in 0..at { found[earlier].path != found[at].path }
 }
+
+// An absence only sees the names of a rule's counts, and not their bounds.
+proof fn fixing_keeps_absences(
+  rule: Rule,
+  fixed: Rule,
+  counts: Map<Text, Size>,
+  graph: Graph,
+  path: LinkPath,
+  repeats: [Size],
+) {
+  require rule.pattern.is_fixed_as(fixed.pattern, counts)
+
+  claim every absence in rule.absences {
+    fixed.is_absent(absence, graph, path, repeats) == rule.is_absent(absence, graph, path, repeats)
+  }
+
+  // This step keeps the search for the proof short.
+  prove every absence in rule.absences {
+    every others: List<Size> {
+      fixed.pattern.agrees(repeats, absence.pattern, others)
+        == rule.pattern.agrees(repeats, absence.pattern, others)
+    }
+  }
+}
