@@ -72,7 +72,7 @@ Each line is `name = pattern` or `name "wording" = pattern`, and several lines m
 - **Rank** is the order of the lines, and a path gets the term of the first rule that fits it. But a rule that narrows an earlier one is ranked just ahead of it. It does so if the earlier rule fits every path that it fits, in any graph, and some others too. So "father" hides "parent" in either order, and `age > 60` hides `age > 18`, however they're written. In these cases a narrower rule may be missed, so put it first:
   - It's only narrower because a kind of link is mutual, which a table doesn't know. So write a mutual kind without `^`.
   - The bounds are too large to try every count, and the two rules aren't written step for step alike. Two repeats of `{1..20}` are small enough.
-  - The earlier rule has an `unless`, and which of its counts apply depends on the graph.
+  - The earlier rule has an `unless`, which the later one avoids only in a roundabout way. Having an `unless` that's as wide is seen, and so is testing the path's first or last node. It isn't seen that `x` avoids `unless [no link x] y`.
 
 ## Speed
 
@@ -80,19 +80,29 @@ A query's time and memory grow with the links that its patterns can reach from `
 
 bench/main.stet times graphs of a million links. On one machine, building one took under a second, the best term for two people by the demo's table took 70 ms, and listing a million reports took 4 s.
 
+`Table.parse` compares each rule with the earlier ones, so read a table once and keep it. The demo's table takes under a millisecond, 1,000 similar rules take about a second, and a pair of rules with huge bounds can take 20 ms.
+
 ## What's proved and what's tested
 
-Proved, for calls that return:
-- The same links, in any order and with any repeats, build an identical graph. So their order can't change an answer.
-- The graph's record of links has just those that you gave it.
-- Of the relations that were found, `between` keeps the first for each path and drops the others. No path has two terms, and no path that was found is lost. Finding and ranking them is only tested.
+A rule *applies* to a path if the path follows your links, visits no node twice and fits the rule's pattern, and no path between the same two nodes breaks an `unless`. The claims spell that out, down to what each test on a node means. Start from `Table.best` in src/naming.stet to read them.
+
+Proved, for any graph and any ranked rules, for calls that return:
+- A graph has just the links, nodes, attributes and mutual kinds that you gave it, and is only refused for a node that's given twice. The same links, in any order and with any repeats, build an identical graph, so their order can't change an answer.
+- No query gives a term when a pattern that must be absent is there.
+- Each relation from `best`, `between` or `bearers` has the name and counts of the best-ranked rule that applies to its path.
+- `between` has one relation for each path that any rule applies to, with the better ranks first.
+- `best` returns none only if no rule applies to any path between the nodes, and no path has a term of a better rank than the one that it returns.
+- `bearers` lists just those who are reached by a path that a rule of that name applies to, with the counts that were asked for. It lists each once, in order of their ids.
+- A query is only refused for a node, a relation or counts that don't exist.
+- Ranking loses no rule, and changes none.
 
 Checked on every call, with a panic if it were ever false:
-- Each relation's path follows recorded links and visits no node twice. That check is proved to mean what it says, given the lookup of one link.
-- The path fits its rule's pattern, with its counts. That check is only tested.
+- Each path that the search finds, whether it supports a term or rules one out, joins the two nodes, follows your links, visits no node twice and fits its pattern with its counts. The check is proved to mean that, and the proofs above rely on it. That the search misses no path is proved outright.
 
 Only tested, against a brute-force model on thousands of small graphs and tables:
-- Every path between the two nodes is found, patterns that must be absent are, `best` is the first of `between`, and `bearers` lists the right nodes.
+- No query panics.
+- The order of paths that have the same rank, which of them `best` and `bearers` give, and which counts a path gets if it fits in several ways.
 - A rule is only ranked ahead of an earlier one that fits all of its paths.
+- A rule that narrows an earlier one is ranked ahead of it. For this the model ranks rules by itself, on every world that they could tell apart. Those rules have up to four links, and either tests on one attribute, tests on links, or `unless`. Other mixes are tested by examples, and Rank above says what can be missed.
 
-Reading tables, wording terms and noticing that a rule narrows another are tested by examples.
+Reading tables and wording terms are tested by examples. The model's tables are read from text too.
