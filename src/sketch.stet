@@ -33,7 +33,7 @@ pub fn Sketch.is_possible(self, edit budget: Budget) -> Bool {
   true
 }
 
-// Whether each of its paths, in any graph, is also one of the covers'. They have its length.
+// Whether each of its paths, in any graph, is also one of the covers'.
 pub fn Sketch.is_covered_by(self, covers: [Sketch], edit budget: Budget) -> Bool {
   // Each piece is a part of the sketch that's outside so many of the covers.
   var pieces: List<(Sketch, Size)> = [(self, 0)]
@@ -48,6 +48,8 @@ pub fn Sketch.is_covered_by(self, covers: [Sketch], edit budget: Budget) -> Bool
 
 // Returns the paths that aren't the cover's, divided by the first way in which they aren't.
 fn Sketch.outside(self, cover: Sketch, edit budget: Budget) -> List<Sketch> {
+  if cover.moves.size != @moves.size { return [self] }
+
   var inside = copy self, parts = List<Sketch>()
   for at, allowed in cover.moves {
     if @moves[at].all(move => allowed.has(move)) { continue }

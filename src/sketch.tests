@@ -79,6 +79,10 @@ test "several sketches can cover what none does alone" {
   expect not is_covered(`x[has age]`, [`x[age > 5]`, `x[age < 6]`])
 }
 
+test "a sketch of another length covers nothing" {
+  expect not is_covered(`[a > 1]`, [`x[a > 0]`]) and not is_covered(`x x`, [`x`])
+}
+
 test "a question that would take too long is given up" {
   tests = List.filled_by(30, at => "a{at} < start.a{at + 1}")
   expect is_covered("[{tests.join(", ")}] x", []) fails OverBudget {}
