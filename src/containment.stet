@@ -38,15 +38,15 @@ fn Reading.rules_out(self, absence: Absence, edit budget: Budget) -> Bool {
 
   (shortest, longest) = length_bounds(absence.pattern)
   for length in shortest..=longest {
-    for rival in sketches(absence.pattern, length, edit budget) {
-      if @as_another(rival) is some(another)
-          and not another.is_covered_by(@ruled_out(length, true, edit budget), edit budget) {
-        return false
-      }
-
+    for rival in take sketches(absence.pattern, length, edit budget) {
       if not absence.spares_own_path
           and @as_own(rival) is some(own)
           and not own.is_covered_by(@ruled_out(length, false, edit budget), edit budget) {
+        return false
+      }
+
+      if @as_another(rival) is some(another)
+          and not another.is_covered_by(@ruled_out(length, true, edit budget), edit budget) {
         return false
       }
     }
@@ -64,14 +64,14 @@ fn Reading.ruled_out(self, length: Size, is_another: Bool, edit budget: Budget) 
 
 // Returns a rival's paths that may be the supporting one. Directions don't count, since a kind of
 // link may be mutual.
-fn Reading.as_own(self, take rival: Sketch) -> Sketch? {
+fn Reading.as_own(self, rival: Sketch) -> Sketch? {
   if rival.moves.size != @sketch.moves.size { return none }
-  for at, edit moves in rival.moves {
+  var both = Sketch { moves: rival.moves, facts: rival.facts + @sketch.facts }
+  for at, edit moves in both.moves {
     moves.retain(move => @sketch.moves[at].any(own => own.kind == move.kind))
   }
 
-  rival.facts += @sketch.facts
-  rival
+  both
 }
 
 // Returns a rival's paths that may be there beside the supporting one, between the same two nodes.
