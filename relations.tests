@@ -1,4 +1,4 @@
-import ./src/helpers { lattice, links }
+import ./src/helpers { lattice, links, pipeline }
 
 fn summary(relation: Relation) -> Text { "{relation.term}: {relation.path.nodes.join(" ")}" }
 
@@ -108,6 +108,18 @@ test "a node that isn't in the graph is refused" {
 test "the best of 2^59 paths is found without listing them" {
   found = Table.parse(`source = from{hops: 1..99}`).best(Graph(lattice(60)), "a0", "b60")
   expect found?.counts.get("hops") == 60
+}
+
+test "a source that's read both directly and through a view doesn't make a query hang" {
+  readers = links("report from t0, report from view, view from t0, chart from t0")
+  known = Graph(pipeline(40) + readers)
+  rules = "kin = from\{1..20} ^from\{1..20}"
+  expect between(rules, known, "report", "chart")
+    == ["kin: report t0 chart", "kin: report view t0 chart"]
+  expect between("kin = from\{3..20} ^from\{1..20}", known, "report", "chart") == []
+
+  // These are the chart, the view, and t1 to t39.
+  expect Table.parse(rules).bearers(known, "report", "kin").size == 41
 }
 
 test "a term isn't given if a pattern that must be absent is there" {

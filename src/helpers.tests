@@ -20,3 +20,14 @@ pub fn lattice(levels: Size) -> List<Link> {
 
   found
 }
+
+// The tables t0, t1 and so on each have a "from" link to the next three. So there are exponentially
+// many paths from "t0", and they reach each table by many different numbers of links.
+pub fn pipeline(tables: Size) -> List<Link> {
+  var found = List<Link>()
+  for at in 0..tables {
+    for ahead in 1..=3 { found.push(Link("t{at}", "from", "t{at + ahead}")) }
+  }
+
+  found
+}
