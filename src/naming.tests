@@ -1,4 +1,6 @@
 import random
+import ./graph { Link }
+import ./helpers { pipeline }
 import ./model { Counts, Row, Walk, World }
 import ./samples { draw_row, draw_world, graph_of, row_text }
 import ./universe { Universe, in_rank }
@@ -153,4 +155,34 @@ test "shuffling or repeating the links changes no answer" {
     name = trial.rows[0].name
     expect terms.bearers(shuffled, "0", name) == terms.bearers(trial.graph, "0", name)
   }
+}
+
+test "a region that's joined on at one node changes no answer, and doesn't make a query hang" {
+  terms = Table.parse(
+    each(
+      `kin = x|y|m|from{1..30} ^x|^y|^from{1..30}`,
+      `kin = x|^x|y|^y|m|from|^from{n: 2..40}`,
+      `kin = x|m{1..3} unless another x|y|from{0..30} m{0..1} ^x|^from{2..30}`,
+    )
+  )
+  var compared = 0
+  for seed in 0..60 {
+    var rng = random.new(u64(seed))
+    world = draw_world(edit rng)
+    links = world.edges.map(edge => Link("{edge.from}", edge.kind, "{edge.to}"))
+    nodes = Set.of(links.flat_map(link => [link.from, link.to])).keys()
+
+    // A path that went in could only come out by the same node, so none does.
+    joint = Link(nodes[rng.below(nodes.size)], "from", "t0")
+    small = Graph(links, mutual: ["m"])
+    large = Graph(links + [joint] + pipeline(40), mutual: ["m"])
+    for to in nodes {
+      found = terms.between(small, nodes[0], to)
+      expect terms.between(large, nodes[0], to) == found
+      expect terms.best(large, nodes[0], to) == found.first()
+      compared += found.size
+    }
+  }
+
+  expect compared > 30
 }
