@@ -13,6 +13,7 @@ part search_proofs
 import ./condition { Condition, all_hold, passes_all }
 import ./graph { Graph, Move, NodeNumber }
 import ./link_path { LinkPath }
+import ./node_lists { ListNumber, NodeLists, empty_list }
 import ./pattern { Pattern, Segment, Step, links_before, takes_steps }
 
 // A position in a Reach's stops. A stop comes after those that lead to it.
@@ -25,10 +26,10 @@ data Arrival { from: StopNumber, move: Size }
 
 type ArrivalsByNode = Map<NodeNumber, List<Arrival>>
 
-// A node, as it's reached at one place in the pattern. Its gate is the last stop that every walk to
-// it passes (its immediate dominator). Gates change no answer. They keep the search from trying
-// each of the walks that would have to come back through a bottleneck.
-data Stop { node: NodeNumber, gate: StopNumber, arrivals: List<Arrival> }
+// A node, as it's reached at one place in the pattern. Its gates are the nodes that every walk to
+// it passes, however early or late, and its own is the first. Gates change no answer. They keep the
+// search from trying each of the walks that would have to come back through a bottleneck.
+data Stop { node: NodeNumber, gates: ListNumber, arrivals: List<Arrival> }
 
 // One choice of how often to repeat each segment, and the stops that it leads to, in order of their
 // nodes.
@@ -41,27 +42,35 @@ pub type Shape { pub readonly repeats: List<Size>, pub readonly length: Size, en
 pub type Reach {
   stops: List<Stop>,
   seen: Set<NodeNumber>,
+  lists: NodeLists,
   moves: List<Move> = [],
   shapes_by_end: Map<NodeNumber, List<Shape>> = Map(),
 }
   claim @stops.size > 0 and @stops[origin].arrivals.is_empty()
-  // Each arrival is from an earlier stop, which every walk reaches through the gate.
+  // Each arrival is from an earlier stop, and has passed the gates.
   claim every number, stop in @stops {
     @seen.has(stop.node)
-      and (number == origin or stop.gate < number)
-      and every arrival in stop.arrivals {
-        arrival.from < number
-          and arrival.move < @moves.size
-          and is_gate_of(@stops, stop.gate, arrival.from)
+      and @lists.has_list(stop.gates)
+      and every arrival in stop.arrivals { arrival.from < number and arrival.move < @moves.size }
+  }
+
+  claim every number, stop in @stops {
+    every node: NodeNumber {
+      if @lists.holds(stop.gates, node) and node != stop.node {
+        number != origin and is_gate_of_all(@stops, @lists, stop.arrivals, node)
       }
+    }
   }
 
 pub fn Reach.new(graph: Graph, pattern: Pattern, start: NodeNumber) -> Reach {
   claim result.misses_nothing(graph, pattern, start)
 
+  var lists = NodeLists()
+  gates = lists.joined(start, empty_list)
   var reach = Reach {
-    stops: [Stop { node: start, gate: origin, arrivals: [] }],
+    stops: [Stop { node: start, gates, arrivals: [] }],
     seen: Set.of([start]),
+    lists,
   }
 
   if not reach.meets(graph, pattern.start_conditions, start) { return reach }
@@ -345,7 +354,7 @@ fn Reach.follow(
   for to in neighbors {
     invariant has_all_of(arrivals_at, old arrivals_at)
 
-    if @seen.has(to) and @always_passes(arrival.from, node => node == to) { continue }
+    if @lists.has(@stops[arrival.from].gates, to) { continue }
     add_to(edit arrivals_at, to, arrival)
   }
 }
@@ -395,9 +404,9 @@ fn Reach.add_stop(edit self, node: NodeNumber, take arrivals: List<Arrival>) {
   claim @extends(old self) and @stops.size == old @stops.size + 1
   claim @stops[old @stops.size].node == node and @stops[old @stops.size].arrivals == old arrivals
 
-  @stops.push(Stop { node, gate: @gate_for(arrivals), arrivals })
+  gates = gates_for(edit @lists, @stops, node, arrivals)
+  @stops.push(Stop { node, gates, arrivals })
   @seen.add(node)
-  proof all_gates_stay(old @stops, @stops)
 }
 
 fn Reach.meets(self, graph: Graph, conditions: [Condition], node: NodeNumber) -> Bool {
@@ -406,48 +415,25 @@ fn Reach.meets(self, graph: Graph, conditions: [Condition], node: NodeNumber) ->
   all_hold(conditions, graph, graph.id_of(@stops[origin].node), graph.id_of(node))
 }
 
-fn Reach.gate_for(self, arrivals: [Arrival]) -> StopNumber {
-  proved require every arrival in arrivals { arrival.from < @stops.size }
+fn gates_for(
+  edit lists: NodeLists,
+  stops: [Stop],
+  node: NodeNumber,
+  arrivals: [Arrival],
+) -> ListNumber {
+  proved require every stop in stops { lists.has_list(stop.gates) }
+  proved require every arrival in arrivals { arrival.from < stops.size }
 
-  claim result < @stops.size
-  claim every arrival in arrivals { is_gate_of(@stops, result, arrival.from) }
-
-  var gate = arrivals[0].from
-  for arrival in arrivals { gate = @common_gate(gate, arrival.from) }
-  gate
-}
-
-fn Reach.common_gate(self, one: StopNumber, other: StopNumber) -> StopNumber {
-  proved require one < @stops.size and other < @stops.size
-
-  claim result < @stops.size
-    and is_gate_of(@stops, result, one)
-    and is_gate_of(@stops, result, other)
-
-  var left = one, right = other
-  while left != right {
-    proof gates_chain(@stops, @stops[left].gate, left, one)
-    proof gates_chain(@stops, @stops[right].gate, right, other)
-    if left > right { left = @stops[left].gate } else { right = @stops[right].gate }
-  }
-
-  left
-}
-
-// Whether a stop, or one that every walk to it passes, has a node that's sought.
-fn Reach.always_passes(self, take stop: StopNumber, is_sought: fn(NodeNumber) -> Bool) -> Bool {
-  claim if result {
-    any gate in 0..@stops.size {
-      is_gate_of(@stops, gate, old stop) and is_sought(@stops[gate].node)
+  claim lists.extends(old lists) and lists.has_list(result)
+  claim every gate: NodeNumber {
+    if lists.holds(result, gate) {
+      gate == node or is_gate_of_all(stops, old lists, arrivals, gate)
     }
   }
 
-  while not is_sought(@stops[stop].node) {
-    if stop == origin { return false }
-    stop = @stops[stop].gate
-  }
-
-  true
+  var gates = stops[arrivals[0].from].gates
+  for arrival in arrivals { gates = lists.common(gates, stops[arrival.from].gates) }
+  lists.joined(node, gates)
 }
 
 // Returns the nodes that a path may end at. Some may have only walks that repeat a node.
@@ -499,8 +485,9 @@ pub fn Reach.paths(self, graph: Graph, shape: Shape, limit: Size?) -> List<LinkP
 
     visit.tried += 1
 
-    // The only way to a stop is from its gate, which is already known to be clear of the trail.
-    if stop.arrivals.size > 1 and @always_passes(arrival.from, node => on_trail.has(node)) {
+    // The gates that it shares with this stop are already known to be clear of the trail.
+    (new_gates, _) = @lists.split(@stops[arrival.from].gates, stop.gates)
+    if new_gates.any(node => on_trail.has(node)) {
       proof skipping_loses_nothing(self, graph, before, trail)
       continue
     }

@@ -2,30 +2,14 @@
 
 part of search
 
-// Whether `gate` is the stop itself, its gate, its gate's gate, and so on.
-spec fn is_gate_of(stops: [Stop], gate: Int, stop: Int) -> Bool {
-  decreases stop
-  claim if result { gate <= stop }
-
-  gate == stop
-    or (0 < stop < stops.size
-      and stops[stop].gate < stop
-      and is_gate_of(stops, gate, stops[stop].gate))
-}
-
-proof fn gates_chain(stops: [Stop], first: Int, middle: Int, last: Int) {
-  about is_gate_of(stops, first, middle), is_gate_of(stops, middle, last)
-  claim if is_gate_of(stops, first, middle) and is_gate_of(stops, middle, last) {
-    is_gate_of(stops, first, last)
-  }
-}
-
-proof fn all_gates_stay(stops: [Stop], more: [Stop]) {
-  require stops.is_prefix_of(more)
-  claim every gate in 0..stops.size {
-    every stop in 0..stops.size {
-      if is_gate_of(stops, gate, stop) { is_gate_of(more, gate, stop) }
-    }
+spec fn is_gate_of_all(
+  stops: [Stop],
+  lists: NodeLists,
+  arrivals: [Arrival],
+  node: NodeNumber,
+) -> Bool {
+  every arrival in arrivals {
+    arrival.from < stops.size and lists.holds(stops[arrival.from].gates, node)
   }
 }
 
@@ -92,13 +76,13 @@ proof fn walks_pass_gates(
   path: LinkPath,
   at: Int,
   stop: Int,
-  gate: Int,
+  gate: NodeNumber,
 ) {
   decreases at
-  require reach.records(graph, path, at, stop), is_gate_of(reach.stops, gate, stop)
-  claim any passed in 0..=at { reach.records(graph, path, passed, gate) }
+  require reach.records(graph, path, at, stop), reach.is_behind(stop, gate)
+  claim any passed in 0..=at { graph.number_of(path.nodes[passed]) == gate }
 
-  if gate != stop
+  if gate != reach.stops[stop].node
       and reach.stops[stop].arrivals.first_where(
         arrival => reach.records(graph, path, at - 1, arrival.from)
       ) is some(arrival) {
@@ -156,19 +140,15 @@ proof fn all_paths_fit_in_seen(reach: Reach, graph: Graph) {
 }
 
 spec fn Reach.is_behind(self, stop: Int, node: NodeNumber) -> Bool {
-  any gate in 0..@stops.size { is_gate_of(@stops, gate, stop) and @stops[gate].node == node }
+  0 <= stop < @stops.size and @lists.holds(@stops[stop].gates, node)
 }
 
 // No later node of a path is one that every walk so far has passed.
 proof fn paths_never_turn_back(reach: Reach, graph: Graph, path: LinkPath, at: Int) {
   claim every stop in 0..reach.stops.size {
-    every gate in 0..reach.stops.size {
-      if path.is_simple()
-          and reach.records(graph, path, at, stop)
-          and is_gate_of(reach.stops, gate, stop) {
-        every later in at + 1..path.nodes.size {
-          graph.number_of(path.nodes[later]) != reach.stops[gate].node
-        }
+    every gate: NodeNumber {
+      if path.is_simple() and reach.records(graph, path, at, stop) and reach.is_behind(stop, gate) {
+        every later in at + 1..path.nodes.size { graph.number_of(path.nodes[later]) != gate }
       }
     }
   } by {
