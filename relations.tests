@@ -239,6 +239,22 @@ test "a specific term hides a general one that's written another way" {
   expect between(rules, known, "a", "c") == [term]
 }
 
+test "a specific term hides a general one when the bounds are generous" {
+  (general, specific) = each(
+    (`boss{1..20} ^boss{1..20} unless peer{1..5}`, `boss{1..20} ^boss{1..20} unless peer{1..9}`),
+    (`boss|^boss{1..999} unless peer`, `boss|^boss{1..999} unless peer|friend`),
+    (`boss ^boss unless peer{1..999}`, `boss ^boss[has title] unless peer{1..9999}`),
+    (
+      `boss{1..20} ^boss{0..19} ^boss[has title]`,
+      `boss[has title]{1..20} ^boss[has title]{1..20}[title = "cook"]`,
+    ),
+  )
+  staff = ["b", "c"].map(id => Node(id, [("title", :text("cook"))]))
+  known = Graph(links("a boss b, c boss b"), staff)
+  expect between("general = {general}\nspecific = {specific}", known, "a", "c")
+    == ["specific: a b c"]
+}
+
 test "a path can be far longer than the stack is deep" {
   chain = Graph(List.filled_by(100_000, at => Link("{at}", "next", "{at + 1}")))
   found = Table.parse(`later "{n} on" = next{n: 1..1000000}`).best(chain, "0", "100000")
