@@ -110,6 +110,59 @@ pub fn altered(edit rng: Rng, take row: Row) -> Row {
   row
 }
 
+// Returns a row that fits no other walks, because one part of it is stricter.
+pub fn tightened(edit rng: Rng, take row: Row) -> Row {
+  at = rng.below(row.form.groups.size)
+  edit group = row.form.groups[at]
+  match rng.below(8) {
+    0 => group.hops[0].checks.push(draw_check(edit rng))
+    1 => group.end_checks.push(draw_check(edit rng))
+    2 => group.hops[0].ways.truncate(1)
+    3 => if group.name is none and group.least < group.most { group.least += 1 }
+    4 => for edit ban in row.bans { ban.is_another = false }
+    5 => for edit ban in row.bans { ban.form.groups[0].hops[0].ways.push("y") }
+    6 => for edit ban in row.bans { ban.form.groups[0].hops[0].checks.clear() }
+    else => for edit ban in row.bans {
+      if ban.form.groups[0].name is none { ban.form.groups[0].most += 1 }
+    }
+  }
+
+  row
+}
+
+// Raises each upper bound that allows a choice of counts.
+pub fn stretched(take row: Row, extra: Int) -> Row {
+  stretch(edit row.form, extra)
+  for edit ban in row.bans { stretch(edit ban.form, extra) }
+  row
+}
+
+fn stretch(edit form: Form, extra: Int) {
+  for edit group in form.groups {
+    if group.least < group.most { group.most += extra }
+  }
+}
+
+// Returns a row that fits the same walks, with some first or last rounds written by themselves.
+pub fn respelled(edit rng: Rng, take row: Row) -> Row {
+  respell(edit rng, edit row.form)
+  for edit ban in row.bans { respell(edit rng, edit ban.form) }
+  row
+}
+
+fn respell(edit rng: Rng, edit form: Form) {
+  form.groups = form.groups.flat_map(group => {
+    if group.name is not none or group.least == 0 or rng.below(3) == 0 { return [group] }
+    var parts: List<Group> = [
+      Group { ..group, least: 1, most: 1 },
+      Group { ..group, least: group.least - 1, most: group.most - 1 },
+    ]
+    if rng.below(2) == 0 { parts.reverse() }
+    parts[0].end_checks.clear()
+    parts
+  })
+}
+
 pub fn graph_of(world: World) -> Graph {
   nodes = List.filled_by(world.ages.size, node => match world.ages[node] {
     some(:years(age)) => Node("{node}", [("age", :number(age))])

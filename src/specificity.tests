@@ -1,6 +1,7 @@
 import random
+import ./model { Row }
 import ./rule { parse_rules }
-import ./samples { altered, draw_row, draw_world, row_text }
+import ./samples { altered, draw_row, draw_world, respelled, row_text, stretched, tightened }
 import ./universe { Universe }
 
 fn order(text: Str) -> Text { ranked(parse_rules(text)).map(rule => rule.name).join(" ") }
@@ -143,6 +144,26 @@ test "by the model, a rule only overtakes one that fits all of its paths" {
   }
 
   expect compared > 3000
+}
+
+test "raising the bounds doesn't let a rule hide a stricter copy of itself, however it's split up" {
+  set_time_limit(120s)
+  var compared = 0
+  for seed in 0..400 {
+    if not is_stricter_copy_first(seed, 0) { continue }
+    expect is_stricter_copy_first(seed, 1000)
+    compared += 1
+  }
+
+  expect compared > 80
+}
+
+fn is_stricter_copy_first(seed: Size, extra: Int) -> Bool {
+  var rng = random.new(u64(seed))
+  row = stretched(draw_row(edit rng, "term"), extra)
+  general = respelled(edit rng, Row { ..row, name: "a" })
+  specific = respelled(edit rng, tightened(edit rng, Row { ..row, name: "b" }))
+  order("{row_text(general)}\n{row_text(specific)}") == "b a"
 }
 
 test "a rule overtakes another just when the model finds it more specific" {
