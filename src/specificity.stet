@@ -32,7 +32,7 @@ fn narrows(specific: Rule, general: Rule) -> Bool {
 
   // Of two rules that fit the same paths, the first stays first.
   is_same = known_within(general, specific)
-    else (lines_up(general, specific) or outline(specific) == outline(general))
+    else (lines_up(general, specific) or outlines(specific) == outlines(general))
   not is_same
 }
 
@@ -44,9 +44,49 @@ fn known_within(specific: Rule, general: Rule) -> Bool? {
 
 // This takes no longer for large bounds. It's right when it says yes, but it often says no wrongly.
 fn lines_up(specific: Rule, general: Rule) -> Bool {
-  alignments(specific.pattern, general.pattern).any(alignment => {
+  alignments(specific.pattern, joined(general.pattern, general)).any(alignment => {
     general.absences.all(absence => keeps_absence(specific, absence, alignment))
   })
+}
+
+// Rewrites one of a rule's patterns with as few segments as it can, as `x{1..9}` for `x x{0..8}`,
+// since a run of segments can line up with one, but one can't line up with a run.
+fn joined(pattern: Pattern, rule: Rule) -> Pattern {
+  all_segments = rule.pattern.segments + rule.absences.flat_map(absence => absence.pattern.segments)
+
+  // Going backward keeps the `x[has a]` of `x{0..9} x[has a] x[has a]{0..9}` with those like it.
+  var segments = List<Segment>()
+  for written in reverse pattern.segments {
+    // A name only limits the paths if it's used twice.
+    is_tied = all_segments.count(other => other.name == written.name) > 1
+    segment = Segment { ..written, name: if is_tied { written.name } else { none } }
+    if edit segments.last() is some(next) and as_one(segment, next) is some(both) {
+      next = both
+    } else {
+      segments.push(segment)
+    }
+  }
+
+  Pattern { ..pattern, segments: segments.reversed() }
+}
+
+// Returns a segment that fits the same paths as one followed by the other, if they're alike enough.
+fn as_one(first: Segment, take second: Segment) -> Segment? {
+  if first.name is not none or second.name is not none { return none }
+  if not first.end_conditions.is_empty() { return none }
+
+  // The last step of a segment that isn't repeated may test more, since it's at the end.
+  if second.least == 1 and second.most == 1 {
+    shared = first.steps[first.steps.size - 1].conditions
+    edit step = second.steps[second.steps.size - 1]
+    if not shared.all(condition => step.conditions.has(condition)) { return none }
+    second.end_conditions += step.conditions.filter(condition => not shared.has(condition))
+    step.conditions = shared
+  }
+
+  if first.steps != second.steps { return none }
+  most = try Size.of(first.most + second.most)
+  Segment { ..second, least: first.least + second.least, most }
 }
 
 // How often a general segment is repeated, in terms of the specific pattern's counts.
@@ -128,14 +168,14 @@ fn amount_of(run: [Segment], general: Segment) -> Amount {
   :fixed(Size(most_links(run) / general.steps.size))
 }
 
-// Whether the specific rule also needs an absence of the general one, with the same counts.
+// Whether one of the specific rule's absences forbids all that one of the general rule's does.
 fn keeps_absence(specific: Rule, general: Absence, alignment: Alignment) -> Bool {
   var wanted = general.pattern
   for edit segment in wanted.segments {
     name = segment.name else continue
     match alignment.amounts.get(name) {
-      // This count is the absence's own, so the specific rule mustn't tie it to one of its path's.
-      none => if specific.pattern.has_count(name) { return false }
+      // This count is the absence's own, so it gets a name that none of the specific rule's can be.
+      none => segment.name = "own {name}"
       some(:fixed(count)) => segment = Segment { ..segment, least: count, most: count, name: none }
       some(:named(own_name)) => {
         own = specific.pattern.segments.first_where(other => other.name == own_name)
@@ -146,24 +186,30 @@ fn keeps_absence(specific: Rule, general: Absence, alignment: Alignment) -> Bool
     }
   }
 
-  specific.absences.any(
-    absence => absence.pattern == wanted
-      and (general.spares_own_path or not absence.spares_own_path)
-  )
+  specific.absences.any(absence => {
+    if absence.spares_own_path and not general.spares_own_path { return false }
+
+    // Where the absence uses one of its rule's counts, the wanted pattern has to use it too.
+    alignments(wanted, joined(absence.pattern, specific)).any(inner => {
+      inner.amounts.all((name, amount) => {
+        not specific.pattern.has_count(name) or amount == :named(name)
+      })
+    })
+  })
 }
 
-// What two spellings of one rule have in common, such as `a{2}` and `a a`. Neither of those narrows
-// the other. The totals are for the longest path.
-data Outline {
-  fewest_links: i128,
-  choices: i128,
-  conditions: i128,
-  ties: Size,
-  absences: List<Bool>,
+// What two spellings of one pattern have in common, such as `a{2}` and `a a`. Neither of those
+// narrows the other. The totals are for the longest path.
+data Outline { fewest_links: i128, choices: i128, conditions: i128, ties: Size }
+
+Outline is Ordered
+
+fn outlines(rule: Rule) -> (Outline, List<(Bool, Outline)>) {
+  absences = rule.absences.map(absence => (absence.spares_own_path, outline(absence.pattern)))
+  (outline(rule.pattern), absences.sorted())
 }
 
-fn outline(rule: Rule) -> Outline {
-  pattern = rule.pattern
+fn outline(pattern: Pattern) -> Outline {
   var choices: i128 = 0, conditions: i128 = pattern.start_conditions.size, ties: Size = 0
   for index, segment in pattern.segments {
     for step in segment.steps {
@@ -175,8 +221,7 @@ fn outline(rule: Rule) -> Outline {
     if segment.least < segment.most and pattern.tied_to(index) is not none { ties += 1 }
   }
 
-  absences = rule.absences.map(absence => absence.spares_own_path).sorted()
-  Outline { fewest_links: fewest_links(pattern.segments), choices, conditions, ties, absences }
+  Outline { fewest_links: fewest_links(pattern.segments), choices, conditions, ties }
 }
 
 // Whether a node that meets the known conditions meets the wanted ones, wherever it is in a path.

@@ -68,6 +68,12 @@ test "rules whose bounds are too large to write out are ranked if they line up" 
     (`x{1..100000}`, `x{1..1000000}`),
     (`x{n: 1..1000000} ^x{n}`, `x{1..1000000} ^x{1..1000000}`),
     (`x{1..1000000} unless y{1..1000000}`, `x{1..1000000}`),
+    (`x{n: 1..999}[a = 1]`, `x{m: 0..999} x[has a]`),
+    (`x{0..999}[has b] x[has a]{1..999}`, `x{0..999} x[has a] x[has a]{0..998}`),
+    (`x unless y{1..9999}`, `x unless y{1..999}`),
+    (`x{1..999} unless y[age > 18]`, `x{1..999} unless y[age > 60]`),
+    (`x{n: 1..999} unless y|z{n}`, `x{m: 1..999} unless y{m}`),
+    (`x{n: 1..999}[has a] unless y{m: 1..3} z{m}`, `x{1..999} unless y{n: 1..3} z{n}`),
   )
   expect overtakes(specific, general) and not overtakes(general, specific)
 }
@@ -89,6 +95,14 @@ test "a rule stays where it is if it fits a path that the earlier one doesn't" {
     (`x[has a]`, `x unless y[no a] y`),
     (`x{n: 1..3} unless y{n}`, `x{1..3} unless y{n: 1..3}`),
     (`x x{0..2} z{n: 1..3} unless y{n}`, `x{n: 1..3} z{1..3} unless y{n}`),
+    (`x{1..999} unless y{n: 1..3} z{n}`, `x{1..999} unless y{1..3} z{1..3}`),
+    (`x{n: 1..999} z{m: 1..999} unless y{m}`, `x{n: 1..999} z{1..999} unless y{n}`),
+    (`x{1..999}[has b] unless another x|y{1..999}`, `x{1..999} unless x{1..999}[has a]`),
+    (`x{2..999}`, `x{n: 1..999} x{n}`),
+    (`x{2..999}`, `x{1..999}[has a] x`),
+    (`x{2..999}[has a]`, `x{0..999} x[has a]{2}`),
+    (`x[has a]{1..999} x`, `x[has a]{1..999} x[has b]`),
+    (`x[has a]{1..999}`, `x[has a]{0..999} x[has b]`),
     // If x is mutual, the path is itself a ^x.
     (`x[has a] unless another ^x`, `x unless ^x`),
   )
@@ -113,6 +127,8 @@ test "of two spellings of one rule, the first stays first" {
     (`x[age > 2]`, `x[age >= 3, has age]`),
     (`x{1..1000000}`, `x x{0..999999}`),
     (`x|y{1..1000000}`, `y|x|x{1..1000000}`),
+    (`x unless (y z){1..999}`, `x unless y (z y){0..998} z`),
+    (`x{1..72057594037927936} x{0..9}`, `x{1..9} x{0..72057594037927935} x{0..1}`),
   )
   expect not overtakes(one, other) and not overtakes(other, one)
 }
@@ -120,9 +136,14 @@ test "of two spellings of one rule, the first stays first" {
 test "by the model, a rule only overtakes one that fits all of its paths" {
   set_time_limit(120s)
   var compared = 0
-  for seed in 0..12_000 {
+  for seed in 0..15_000 {
     var rng = random.new(u64(seed))
     var earlier = draw_row(edit rng, "term"), later = altered(edit rng, earlier)
+    if seed >= 12_000 {
+      earlier = respelled(edit rng, earlier)
+      later = respelled(edit rng, tightened(edit rng, later))
+    }
+
     if seed % 2 == 0 { swap(edit earlier, edit later) }
     earlier.name = "a"
     later.name = "b"
