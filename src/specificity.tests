@@ -117,6 +117,19 @@ test "a rule stays where it is if its tests would take too long to compare" {
   expect not overtakes("x[{tests.join(", ")}]", `x|y[has b]`)
 }
 
+test "rules that can be matched up in very many ways don't make reading a table hang" {
+  counted = List.filled_by(12, at => "x\{n{at}: 0..999}").join(" ")
+  tied = List.filled_by(12, at => "y\{n{at}}").join(" ")
+  longer = "{counted.replace("999", "99")} x\{0..99999} unless y\{0..99999}"
+  expect not overtakes(longer, "{counted} unless {tied}")
+}
+
+test "rules with four repeats that overlap are ranked quickly" {
+  narrower = List.filled_by(30, at => "b = x\{0..99} x\{0..99} x\{0..99}[job = {at}] x\{0..99}")
+  text = "a = x|y\{0..99} x\{0..99} x|z\{0..99} x|w\{0..99}\n{narrower.join("\n")}"
+  expect order(text) == "b ".repeat(30) + "a"
+}
+
 test "of two spellings of one rule, the first stays first" {
   (one, other) = each(
     (`x`, `x`),
