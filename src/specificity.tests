@@ -180,6 +180,28 @@ test "by the model, a rule only overtakes one that fits all of its paths" {
   expect compared > 3000
 }
 
+test "no pair of rules is slow to rank, however many of their repeats overlap" {
+  for seed in 0..60 {
+    var rng = random.new(u64(seed))
+    size = 2 + rng.below(14)
+    general = overlapping(edit rng, size, ["x", "x|y"], 999)
+    specific = overlapping(edit rng, size, ["x"], 99)
+    tied = List.filled_by(rng.below(size + 1), at => "z\{n{at}}").join(" ")
+
+    // The later rule also fits paths that are too long for the earlier one.
+    expect not overtakes(
+      "{specific} x\{0..99999} unless z\{0..99999}",
+      if tied.is_empty() { general } else { "{general} unless {tied}" },
+    )
+  }
+}
+
+fn overlapping(edit rng: random.Rng, size: Size, steps: [Text], most: Size) -> Text {
+  List
+    .filled_by(size, at => "{steps[rng.below(steps.size)]}\{n{at}: {rng.below(5) / 4}..{most}}")
+    .join(" ")
+}
+
 test "raising the bounds doesn't let a rule hide a stricter copy of itself, however it's split up" {
   set_time_limit(120s)
   var compared = 0
