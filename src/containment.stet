@@ -5,7 +5,7 @@
 
 import ./pattern { Pattern, fewest_links, most_links }
 import ./rule { Absence, Rule }
-import ./sketch { Budget, Fact, Sketch }
+import ./sketch { Budget, Fact, Sketch, borrowed }
 
 // A rule with one choice of its repeats. The absences have its counts in them.
 data Reading { sketch: Sketch, absences: List<Absence> }
@@ -17,7 +17,9 @@ pub fn is_within(specific: Rule, general: Rule, edit budget: Budget) -> Bool {
     general_readings = readings(general, length, edit budget)
     for reading in readings(specific, length, edit budget) {
       // A path that fits a plain `unless` rules itself out, so the general rule needn't fit it.
-      var covers = reading.ruled_out(length, false, edit budget)
+      ruled_out = reading.ruled_out(length, false, edit budget)
+      var covers = borrowed(ruled_out)
+      budget.spend(general_readings.size)
       for other in general_readings {
         if other.absences.all(absence => reading.rules_out(absence, edit budget)) {
           covers.push(other.sketch)
@@ -41,18 +43,23 @@ fn Reading.rules_out(self, absence: Absence, edit budget: Budget) -> Bool {
     for rival in take sketches(absence.pattern, length, edit budget) {
       if not absence.spares_own_path
           and @as_own(rival) is some(own)
-          and not own.is_covered_by(@ruled_out(length, false, edit budget), edit budget) {
+          and not @forbids(own, false, edit budget) {
         return false
       }
 
-      if @as_another(rival) is some(another)
-          and not another.is_covered_by(@ruled_out(length, true, edit budget), edit budget) {
+      if @as_another(rival) is some(another) and not @forbids(another, true, edit budget) {
         return false
       }
     }
   }
 
   true
+}
+
+// Whether the reading's own absences forbid each of a rival's paths.
+fn Reading.forbids(self, rival: Sketch, is_another: Bool, edit budget: Budget) -> Bool {
+  ruled_out = @ruled_out(rival.moves.size, is_another, edit budget)
+  rival.is_covered_by(borrowed(ruled_out), edit budget)
 }
 
 // Returns the paths of a length that can't be there. More can't if they aren't the supporting path.

@@ -33,8 +33,9 @@ pub fn Sketch.is_possible(self, edit budget: Budget) -> Bool {
   true
 }
 
-// Whether each of its paths, in any graph, is also one of the covers'.
-pub fn Sketch.is_covered_by(self, covers: [Sketch], edit budget: Budget) -> Bool {
+// Whether each of its paths, in any graph, is also one of the covers'. They're borrowed, since the
+// same ones are offered for many sketches.
+pub fn Sketch.is_covered_by(self, covers: [read Sketch], edit budget: Budget) -> Bool {
   // Each piece is a part of the sketch that's outside so many of the covers.
   var pieces: List<(Sketch, Size)> = [(self, 0)]
   while pieces.pop() is some((piece, done)) {
@@ -45,6 +46,8 @@ pub fn Sketch.is_covered_by(self, covers: [Sketch], edit budget: Budget) -> Bool
 
   true
 }
+
+pub fn borrowed(sketches: [Sketch]) -> List<read Sketch> { sketches.map(sketch => sketch) }
 
 // Returns the paths that aren't the cover's, divided by the first way in which they aren't.
 fn Sketch.outside(self, cover: Sketch, edit budget: Budget) -> List<Sketch> {

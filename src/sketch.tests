@@ -16,7 +16,8 @@ fn sketch(text: Str) -> Sketch {
 
 fn is_covered(text: Str, covers: [Text]) -> Bool {
   var budget = Budget { left: 100_000 }
-  sketch(text).is_covered_by(covers.map(cover => sketch(cover)), edit budget)
+  sketches = covers.map(cover => sketch(cover))
+  sketch(text).is_covered_by(borrowed(sketches), edit budget)
 }
 
 test "a test covers one that implies it, and not the other way round" {

@@ -44,9 +44,14 @@ fn known_within(specific: Rule, general: Rule) -> Bool? {
 
 // This takes no longer for large bounds. It's right when it says yes, but it often says no wrongly.
 fn lines_up(specific: Rule, general: Rule) -> Bool {
-  alignments(specific.pattern, joined(general.pattern, general)).any(alignment => {
-    general.absences.all(absence => keeps_absence(specific, absence, alignment))
-  })
+  var budget = Budget { left: budget_steps }
+  {
+    alignments(specific.pattern, joined(general.pattern, general), edit budget).any(alignment => {
+      general.absences.all(absence => keeps_absence(specific, absence, alignment, edit budget))
+    })
+  } catch _ {
+    false
+  }
 }
 
 // Rewrites one of a rule's patterns with as few segments as it can, as `x{1..9}` for `x x{0..8}`,
@@ -96,15 +101,18 @@ type Amount = fixed(Size) | named(Text) | unknown
 data Alignment { covered: Size, amounts: Map<Text, Amount> }
 
 // Each general segment has to cover a run of the specific ones.
-fn alignments(specific: Pattern, general: Pattern) -> List<Alignment> {
-  if not implies(specific.start_conditions, general.start_conditions) { return [] }
+fn alignments(specific: Pattern, general: Pattern, edit budget: Budget) -> List<Alignment> {
+  if not implies(specific.start_conditions, general.start_conditions, edit budget) { return [] }
 
   var partial: List<Alignment> = [Alignment { covered: 0, amounts: Map() }]
   for segment in general.segments {
     var longer = List<Alignment>()
     for alignment in partial {
       for end in alignment.covered..=specific.segments.size {
-        if alignment.extended(segment, specific, end) is some(next) { longer.push_unique(next) }
+        budget.spend(1)
+        next = alignment.extended(segment, specific, end, edit budget) else continue
+        budget.spend(longer.size + next.amounts.size)
+        longer.push_unique(next)
       }
     }
 
@@ -114,10 +122,18 @@ fn alignments(specific: Pattern, general: Pattern) -> List<Alignment> {
   partial.filter(alignment => alignment.covered == specific.segments.size)
 }
 
-fn Alignment.extended(self, general: Segment, specific: Pattern, end: Size) -> Alignment? {
+fn Alignment.extended(
+  self,
+  general: Segment,
+  specific: Pattern,
+  end: Size,
+  edit budget: Budget,
+) -> Alignment? {
   run = specific.segments[@covered..end]
-  if not is_run_within(run, general) { return none }
-  if not implies(conditions_after(specific, end), general.end_conditions) { return none }
+  if not is_run_within(run, general, edit budget) { return none }
+  if not implies(conditions_after(specific, end), general.end_conditions, edit budget) {
+    return none
+  }
 
   var amounts = @amounts
   if general.name is some(name) {
@@ -129,7 +145,7 @@ fn Alignment.extended(self, general: Segment, specific: Pattern, end: Size) -> A
   Alignment { covered: end, amounts }
 }
 
-fn is_run_within(run: [Segment], general: Segment) -> Bool {
+fn is_run_within(run: [Segment], general: Segment, edit budget: Budget) -> Bool {
   var at: Size = 0
   for segment in run {
     // However often it's repeated, a segment has to end at the same place in the general group.
@@ -137,7 +153,7 @@ fn is_run_within(run: [Segment], general: Segment) -> Bool {
     if not is_once and segment.steps.size % general.steps.size != 0 { return false }
 
     for step in segment.steps {
-      if not is_step_within(step, general.steps[at]) { return false }
+      if not is_step_within(step, general.steps[at], edit budget) { return false }
       at = (at + 1) % general.steps.size
     }
   }
@@ -147,9 +163,9 @@ fn is_run_within(run: [Segment], general: Segment) -> Bool {
     and most_links(run) <= most_links([general])
 }
 
-fn is_step_within(specific: Step, general: Step) -> Bool {
+fn is_step_within(specific: Step, general: Step, edit budget: Budget) -> Bool {
   specific.moves.all(move => general.moves.has(move))
-    and implies(specific.conditions, general.conditions)
+    and implies(specific.conditions, general.conditions, edit budget)
 }
 
 // What's known of the node that a pattern's first `end` segments lead to.
@@ -169,7 +185,12 @@ fn amount_of(run: [Segment], general: Segment) -> Amount {
 }
 
 // Whether one of the specific rule's absences forbids all that one of the general rule's does.
-fn keeps_absence(specific: Rule, general: Absence, alignment: Alignment) -> Bool {
+fn keeps_absence(
+  specific: Rule,
+  general: Absence,
+  alignment: Alignment,
+  edit budget: Budget,
+) -> Bool {
   var wanted = general.pattern
   for edit segment in wanted.segments {
     name = segment.name else continue
@@ -190,7 +211,7 @@ fn keeps_absence(specific: Rule, general: Absence, alignment: Alignment) -> Bool
     if absence.spares_own_path and not general.spares_own_path { return false }
 
     // Where the absence uses one of its rule's counts, the wanted pattern has to use it too.
-    alignments(wanted, joined(absence.pattern, specific)).any(inner => {
+    alignments(wanted, joined(absence.pattern, specific), edit budget).any(inner => {
       inner.amounts.all((name, amount) => {
         not specific.pattern.has_count(name) or amount == :named(name)
       })
@@ -225,10 +246,10 @@ fn outline(pattern: Pattern) -> Outline {
 }
 
 // Whether a node that meets the known conditions meets the wanted ones, wherever it is in a path.
-fn implies(known: [Condition], wanted: [Condition]) -> Bool {
+fn implies(known: [Condition], wanted: [Condition], edit budget: Budget) -> Bool {
   if wanted.all(condition => known.has(condition)) { return true }
-  var budget = Budget { left: budget_steps }
-  any_node(known).is_covered_by([any_node(wanted)], edit budget) catch _ { false }
+  cover = any_node(wanted)
+  any_node(known).is_covered_by([cover], edit budget)
 }
 
 // The node isn't at 0, since that's the start, and no link is said to lead to it.
