@@ -22,3 +22,10 @@ test "an unless belongs to the rule before it, on the same line or a later one" 
   expect refusal("unless x") == `line 1, column 1: "unless" has to follow a rule`
   expect refusal("a = x unless another") == "line 1, column 21: expected a pattern"
 }
+
+test "a keyword that's out of place is refused, and isn't taken for a kind of link" {
+  expect refusal("half = parent ^parent unless (another parent ^parent)")
+    == `line 1, column 31: "another" is a keyword, so a kind of link with that name needs quotes`
+  expect refusal("step-parent = (parent spouse unless parent)")
+    == `line 1, column 30: "unless" is a keyword, so a kind of link with that name needs quotes`
+}
