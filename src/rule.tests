@@ -29,3 +29,24 @@ test "a keyword that's out of place is refused, and isn't taken for a kind of li
   expect refusal("step-parent = (parent spouse unless parent)")
     == `line 1, column 30: "unless" is a keyword, so a kind of link with that name needs quotes`
 }
+
+test "wherever a keyword is put, it's only a kind of link if it's in quotes" {
+  keyword = each("unless", "another")
+  words = `a = ( x | ^ y z ) {1..2} w [ has link v ] unless another ( x y ) unless z`.words().list()
+  for at in 2..=words.size {
+    for is_replaced in [false, at < words.size] {
+      around = (words[..at].join(" "), words[if is_replaced { at + 1 } else { at }..].join(" "))
+      rules = parse_rules("{around.0} {keyword} {around.1}") catch _ { continue }
+      expect not rules.any(rule => uses_kind(rule, keyword))
+    }
+  }
+
+  expect uses_kind(parse_rules("a = (x \"{keyword}\")")[0], keyword)
+  expect uses_kind(parse_rules("a = x unless {keyword}-of")[0], "{keyword}-of")
+}
+
+fn uses_kind(rule: Rule, kind: Str) -> Bool {
+  patterns = [rule.pattern] + rule.absences.map(absence => absence.pattern)
+  steps = patterns.flat_map(pattern => pattern.segments).flat_map(segment => segment.steps)
+  steps.any(step => step.moves.any(move => move.kind == kind))
+}
