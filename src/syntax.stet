@@ -64,6 +64,16 @@ fn parse_step(edit input: Scanner) -> Step {
 
 fn parse_move(edit input: Scanner) -> Move {
   is_backward = input.eat_token("^")
+
+  // As a kind of link, a misplaced keyword would quietly make its pattern fit nothing.
+  start = token_start(edit input)
+  for keyword in ["unless", "another"] {
+    if input.eat_keyword(keyword, word_bytes) {
+      message = "\"{keyword}\" is a keyword, so a kind of link with that name needs quotes"
+      fail input.error_at(start, message)
+    }
+  }
+
   Move { kind: parse_name(edit input, "a kind of link"), is_backward }
 }
 
