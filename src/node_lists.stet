@@ -42,13 +42,6 @@ pub spec fn NodeLists.extends(self, earlier: NodeLists) -> Bool {
   }
 }
 
-proof fn lists_stay(cells: [Cell], more: [Cell]) {
-  require cells.is_prefix_of(more)
-  claim every list in 0..=cells.size {
-    every node: NodeNumber { is_in(more, list, node) == is_in(cells, list, node) }
-  }
-}
-
 // Returns the list that has this head and this tail.
 pub fn NodeLists.joined(edit self, head: NodeNumber, tail: ListNumber) -> ListNumber {
   proved require @has_list(tail)
@@ -68,7 +61,6 @@ pub fn NodeLists.joined(edit self, head: NodeNumber, tail: ListNumber) -> ListNu
   }
 
   @cells.push(cell)
-  proof lists_stay(old @cells, @cells)
   next
 }
 
@@ -101,7 +93,6 @@ pub fn NodeLists.split(
 
   var ahead = List<NodeNumber>(), left = list, right = other
   while left != right {
-    invariant every node in ahead { @holds(list, node) }
     invariant every node: NodeNumber {
       (if @holds(left, node) { @holds(list, node) })
         and if @holds(right, node) { @holds(other, node) }

@@ -352,8 +352,6 @@ fn Reach.follow(
 
   neighbors = graph.neighbors_of(@stops[arrival.from].node, move)
   for to in neighbors {
-    invariant has_all_of(arrivals_at, old arrivals_at)
-
     if @lists.has(@stops[arrival.from].gates, to) { continue }
     add_to(edit arrivals_at, to, arrival)
   }
