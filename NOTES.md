@@ -1,7 +1,9 @@
 # Notes
 
 ## Open questions about the spec
-- **What makes one term "more specific" than another?** The spec speaks both of ranks and of specific terms. Here a rule's rank is its place in the table. But a rule that fits only some of the paths that an earlier one does, as with "father" and "parent", is moved ahead of it, since it could never be given otherwise. If neither of two rules narrows the other, the table decides. Rule 3 falls short in three cases, which README.md lists under Rank.
+- **What makes one term "more specific" than another?** The spec speaks both of ranks and of specific terms. Here a rule's rank is its place in the table. But a rule that fits only some of the paths that an earlier one does, as with "father" and "parent", is moved ahead of it, since it could never be given otherwise. It passes any rules between the two, and otherwise the table decides.
+- **Should a table be refused when its rules can't be ranked for certain?** Rule 3 falls short in three cases, which README.md lists under Rank, and the general term is then given with no warning. For example, `spouse` hides a later `^spouse[sex = "male"]` where "spouse" is mutual. That case would be closed if tables, and not graphs, said which kinds are mutual. Bounds that are too large could be refused, but that would refuse some good tables too.
+- **Does a huge bound have to be cheap, as a way to say "any distance"?** Here every count is searched, even by `best` for two neighbors. In a graph with cycles, time and memory then grow with the square of its size, as README.md shows under Speed. Making that cheap needs a search that only goes as deep as its answer needs.
 - **Does a brother "bear" the relation "sibling", though his term hides it?** Here he does. A list of siblings has him in it, under the term "brother".
 - **May a pattern that must be absent use the supporting path?** "Half sibling" needs a no, and "indirect supplier" a yes. So a table can say either: `unless another` or `unless`.
 
@@ -20,7 +22,8 @@
 - A node exists if a link or the list of nodes names it. One that's in that list twice is refused. If a `Node` is given an attribute twice, the last value counts.
 - Ids, kinds and texts are compared by their bytes. A text and a number are unequal, and neither is less.
 - A node is related to itself only by a pattern that fits a path of no links, such as `parent{0}`.
-- Of two rules that fit the same paths, the first is given, however each is written.
+- Of two rules that fit the same paths, the first is given, however each is written. In the three cases under Rank in README.md, the later one may be.
+- A kind of link that's called `unless` or `another` is refused unless it's in quotes. Any other word is taken for a kind, so a misspelled kind isn't reported.
 - A path that rules a term out also has to visit no node twice.
 - If a path fits a rule with several counts, the earlier repeats take as many steps as they can without breaking an `unless`.
 - Paths of the same rank and length are compared a link at a time from the far end: by the id of the node that the link is followed from, then by its kind, and then forward before backward.

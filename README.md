@@ -47,7 +47,7 @@ A `Relation` has its rule's `name`, the worded `term`, a map of `counts`, and a 
 
 ## Tables
 
-Each line is `name = pattern` or `name "wording" = pattern`, and several lines may have the same name. `#` starts a comment. A kind of link or an attribute needs quotes if it has anything but ASCII letters, digits, `_` and `-`, or could be taken for a keyword. Inside quotes, write a quote twice.
+Each line is `name = pattern` or `name "wording" = pattern`, and several lines may have the same name. `#` starts a comment. A kind of link or an attribute needs quotes if it has anything but ASCII letters, digits, `_` and `-`, or could be taken for a keyword, such as `unless`, `another` or `has`. Inside quotes, write a quote twice.
 
 | Pattern | It fits |
 |-|-|
@@ -71,16 +71,18 @@ Each line is `name = pattern` or `name "wording" = pattern`, and several lines m
 - **A wording** can have a count as `{n}` (2), `{n:ordinal}` (second), `{n:times}` (twice) or `{n:repeat great-}` (great-great-). Write `{{` for a brace.
 - **Rank** is the order of the lines, and a path gets the term of the first rule that fits it. But a rule that narrows an earlier one is ranked just ahead of it. It does so if the earlier rule fits every path that it fits, in any graph, and some others too. So "father" hides "parent" in either order, and `age > 60` hides `age > 18`, however they're written. In these cases a narrower rule may be missed, so put it first:
   - It's only narrower because a kind of link is mutual, which a table doesn't know. So write a mutual kind without `^`.
-  - The bounds are too large to try every count, and the two rules aren't written step for step alike. Two repeats of `{1..20}` are small enough.
+  - The bounds are too large to try every count. `x{1..20} y{1..20}` is small enough, but may not be with tests on its steps or an `unless`. Such rules are only compared part by part: each step, bracket, repeat and `unless` has to be as strict as the one in its place. That sees through a repeat that's written in parts, like `x x{0..998}`, unless its count is used twice. It doesn't see that `[age > 60] x[age > start.age]{1..999}` narrows `x[age > 18]{1..999}`.
   - The earlier rule has an `unless`, which the later one avoids only in a roundabout way. Having an `unless` that's as wide is seen, and so is testing the path's first or last node. It isn't seen that `x` avoids `unless [no link x] y`.
 
 ## Speed
 
-A query's time and memory grow with the links that its patterns can reach from `from`, for each choice of counts. `best` and `bearers` don't list the paths that they pass over. `between` returns every path, and a dense graph can have exponentially many. Finding even one path that repeats no node is NP-hard, so a long pattern that doubles back through a dense graph can be slow in any query. There's no limit on a query's work, so set one around it if strangers write the tables.
+A query's time and memory grow with the links that its patterns can reach from `from`, for each choice of counts. So where a node can be reached by many different numbers of links, as in a graph with cycles, keep each bound near the longest path that you need. Among 4,000 people with six friends each, `best` for two friends took 8 ms by `knows{1..6}`, but 7 s and 3.7 GB by `knows{1..1000000}`.
 
-bench/main.stet times graphs of a million links. On one machine, building one took under a second, the best term for two people by the demo's table took 70 ms, and listing a million reports took 4 s.
+`best` and `bearers` don't list the paths that they pass over. `between` returns every path, and a dense graph can have exponentially many. Finding even one path that repeats no node is NP-hard, so a long pattern that doubles back can be slow in any query. A region that's joined on at a single node doesn't cause that, if both nodes are outside it. There's no limit on a query's work, so set one around it if strangers write the tables.
 
-`Table.parse` compares each rule with the earlier ones, so read a table once and keep it. The demo's table takes under a millisecond, 1,000 similar rules take about a second, and a pair of rules with huge bounds can take 20 ms.
+bench/main.stet times graphs of a million links. On one machine, building one took under a second, the best term for two people by the demo's table took 90 ms, and listing a million reports took 4 s.
+
+`Table.parse` compares each rule with the earlier ones, so read a table once and keep it. The demo's table takes under a millisecond, 1,000 similar rules take about a second, and a pair of rules with huge bounds can take 40 ms.
 
 ## What's proved and what's tested
 
@@ -103,6 +105,8 @@ Only tested, against a brute-force model on thousands of small graphs and tables
 - No query panics.
 - The order of paths that have the same rank, which of them `best` and `bearers` give, and which counts a path gets if it fits in several ways.
 - A rule is only ranked ahead of an earlier one that fits all of its paths.
-- A rule that narrows an earlier one is ranked ahead of it. For this the model ranks rules by itself, on every world that they could tell apart. Those rules have up to four links, and either tests on one attribute, tests on links, or `unless`. Other mixes are tested by examples, and Rank above says what can be missed.
+- A rule that narrows an earlier one is ranked ahead of it. For this the model ranks rules by itself, on every world that they could tell apart. Those rules have up to four links, and either tests on one attribute, tests on links, or `unless`. Large bounds are tested on stricter copies of drawn rules, and other mixes by examples. Rank above says what can be missed.
+
+Nothing is proved about how long a call takes. Drawn graphs with bottlenecks, and drawn rules with large bounds, are tested to finish in time.
 
 Reading tables and wording terms are tested by examples. The model's tables are read from text too.
