@@ -255,6 +255,45 @@ test "a specific term hides a general one when the bounds are generous" {
     == ["specific: a b c"]
 }
 
+test "a specific term hides a general one, though it follows a mutual link backward" {
+  rules = "spouse = spouse\nhusband = ^spouse[sex = \"male\"]"
+  known = Graph(links("ann spouse bob"), [Node("bob", [("sex", :text("male"))])], ["spouse"])
+  expect between(rules, known, "ann", "bob") == ["husband: ann bob"]
+  expect Table.parse(rules).bearers(known, "ann", "spouse").map(summary) == ["husband: ann bob"]
+}
+
+test "a specific term hides a general one, though it tests for a mutual link backward" {
+  rules = `
+    child = ^parent[has link spouse]
+    son = ^parent[has link ^spouse, sex = "male"]
+    `
+  bob = Node("bob", [("sex", :text("male"))])
+  known = Graph(links("bob parent ann, bob spouse cat"), [bob], ["spouse"])
+  expect between(rules, known, "ann", "bob") == ["son: ann bob"]
+}
+
+test "a specific term hides a general one, though its absence has a mutual link backward" {
+  rules = `
+    friend = knows unless spouse
+    old friend = knows[age > 60] unless ^spouse
+    `
+  bob = Node("bob", [("age", :number(70))])
+  known = Graph(links("ann knows bob, bob spouse cat"), [bob], ["spouse"])
+  expect between(rules, known, "ann", "bob") == ["old friend: ann bob"]
+}
+
+test "one table ranks its rules for each graph, by the kinds that are mutual there" {
+  terms = Table.parse("partner = spouse|^spouse\nspouse = spouse")
+  mutual = Graph(links("ann spouse bob"), mutual: ["spouse"])
+  directed = Graph(links("ann spouse bob"))
+  for _ in 0..2 {
+    expect terms.best(mutual, "ann", "bob")?.term == "partner"
+    expect terms.best(mutual, "bob", "ann")?.term == "partner"
+    expect terms.best(directed, "ann", "bob")?.term == "spouse"
+    expect terms.best(directed, "bob", "ann")?.term == "partner"
+  }
+}
+
 test "a path can be far longer than the stack is deep" {
   chain = Graph(List.filled_by(100_000, at => Link("{at}", "next", "{at + 1}")))
   found = Table.parse(`later "{n} on" = next{n: 1..1000000}`).best(chain, "0", "100000")
