@@ -2,7 +2,9 @@ import random
 import ./graph { Link }
 import ./helpers { pipeline }
 import ./model { Counts, Row, Walk, World }
-import ./samples { draw_row, draw_world, graph_of, row_text }
+import ./samples {
+  altered, draw_row, draw_world, graph_of, mirrored, row_text, stretched, tightened,
+}
 import ./universe { Universe, in_rank }
 
 // A world and a table, for the model and for the package. The rows are in order of rank.
@@ -155,6 +157,33 @@ test "shuffling or repeating the links changes no answer" {
     name = trial.rows[0].name
     expect terms.bearers(shuffled, "0", name) == terms.bearers(trial.graph, "0", name)
   }
+}
+
+test "writing or leaving out ^ on a mutual kind changes no answer" {
+  set_time_limit(120s)
+  (tables, extra) = each((500, 0), (60, 1000))
+  var compared = 0
+  for seed in 0..tables {
+    var rng = random.new(u64(seed))
+
+    // These rows are so alike that their ranks decide most answers.
+    row = stretched(draw_row(edit rng, "term"), extra)
+    var rows = [row, row, tightened(edit rng, row), altered(edit rng, row)]
+    rng.shuffle(edit rows)
+    for index, edit each_row in rows { each_row.term = "term{index}" }
+
+    text = rows.map(row_text).join("\n")
+    plain = Table.parse(text.replace("^m", "m"))
+    terms = Table.parse(rows.map(one => row_text(mirrored(edit rng, one))).join("\n"))
+    graph = graph_of(draw_world(edit rng))
+    found = terms.bearers(graph, "0", row.name)
+    expect found == plain.bearers(graph, "0", row.name)
+    expect terms.between(graph, "0", "1") == plain.between(graph, "0", "1")
+    expect terms.best(graph, "0", "1") == plain.best(graph, "0", "1")
+    compared += found.size
+  }
+
+  expect compared > tables / 4
 }
 
 test "a region that's joined on at one node changes no answer, and doesn't make a query hang" {

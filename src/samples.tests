@@ -163,6 +163,34 @@ fn respell(edit rng: Rng, edit form: Form) {
   })
 }
 
+// Returns the row with a ^ put on or taken off its mutual links at random, wherever they are.
+pub fn mirrored(edit rng: Rng, take row: Row) -> Row {
+  mirror_form(edit rng, edit row.form)
+  for edit ban in row.bans { mirror_form(edit rng, edit ban.form) }
+  row
+}
+
+fn mirror_form(edit rng: Rng, edit form: Form) {
+  mirror_checks(edit rng, edit form.start_checks)
+  for edit group in form.groups {
+    mirror_checks(edit rng, edit group.end_checks)
+    for edit hop in group.hops {
+      mirror_checks(edit rng, edit hop.checks)
+      for edit way in hop.ways { mirror(edit rng, edit way) }
+    }
+  }
+}
+
+fn mirror_checks(edit rng: Rng, edit checks: List<Check>) {
+  for edit check in checks {
+    if edit check is :linked(way) | :unlinked(way) { mirror(edit rng, edit way) }
+  }
+}
+
+fn mirror(edit rng: Rng, edit way: Text) {
+  if way is "m" | "^m" { way = ["m", "^m"][rng.below(2)] }
+}
+
 pub fn graph_of(world: World) -> Graph {
   nodes = List.filled_by(world.ages.size, node => match world.ages[node] {
     some(:years(age)) => Node("{node}", [("age", :number(age))])

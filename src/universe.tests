@@ -1,7 +1,8 @@
 // Lets the model say for itself which of two rows is the more specific.
 //
 // A universe has a few words to write rows with, and every world that such rows could tell apart.
-// So one row narrows another just if it fits fewer of the universe's walks, and no others.
+// So one row narrows another just if it fits fewer of the universe's walks, and no others. As in
+// all of the model's worlds, the kind "m" is mutual.
 
 import random { Rng }
 import ./model { Age, Ban, Check, Edge, Form, Group, Hop, Row, Walk, World }
@@ -11,7 +12,10 @@ pub table Universe | most_links: Int {
   repeats          | 4
   ages             | 2
   links            | 2
+  mutual_links     | 2
   absences         | 2
+  reversals        | 2
+  mutual_absences  | 2
 }
 
 // A row, and the positions of the cases that it fits.
@@ -73,8 +77,8 @@ fn Universe.worlds_around(self, ways: [Text]) -> List<World> {
   match self {
     :repeats => sequences([none, some(Age.years(0))], size).map(ages => World { ages, edges })
     :ages => sequences(distinct_ages(), size).map(ages => World { ages, edges })
-    :links => with_any_of(edges, dead_ends(size))
-    :absences => with_any_of(edges, detours(ways.size))
+    :links | :mutual_links => with_any_of(edges, @dead_ends(size))
+    :absences | :reversals | :mutual_absences => with_any_of(edges, @detours(ways.size))
   }
 }
 
@@ -85,14 +89,14 @@ fn distinct_ages() -> List<Age?> {
     + [none]
 }
 
-fn dead_ends(size: Int) -> List<List<Edge>> {
-  List.filled_by(2 * size, at => [edge(at / 2, ["x", "^x"][at % 2], size + at)])
+fn Universe.dead_ends(self, size: Int) -> List<List<Edge>> {
+  List.filled_by(2 * size, at => [edge(at / 2, @ways()[at % 2], size + at)])
 }
 
 // Returns a way from node 0 to the end for each walk that a ban could fit.
-fn detours(end: Int) -> List<List<Edge>> {
-  var found: List<List<Edge>> = [[edge(0, "x", end)], [edge(0, "y", end)]]
-  for at, ways in sequences(Universe.absences.ways(), 2) {
+fn Universe.detours(self, end: Int) -> List<List<Edge>> {
+  var found: List<List<Edge>> = @ways().map(way => [edge(0, way, end)])
+  for at, ways in sequences(@ways(), 2) {
     middle = end + 1 + at
     found.push([edge(0, ways[0], middle), edge(middle, ways[1], end)])
   }
@@ -129,8 +133,14 @@ fn Universe.ways(self) -> List<Text> {
   match self {
     :repeats | :absences => ["x", "y"]
     :ages => ["x"]
-    :links => ["x", "^x"]
+    :links | :reversals => ["x", "^x"]
+    :mutual_links | :mutual_absences => ["m", "y"]
   }
+}
+
+// A row may also write a mutual link backward.
+fn Universe.spellings(self) -> List<Text> {
+  if @ways().has("m") { @ways() + ["^m"] } else { @ways() }
 }
 
 fn Universe.draw_checks(self, edit rng: Rng) -> List<Check> {
@@ -139,7 +149,8 @@ fn Universe.draw_checks(self, edit rng: Rng) -> List<Check> {
     :ages => [Check.aged, :ageless]
       + symbols.flat_map(symbol => [Check.age(symbol, 1), :age(symbol, 2), :age_to_start(symbol)])
     :links => @ways().flat_map(way => [Check.linked(way), :unlinked(way)])
-    :absences => return []
+    :mutual_links => ["m", "^m"].flat_map(way => [Check.linked(way), :unlinked(way)])
+    :absences | :reversals | :mutual_absences => return []
   }
 
   count = if rng.below(if self == :repeats { 8 } else { 3 }) == 0 {
@@ -152,7 +163,8 @@ fn Universe.draw_checks(self, edit rng: Rng) -> List<Check> {
 }
 
 fn Universe.draw_row(self, edit rng: Rng, term: Str) -> Row {
-  bans = List.filled_by(if self == :absences { rng.below(3) } else { 0 }, _ => Ban {
+  has_bans = self is :absences | :reversals | :mutual_absences
+  bans = List.filled_by(if has_bans { rng.below(3) } else { 0 }, _ => Ban {
     form: @draw_form(edit rng),
     is_another: rng.below(2) == 0,
   })
@@ -162,7 +174,7 @@ fn Universe.draw_row(self, edit rng: Rng, term: Str) -> Row {
 
 // Named groups all have one name and the same bounds, so they're tied.
 fn Universe.draw_form(self, edit rng: Rng) -> Form {
-  ways = @ways()
+  ways = @spellings()
   loop {
     groups = List.filled_by(1 + rng.below(3), _ => {
       hops = List.filled_by(1 + rng.below(5) / 4, _ => Hop {
