@@ -1,19 +1,16 @@
 # Notes
 
 ## Open questions about the spec
-- **What makes one term "more specific" than another?** The spec speaks both of ranks and of specific terms. Here a rule's rank is its place in the table. But a rule that fits only some of the paths that an earlier one does, as with "father" and "parent", is moved ahead of it, since it could never be given otherwise. It passes any rules between the two, and otherwise the table decides.
-- **Should a table be refused when its rules can't be ranked for certain?** Rule 3 falls short in three cases, which README.md lists under Rank, and the general term is then given with no warning. For example, `spouse` hides a later `^spouse[sex = "male"]` where "spouse" is mutual. That case would be closed if tables, and not graphs, said which kinds are mutual. Bounds that are too large could be refused, but that would refuse some good tables too.
 - **Does a huge bound have to be cheap, as a way to say "any distance"?** Here every count is searched, even by `best` for two neighbors. In a graph with cycles, time and memory then grow with the square of its size, as README.md shows under Speed. Making that cheap needs a search that only goes as deep as its answer needs.
-- **Does a brother "bear" the relation "sibling", though his term hides it?** Here he does. A list of siblings has him in it, under the term "brother".
-- **May a pattern that must be absent use the supporting path?** "Half sibling" needs a no, and "indirect supplier" a yes. So a table can say either: `unless another` or `unless`.
 
 ## What must always hold
 1. Every term comes with a path of my own links, which joins the two nodes, fits the term's pattern with the counts that I'm given, and visits no node twice.
 2. I'm never given a term when a pattern that it needs to be absent is there.
-3. A path gets one term, which is the most specific that fits it.
+3. A path gets one term, which is the most specific that fits it in graphs with my mutual kinds. This has two limits, which README.md describes under Rank: with very large bounds or a roundabout `unless`, I may get a general term that's earlier in the table. No table is refused for that.
 4. No relation is lost: every path that has a term is returned, and the best term is the first of those.
 5. A list of those who bear a relation has everyone who does, once, and nobody else.
 6. The order of my links never changes an answer.
+7. Writing or leaving out `^` on a mutual kind never changes an answer.
 
 ## Other rules
 - A path is its links, so links of two kinds between the same nodes are two paths. A link that's given twice is one, and so is a mutual link that's given both ways.
@@ -22,9 +19,10 @@
 - A node exists if a link or the list of nodes names it. One that's in that list twice is refused. If a `Node` is given an attribute twice, the last value counts.
 - Ids, kinds and texts are compared by their bytes. A text and a number are unequal, and neither is less.
 - A node is related to itself only by a pattern that fits a path of no links, such as `parent{0}`.
-- Of two rules that fit the same paths, the first is given, however each is written. In the three cases under Rank in README.md, the later one may be.
+- Of two rules that fit the same paths, the first is given, however each is written. In the two cases under Rank in README.md, the later one may be.
 - A kind of link that's called `unless` or `another` is refused unless it's in quotes. Any other word is taken for a kind, so a misspelled kind isn't reported.
 - A path that rules a term out also has to visit no node twice.
 - If a path fits a rule with several counts, the earlier repeats take as many steps as they can without breaking an `unless`.
 - Paths of the same rank and length are compared a link at a time from the far end: by the id of the node that the link is followed from, then by its kind, and then forward before backward.
+- A brother bears the relation "sibling", though his term hides it. A list of siblings has him in it, as "brother".
 - `bearers` gives a node's first path by the best rule of that name that reaches it, with the term and counts that `between` gives that path. So those may not be the counts that were asked for. Rules that lack a count that's asked for are left out. If a count is asked for twice, the last value is used.

@@ -69,8 +69,7 @@ Each line is `name = pattern` or `name "wording" = pattern`, and several lines m
 - **Tests** compare an attribute, by `=`, `!=`, `<`, `<=`, `>` or `>=`, with a number, a text or one of the first node's attributes, as in `born < start.born`. No comparison holds of a missing attribute. `has title` and `no title` ask about an attribute, and `has link ^boss` and `no link boss` about links.
 - **`unless`** can be used several times, and may begin a new line. Its pattern can use the rule's counts, as in `unless owns{level}`.
 - **A wording** can have a count as `{n}` (2), `{n:ordinal}` (second), `{n:times}` (twice) or `{n:repeat great-}` (great-great-). Write `{{` for a brace.
-- **Rank** is the order of the lines, and a path gets the term of the first rule that fits it. But a rule that narrows an earlier one is ranked just ahead of it. It does so if the earlier rule fits every path that it fits, in any graph, and some others too. So "father" hides "parent" in either order, and `age > 60` hides `age > 18`, however they're written. In these cases a narrower rule may be missed, so put it first:
-  - It's only narrower because a kind of link is mutual, which a table doesn't know. So write a mutual kind without `^`.
+- **Rank** is the order of the lines, and a path gets the term of the first rule that fits it. But a rule that narrows an earlier one is ranked just ahead of it. It does so if the earlier rule fits every path that it fits, and some others too, in any graph that has the same mutual kinds as the one that you ask about. So "father" hides "parent" in either order, and `age > 60` hides `age > 18`, however they're written. A `^` on a mutual kind makes no difference, and one table can be used with graphs whose mutual kinds differ. In two cases a narrower rule may be missed, so put it first:
   - The bounds are too large to try every count. `x{1..20} y{1..20}` is small enough, but may not be with tests on its steps or an `unless`. Such rules are only compared part by part: each step, bracket, repeat and `unless` has to be as strict as the one in its place. That sees through a repeat that's written in parts, like `x x{0..998}`, unless its count is used twice. It doesn't see that `[age > 60] x[age > start.age]{1..999}` narrows `x[age > 18]{1..999}`.
   - The earlier rule has an `unless`, which the later one avoids only in a roundabout way. Having an `unless` that's as wide is seen, and so is testing the path's first or last node. It isn't seen that `x` avoids `unless [no link x] y`.
 
@@ -82,7 +81,7 @@ A query's time and memory grow with the links that its patterns can reach from `
 
 bench/main.stet times graphs of a million links. On one machine, building one took under a second, the best term for two people by the demo's table took 90 ms, and listing a million reports took 4 s.
 
-`Table.parse` compares each rule with the earlier ones, so read a table once and keep it. The demo's table takes under a millisecond, 1,000 similar rules take about a second, and a pair of rules with huge bounds can take 40 ms.
+`Table.parse` compares each rule with the earlier ones, so read a table once and keep it. The demo's table takes under a millisecond, 1,000 similar rules take about a second, and a pair of rules with huge bounds can take 40 ms. A query compares two rules again if one may narrow the other, and one has a `^` or a test on links for a kind that's mutual in the graph. That usually takes microseconds, but with huge bounds it can add those 40 ms to each query, which leaving out the `^` avoids.
 
 ## What's proved and what's tested
 
@@ -96,7 +95,7 @@ Proved, for any graph and any ranked rules, for calls that return:
 - `best` returns none only if no rule applies to any path between the nodes, and no path has a term of a better rank than the one that it returns.
 - `bearers` lists just those who are reached by a path that a rule of that name applies to, with the counts that were asked for. It lists each once, in order of their ids.
 - A query is only refused for a node, a relation or counts that don't exist.
-- Ranking loses no rule, and changes none.
+- Ranking loses no rule, and changes none, whichever kinds are mutual.
 
 Checked on every call, with a panic if it were ever false:
 - Each path that the search finds, whether it supports a term or rules one out, joins the two nodes, follows your links, visits no node twice and fits its pattern with its counts. The check is proved to mean that, and the proofs above rely on it. That the search misses no path is proved outright.
@@ -105,7 +104,11 @@ Only tested, against a brute-force model on thousands of small graphs and tables
 - No query panics.
 - The order of paths that have the same rank, which of them `best` and `bearers` give, and which counts a path gets if it fits in several ways.
 - A rule is only ranked ahead of an earlier one that fits all of its paths.
-- A rule that narrows an earlier one is ranked ahead of it. For this the model ranks rules by itself, on every world that they could tell apart. Those rules have up to four links, and either tests on one attribute, tests on links, or `unless`. Large bounds are tested on stricter copies of drawn rules, and other mixes by examples. Rank above says what can be missed.
+- A rule that narrows an earlier one is ranked ahead of it. For this the model ranks rules by itself, on every world that they could tell apart. Those rules have up to four links, and either tests on one attribute, tests on links, or `unless`. The last two are tried with and without a mutual kind. Large bounds are tested on stricter copies of drawn rules, and other mixes by examples. Rank above says what can be missed.
+
+Only tested, on drawn tables with small and large bounds:
+- Writing or leaving out `^` on a mutual kind changes no answer.
+- What a table saves when it's read gives the same order as ranking its rules afresh for each graph.
 
 Nothing is proved about how long a call takes. Drawn graphs with bottlenecks, and drawn rules with large bounds, are tested to finish in time.
 

@@ -1,4 +1,5 @@
-// Says whether one rule fits every path that another does, in any graph, however they're written.
+// Says whether one rule fits every path that another does, however they're written, in any graph
+// that has the given mutual kinds. The rules have no ^ on those.
 //
 // It writes each pattern out for every choice of its repeats. The shortest come first, so rules
 // that differ are usually told apart at once.
@@ -11,43 +12,66 @@ import ./sketch { Budget, Fact, Sketch, borrowed }
 data Reading { sketch: Sketch, absences: List<Absence> }
 
 // The answer is exact if `general` has no absences. Otherwise it may be a false no.
-pub fn is_within(specific: Rule, general: Rule, edit budget: Budget) -> Bool {
+pub fn is_within(specific: Rule, general: Rule, mutual: Set<Text>, edit budget: Budget) -> Bool {
   (shortest, longest) = length_bounds(specific.pattern)
   for length in shortest..=longest {
-    general_readings = readings(general, length, edit budget)
-    for reading in readings(specific, length, edit budget) {
-      // A path that fits a plain `unless` rules itself out, so the general rule needn't fit it.
-      ruled_out = reading.ruled_out(length, false, edit budget)
-      var covers = borrowed(ruled_out)
-      budget.spend(general_readings.size)
-      for other in general_readings {
-        if other.absences.all(absence => reading.rules_out(absence, edit budget)) {
-          covers.push(other.sketch)
-        }
-      }
-
-      if not reading.sketch.is_covered_by(covers, edit budget) { return false }
+    if not Paths(specific, length, edit budget).are_within(general, mutual, edit budget) {
+      return false
     }
   }
 
   true
 }
 
+// The paths of one length that a rule fits.
+pub type Paths { length: Size, readings: List<Reading> }
+
+fn Paths.new(rule: Rule, length: Size, edit budget: Budget) -> Paths {
+  Paths { length, readings: readings(rule, length, edit budget) }
+}
+
+pub fn shortest_paths(rule: Rule, edit budget: Budget) -> Paths {
+  Paths(rule, length_bounds(rule.pattern).0, edit budget)
+}
+
+pub fn Paths.are_within(self, general: Rule, mutual: Set<Text>, edit budget: Budget) -> Bool {
+  general_readings = readings(general, @length, edit budget)
+  for reading in @readings {
+    // A path that fits a plain `unless` rules itself out, so the general rule needn't fit it.
+    ruled_out = reading.ruled_out(@length, false, edit budget)
+    var covers = borrowed(ruled_out)
+    budget.spend(general_readings.size)
+    for other in general_readings {
+      if other.absences.all(absence => reading.rules_out(absence, mutual, edit budget)) {
+        covers.push(other.sketch)
+      }
+    }
+
+    if not reading.sketch.is_covered_by(covers, mutual, edit budget) { return false }
+  }
+
+  true
+}
+
 // Whether a path that the absence forbids could never be there along with this reading.
-fn Reading.rules_out(self, absence: Absence, edit budget: Budget) -> Bool {
+fn Reading.rules_out(self, absence: Absence, mutual: Set<Text>, edit budget: Budget) -> Bool {
   budget.spend(1)
-  if @absences.has(absence) { return true }
+  has_it = @absences.any(own => {
+    own.pattern == absence.pattern and (absence.spares_own_path or not own.spares_own_path)
+  })
+
+  if has_it { return true }
 
   (shortest, longest) = length_bounds(absence.pattern)
   for length in shortest..=longest {
     for rival in take sketches(absence.pattern, length, edit budget) {
       if not absence.spares_own_path
           and @as_own(rival) is some(own)
-          and not @forbids(own, false, edit budget) {
+          and not @forbids(own, false, mutual, edit budget) {
         return false
       }
 
-      if @as_another(rival) is some(another) and not @forbids(another, true, edit budget) {
+      if @as_another(rival) is some(another) and not @forbids(another, true, mutual, edit budget) {
         return false
       }
     }
@@ -57,9 +81,15 @@ fn Reading.rules_out(self, absence: Absence, edit budget: Budget) -> Bool {
 }
 
 // Whether the reading's own absences forbid each of a rival's paths.
-fn Reading.forbids(self, rival: Sketch, is_another: Bool, edit budget: Budget) -> Bool {
+fn Reading.forbids(
+  self,
+  rival: Sketch,
+  is_another: Bool,
+  mutual: Set<Text>,
+  edit budget: Budget,
+) -> Bool {
   ruled_out = @ruled_out(rival.moves.size, is_another, edit budget)
-  rival.is_covered_by(borrowed(ruled_out), edit budget)
+  rival.is_covered_by(borrowed(ruled_out), mutual, edit budget)
 }
 
 // Returns the paths of a length that can't be there. More can't if they aren't the supporting path.
@@ -69,14 +99,11 @@ fn Reading.ruled_out(self, length: Size, is_another: Bool, edit budget: Budget) 
     .flat_map(absence => sketches(absence.pattern, length, edit budget))
 }
 
-// Returns a rival's paths that may be the supporting one. Directions don't count, since a kind of
-// link may be mutual.
+// Returns a rival's paths that may be the supporting one.
 fn Reading.as_own(self, rival: Sketch) -> Sketch? {
   if rival.moves.size != @sketch.moves.size { return none }
   var both = Sketch { moves: rival.moves, facts: rival.facts + @sketch.facts }
-  for at, edit moves in both.moves {
-    moves.retain(move => @sketch.moves[at].any(own => own.kind == move.kind))
-  }
+  for at, edit moves in both.moves { moves.retain(move => @sketch.moves[at].has(move)) }
 
   both
 }

@@ -32,7 +32,7 @@ pub type NodeNumber = Size
 
 pub type Graph {
   links: Set<Link>,
-  mutual_kinds: Set<Text>,
+  internal readonly mutual_kinds: Set<Text>,
   ids: List<Text>,
   numbers: Map<Text, NodeNumber>,
   attributes: Map<Text, Map<Text, Value>>,

@@ -6,11 +6,13 @@ import ./graph { Graph, NodeNumber }
 import ./link_path { LinkPath }
 import ./matcher { Matcher, Relation }
 import ./pattern { fixing_keeps_paths }
+import ./ranking { Ranking }
 import ./rule { Rule, TableError, parse_rules }
-import ./specificity { ranked }
 
-// The rules are in order of rank, best first.
-pub type Table { rules: List<Rule> }
+pub type Table { ranking: Ranking }
+
+// A table's rules in their order of rank for one graph, best first.
+type Ranked { rules: Frozen<List<Rule>> }
 
 // A misspelled name is refused, since an empty answer would look like "not related".
 pub type QueryError = unknown_node(Text) | unknown_relation(Text) | unknown_counts(List<Text>)
@@ -27,11 +29,17 @@ QueryError is Shown {
 
 // Reads a table, in the form that README.md describes.
 pub fn Table.parse(text: Str) -> Table fails TableError {
-  Table { rules: ranked(parse_rules(text)) }
+  Table { ranking: Ranking(parse_rules(text)) }
+}
+
+fn Table.ranked_for(self, graph: Graph) -> Ranked {
+  claim is_permutation(result.rules.value, @ranking.written)
+
+  Ranked { rules: @ranking.rules(graph.mutual_kinds) }
 }
 
 // The position of the first rule that applies to a path, or the number of rules if none does.
-spec fn Table.rank(self, graph: Graph, path: LinkPath) -> Int {
+spec fn Ranked.rank(self, graph: Graph, path: LinkPath) -> Int {
   opaque
 
   claim 0 <= result <= @rules.size
@@ -41,12 +49,12 @@ spec fn Table.rank(self, graph: Graph, path: LinkPath) -> Int {
   @rules.find_where(rule => rule.applies(graph, path)) else @rules.size
 }
 
-spec fn Table.has_term(self, graph: Graph, path: LinkPath) -> Bool {
+spec fn Ranked.has_term(self, graph: Graph, path: LinkPath) -> Bool {
   @rank(graph, path) < @rules.size
 }
 
 // The relation is by the first rule that applies to its path, so no better term is hidden.
-spec fn Table.gives(self, graph: Graph, relation: Relation) -> Bool {
+spec fn Ranked.gives(self, graph: Graph, relation: Relation) -> Bool {
   @has_term(graph, relation.path) and relation.is_by(@rules[@rank(graph, relation.path)], graph)
 }
 
@@ -57,25 +65,28 @@ spec fn joins(path: LinkPath, from: Str, to: Str) -> Bool {
 // Says what `to` is to `from`, or returns none if no rule fits. It's the first of `between`, but
 // is found without listing the other paths.
 pub fn Table.best(self, graph: Graph, from: Str, to: Str) -> Relation? fails QueryError {
+  spec terms = @ranked_for(graph)
+
   claim succeeds == (graph.number_of(from) is not none and graph.number_of(to) is not none)
   claim if succeeds and result is some(relation) {
-    @gives(graph, relation) and joins(relation.path, from, to)
+    terms.gives(graph, relation) and joins(relation.path, from, to)
   }
 
   // It's only none if no path has a term, and no path has a term of a better rank.
   claim if succeeds {
     every path: LinkPath {
-      if joins(path, from, to) and @has_term(graph, path) {
-        result is some(relation) and @rank(graph, relation.path) <= @rank(graph, path)
+      if joins(path, from, to) and terms.has_term(graph, path) {
+        result is some(relation) and terms.rank(graph, relation.path) <= terms.rank(graph, path)
       }
     }
   }
 
+  ranked = @ranked_for(graph)
   var matcher = Matcher(graph, find_node(graph, from))
   end = find_node(graph, to)
-  for at, rule in @rules {
+  for at, rule in ranked.rules {
     invariant every path: LinkPath {
-      if joins(path, from, to) { @rank(graph, path) >= at }
+      if joins(path, from, to) { ranked.rank(graph, path) >= at }
     }
 
     if matcher.first(rule, end) is some(relation) { return relation }
@@ -87,15 +98,19 @@ pub fn Table.best(self, graph: Graph, from: Str, to: Str) -> Relation? fails Que
 // Returns all that `to` is to `from`, with one relation for each path that has a term. They're in
 // order of rank, and then shortest first.
 pub fn Table.between(self, graph: Graph, from: Str, to: Str) -> List<Relation> fails QueryError {
+  spec terms = @ranked_for(graph)
+
   claim succeeds == (graph.number_of(from) is not none and graph.number_of(to) is not none)
   claim if succeeds {
-    every relation in result { @gives(graph, relation) and joins(relation.path, from, to) }
+    every relation in result {
+      terms.gives(graph, relation) and joins(relation.path, from, to)
+    }
   }
 
   // No path that has a term is lost.
   claim if succeeds {
     every path: LinkPath {
-      if joins(path, from, to) and @has_term(graph, path) {
+      if joins(path, from, to) and terms.has_term(graph, path) {
         any relation in result { relation.path == path }
       }
     }
@@ -106,24 +121,25 @@ pub fn Table.between(self, graph: Graph, from: Str, to: Str) -> List<Relation> f
     every later in 0..result.size {
       every earlier in 0..later {
         result[earlier].path != result[later].path
-          and @rank(graph, result[earlier].path) <= @rank(graph, result[later].path)
+          and terms.rank(graph, result[earlier].path) <= terms.rank(graph, result[later].path)
       }
     }
   }
 
+  ranked = @ranked_for(graph)
   var matcher = Matcher(graph, find_node(graph, from)), found = List<Relation>()
   end = find_node(graph, to)
   spec var ranks: [Int] = []
-  for at, rule in @rules {
-    invariant @are_all_ranked(graph, from, to, found, ranks, at)
+  for at, rule in ranked.rules {
+    invariant ranked.are_all_ranked(graph, from, to, found, ranks, at)
 
     more = matcher.all(rule, end)
-    proof one_more_rank(self, graph, from, to, found, ranks, at, more)
+    proof one_more_rank(ranked, graph, from, to, found, ranks, at, more)
     spec ranks += more.map(_ => Int(at))
     found.append(more)
   }
 
-  proof first_terms_are_best(self, graph, from, to, found, ranks)
+  proof first_terms_are_best(ranked, graph, from, to, found, ranks)
   unhidden(found)
 }
 
@@ -189,23 +205,24 @@ pub fn Table.bearers(
   name: Str,
   counts: [(Text, Size)] = [],
 ) -> List<Relation> fails QueryError {
+  spec terms = @ranked_for(graph)
   spec asked = Map.of_pairs(counts)
 
   claim succeeds
     == (graph.number_of(from) is not none
-      and any rule in @rules { is_asked_for(rule, name, asked) })
+      and any rule in terms.rules { is_asked_for(rule, name, asked) })
   claim if succeeds {
     every relation in result {
-      @gives(graph, relation)
+      terms.gives(graph, relation)
         and relation.path.start() == from
-        and @shows(graph, relation.path, name, asked)
+        and terms.shows(graph, relation.path, name, asked)
     }
   }
 
   // Nobody is left out, and nobody is listed twice.
   claim if succeeds {
     every path: LinkPath {
-      if path.start() == from and @shows(graph, path, name, asked) {
+      if path.start() == from and terms.shows(graph, path, name, asked) {
         any relation in result { relation.path.end() == path.end() }
       }
     }
@@ -217,14 +234,15 @@ pub fn Table.bearers(
     }
   }
 
+  ranked = @ranked_for(graph)
   var matcher = Matcher(graph, find_node(graph, from)), found = Map<Text, Relation>()
-  rules = @rules_for(name, Map.of_pairs(counts))
+  rules = ranked.rules_for(name, Map.of_pairs(counts))
   for at, rule in rules {
     invariant every id, relation in found {
       relation.path.end() == id
-        and @gives(graph, relation)
+        and ranked.gives(graph, relation)
         and relation.path.start() == from
-        and @shows(graph, relation.path, name, asked)
+        and ranked.shows(graph, relation.path, name, asked)
     }
 
     invariant every done in rules[..at] {
@@ -233,7 +251,7 @@ pub fn Table.bearers(
       }
     }
 
-    @add_bearers(edit found, edit matcher, rule)
+    ranked.add_bearers(edit found, edit matcher, rule)
   }
 
   in_order_of_ends(found)
@@ -255,7 +273,7 @@ fn in_order_of_ends(found: Map<Text, Relation>) -> List<Relation> {
 }
 
 // Adds those whom a rule reaches, unless they're there already.
-fn Table.add_bearers(self, edit found: Map<Text, Relation>, edit matcher: Matcher, rule: Rule) {
+fn Ranked.add_bearers(self, edit found: Map<Text, Relation>, edit matcher: Matcher, rule: Rule) {
   claim identical(matcher.graph, old matcher.graph) and matcher.start == old matcher.start
   claim every id, _ in old found { found.has(id) }
   claim every id, relation in found {
@@ -279,7 +297,7 @@ fn Table.add_bearers(self, edit found: Map<Text, Relation>, edit matcher: Matche
 }
 
 // The path shows that its end is its start's `name`, with these counts, whatever term it's given.
-spec fn Table.shows(
+spec fn Ranked.shows(
   self,
   graph: Graph,
   path: LinkPath,
@@ -309,7 +327,7 @@ spec fn is_asked_for(rule: Rule, name: Str, counts: Map<Text, Size>) -> Bool {
 }
 
 // Returns the rules that have this name and these counts, with the counts fixed.
-fn Table.rules_for(self, name: Str, counts: Map<Text, Size>) -> List<Rule> {
+fn Ranked.rules_for(self, name: Str, counts: Map<Text, Size>) -> List<Rule> {
   claim succeeds == any rule in @rules { is_asked_for(rule, name, counts) }
   claim if succeeds {
     every graph: Graph {
@@ -353,7 +371,7 @@ fn with_counts(rule: Rule, counts: Map<Text, Size>) -> Rule? {
   fixed
 }
 
-fn Table.name_path(self, edit matcher: Matcher, path: LinkPath) -> Relation {
+fn Ranked.name_path(self, edit matcher: Matcher, path: LinkPath) -> Relation {
   proved require path.is_in(matcher.graph)
     and matcher.graph.number_of(path.start()) == matcher.start
 

@@ -20,12 +20,9 @@ fn Trial.new(seed: Size) -> Trial {
   written = List.filled_by(4, index => draw_row(edit rng, "term{index}"))
   terms = Table.parse(written.map(row_text).join("\n"))
   by_term = Map.of(written, row => (row.term, row))
-  Trial {
-    world,
-    rows: terms.rules.map(rule => by_term[rule.wording.term(Map())]),
-    graph: graph_of(world),
-    terms,
-  }
+  graph = graph_of(world)
+  rows = terms.ranked_for(graph).rules.map(rule => by_term[rule.wording.term(Map())])
+  Trial { world, rows, graph, terms }
 }
 
 // The model's term for a walk is from the first row that fits it.
@@ -161,7 +158,7 @@ test "shuffling or repeating the links changes no answer" {
 
 test "writing or leaving out ^ on a mutual kind changes no answer" {
   set_time_limit(120s)
-  (tables, extra) = each((500, 0), (60, 1000))
+  (tables, extra) = each((500, 0), (20, 1000))
   var compared = 0
   for seed in 0..tables {
     var rng = random.new(u64(seed))

@@ -3,7 +3,7 @@
 part of naming
 
 // These are the relations by the first `count` rules, in order, and `ranks` has each one's rule.
-spec fn Table.are_all_ranked(
+spec fn Ranked.are_all_ranked(
   self,
   graph: Graph,
   from: Str,
@@ -30,7 +30,7 @@ spec fn Table.are_all_ranked(
 }
 
 proof fn one_more_rank(
-  terms: Table,
+  terms: Ranked,
   graph: Graph,
   from: Str,
   to: Str,
@@ -54,7 +54,7 @@ proof fn one_more_rank(
 }
 
 proof fn first_terms_are_best(
-  terms: Table,
+  terms: Ranked,
   graph: Graph,
   from: Str,
   to: Str,

@@ -1,7 +1,7 @@
 // Reasons about the paths that could exist in any graph, from what a pattern says of them.
 //
-// Links are taken to have a direction. What's impossible for those is impossible for mutual links
-// too, since a mutual link passes the same tests as a pair of opposite ones.
+// `mutual` has the kinds of link that hold both ways in those graphs. A sketch only has them
+// forward, in its moves and in its facts.
 
 import ./condition { Condition, Feature }
 import ./graph { Move, Value }
@@ -23,9 +23,9 @@ pub data Fact { at: Size, condition: Condition, holds: Bool = true }
 pub data Sketch { moves: List<List<Move>>, facts: List<Fact> }
 
 // Whether any graph has such a path.
-pub fn Sketch.is_possible(self, edit budget: Budget) -> Bool {
+pub fn Sketch.is_possible(self, mutual: Set<Text>, edit budget: Budget) -> Bool {
   budget.spend(1 + @moves.size + @facts.size)
-  if not @has_possible_links() { return false }
+  if not @has_possible_links(mutual) { return false }
   for facts in related_groups(@facts) {
     if not has_possible_attributes(facts, edit budget) { return false }
   }
@@ -35,11 +35,16 @@ pub fn Sketch.is_possible(self, edit budget: Budget) -> Bool {
 
 // Whether each of its paths, in any graph, is also one of the covers'. They're borrowed, since the
 // same ones are offered for many sketches.
-pub fn Sketch.is_covered_by(self, covers: [read Sketch], edit budget: Budget) -> Bool {
+pub fn Sketch.is_covered_by(
+  self,
+  covers: [read Sketch],
+  mutual: Set<Text>,
+  edit budget: Budget,
+) -> Bool {
   // Each piece is a part of the sketch that's outside so many of the covers.
   var pieces: List<(Sketch, Size)> = [(self, 0)]
   while pieces.pop() is some((piece, done)) {
-    if not piece.is_possible(edit budget) { continue }
+    if not piece.is_possible(mutual, edit budget) { continue }
     cover = covers.get(done) else return false
     for part in piece.outside(cover, edit budget) { pieces.push((part, done + 1)) }
   }
@@ -76,7 +81,7 @@ fn Sketch.outside(self, cover: Sketch, edit budget: Budget) -> List<Sketch> {
 }
 
 // A node can have any links, except that it has those of the path.
-fn Sketch.has_possible_links(self) -> Bool {
+fn Sketch.has_possible_links(self, mutual: Set<Text>) -> Bool {
   var is_linked = Map<(Size, Move), Bool>()
   for fact in @facts {
     some((:link(move), is_there)) = fact.presence() else continue
@@ -85,7 +90,7 @@ fn Sketch.has_possible_links(self) -> Bool {
 
   for at, moves in @moves {
     has_way = moves.any(move => {
-      back = Move { ..move, is_backward: not move.is_backward }
+      back = Move { ..move, is_backward: not move.is_backward and not mutual.has(move.kind) }
       is_linked.get((at, move)) != false and is_linked.get((at + 1, back)) != false
     })
 

@@ -17,7 +17,7 @@ fn sketch(text: Str) -> Sketch {
 fn is_covered(text: Str, covers: [Text]) -> Bool {
   var budget = Budget { left: 100_000 }
   sketches = covers.map(cover => sketch(cover))
-  sketch(text).is_covered_by(borrowed(sketches), edit budget)
+  sketch(text).is_covered_by(borrowed(sketches), Set(), edit budget)
 }
 
 test "a test covers one that implies it, and not the other way round" {

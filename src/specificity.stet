@@ -1,12 +1,13 @@
-// Ranks a table's rules, so that a general one doesn't hide one that narrows it.
+// Says whether one rule narrows another.
 //
-// A rule only moves if the earlier rule fits every path that it does, in any graph, so that it
-// could never have been given where it was written. That's judged by what the patterns mean. If
-// their bounds are too large for that, it's judged by lining up their segments, and where they
-// don't line up, the table's own order stands.
+// It only does if the other fits every path that it does, in any graph that has the given mutual
+// kinds, so that it could never be given after the other. That's judged by what the patterns mean.
+// If their bounds are too large for that, it's judged by lining up their segments, and where they
+// don't line up, the answer is no.
 
 import ./condition { Condition }
-import ./containment { is_within }
+import ./containment { Paths, is_within, shortest_paths }
+import ./direction { undirected }
 import ./pattern { Pattern, Segment, Step, fewest_links, most_links }
 import ./rule { Absence, Rule }
 import ./sketch { Budget, Fact, Sketch }
@@ -15,31 +16,42 @@ import ./sketch { Budget, Fact, Sketch }
 // about 10 ms.
 const budget_steps = 400_000
 
-pub fn ranked(take rules: List<Rule>) -> List<Rule> {
-  // No rule is lost, repeated or changed.
-  claim is_permutation(result, old rules)
+// The work that `may_narrow` may take, which is enough to tell most rules apart.
+const glance_steps = 20_000
 
-  var ordered = List<Rule>()
-  for rule in take rules {
-    ordered.insert(ordered.find_where(earlier => narrows(rule, earlier)) else ordered.size, rule)
-  }
-
-  ordered
-}
-
-fn narrows(specific: Rule, general: Rule) -> Bool {
-  if not (known_within(specific, general) else lines_up(specific, general)) { return false }
+// The rules have no ^ on a mutual kind.
+pub fn narrows(specific: Rule, general: Rule, mutual: Set<Text>) -> Bool {
+  if not (known_within(specific, general, mutual) else lines_up(specific, general)) { return false }
 
   // Of two rules that fit the same paths, the first stays first.
-  is_same = known_within(general, specific)
+  is_same = known_within(general, specific, mutual)
     else (lines_up(general, specific) or outlines(specific) == outlines(general))
   not is_same
 }
 
+// A rule as it is when every kind is mutual, which makes rules as alike as they can be. One thing
+// works the other way: for a path `x`, `unless another ^x` rules out as much as `unless ^x` only if
+// x isn't mutual. So `widened` lets off the supporting path in each absence.
+pub type Likeness { shortest: Paths?, widened: Rule }
+
+pub fn Likeness.new(written: Rule, all_kinds: Set<Text>) -> Likeness {
+  var rule = undirected(written, all_kinds), budget = Budget { left: glance_steps }
+  shortest: Paths? = shortest_paths(rule, edit budget) catch _ { none }
+  for edit absence in rule.absences { absence.spares_own_path = true }
+  Likeness { shortest, widened: rule }
+}
+
+// If this is false, so is `narrows`, whichever kinds are mutual.
+pub fn Likeness.may_narrow(self, earlier: Likeness, all_kinds: Set<Text>) -> Bool {
+  shortest = @shortest else return true
+  var budget = Budget { left: glance_steps }
+  shortest.are_within(earlier.widened, all_kinds, edit budget) catch _ { true }
+}
+
 // Returns none if it would take too long to tell.
-fn known_within(specific: Rule, general: Rule) -> Bool? {
+fn known_within(specific: Rule, general: Rule, mutual: Set<Text>) -> Bool? {
   var budget = Budget { left: budget_steps }
-  is_within(specific, general, edit budget) catch _ { none }
+  is_within(specific, general, mutual, edit budget) catch _ { none }
 }
 
 // This takes no longer for large bounds. It's right when it says yes, but it often says no wrongly.
@@ -249,10 +261,11 @@ fn outline(pattern: Pattern) -> Outline {
 fn implies(known: [Condition], wanted: [Condition], edit budget: Budget) -> Bool {
   if wanted.all(condition => known.has(condition)) { return true }
   cover = any_node(wanted)
-  any_node(known).is_covered_by([cover], edit budget)
+  any_node(known).is_covered_by([cover], Set(), edit budget)
 }
 
-// The node isn't at 0, since that's the start, and no link is said to lead to it.
+// The node isn't at 0, since that's the start, and no link is said to lead to it. So it doesn't
+// matter which kinds are mutual.
 fn any_node(conditions: [Condition]) -> Sketch {
   Sketch { moves: [], facts: conditions.map(condition => Fact { at: 1, condition }) }
 }

@@ -1,10 +1,16 @@
 import random
 import ./model { Row }
+import ./ranking { Ranking }
 import ./rule { parse_rules }
 import ./samples { altered, draw_row, draw_world, respelled, row_text, stretched, tightened }
 import ./universe { Universe }
 
-fn order(text: Str) -> Text { ranked(parse_rules(text)).map(rule => rule.name).join(" ") }
+// As in the model's worlds, "m" is mutual.
+const mutual: Set<Text> = Set.of(["m"])
+
+fn order(text: Str) -> Text {
+  Ranking(parse_rules(text)).rules(mutual).map(rule => rule.name).join(" ")
+}
 
 fn overtakes(later: Str, earlier: Str) -> Bool { order("a = {earlier}\nb = {later}") == "b a" }
 
@@ -57,6 +63,8 @@ test "a rule narrows another by what it means, however it's written" {
     (`x[a = 1] y unless another x[no a] y`, `x y unless x[no a] y`),
     (`x{2}[has a] unless y{1..1000000}`, `x x unless y{1..1000000}`),
     (`x[has a] unless x{2..5}`, `x unless another x{1..5}`),
+    (`x[has a] unless another ^x`, `x unless ^x`),
+    (`m[has a]`, `m[has link m]`),
   )
   expect overtakes(specific, general) and not overtakes(general, specific)
 }
@@ -66,6 +74,7 @@ test "rules whose bounds are too large to write out are ranked if they line up" 
     (`x[age > 60]{1..72057594037927936}`, `x[age > 18]{1..72057594037927936}`),
     (`x{1..1000000}[title = "duke"]`, `x{1..1000000}[has title]`),
     (`x{1..100000}`, `x{1..1000000}`),
+    (`^m{1..100000}`, `m{1..1000000}`),
     (`x{n: 1..1000000} ^x{n}`, `x{1..1000000} ^x{1..1000000}`),
     (`x{1..1000000} unless y{1..1000000}`, `x{1..1000000}`),
     (`x{n: 1..999}[a = 1]`, `x{m: 0..999} x[has a]`),
@@ -103,8 +112,8 @@ test "a rule stays where it is if it fits a path that the earlier one doesn't" {
     (`x{2..999}[has a]`, `x{0..999} x[has a]{2}`),
     (`x[has a]{1..999} x`, `x[has a]{1..999} x[has b]`),
     (`x[has a]{1..999}`, `x[has a]{0..999} x[has b]`),
-    // If x is mutual, the path is itself a ^x.
-    (`x[has a] unless another ^x`, `x unless ^x`),
+    // Since m is mutual, the path is itself a ^m.
+    (`m[has a] unless another ^m`, `m unless ^m`),
   )
   expect not overtakes(later, earlier)
 
@@ -130,12 +139,19 @@ test "rules with four repeats that overlap are ranked quickly" {
   expect order(text) == "b ".repeat(30) + "a"
 }
 
+test "many rules that share an absence with a huge bound are ranked quickly" {
+  jobs = List.filled_by(300, job => "a = x[job = {job}] unless y\{1..1000000}")
+  expect order("b = x\n{jobs.join("\n")}") == "a ".repeat(300) + "b"
+}
+
 test "of two spellings of one rule, the first stays first" {
   (one, other) = each(
     (`x`, `x`),
     (`x[has a]{2}`, `x[has a] x[has a]`),
     (`x{1..3}`, `x x{0..2}`),
     (`x|y`, `y|x|x`),
+    (`m`, `m[has link m]`),
+    (`m{1..1000000}`, `m|^m{1..1000000}`),
     (`x unless y`, `x unless another y`),
     (`x[age > 2]`, `x[age >= 3, has age]`),
     (`x{1..1000000}`, `x x{0..999999}`),
@@ -225,11 +241,13 @@ fn is_stricter_copy_first(seed: Size, extra: Int) -> Bool {
 test "a rule overtakes another just when the model finds it more specific" {
   set_time_limit(120s)
   rows = each(Universe.all).measured_rows(250)
-  rules = rows.flat_map(measured => parse_rules(row_text(measured.row)))
+  rules = rows
+    .flat_map(measured => parse_rules(row_text(measured.row)))
+    .map(rule => undirected(rule, mutual))
   var narrower = 0
   for later, specific in rows {
     for earlier, general in rows {
-      expect narrows(rules[later], rules[earlier]) == specific.narrows(general)
+      expect narrows(rules[later], rules[earlier], mutual) == specific.narrows(general)
       if specific.narrows(general) and not specific.fits.is_empty() { narrower += 1 }
     }
   }

@@ -162,7 +162,7 @@ fn Universe.draw_checks(self, edit rng: Rng) -> List<Check> {
   List.filled_by(count, _ => checks[rng.below(checks.size)])
 }
 
-fn Universe.draw_row(self, edit rng: Rng, term: Str) -> Row {
+pub fn Universe.draw_row(self, edit rng: Rng, term: Str) -> Row {
   has_bans = self is :absences | :reversals | :mutual_absences
   bans = List.filled_by(if has_bans { rng.below(3) } else { 0 }, _ => Ban {
     form: @draw_form(edit rng),
