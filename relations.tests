@@ -1,4 +1,4 @@
-import ./src/helpers { lattice, links, pipeline }
+import ./src/helpers { lattice, links, pipeline, ring }
 
 fn summary(relation: Relation) -> Text { "{relation.term}: {relation.path.nodes.join(" ")}" }
 
@@ -298,6 +298,31 @@ test "a path can be far longer than the stack is deep" {
   chain = Graph(List.filled_by(100_000, at => Link("{at}", "next", "{at + 1}")))
   found = Table.parse(`later "{n} on" = next{n: 1..1000000}`).best(chain, "0", "100000")
   expect found?.term == "100000 on"
+}
+
+fn acquaintances(mutual: [Text]) -> Graph {
+  Graph(ring("knows", 4000) + links("0 boss x"), mutual: mutual)
+}
+
+test "the best term by a huge bound is found without searching to the bound" {
+  terms = Table.parse(`contact "{n}" = knows{n: 1..1000000}`)
+  known = acquaintances(["knows"])
+  expect terms.best(known, "0", "1")?.term == "1"
+  expect terms.best(known, "0", "2000")?.term == "20"
+}
+
+test "a huge bound is cheap when the nearest path is too short to fit" {
+  terms = Table.parse(`contact "{n}" = knows{n: 2..1000000}`)
+  known = acquaintances(["knows"])
+  expect terms.best(known, "0", "1").map(summary) == "3: 0 100 101 1"
+  for from in 1..20 {
+    expect terms.best(known, "{from}", "{from + 1}")?.term == "3"
+  }
+}
+
+test "two huge bounds in one rule are cheap" {
+  terms = Table.parse(`peer "{u} {d}" = knows{u: 1..1000000} ^knows{d: 1..1000000}`)
+  expect terms.best(acquaintances([]), "0", "6").map(summary) == "1 1: 0 7 6"
 }
 
 const every_feature =

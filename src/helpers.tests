@@ -31,3 +31,16 @@ pub fn pipeline(tables: Size) -> List<Link> {
 
   found
 }
+
+// Each node has a link to those that are 1, 7 and 100 further round, so there are cycles of nearly
+// every length. The ids are numbers, from `first` up.
+pub fn ring(kind: Str, size: Size, first: Size = 0) -> List<Link> {
+  var found = List<Link>()
+  for at in 0..size {
+    for ahead in [1, 7, 100] {
+      found.push(Link("{first + at}", kind, "{first + (at + ahead) % size}"))
+    }
+  }
+
+  found
+}
