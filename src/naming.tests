@@ -1,6 +1,6 @@
 import random
 import ./graph { Link }
-import ./helpers { pipeline }
+import ./helpers { pipeline, ring }
 import ./model { Counts, Row, Walk, World }
 import ./samples {
   altered, draw_row, draw_world, graph_of, mirrored, row_text, stretched, tightened,
@@ -211,4 +211,37 @@ test "a region that's joined on at one node changes no answer, and doesn't make 
   }
 
   expect compared > 30
+}
+
+// A world with a region full of cycles joined on at node 0, and the same with just the links to it.
+// No path between the world's nodes can go in, but a search that went as far as a huge bound allows
+// would go round it thousands of times.
+data Surrounded { small: Graph, large: Graph }
+
+fn Surrounded.new(world: World) -> Surrounded {
+  ways_in = ["x", "y", "m"].flat_map(kind => [Link("0", kind, "100"), Link("101", kind, "0")])
+  region = ["x", "y", "m"].flat_map(kind => ring(kind, 1000, first: 100))
+  Surrounded { small: graph_of(world, ways_in), large: graph_of(world, ways_in + region) }
+}
+
+test "a rule that gives the best term doesn't search beyond its path, whatever its bounds" {
+  var compared = 0
+  for seed in 0..20 {
+    var rng = random.new(u64(seed))
+    world = draw_world(edit rng)
+    graphs = Surrounded(world)
+    for _ in 0..50 {
+      // An `unless` may still search to its bounds.
+      row = draw_row(edit rng, "term")
+      bans = row.bans.filter(ban => ban.form.groups.all(group => group.name is none))
+      terms = Table.parse(row_text(Row { ..stretched(row, 1_000_000), bans }))
+      for end in 0..world.ages.size {
+        first = terms.between(graphs.small, "0", "{end}").first() else continue
+        expect terms.best(graphs.large, "0", "{end}") == first
+        compared += 1
+      }
+    }
+  }
+
+  expect compared > 300
 }

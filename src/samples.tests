@@ -191,14 +191,15 @@ fn mirror(edit rng: Rng, edit way: Text) {
   if way is "m" | "^m" { way = ["m", "^m"][rng.below(2)] }
 }
 
-pub fn graph_of(world: World) -> Graph {
+pub fn graph_of(world: World, more_links: [Link] = []) -> Graph {
   nodes = List.filled_by(world.ages.size, node => match world.ages[node] {
     some(:years(age)) => Node("{node}", [("age", :number(age))])
     some(:words(age)) => Node("{node}", [("age", :text(age))])
     none => Node("{node}")
   })
 
-  Graph(world.edges.map(edge => Link("{edge.from}", edge.kind, "{edge.to}")), nodes, ["m"])
+  links = world.edges.map(edge => Link("{edge.from}", edge.kind, "{edge.to}"))
+  Graph(links + more_links, nodes, ["m"])
 }
 
 pub fn row_text(row: Row) -> Text {
