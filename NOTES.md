@@ -1,7 +1,7 @@
 # Notes
 
 ## Open questions about the spec
-- **Does a huge bound have to be cheap, as a way to say "any distance"?** Here every count is searched, even by `best` for two neighbors. In a graph with cycles, time and memory then grow with the square of its size, as README.md shows under Speed. Making that cheap needs a search that only goes as deep as its answer needs.
+- **Does a huge bound have to be cheap, as a way to say "any distance"?** It is for the rule that gives `best` its answer. Elsewhere every count is still searched.
 
 ## What must always hold
 1. Every term comes with a path of my own links, which joins the two nodes, fits the term's pattern with the counts that I'm given, and visits no node twice.

@@ -75,7 +75,7 @@ Each line is `name = pattern` or `name "wording" = pattern`, and several lines m
 
 ## Speed
 
-A query's time and memory grow with the links that its patterns can reach from `from`, for each choice of counts. So where a node can be reached by many different numbers of links, as in a graph with cycles, keep each bound near the longest path that you need. Among 4,000 people with six friends each, `best` for two friends took 8 ms by `knows{1..6}`, but 7 s and 3.7 GB by `knows{1..1000000}`.
+A query's time and memory grow with the links that its patterns can reach from `from`, for each choice of counts. So where a node can be reached by many different numbers of links, as in a graph with cycles, keep each bound near the longest path that you need. The exception is the rule that gives `best` its answer, which only searches as far as the length of that path, whatever its bounds.
 
 `best` and `bearers` don't list the paths that they pass over. `between` returns every path, and a dense graph can have exponentially many. Finding even one path that repeats no node is NP-hard, so a long pattern that doubles back can be slow in any query. A region that's joined on at a single node doesn't cause that, if both nodes are outside it. There's no limit on a query's work, so set one around it if strangers write the tables.
 

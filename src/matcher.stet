@@ -4,7 +4,7 @@ import ./graph { Graph, NodeNumber }
 import ./link_path { LinkPath }
 import ./pattern { Pattern }
 import ./rule { Absence, Rule }
-import ./search { Reach, Shape }
+import ./search { Reach, Search, Shape }
 
 // What the end of the path is to its start. `name` is the rule's, such as "cousin", `term` is its
 // wording, such as "second cousin", and `counts` has its pattern's named repeats.
@@ -82,11 +82,27 @@ pub fn Matcher.all(edit self, rule: Rule, end: NodeNumber) -> List<Relation> {
   found
 }
 
-// Returns the first of `all(rule, end)`, without finding the others.
+// Returns the first of `all(rule, end)`, without finding the others, or searching beyond its
+// length.
 pub fn Matcher.first(edit self, rule: Rule, end: NodeNumber) -> Relation? {
   claim @is_found(rule, end, result)
 
-  @first_in(rule, Reach(@graph, rule.pattern, @start), end)
+  var search = Search(@graph, rule.pattern, @start), longest: Size = 0
+  while not search.is_over() {
+    invariant every path: LinkPath {
+      every repeats: List<Size> {
+        if runs(path, @graph, @start, end) and rule.applies_with(@graph, path, repeats) {
+          search.will_find(@graph, rule.pattern, path, repeats)
+        }
+      }
+    }
+
+    shapes = search.shapes_within(@graph, rule.pattern, longest, end)
+    if @first_in(rule, search.reach, shapes, end) is some(relation) { return relation }
+    longest += 1
+  }
+
+  none
 }
 
 // It's a relation to `end` by this rule, and is only none if there isn't one.
@@ -127,7 +143,9 @@ pub fn Matcher.first_paths(edit self, rule: Rule) -> List<LinkPath> {
       }
     }
 
-    if @first_in(rule, reach, end) is some(relation) { paths.push(relation.path) }
+    if @first_in(rule, reach, reach.shapes_to(end), end) is some(relation) {
+      paths.push(relation.path)
+    }
   }
 
   paths
@@ -151,12 +169,18 @@ pub fn Matcher.along(edit self, rule: Rule, path: LinkPath) -> Relation? {
   none
 }
 
-fn Matcher.first_in(edit self, rule: Rule, reach: Reach, end: NodeNumber) -> Relation? {
-  proved require reach.misses_nothing(@graph, rule.pattern, @start)
+fn Matcher.first_in(
+  edit self,
+  rule: Rule,
+  reach: Reach,
+  shapes: [Shape],
+  end: NodeNumber,
+) -> Relation? {
+  claim result is none or @is_found(rule, end, result)
+  claim result is not none or every shape in shapes {
+    every path: LinkPath { not @is_sought(rule, reach, shape, end, path) }
+  }
 
-  claim @is_found(rule, end, result)
-
-  shapes = reach.shapes_to(end)
   var first: Relation? = none
   for at, shape in shapes {
     invariant first is none or @is_found(rule, end, first)

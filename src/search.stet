@@ -3,7 +3,8 @@
 // There can be exponentially many, so the search has two passes. The first takes each step from all
 // of the nodes so far at once, and records how each node was reached. Some of the walks that it
 // records repeat a node. The second follows those records back from one end, and never repeats a
-// node. It can stop at the first path that it finds.
+// node. It can stop at the first path that it finds, and the first pass can stop at any length and
+// go on later, so a search for one path needn't go as far as the bounds allow.
 //
 // The claims say that neither pass loses a path. Their terms and lemmas are in search_proofs.stet.
 // That the paths are real is checked where they're used, and their order is only tested.
@@ -15,6 +16,7 @@ import ./graph { Graph, Move, NodeNumber }
 import ./link_path { LinkPath }
 import ./node_lists { ListNumber, NodeLists, empty_list }
 import ./pattern { Pattern, Segment, Step, links_before, takes_steps }
+import ./seen_nodes { SeenNodes }
 
 // A position in a Reach's stops. A stop comes after those that lead to it.
 type StopNumber = Size
@@ -29,11 +31,12 @@ type ArrivalsByNode = Map<NodeNumber, List<Arrival>>
 // A node, as it's reached at one place in the pattern. Its gates are the nodes that every walk to
 // it passes, however early or late, and its own is the first. Gates change no answer. They keep the
 // search from trying each of the walks that would have to come back through a bottleneck.
-data Stop { node: NodeNumber, gates: ListNumber, arrivals: List<Arrival> }
+data Stop { node: NodeNumber, segment: Size, gates: ListNumber, arrivals: List<Arrival> }
 
-// One choice of how often to repeat each segment, and the stops that it leads to, in order of their
-// nodes.
-data Front { repeats: List<Size>, length: Size, stops: List<StopNumber> }
+// One choice of how often to repeat the first segments, which take up `length` links. If there's
+// another segment, `rounds` is the count that's to be tried next for it. The stops are where the
+// rounds before that one lead, in order of their nodes.
+data Front { repeats: List<Size>, length: Size, rounds: Size = 0, stops: List<StopNumber> }
 
 // The walks to one node that have the same repeats, and so the same number of links.
 pub type Shape { pub readonly repeats: List<Size>, pub readonly length: Size, end: StopNumber }
@@ -41,7 +44,7 @@ pub type Shape { pub readonly repeats: List<Size>, pub readonly length: Size, en
 // What the first pass found.
 pub type Reach {
   stops: List<Stop>,
-  seen: Set<NodeNumber>,
+  seen: SeenNodes,
   lists: NodeLists,
   moves: List<Move> = [],
   shapes_by_end: Map<NodeNumber, List<Shape>> = Map(),
@@ -49,9 +52,13 @@ pub type Reach {
   claim @stops.size > 0 and @stops[origin].arrivals.is_empty()
   // Each arrival is from an earlier stop, and has passed the gates.
   claim every number, stop in @stops {
-    @seen.has(stop.node)
+    @seen.has(stop.node, stop.segment)
       and @lists.has_list(stop.gates)
-      and every arrival in stop.arrivals { arrival.from < number and arrival.move < @moves.size }
+      and every arrival in stop.arrivals {
+        arrival.from < number
+          and @stops[arrival.from].segment <= stop.segment
+          and arrival.move < @moves.size
+      }
   }
 
   claim every number, stop in @stops {
@@ -62,41 +69,135 @@ pub type Reach {
     }
   }
 
-pub fn Reach.new(graph: Graph, pattern: Pattern, start: NodeNumber) -> Reach {
-  claim result.misses_nothing(graph, pattern, start)
+// A first pass that's under way. Each call has to be given the same graph and pattern.
+pub type Search { pub readonly reach: Reach, waiting: List<Front> }
+  claim @reach.has_fronts(@waiting)
 
-  var lists = NodeLists()
-  gates = lists.joined(start, empty_list)
-  var reach = Reach {
-    stops: [Stop { node: start, gates, arrivals: [] }],
-    seen: Set.of([start]),
-    lists,
+pub fn Search.new(graph: Graph, pattern: Pattern, start: NodeNumber) -> Search {
+  claim every path: LinkPath {
+    every repeats: List<Size> {
+      if is_match(graph, pattern, start, path, repeats) {
+        result.will_find(graph, pattern, path, repeats)
+      }
+    }
   }
 
-  if not reach.meets(graph, pattern.start_conditions, start) { return reach }
+  var lists = NodeLists(), seen = SeenNodes(pattern.segments.size)
+  gates = lists.joined(start, empty_list)
+  seen.add(start, 0)
+  reach = Reach { stops: [Stop { node: start, segment: 0, gates, arrivals: [] }], seen, lists }
+  if not reach.meets(graph, pattern.start_conditions, start) {
+    return Search { reach, waiting: [] }
+  }
 
-  var fronts: List<Front> = [Front { repeats: [], length: 0, stops: [origin] }]
-  for index in 0..pattern.segments.size {
+  Search { reach, waiting: [Front { repeats: [], length: 0, stops: [origin] }] }
+}
+
+pub fn Search.is_over(self) -> Bool { @waiting.is_empty() }
+
+// Goes on as far as `longest` links, and returns the shapes to a node that are new, in the order of
+// `Reach.shapes_to`.
+pub fn Search.shapes_within(
+  edit self,
+  graph: Graph,
+  pattern: Pattern,
+  longest: Size,
+  end: NodeNumber,
+) -> List<Shape> {
+  claim every path: LinkPath {
+    every repeats: List<Size> {
+      if (old self).will_find(graph, pattern, path, repeats)
+          and graph.number_of(path.nodes[path.moves.size]) == end {
+        @will_find(graph, pattern, path, repeats) or any shape in result {
+          shape.repeats == repeats and @reach.has_walk(graph, shape, path)
+        }
+      }
+    }
+  }
+
+  fronts = @advance(graph, pattern, longest)
+  @reach.shapes_at(fronts, end)
+}
+
+// Returns the fronts that get to the pattern's end. Those that would need more than `longest` links
+// for their next round are left waiting.
+fn Search.advance(edit self, graph: Graph, pattern: Pattern, longest: Size?) -> List<Front> {
+  claim @reach.has_fronts(result) and (longest is not none or @is_over())
+  claim every front in result { front.repeats.size >= pattern.segments.size }
+  claim every path: LinkPath {
+    every repeats: List<Size> {
+      if (old self).will_find(graph, pattern, path, repeats) {
+        @will_find(graph, pattern, path, repeats)
+          or @reach.has_course(graph, pattern, path, repeats, result)
+      }
+    }
+  }
+
+  var fronts = replace(edit @waiting, []), finished = List<Front>()
+  while fronts.pop() is some(front) {
+    invariant @reach.has_fronts(fronts) and @reach.has_fronts(finished)
+    invariant @reach.has_fronts(@waiting) and (longest is not none or @waiting.is_empty())
+    invariant every done in finished { done.repeats.size >= pattern.segments.size }
     invariant every path: LinkPath {
       every repeats: List<Size> {
-        if is_match(graph, pattern, start, path, repeats) {
-          any front in fronts {
-            reach.is_on_course(graph, pattern, path, repeats, index, front)
-          }
+        if (old self).will_find(graph, pattern, path, repeats) {
+          @reach.has_course(graph, pattern, path, repeats, fronts)
+            or @reach.has_course(graph, pattern, path, repeats, @waiting)
+            or @reach.has_course(graph, pattern, path, repeats, finished)
         }
       }
     }
 
-    fronts = reach.after_fronts(graph, pattern, index, fronts)
+    segment = pattern.segments.get(front.repeats.size) else {
+      finished.push(front)
+      continue
+    }
+
+    if longest is some(limit) and front.length + front.rounds * segment.steps.size > limit {
+      @waiting.push(front)
+      continue
+    }
+
+    spec before = @reach
+    fronts.append(@reach.after_round(graph, pattern, front))
+    proof all_records_stay(before, @reach, graph)
   }
 
-  fronts.sort_by(front => (front.length, front.repeats.map(count => -count)))
+  finished.sort_by(front => (front.length, front.repeats.map(count => -count)))
+  finished
+}
+
+// Makes the whole first pass, as far as the bounds allow.
+pub fn Reach.new(graph: Graph, pattern: Pattern, start: NodeNumber) -> Reach {
+  claim result.misses_nothing(graph, pattern, start)
+
+  var search = Search(graph, pattern, start)
+  fronts = search.advance(graph, pattern, none)
+  var reach = take search.reach
   reach.shapes_by_end = reach.shapes_of(fronts)
   reach
 }
 
+fn Reach.shapes_at(self, fronts: [Front], node: NodeNumber) -> List<Shape> {
+  proved require @has_fronts(fronts)
+
+  claim every front in fronts {
+    every end in front.stops {
+      if @stops[end].node == node {
+        any shape in result { shape.is_of(front, end) }
+      }
+    }
+  }
+
+  fronts.flat_map(front => {
+    front.stops.filter(end => @stops[end].node == node).map(end => front.shape(end))
+  })
+}
+
+fn Front.shape(self, end: StopNumber) -> Shape { Shape { repeats: @repeats, length: @length, end } }
+
 fn Reach.shapes_of(self, fronts: [Front]) -> Map<NodeNumber, List<Shape>> {
-  proved require every front in fronts { @has_stops(front.stops) }
+  proved require @has_fronts(fronts)
 
   claim every front in fronts {
     every end in front.stops { has_shape(result, @stops[end].node, front, end) }
@@ -113,8 +214,7 @@ fn Reach.shapes_of(self, fronts: [Front]) -> Map<NodeNumber, List<Shape>> {
         has_shape(shapes, @stops[stop].node, front, stop)
       }
 
-      shape = Shape { repeats: copy front.repeats, length: front.length, end }
-      add_to(edit shapes, @stops[end].node, shape)
+      add_to(edit shapes, @stops[end].node, front.shape(end))
     }
   }
 
@@ -132,90 +232,52 @@ fn add_to<T: Owned>(edit lists: Map<NodeNumber, List<T>>, node: NodeNumber, take
   lists.get_or_insert(node, []).push(item)
 }
 
-fn Reach.after_fronts(
-  edit self,
-  graph: Graph,
-  pattern: Pattern,
-  index: Size,
-  fronts: [Front],
-) -> List<Front> {
-  proved require index < pattern.segments.size
-  proved require every front in fronts { @has_stops(front.stops) }
+// Tries a front's next count. Returns the front that then leaves the segment and the one that goes
+// round it again, where there are such.
+fn Reach.after_round(edit self, graph: Graph, pattern: Pattern, take front: Front) -> List<Front> {
+  proved require front.repeats.size < pattern.segments.size and @has_fronts([front])
 
-  claim every front in result { @has_stops(front.stops) }
-  claim @carries_on(old self, graph, pattern, index, fronts, result)
-
-  var longer = List<Front>()
-  for front in fronts {
-    spec before = self
-    longer.append(@after_segment(graph, pattern, index, front))
-    proof all_records_stay(old self, before, graph)
-    proof all_records_stay(before, self, graph)
+  claim @extends(old self) and @has_fronts(result)
+  claim every path: LinkPath {
+    every repeats: List<Size> {
+      if (old self).is_on_course(graph, pattern, path, repeats, old front) {
+        @has_course(graph, pattern, path, repeats, result)
+      }
+    }
   }
 
-  longer
-}
-
-// Returns a front for each number of repeats that leads anywhere.
-fn Reach.after_segment(
-  edit self,
-  graph: Graph,
-  pattern: Pattern,
-  index: Size,
-  front: Front,
-) -> List<Front> {
-  proved require index < pattern.segments.size and @has_stops(front.stops)
-
-  claim @extends(old self)
-  claim every next in result { @has_stops(next.stops) }
-  claim @carries_on(old self, graph, pattern, index, [front], result)
-
+  index = front.repeats.size
   segment = pattern.segments[index]
   tied_count = pattern.tied_to(index).map(earlier => front.repeats[earlier])
-  least = tied_count else segment.least
-  most = tied_count else segment.most
+  count = front.rounds
+  if count > 0 {
+    front.stops = @after_steps(graph, index, segment.steps, take front.stops)
+  }
 
-  var fronts = List<Front>(), reached = front.stops
-  for count in 0..most + 1 {
-    invariant @extends(old self) and @has_stops(reached)
-    invariant every next in fronts { @has_stops(next.stops) }
-    invariant every path: LinkPath {
-      every repeats: List<Size> {
-        if (old self).is_on_course(graph, pattern, path, repeats, index, front) {
-          if repeats[index] < count {
-            any next in fronts {
-              @is_on_course(graph, pattern, path, repeats, index + 1, next)
-            }
-          } else {
-            @records_any(graph, path, front.length + segment.links(max(count - 1, 0)), reached)
-          }
-        }
+  // A walk with more links than there are nodes to go to has to repeat one.
+  length = front.length + count * segment.steps.size
+  prove every path: LinkPath {
+    every repeats: List<Size> {
+      if (old self).is_on_course(graph, pattern, path, repeats, old front) {
+        @records_any(graph, path, length, front.stops)
       }
     }
+  }
 
-    spec before = self
-    if count > 0 { reached = @after_steps(graph, segment.steps, reached) }
-    proof all_records_stay(before, self, graph)
+  proof all_paths_fit_in_seen(self, graph, index)
+  if front.stops.is_empty() or length >= @seen.count(index) { return [] }
 
-    // A walk with more links than there are nodes to go to has to repeat one.
-    length = front.length + count * segment.steps.size
-    prove every path: LinkPath {
-      every repeats: List<Size> {
-        if (old self).is_on_course(graph, pattern, path, repeats, index, front)
-            and repeats[index] >= count {
-          @records_any(graph, path, length, reached)
-        }
-      }
-    }
-
-    proof all_paths_fit_in_seen(self, graph)
-    if reached.is_empty() or length >= @seen.size { break }
-    if count < least { continue }
-
-    stops = @meeting(graph, segment.end_conditions, reached)
+  var fronts = List<Front>()
+  if count >= (tied_count else segment.least) {
+    stops = @meeting(graph, segment.end_conditions, front.stops)
     if not stops.is_empty() {
       fronts.push(Front { repeats: front.repeats + [count], length, stops })
     }
+  }
+
+  if count < (tied_count else segment.most) {
+    front.rounds += 1
+    fronts.push(front)
   }
 
   fronts
@@ -228,9 +290,7 @@ fn Reach.meeting(
   conditions: [Condition],
   stops: [StopNumber],
 ) -> List<StopNumber> {
-  proved require @has_stops(stops)
-
-  claim @has_stops(result)
+  claim every stop in result { stops.has(stop) }
   claim every path: LinkPath {
     every at in 0..path.nodes.size {
       if @records_any(graph, path, at, stops)
@@ -246,30 +306,37 @@ fn Reach.meeting(
 fn Reach.after_steps(
   edit self,
   graph: Graph,
+  segment: Size,
   steps: [Step],
   take stops: List<StopNumber>,
 ) -> List<StopNumber> {
-  proved require @has_stops(stops)
+  proved require @has_stops(stops, segment)
 
-  claim @extends(old self) and @has_stops(result)
+  claim @extends(old self) and @has_stops(result, segment)
   claim @has_stepped(old self, graph, steps, old stops, result)
 
-  for step in steps { stops = @after_step(graph, step, stops) }
+  for step in steps { stops = @after_step(graph, segment, step, stops) }
   stops
 }
 
 // Adds a stop for each node that a step leads to, and returns them in order of their nodes.
-fn Reach.after_step(edit self, graph: Graph, step: Step, stops: [StopNumber]) -> List<StopNumber> {
-  proved require @has_stops(stops)
+fn Reach.after_step(
+  edit self,
+  graph: Graph,
+  segment: Size,
+  step: Step,
+  stops: [StopNumber],
+) -> List<StopNumber> {
+  proved require @has_stops(stops, segment)
 
-  claim @extends(old self) and @has_stops(result)
+  claim @extends(old self) and @has_stops(result, segment)
   claim @has_stepped(old self, graph, [step], stops, result)
 
   moves = canonical_moves(graph, step)
   arrivals_at = @arrivals_from(graph, moves, stops)
   spec followed = arrivals_at
   @moves.extend(moves)
-  added = @add_stops(graph, step.conditions, arrivals_at)
+  added = @add_stops(graph, segment, step.conditions, arrivals_at)
   prove every path: LinkPath {
     every at in 0..path.nodes.size {
       every from in stops {
@@ -298,9 +365,9 @@ fn canonical_moves(graph: Graph, step: Step) -> List<Move> {
 
 // The arrivals refer to the moves as if they'd been added to the end of the Reach's.
 fn Reach.arrivals_from(self, graph: Graph, moves: [Move], stops: [StopNumber]) -> ArrivalsByNode {
-  proved require @has_stops(stops)
+  proved require every stop in stops { stop < @stops.size }
 
-  claim are_in_range(result, @stops.size, @moves.size + moves.size)
+  claim are_from(result, stops, @moves.size + moves.size)
   claim every from in stops {
     every position, move in moves {
       @has_followed(result, graph, from, move, @moves.size + position)
@@ -309,7 +376,7 @@ fn Reach.arrivals_from(self, graph: Graph, moves: [Move], stops: [StopNumber]) -
 
   var arrivals_at: ArrivalsByNode = Map()
   for at, from in stops {
-    invariant are_in_range(arrivals_at, @stops.size, @moves.size + moves.size)
+    invariant are_from(arrivals_at, stops, @moves.size + moves.size)
     invariant every done in stops[..at] {
       every position, move in moves {
         @has_followed(arrivals_at, graph, done, move, @moves.size + position)
@@ -318,7 +385,7 @@ fn Reach.arrivals_from(self, graph: Graph, moves: [Move], stops: [StopNumber]) -
 
     spec before = arrivals_at
     for position, move in moves {
-      invariant are_in_range(arrivals_at, @stops.size, @moves.size + moves.size)
+      invariant are_from(arrivals_at, stops, @moves.size + moves.size)
       invariant has_all_of(arrivals_at, before)
       invariant every done in 0..position {
         @has_followed(arrivals_at, graph, from, moves[done], @moves.size + done)
@@ -360,12 +427,13 @@ fn Reach.follow(
 fn Reach.add_stops(
   edit self,
   graph: Graph,
+  segment: Size,
   conditions: [Condition],
   take arrivals_at: ArrivalsByNode,
 ) -> List<StopNumber> {
-  proved require are_in_range(arrivals_at, @stops.size, @moves.size)
+  proved require every node: NodeNumber { @can_arrive(items_at(arrivals_at, node), segment) }
 
-  claim @extends(old self) and @has_stops(result)
+  claim @extends(old self) and @has_stops(result, segment)
   claim every node, arrivals in old arrivals_at {
     is_refused(graph, conditions, @stops[origin].node, node) or any stop in result {
       @stops[stop].node == node and @stops[stop].arrivals == arrivals
@@ -375,7 +443,7 @@ fn Reach.add_stops(
   var added = List<StopNumber>()
   nodes = arrivals_at.keys().sorted()
   for at, node in nodes {
-    invariant @extends(old self) and @has_stops(added)
+    invariant @extends(old self) and @has_stops(added, segment)
     invariant every later in at..nodes.size {
       items_at(arrivals_at, nodes[later]) == items_at(old arrivals_at, nodes[later])
     }
@@ -388,23 +456,22 @@ fn Reach.add_stops(
 
     if not @meets(graph, conditions, node) { continue }
     added.push(@stops.size)
-    @add_stop(node, replace(edit arrivals_at[node], []))
+    @add_stop(node, segment, replace(edit arrivals_at[node], []))
   }
 
   added
 }
 
-fn Reach.add_stop(edit self, node: NodeNumber, take arrivals: List<Arrival>) {
-  proved require every arrival in arrivals {
-    arrival.from < @stops.size and arrival.move < @moves.size
-  }
+fn Reach.add_stop(edit self, node: NodeNumber, segment: Size, take arrivals: List<Arrival>) {
+  proved require @can_arrive(arrivals, segment)
 
   claim @extends(old self) and @stops.size == old @stops.size + 1
   claim @stops[old @stops.size].node == node and @stops[old @stops.size].arrivals == old arrivals
+  claim @stops[old @stops.size].segment == segment
 
   gates = gates_for(edit @lists, @stops, node, arrivals)
-  @stops.push(Stop { node, gates, arrivals })
-  @seen.add(node)
+  @stops.push(Stop { node, segment, gates, arrivals })
+  @seen.add(node, segment)
 }
 
 fn Reach.meets(self, graph: Graph, conditions: [Condition], node: NodeNumber) -> Bool {

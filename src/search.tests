@@ -59,6 +59,16 @@ test "walks that would have to come back through a bottleneck aren't tried one b
     == ["report a0 chart [1, 1]", "report side top a0 chart [2, 2]"]
 }
 
+test "a wide segment doesn't keep an earlier one going round a small cycle" {
+  things = List.filled_by(500, at => Link("b", "owns", "thing{at}"))
+  graph = Graph(links("a x b, b x c, c x a, a x d, d x b, d x c") + things, mutual: ["x"])
+  var input = scan.new(`x{1..1000000} owns`)
+  pattern = parse_pattern(edit input)
+  var search = Search(graph, pattern, 0)
+  for longest in 0..=4 { _ = search.shapes_within(graph, pattern, longest, 0) }
+  expect search.is_over()
+}
+
 test "a search doesn't go back and forth along mutual links" {
   graph = Graph(List.filled_by(500, at => Link("{at}", "x", "{at + 1}")), mutual: ["x"])
   var input = scan.new(`x{1..9999}`)

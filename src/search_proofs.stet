@@ -90,20 +90,30 @@ proof fn walks_pass_gates(
   }
 }
 
-// A path has no more nodes than the search has seen.
-proof fn paths_fit_in_seen(reach: Reach, graph: Graph, path: LinkPath, at: Int, stop: Int) {
-  require reach.records(graph, path, at, stop), path.is_simple()
-  claim at < reach.seen.size
+// A path has no more nodes than the search has seen by its segment.
+proof fn paths_fit_in_seen(
+  reach: Reach,
+  graph: Graph,
+  path: LinkPath,
+  at: Int,
+  stop: Int,
+  segment: Size,
+) {
+  require reach.records(graph, path, at, stop),
+    reach.stops[stop].segment <= segment,
+    path.is_simple()
+  claim at < reach.seen.by(segment).size
 
   nodes_are_seen(reach, graph, path, at, stop)
-  pigeonhole(path.nodes[..at + 1], id => graph.number_of(id) else 0, reach.seen.keys())
+  pigeonhole(path.nodes[..at + 1], id => graph.number_of(id) else 0, reach.seen.by(segment))
 }
 
 proof fn nodes_are_seen(reach: Reach, graph: Graph, path: LinkPath, at: Int, stop: Int) {
   decreases at
   require reach.records(graph, path, at, stop)
   claim every passed in 0..=at {
-    graph.number_of(path.nodes[passed]) is some(node) and reach.seen.has(node)
+    graph.number_of(path.nodes[passed]) is some(node)
+      and reach.seen.has(node, reach.stops[stop].segment)
   }
 
   if at > 0
@@ -127,15 +137,19 @@ proof fn all_records_stay(earlier: Reach, later: Reach, graph: Graph) {
   }
 }
 
-proof fn all_paths_fit_in_seen(reach: Reach, graph: Graph) {
+proof fn all_paths_fit_in_seen(reach: Reach, graph: Graph, segment: Size) {
   claim every path: LinkPath {
     every at in 0..path.nodes.size {
       every stop in 0..reach.stops.size {
-        if reach.records(graph, path, at, stop) and path.is_simple() { at < reach.seen.size }
+        if reach.records(graph, path, at, stop)
+            and reach.stops[stop].segment <= segment
+            and path.is_simple() {
+          at < reach.seen.by(segment).size
+        }
       }
     }
   } by {
-    paths_fit_in_seen(reach, graph, path, at, stop)
+    paths_fit_in_seen(reach, graph, path, at, stop, segment)
   }
 }
 
@@ -156,8 +170,21 @@ proof fn paths_never_turn_back(reach: Reach, graph: Graph, path: LinkPath, at: I
   }
 }
 
-spec fn Reach.has_stops(self, stops: [StopNumber]) -> Bool {
-  every stop in stops { stop < @stops.size }
+// The stops are there, and none is from a later segment.
+spec fn Reach.has_stops(self, stops: [StopNumber], segment: Int) -> Bool {
+  every stop in stops { stop < @stops.size and @stops[stop].segment <= segment }
+}
+
+spec fn Reach.has_fronts(self, fronts: [Front]) -> Bool {
+  every front in fronts { @has_stops(front.stops, front.repeats.size) }
+}
+
+spec fn Reach.can_arrive(self, arrivals: [Arrival], segment: Int) -> Bool {
+  every arrival in arrivals {
+    arrival.from < @stops.size
+      and @stops[arrival.from].segment <= segment
+      and arrival.move < @moves.size
+  }
 }
 
 spec fn Reach.records_any(
@@ -170,45 +197,55 @@ spec fn Reach.records_any(
   any stop in stops { @records(graph, path, at, stop) }
 }
 
-// The front has the path as far as the end of the pattern's first `count` segments.
+// The front has the path as far as its stops, and hasn't gone past the path's repeats.
 spec fn Reach.is_on_course(
   self,
   graph: Graph,
   pattern: Pattern,
   path: LinkPath,
   repeats: [Size],
-  count: Int,
   front: Front,
 ) -> Bool {
+  index = front.repeats.size
   path.is_in(graph)
     and pattern.describes(graph, path, repeats)
-    and 0 <= count <= repeats.size
-    and front.repeats == repeats[..count]
-    and front.length == links_before(pattern.segments, repeats, count)
-    and @records_any(graph, path, front.length, front.stops)
+    and index <= repeats.size
+    and front.repeats == repeats[..index]
+    and front.length == links_before(pattern.segments, repeats, index)
+    and if front.rounds == 0 {
+      @records_any(graph, path, front.length, front.stops)
+    } else {
+      index < repeats.size
+        and front.rounds <= repeats[index]
+        and @records_any(
+          graph,
+          path,
+          front.length + pattern.segments[index].links(front.rounds - 1),
+          front.stops,
+        )
+    }
 }
 
-// Each path that one of the earlier fronts has is in one of the next, a segment further on.
-spec fn Reach.carries_on(
+spec fn Reach.has_course(
   self,
-  earlier: Reach,
   graph: Graph,
   pattern: Pattern,
-  index: Size,
+  path: LinkPath,
+  repeats: [Size],
   fronts: [Front],
-  next_fronts: [Front],
 ) -> Bool {
-  every path: LinkPath {
-    every repeats: List<Size> {
-      if any front in fronts {
-        earlier.is_on_course(graph, pattern, path, repeats, index, front)
-      } {
-        any next in next_fronts {
-          @is_on_course(graph, pattern, path, repeats, index + 1, next)
-        }
-      }
-    }
-  }
+  any front in fronts { @is_on_course(graph, pattern, path, repeats, front) }
+}
+
+// The search has yet to return a shape for this path with these repeats, and hasn't lost it.
+pub spec fn Search.will_find(
+  self,
+  graph: Graph,
+  pattern: Pattern,
+  path: LinkPath,
+  repeats: [Size],
+) -> Bool {
+  @reach.has_course(graph, pattern, path, repeats, @waiting)
 }
 
 // Each path that was at one of the stops, and takes these steps, is then at one of the next.
@@ -242,14 +279,18 @@ spec fn has_shape(
   front: Front,
   end: StopNumber,
 ) -> Bool {
-  any shape in items_at(shapes, node) {
-    shape.repeats == front.repeats and shape.length == front.length and shape.end == end
-  }
+  any shape in items_at(shapes, node) { shape.is_of(front, end) }
 }
 
-spec fn are_in_range(arrivals_at: ArrivalsByNode, stops: Int, moves: Int) -> Bool {
+spec fn Shape.is_of(self, front: Front, end: StopNumber) -> Bool {
+  @repeats == front.repeats and @length == front.length and @end == end
+}
+
+spec fn are_from(arrivals_at: ArrivalsByNode, stops: [StopNumber], moves: Int) -> Bool {
   every node: NodeNumber {
-    every arrival in items_at(arrivals_at, node) { arrival.from < stops and arrival.move < moves }
+    every arrival in items_at(arrivals_at, node) {
+      stops.has(arrival.from) and arrival.move < moves
+    }
   }
 }
 
