@@ -245,3 +245,46 @@ test "a rule that gives the best term doesn't search beyond its path, whatever i
 
   expect compared > 300
 }
+
+test "one repeated step takes one pass, and gives the first path that `between` does" {
+  var with_path = 0, without = 0
+  for seed in 0..20 {
+    var rng = random.new(u64(seed))
+    world = draw_world(edit rng)
+    graphs = Surrounded(world)
+    for _ in 0..12 {
+      var row = stretched(draw_row(edit rng, "term"), [0, 1_000_000, 1_000_000][rng.below(3)])
+      row.bans.clear()
+      row.form.groups.truncate(1)
+      row.form.groups[0].hops.truncate(1)
+      terms = Table.parse(row_text(row))
+      bearers = terms.bearers(graphs.large, "0", row.name)
+      for end in 0..world.ages.size {
+        first = terms.between(graphs.small, "0", "{end}").first()
+        expect terms.best(graphs.large, "0", "{end}") == first
+        expect bearers.first_where(relation => relation.path.end() == "{end}") == first
+        if first is none { without += 1 } else { with_path += 1 }
+      }
+    }
+  }
+
+  expect with_path > 200 and without > 200
+}
+
+test "one repeated step takes one pass, however far back two ways to a node divide" {
+  var rails: List<Link> = [Link("top", "x", "a0"), Link("top", "x", "b0"), Link("y", "y", "y")]
+  for at in 0..40_000 {
+    for rail in ["a", "b"] {
+      rails += [Link("{rail}{at}", "x", "{rail}{at + 1}"), Link("{rail}{at}", "x", "rung{at}")]
+    }
+  }
+
+  expect Table.parse(`below = x{1..1000000}`).best(Graph(rails), "top", "y") is none
+}
+
+test "a list doesn't trace a path to someone whom a better rule has reached" {
+  chain = List.filled_by(20_000, at => Link("{at}", "next", "{at + 1}"))
+  graph = Graph(chain + chain.map(link => Link("0", "hub", link.to)))
+  found = Table.parse("kin = hub\nkin = next\{1..1000000}").bearers(graph, "0", "kin")
+  expect found.size == 20_000 and found.all(relation => relation.path.moves.size == 1)
+}
