@@ -1,7 +1,7 @@
 # Notes
 
 ## Open questions about the spec
-- **Does a huge bound have to be cheap, as a way to say "any distance"?** It is for the rule that gives `best` its answer. Elsewhere every count is still searched.
+None.
 
 ## What must always hold
 1. Every term comes with a path of my own links, which joins the two nodes, fits the term's pattern with the counts that I'm given, and visits no node twice.
@@ -11,6 +11,7 @@
 5. A list of those who bear a relation has everyone who does, once, and nobody else.
 6. The order of my links never changes an answer.
 7. Writing or leaving out `^` on a mutual kind never changes an answer.
+8. A cheaper search loses no relation and changes none, even among tied paths. No bound is refused or cut short to save work.
 
 ## Other rules
 - A path is its links, so links of two kinds between the same nodes are two paths. A link that's given twice is one, and so is a mutual link that's given both ways.

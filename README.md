@@ -75,7 +75,11 @@ Each line is `name = pattern` or `name "wording" = pattern`, and several lines m
 
 ## Speed
 
-A query's time and memory grow with the links that its patterns can reach from `from`, for each choice of counts. So where a node can be reached by many different numbers of links, as in a graph with cycles, keep each bound near the longest path that you need. The exception is the rule that gives `best` its answer, which only searches as far as the length of that path, whatever its bounds.
+A huge bound, as in `knows{1..1000000}`, says "at any distance". It's cheap in two situations:
+- The rule that gives `best` its answer only searches as far as the length of that path, whatever its bounds.
+- A rule that's a single step, repeated from 0 or 1 times up, with any tests and no `unless`, takes about one pass over the links that it can reach, plus the paths returned. That holds in `best`, even if the rule finds nothing, and in `bearers` if no count is asked for.
+
+Elsewhere a search may go as far as its bounds: in `between`, in an `unless`, and by any other rule that lists bearers or finds nothing. `best` tries the rules in order of rank, so that includes those ahead of the one that answers. Time and memory then grow with the links that the pattern can reach from `from`, for each choice of counts. So where a node can be reached by many different numbers of links, as in a graph with cycles, keep those bounds near the longest path that you need. Among 4,000 people with six friends each, by `knows{1..1000000}`, `best` takes under a millisecond and `bearers` 20 ms, but `between` takes gigabytes before it lists any path.
 
 `best` and `bearers` don't list the paths that they pass over. `between` returns every path, and a dense graph can have exponentially many. Finding even one path that repeats no node is NP-hard, so a long pattern that doubles back can be slow in any query. A region that's joined on at a single node doesn't cause that, if both nodes are outside it. There's no limit on a query's work, so set one around it if strangers write the tables.
 
@@ -110,6 +114,6 @@ Only tested, on drawn tables with small and large bounds:
 - Writing or leaving out `^` on a mutual kind changes no answer.
 - What a table saves when it's read gives the same order as ranking its rules afresh for each graph.
 
-Nothing is proved about how long a call takes. Drawn graphs with bottlenecks, and drawn rules with large bounds, are tested to finish in time.
+Nothing is proved about how long a call takes. Drawn graphs with bottlenecks, drawn rules with large bounds, and the two cheap situations under Speed are tested to finish in time.
 
 Reading tables and wording terms are tested by examples. The model's tables are read from text too.

@@ -5,6 +5,7 @@ import ./link_path { LinkPath }
 import ./pattern { Pattern }
 import ./rule { Absence, Rule }
 import ./search { Reach, Search, Shape }
+import ./sweep { Sweep, can_sweep }
 
 // What the end of the path is to its start. `name` is the rule's, such as "cousin", `term` is its
 // wording, such as "second cousin", and `counts` has its pattern's named repeats.
@@ -87,6 +88,10 @@ pub fn Matcher.all(edit self, rule: Rule, end: NodeNumber) -> List<Relation> {
 pub fn Matcher.first(edit self, rule: Rule, end: NodeNumber) -> Relation? {
   claim @is_found(rule, end, result)
 
+  if is_swept(rule) {
+    return @first_swept(rule, Sweep(@graph, rule.pattern, @start, end), end)
+  }
+
   var search = Search(@graph, rule.pattern, @start), longest: Size = 0
   while not search.is_over() {
     invariant every path: LinkPath {
@@ -115,20 +120,31 @@ pub spec fn Matcher.is_found(self, rule: Rule, end: NodeNumber, found: Relation?
   }
 }
 
-// Returns the path of the first relation to each node that has one.
-pub fn Matcher.first_paths(edit self, rule: Rule) -> List<LinkPath> {
+// Returns the path of the first relation to each node that has one, unless it's already known.
+pub fn Matcher.first_paths(edit self, rule: Rule, known: Map<Text, Relation>) -> List<LinkPath> {
   claim every path in result {
     rule.applies(@graph, path) and @graph.number_of(path.start()) == @start
   }
 
   claim every path: LinkPath {
     if rule.applies(@graph, path) and @graph.number_of(path.start()) == @start {
-      any first in result { first.end() == path.end() }
+      known.has(path.end()) or any first in result { first.end() == path.end() }
     }
   }
 
-  reach = Reach(@graph, rule.pattern, @start)
-  ends = reach.ends()
+  pass: Pass = if is_swept(rule) {
+    :sweep(Sweep(@graph, rule.pattern, @start, none))
+  } else {
+    :reach(Reach(@graph, rule.pattern, @start))
+  }
+
+  ends = pass.ends()
+  prove every path: LinkPath {
+    if rule.applies(@graph, path) and @graph.number_of(path.start()) == @start {
+      @graph.number_of(path.end()) is some(end) and ends.has(end)
+    }
+  }
+
   var paths = List<LinkPath>()
   for at, end in ends {
     invariant every path in paths {
@@ -138,17 +154,54 @@ pub fn Matcher.first_paths(edit self, rule: Rule) -> List<LinkPath> {
     invariant every done in ends[..at] {
       every path: LinkPath {
         if rule.applies(@graph, path) and runs(path, @graph, @start, done) {
-          any first in paths { first.end() == path.end() }
+          known.has(path.end()) or any first in paths { first.end() == path.end() }
         }
       }
     }
 
-    if @first_in(rule, reach, reach.shapes_to(end), end) is some(relation) {
-      paths.push(relation.path)
-    }
+    if known.has(@graph.id_of(end)) { continue }
+    if @first_by(rule, pass, end) is some(relation) { paths.push(relation.path) }
   }
 
   paths
+}
+
+// A search for all of a rule's ends at once.
+type Pass = sweep(Sweep) | reach(Reach)
+
+fn Pass.ends(self) -> List<NodeNumber> {
+  match self {
+    :sweep(sweep) => sweep.ends()
+    :reach(reach) => reach.ends()
+  }
+}
+
+fn Matcher.first_by(edit self, rule: Rule, pass: Pass, end: NodeNumber) -> Relation? {
+  proved require match pass {
+    :sweep(sweep) => is_swept(rule) and sweep.covers(@graph, rule.pattern, @start, end)
+    :reach(reach) => reach.misses_nothing(@graph, rule.pattern, @start)
+  }
+
+  claim @is_found(rule, end, result)
+
+  match pass {
+    :sweep(sweep) => @first_swept(rule, sweep, end)
+    :reach(reach) => @first_in(rule, reach, reach.shapes_to(end), end)
+  }
+}
+
+// An absence could rule out the shortest path and leave a longer one, which a sweep doesn't find.
+fn is_swept(rule: Rule) -> Bool { rule.absences.is_empty() and can_sweep(rule.pattern) }
+
+fn Matcher.first_swept(self, rule: Rule, sweep: Sweep, end: NodeNumber) -> Relation? {
+  proved require is_swept(rule) and sweep.covers(@graph, rule.pattern, @start, end)
+
+  claim @is_found(rule, end, result)
+
+  path = try sweep.path_to(@graph, rule.pattern, @start, end)
+  repeats: List<Size> = [path.moves.size]
+  @check([path], rule.pattern, repeats, end)
+  @relation(rule, path, repeats)
 }
 
 // Returns the first relation in `all` that has this path.

@@ -291,9 +291,8 @@ fn Ranked.add_bearers(self, edit found: Map<Text, Relation>, edit matcher: Match
     }
   }
 
-  for path in matcher.first_paths(rule) {
-    if not found.has(path.end()) { found[path.end()] = @name_path(edit matcher, path) }
-  }
+  paths = matcher.first_paths(rule, found)
+  for path in paths { found[path.end()] = @name_path(edit matcher, path) }
 }
 
 // The path shows that its end is its start's `name`, with these counts, whatever term it's given.

@@ -355,7 +355,7 @@ fn Reach.after_step(
   added
 }
 
-fn canonical_moves(graph: Graph, step: Step) -> List<Move> {
+pub fn canonical_moves(graph: Graph, step: Step) -> List<Move> {
   claim every move in step.moves { result.has(graph.canonical(move)) }
 
   var moves = step.moves.map(move => graph.canonical(move)).sorted()
