@@ -351,6 +351,13 @@ test "two huge bounds in one rule are cheap" {
   expect terms.best(acquaintances([]), "0", "6").map(summary) == "1 1: 0 7 6"
 }
 
+test "a query stays cheap when it has to rank rules with huge bounds" {
+  jobs = List.filled_by(5, job => "job {job} = ^knows\{1..1000000}[job = {job}]")
+  terms = Table.parse("contact = knows\{1..1000000}\n{jobs.join("\n")}")
+  known = Graph(links("a knows b"), [Node("b", [("job", :number(3))])], ["knows"])
+  for _ in 0..200 { expect terms.best(known, "a", "b")?.term == "job 3" }
+}
+
 const every_feature =
   `a "{n:repeat é} {n}" = [no link ^x] (parent|"é"[sex = "male"]){n: 0..2} ^parent{n}`
     + ` unless another parent{1..72057594037927936}[born <= start.born, born > -3] # Why.`

@@ -16,16 +16,15 @@ import ./sketch { Budget, Fact, Sketch }
 // about 10 ms.
 const budget_steps = 400_000
 
-// The work that `may_narrow` may take, which is enough to tell most rules apart.
+// The work for a first look, which is enough to settle most questions.
 const glance_steps = 20_000
 
 // The rules have no ^ on a mutual kind.
 pub fn narrows(specific: Rule, general: Rule, mutual: Set<Text>) -> Bool {
-  if not (known_within(specific, general, mutual) else lines_up(specific, general)) { return false }
+  if known_within(specific, general, mutual) != true { return false }
 
   // Of two rules that fit the same paths, the first stays first.
-  is_same = known_within(general, specific, mutual)
-    else (lines_up(general, specific) or outlines(specific) == outlines(general))
+  is_same = known_within(general, specific, mutual) else (outlines(specific) == outlines(general))
   not is_same
 }
 
@@ -48,9 +47,16 @@ pub fn Likeness.may_narrow(self, earlier: Likeness, all_kinds: Set<Text>) -> Boo
   shortest.are_within(earlier.widened, all_kinds, edit budget) catch _ { true }
 }
 
-// Returns none if it would take too long to tell.
+// Returns none if it would take too long to tell. A query may have to ask, so rules with huge
+// bounds are lined up before the whole budget is spent on them.
 fn known_within(specific: Rule, general: Rule, mutual: Set<Text>) -> Bool? {
-  var budget = Budget { left: budget_steps }
+  if try_within(specific, general, mutual, glance_steps) is some(answer) { return answer }
+  if lines_up(specific, general) { return true }
+  try_within(specific, general, mutual, budget_steps)
+}
+
+fn try_within(specific: Rule, general: Rule, mutual: Set<Text>, steps: Int) -> Bool? {
+  var budget = Budget { left: steps }
   is_within(specific, general, mutual, edit budget) catch _ { none }
 }
 
