@@ -159,7 +159,7 @@ fn Search.advance(edit self, graph: Graph, pattern: Pattern, longest: Size?) -> 
     }
 
     spec before = @reach
-    fronts.append(@reach.after_round(graph, pattern, front))
+    @reach.try_round(graph, pattern, front, edit fronts)
     proof all_records_stay(before, @reach, graph)
   }
 
@@ -232,16 +232,23 @@ fn add_to<T: Owned>(edit lists: Map<NodeNumber, List<T>>, node: NodeNumber, take
   lists.get_or_insert(node, []).push(item)
 }
 
-// Tries a front's next count. Returns the front that then leaves the segment and the one that goes
+// Tries a front's next count. Adds the front that then leaves the segment and the one that goes
 // round it again, where there are such.
-fn Reach.after_round(edit self, graph: Graph, pattern: Pattern, take front: Front) -> List<Front> {
-  proved require front.repeats.size < pattern.segments.size and @has_fronts([front])
+fn Reach.try_round(
+  edit self,
+  graph: Graph,
+  pattern: Pattern,
+  take front: Front,
+  edit fronts: List<Front>,
+) {
+  proved require front.repeats.size < pattern.segments.size
+  proved require @has_fronts([front]) and @has_fronts(fronts)
 
-  claim @extends(old self) and @has_fronts(result)
+  claim @extends(old self) and @has_fronts(fronts) and (old fronts).is_prefix_of(fronts)
   claim every path: LinkPath {
     every repeats: List<Size> {
       if (old self).is_on_course(graph, pattern, path, repeats, old front) {
-        @has_course(graph, pattern, path, repeats, result)
+        @has_course(graph, pattern, path, repeats, fronts)
       }
     }
   }
@@ -265,9 +272,8 @@ fn Reach.after_round(edit self, graph: Graph, pattern: Pattern, take front: Fron
   }
 
   proof all_paths_fit_in_seen(self, graph, index)
-  if front.stops.is_empty() or length >= @seen.count(index) { return [] }
+  if front.stops.is_empty() or length >= @seen.count(index) { return }
 
-  var fronts = List<Front>()
   if count >= (tied_count else segment.least) {
     stops = @meeting(graph, segment.end_conditions, front.stops)
     if not stops.is_empty() {
@@ -279,8 +285,6 @@ fn Reach.after_round(edit self, graph: Graph, pattern: Pattern, take front: Fron
     front.rounds += 1
     fronts.push(front)
   }
-
-  fronts
 }
 
 // Returns the stops whose nodes meet the conditions.
