@@ -79,19 +79,21 @@ A huge bound, as in `knows{1..1000000}`, says "at any distance". It's cheap in t
 - The rule that gives `best` its answer only searches as far as the length of that path, whatever its bounds.
 - A rule that's a single step, repeated from 0 or 1 times up, with any tests and no `unless`, takes about one pass over the links that it can reach, plus the paths returned. That holds in `best`, even if the rule finds nothing, and in `bearers` if no count is asked for.
 
-Elsewhere a search may go as far as its bounds: in `between`, in an `unless`, and by any other rule that lists bearers or finds nothing. `best` tries the rules in order of rank, so that includes those ahead of the one that answers. Time and memory then grow with the links that the pattern can reach from `from`, for each choice of counts. So where a node can be reached by many different numbers of links, as in a graph with cycles, keep those bounds near the longest path that you need. Among 4,000 people with six friends each, by `knows{1..1000000}`, `best` takes under a millisecond and `bearers` 20 ms, but `between` takes gigabytes before it lists any path.
+Elsewhere a search may go as far as its bounds: in `between`, in an `unless`, and by any other rule that lists bearers or finds nothing. `best` tries the rules in order of rank, so that includes those ahead of the one that answers. Time and memory then grow with the links that the pattern can reach from `from`, for each choice of counts. So where a node can be reached by many different numbers of links, as in a graph with cycles, keep those bounds near the longest path that you need. Among 4,000 people with six friends each, by `knows{1..1000000}`, `best` takes under a millisecond and `bearers` 30 ms, but `between` takes gigabytes before it lists any path.
 
 `best` and `bearers` don't list the paths that they pass over. `between` returns every path, and a dense graph can have exponentially many. Finding even one path that repeats no node is NP-hard, so a long pattern that doubles back can be slow in any query. A region that's joined on at a single node doesn't cause that, if both nodes are outside it. There's no limit on a query's work, so set one around it if strangers write the tables.
 
 bench/main.stet times graphs of a million links. On one machine, building one took under a second, the best term for two people by the demo's table took 90 ms, and listing a million reports took 4 s.
 
-`Table.parse` compares each rule with the earlier ones, so read a table once and keep it. The demo's table takes under a millisecond, 1,000 similar rules take about a second, and a pair of rules with huge bounds can take 40 ms. A query compares two rules again if one may narrow the other, and one has a `^` or a test on links for a kind that's mutual in the graph. That usually takes microseconds, but with huge bounds it can add those 40 ms to each query, which leaving out the `^` avoids.
+`Table.parse` compares each rule with the earlier ones, so read a table once and keep it. The demo's table takes under a millisecond, 1,000 similar rules take about a second, and a pair of rules with huge bounds can take 40 ms.
+
+A query ranks the rules again only if its graph could change their order. That takes two rules of which one may narrow the other, and a `^` or a test on links, in either, for a kind that's mutual in the graph. It then compares such pairs again, which usually takes microseconds, but can take those 40 ms a pair if their bounds are huge and they don't match part by part. The demo's table never needs it for "spouse".
 
 ## What's proved and what's tested
 
 A rule *applies* to a path if the path follows your links, visits no node twice and fits the rule's pattern, and no path between the same two nodes breaks an `unless`. The claims spell that out, down to what each test on a node means. Start from `Table.best` in src/naming.stet to read them.
 
-Proved, for any graph and any ranked rules, for calls that return:
+Proved, for any graph and whatever order the rules are ranked in for it, for calls that return:
 - A graph has just the links, nodes, attributes and mutual kinds that you gave it, and is only refused for a node that's given twice. The same links, in any order and with any repeats, build an identical graph, so their order can't change an answer.
 - No query gives a term when a pattern that must be absent is there.
 - Each relation from `best`, `between` or `bearers` has the name and counts of the best-ranked rule that applies to its path.
@@ -114,6 +116,6 @@ Only tested, on drawn tables with small and large bounds:
 - Writing or leaving out `^` on a mutual kind changes no answer.
 - What a table saves when it's read gives the same order as ranking its rules afresh for each graph.
 
-Nothing is proved about how long a call takes. Drawn graphs with bottlenecks, drawn rules with large bounds, and the two cheap situations under Speed are tested to finish in time.
+Nothing is proved about how long a call takes. Drawn graphs with bottlenecks, drawn rules with large bounds, and the two cheap situations under Speed are tested to finish in time. test/huge_bounds.stet times those two in a built program, with up to a million links.
 
 Reading tables and wording terms are tested by examples. The model's tables are read from text too.

@@ -1,0 +1,40 @@
+// Checks that the queries which README.md calls cheap take under a second in the built package.
+import relations { Graph, Link, Table }
+
+data TooSlow { rule: Text, took: Duration }
+
+// Each node has a link to those that are 1, 7 and 100 further round.
+fn ring(size: Size, mutual: [Text]) -> Graph {
+  links = List.filled_by(3 * size, at => {
+    Link("{at / 3}", "knows", "{(at / 3 + [1, 7, 100][at % 3]) % size}")
+  })
+
+  Graph(links + [Link("0", "boss", "x")], mutual: mutual)
+}
+
+fn check<E>(rule: Str, is_right: fn(Table) -> Bool fails E) {
+  terms = Table.parse(rule)
+  started = Clock.monotonic()
+  if not is_right(terms) { panic("each query has the answer that's expected") }
+  took = Clock.monotonic() - started
+  Log.line("{rule}: {took}")
+  if took > 1s { fail TooSlow { rule, took } }
+}
+
+fn main() {
+  contact = `contact "{n}" = knows{n: 1..1000000}`
+  friends = ring(4000, ["knows"])
+  check(contact, terms => terms.best(friends, "0", "1")?.term == "1")
+  check(contact, terms => terms.best(friends, "0", "2000")?.term == "20")
+  check(contact, terms => terms.best(friends, "0", "x") is none)
+  check(contact, terms => terms.bearers(friends, "0", "contact").size == 3999)
+  check(contact.replace("1..", "2.."), terms => terms.best(friends, "0", "1")?.term == "3")
+
+  // These have a million links, and the largest bound that a table can have.
+  largest = "1..72057594037927936"
+  followers = ring(333_333, [])
+  check("far = knows\{{largest}}", terms => terms.best(followers, "0", "x") is none)
+  check("peer = knows\{{largest}} ^knows\{{largest}}", terms => {
+    terms.best(followers, "0", "6")?.path.moves.size == 2
+  })
+}
