@@ -236,7 +236,6 @@ fn Matcher.first_in(
 
   var first: Relation? = none
   for at, shape in shapes {
-    invariant first is none or @is_found(rule, end, first)
     invariant first is not none or every done in shapes[..at] {
       every path: LinkPath { not @is_sought(rule, reach, done, end, path) }
     }

@@ -78,8 +78,6 @@ proof fn walks_go_on(
       has_node(later, graph, path.nodes[length + 1])
     }
   } by {
-    prove has_node(earlier, graph, path.nodes[length])
-    prove step.describes(graph, path, length)
     link_is_followed(later, graph, start, step, path, length)
   }
 }
@@ -98,15 +96,10 @@ proof fn link_is_followed(
 
   claim has_node(arrivals, graph, path.nodes[at + 1])
 
-  prove graph.canonical(path.moves[at]) == path.moves[at]
-  prove graph.joins(path.nodes[at], path.moves[at], path.nodes[at + 1])
-  prove graph.number_of(path.nodes[at + 1]) is not none
-
   if graph.number_of(path.nodes[at]) is some(from)
       and graph.number_of(path.nodes[at + 1]) is some(to) {
     prove graph.neighbors_of(from, path.moves[at]).has(to)
     prove has_reached(arrivals, graph, start, step, graph.neighbors_of(from, path.moves[at]))
-    prove not fails_step(graph, start, step, to)
   }
 }
 
