@@ -12,6 +12,10 @@ None.
 6. The order of my links never changes an answer.
 7. Writing or leaving out `^` on a mutual kind never changes an answer.
 8. A cheaper search loses no relation and changes none, even among tied paths. No bound is refused or cut short to save work.
+9. A summary loses no relation, invents none and repeats none. A limit only drops entries from its end, and `paths` only drops paths from an entry's end.
+10. `related` has everyone who has a term, once, and nobody has a closer path with a term than the one that I'm shown.
+11. Where paths can't run into themselves, a summary's work doesn't grow with the number of paths that it leaves out. Once it has reached its limit and each entry has all the paths that I asked for, no rule searches beyond the longest of those, though an `unless` may.
+12. `related` costs about as much as `bearers` for each of my table's names, put together.
 
 ## Other rules
 - A path is its links, so links of two kinds between the same nodes are two paths. A link that's given twice is one, and so is a mutual link that's given both ways.
@@ -27,3 +31,5 @@ None.
 - Paths of the same rank and length are compared a link at a time from the far end: by the id of the node that the link is followed from, then by its kind, and then forward before backward.
 - A brother bears the relation "sibling", though his term hides it. A list of siblings has him in it, as "brother".
 - `bearers` gives a node's first path by the best rule of that name that reaches it, with the term and counts that `between` gives that path. So those may not be the counts that were asked for. Rules that lack a count that's asked for are left out. If a count is asked for twice, the last value is used.
+- Two relations have the same counts if each name has the same number, in whatever order their rules name them.
+- A summary that has both an unknown node and 0 for `paths` is refused for the node. 0 paths are refused even with a limit of 0.
