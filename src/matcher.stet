@@ -103,7 +103,7 @@ pub fn Matcher.first(edit self, rule: Rule, end: NodeNumber) -> Relation? {
     }
 
     shapes = search.shapes_within(@graph, rule.pattern, longest, end)
-    if @first_in(rule, search.reach, shapes, end) is some(relation) { return relation }
+    if @first_in(rule, search.reach, shapes, end, none) is some(relation) { return relation }
     longest += 1
   }
 
@@ -132,12 +132,7 @@ pub fn Matcher.first_paths(edit self, rule: Rule, known: Map<Text, Relation>) ->
     }
   }
 
-  pass: Pass = if is_swept(rule) {
-    :sweep(Sweep(@graph, rule.pattern, @start, none))
-  } else {
-    :reach(Reach(@graph, rule.pattern, @start))
-  }
-
+  pass = @pass(rule)
   ends = pass.ends()
   prove every path: LinkPath {
     if rule.applies(@graph, path) and @graph.number_of(path.start()) == @start {
@@ -160,14 +155,34 @@ pub fn Matcher.first_paths(edit self, rule: Rule, known: Map<Text, Relation>) ->
     }
 
     if known.has(@graph.id_of(end)) { continue }
-    if @first_by(rule, pass, end) is some(relation) { paths.push(relation.path) }
+    if @first_by(rule, pass, end, none) is some(relation) { paths.push(relation.path) }
   }
 
   paths
 }
 
+// Returns the first relation to each node that has one, unless a known path is as short.
+pub fn Matcher.closer(edit self, rule: Rule, known: Map<Text, Relation>) -> List<Relation> {
+  pass = @pass(rule)
+  var found = List<Relation>()
+  for end in pass.ends() {
+    to_beat = known.get(@graph.id_of(end))?.path.moves.size
+    if @first_by(rule, pass, end, to_beat) is some(relation) { found.push(relation) }
+  }
+
+  found
+}
+
 // A search for all of a rule's ends at once.
 type Pass = sweep(Sweep) | reach(Reach)
+
+fn Matcher.pass(self, rule: Rule) -> Pass {
+  if is_swept(rule) {
+    :sweep(Sweep(@graph, rule.pattern, @start, none))
+  } else {
+    :reach(Reach(@graph, rule.pattern, @start))
+  }
+}
 
 fn Pass.ends(self) -> List<NodeNumber> {
   match self {
@@ -176,7 +191,14 @@ fn Pass.ends(self) -> List<NodeNumber> {
   }
 }
 
-fn Matcher.first_by(edit self, rule: Rule, pass: Pass, end: NodeNumber) -> Relation? {
+// With a length to beat, it doesn't trace a path that has that many links or more.
+fn Matcher.first_by(
+  edit self,
+  rule: Rule,
+  pass: Pass,
+  end: NodeNumber,
+  to_beat: Size?,
+) -> Relation? {
   proved require match pass {
     :sweep(sweep) => is_swept(rule) and sweep.covers(@graph, rule.pattern, @start, end)
     :reach(reach) => reach.misses_nothing(@graph, rule.pattern, @start)
@@ -185,9 +207,14 @@ fn Matcher.first_by(edit self, rule: Rule, pass: Pass, end: NodeNumber) -> Relat
   claim @is_found(rule, end, result)
 
   match pass {
-    :sweep(sweep) => @first_swept(rule, sweep, end)
-    :reach(reach) => @first_in(rule, reach, reach.shapes_to(end), end)
+    :sweep(sweep) if beats(try sweep.length_to(end), to_beat) => @first_swept(rule, sweep, end)
+    :sweep(_) => none
+    :reach(reach) => @first_in(rule, reach, reach.shapes_to(end), end, to_beat)
   }
+}
+
+fn beats(length: Size, to_beat: Size?) -> Bool {
+  to_beat is none or (to_beat is some(known) and length < known)
 }
 
 // An absence could rule out the shortest path and leave a longer one, which a sweep doesn't find.
@@ -228,6 +255,7 @@ fn Matcher.first_in(
   reach: Reach,
   shapes: [Shape],
   end: NodeNumber,
+  to_beat: Size?,
 ) -> Relation? {
   claim result is none or @is_found(rule, end, result)
   claim result is not none or every shape in shapes {
@@ -240,6 +268,7 @@ fn Matcher.first_in(
       every path: LinkPath { not @is_sought(rule, reach, done, end, path) }
     }
 
+    if not beats(shape.length, to_beat) { continue }
     if first is some(known) and known.path.moves.size < shape.length { break }
     found = @with_shape(rule, reach, shape, end, 1).pop() else continue
     if first is some(known) and not found.path.comes_before(known.path) { continue }

@@ -257,6 +257,21 @@ pub fn Table.bearers(
   in_order_of_ends(found)
 }
 
+// Lists everyone who has any term from `from`, once each, in order of their ids. Each comes with
+// the relation for their closest path: the shortest, and of those the first in `between`.
+pub fn Table.related(self, graph: Graph, from: Str) -> List<Relation> fails QueryError {
+  ranked = @ranked_for(graph)
+  var matcher = Matcher(graph, find_node(graph, from)), found = Map<Text, Relation>()
+
+  // A path that's shorter than any by the better rules is hidden by none of them.
+  for rule in ranked.rules {
+    closer = matcher.closer(rule, found)
+    for relation in take closer { found[relation.path.end()] = relation }
+  }
+
+  in_order_of_ends(found)
+}
+
 fn in_order_of_ends(found: Map<Text, Relation>) -> List<Relation> {
   proved require every id, relation in found { relation.path.end() == id }
 

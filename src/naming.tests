@@ -141,6 +141,28 @@ fn Trial.best_for(self, name: Str, counts: [(Text, Size)], end: Int) -> Answer? 
   none
 }
 
+// The model's answer for each walk to a node, closest first.
+fn Trial.closest(self, end: Int) -> List<Answer> {
+  walks = @world.walks(0).filter(walk => walk.end() == end)
+  answers = walks.filter_map(walk => @answer(walk, walks))
+  answers.sorted_by(answer => (answer.walk.ways.size, @rank_of(answer)))
+}
+
+test "those who are related are the model's, each by their closest path" {
+  set_time_limit(120s)
+  var compared = 0, unlike_best = 0
+  for seed in 0..1500 {
+    trial = Trial(seed)
+    found = trial.terms.related(trial.graph, "0")
+    ends = List.filled_by(trial.world.ages.size, end => end)
+    expect found.map(answer_of) == ends.filter_map(end => trial.closest(end).first())
+    compared += found.size
+    unlike_best += found.count(one => trial.terms.best(trial.graph, "0", one.path.end()) != one)
+  }
+
+  expect compared > 2000 and unlike_best > 30
+}
+
 test "shuffling or repeating the links changes no answer" {
   set_time_limit(120s)
   for seed in 0..500 {
@@ -151,6 +173,7 @@ test "shuffling or repeating the links changes no answer" {
     terms = trial.terms
     expect terms.best(shuffled, "0", "1") == terms.best(trial.graph, "0", "1")
     expect terms.between(shuffled, "0", "1") == terms.between(trial.graph, "0", "1")
+    expect terms.related(shuffled, "0") == terms.related(trial.graph, "0")
     name = trial.rows[0].name
     expect terms.bearers(shuffled, "0", name) == terms.bearers(trial.graph, "0", name)
   }
@@ -177,6 +200,7 @@ test "writing or leaving out ^ on a mutual kind changes no answer" {
     expect found == plain.bearers(graph, "0", row.name)
     expect terms.between(graph, "0", "1") == plain.between(graph, "0", "1")
     expect terms.best(graph, "0", "1") == plain.best(graph, "0", "1")
+    expect terms.related(graph, "0") == plain.related(graph, "0")
     compared += found.size
   }
 
@@ -287,4 +311,7 @@ test "a list doesn't trace a path to someone whom a better rule has reached" {
   graph = Graph(chain + chain.map(link => Link("0", "hub", link.to)))
   found = Table.parse("kin = hub\nkin = next\{1..1000000}").bearers(graph, "0", "kin")
   expect found.size == 20_000 and found.all(relation => relation.path.moves.size == 1)
+
+  least = each(1, 2)
+  expect Table.parse("kin = hub\nkin = next\{{least}..1000000}").related(graph, "0") == found
 }

@@ -15,8 +15,8 @@ import ./link_path { LinkPath }
 import ./pattern { Pattern, Step, links_before, takes_steps }
 import ./search { canonical_moves, is_match }
 
-// `move` is a position in a Sweep's moves.
-data Arrival { from: NodeNumber, move: Size }
+// `move` is a position in a Sweep's moves, and `length` is the number of links from the start.
+data Arrival { from: NodeNumber, move: Size, length: Size }
 
 // How each node was first reached, which is none for the start.
 type Arrivals = Map<NodeNumber, Arrival?>
@@ -58,7 +58,7 @@ pub fn Sweep.new(graph: Graph, pattern: Pattern, start: NodeNumber, goal: NodeNu
     // A node keeps its first arrival, so this order gives that of `LinkPath.comes_before`.
     newest.sort()
     spec before = arrivals
-    newest = step_from(edit arrivals, graph, start_id, step, moves, newest)
+    newest = step_from(edit arrivals, graph, start_id, step, moves, newest, length + 1)
     proof walks_go_on(before, arrivals, graph, start_id, step, length)
     length += 1
   }
@@ -79,6 +79,7 @@ fn step_from(
   step: Step,
   moves: [Move],
   nodes: [NodeNumber],
+  length: Size,
 ) -> List<NodeNumber> {
   proved require every move in step.moves { moves.has(graph.canonical(move)) }
 
@@ -106,7 +107,7 @@ fn step_from(
         invariant has_reached(arrivals, graph, start, step, neighbors[..index])
 
         if not arrivals.has(to) and all_hold(step.conditions, graph, start, graph.id_of(to)) {
-          arrivals[to] = Arrival { from, move: position }
+          arrivals[to] = Arrival { from, move: position, length }
           reached.push(to)
         }
       }
@@ -118,6 +119,9 @@ fn step_from(
 
 // Returns the nodes that a path may end at.
 pub fn Sweep.ends(self) -> List<NodeNumber> { @arrivals.keys() }
+
+// Returns the number of links by which a node was first reached, or none if it wasn't.
+pub fn Sweep.length_to(self, end: NodeNumber) -> Size? { (try @arrivals.get(end))?.length else 0 }
 
 // Returns the first path to a node that fits the sweep's pattern.
 pub fn Sweep.path_to(
