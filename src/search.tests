@@ -74,3 +74,62 @@ test "a search doesn't go back and forth along mutual links" {
   var input = scan.new(`x{1..9999}`)
   expect Reach(graph, parse_pattern(edit input), 0).stops.size == 501
 }
+
+// Searches from "a" to "d" by each pattern, and returns the nodes of the first paths of this length
+// by the last shape that no other shape or single path has.
+fn unhidden(
+  graph: Graph,
+  patterns: [Text],
+  length: Size,
+  singles: [LinkPath] = [],
+  limit: Size = 9,
+) -> List<Text> {
+  start = graph.number_of("a") else panic("the test names its own nodes")
+  end = graph.number_of("d") else panic("the test names its own nodes")
+  var searches = List<Search>(), bundles = singles.map(path => Bundle.single(path))
+  for at, text in patterns {
+    var input = scan.new(text)
+    pattern = parse_pattern(edit input)
+    searches.push(Search(graph, pattern, start))
+    shapes = searches[at].shapes_within(graph, pattern, length, end)
+    bundles += shapes.filter(shape => shape.length == length).map(shape => shape.bundle(at))
+  }
+
+  last = bundles.pop() else panic("a pattern has a shape")
+  last.unhidden(graph, searches, bundles, limit).map(path => path.nodes.join(" "))
+}
+
+fn three_ways() -> Graph {
+  Graph(links("a x b, b x d, a x c, c x d, a x e, e x d, b y b, c z c"))
+}
+
+test "a shape's paths are those that no better shape has, in order" {
+  (patterns, limit, paths) = each(
+    (`x x`, 9, "a b d, a c d, a e d"),
+    (`x x`, 2, "a b d, a c d"),
+    (`x[has link y] x; x x`, 1, "a c d"),
+    (`x[has link y] x; x[has link z] x; x x`, 9, "a e d"),
+    (`x{2}; x x`, 9, ""),
+    (`x{0..2} x{0..2}`, 9, ""),
+  )
+  rules = patterns.split(';').map(text => "{text}")
+  expect unhidden(three_ways(), rules, 2, limit: limit).join(", ") == paths
+}
+
+test "a link doesn't hide one of another kind between the same nodes" {
+  expect unhidden(Graph(links("a x d, a y d, d x a")), ["x", "x|y|^x"], 1) == ["a d", "a d"]
+}
+
+test "a single path hides only itself, and can be hidden" {
+  path = LinkPath { nodes: ["a", "b", "d"], moves: [Move { kind: "x" }, Move { kind: "x" }] }
+  expect unhidden(three_ways(), ["x x"], 2, [path], 2) == ["a c d", "a e d"]
+
+  graph = three_ways()
+  (text, is_hidden) = each((`x[has link y] x`, true), (`x[has link z] x`, false))
+  var input = scan.new(text)
+  pattern = parse_pattern(edit input)
+  var search = Search(graph, pattern, 0)
+  better = search.shapes_within(graph, pattern, 2, 3).map(shape => shape.bundle(0))
+  expect Bundle.single(path).unhidden(graph, [search], better, 1).is_empty() == is_hidden
+  expect Bundle.single(path).unhidden(graph, [], [:single(path)], 1) == []
+}
