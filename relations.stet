@@ -7,6 +7,7 @@ import ./src/link_path
 import ./src/matcher
 import ./src/naming
 import ./src/rule
+import ./src/summary
 
 pub type Link = graph.Link
 pub type Node = graph.Node
@@ -15,6 +16,7 @@ pub type Graph = graph.Graph
 pub type Table = naming.Table
 
 pub type Relation = matcher.Relation
+pub type Entry = summary.Entry
 pub type LinkPath = link_path.LinkPath
 pub type Move = graph.Move
 

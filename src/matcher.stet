@@ -35,7 +35,7 @@ pub spec fn runs(path: LinkPath, graph: Graph, start: NodeNumber, end: NodeNumbe
 }
 
 // The paths to one node that a rule's absences leave open.
-type Allowed = any_path | only(LinkPath) | no_path
+pub type Allowed = any_path | only(LinkPath) | no_path
 
 fn Allowed.has(self, path: LinkPath) -> Bool {
   match self {
@@ -320,7 +320,7 @@ fn Matcher.with_shape(
   paths.map(path => @relation(rule, path, shape.repeats))
 }
 
-fn Matcher.allowed(edit self, rule: Rule, repeats: [Size], end: NodeNumber) -> Allowed {
+pub fn Matcher.allowed(edit self, rule: Rule, repeats: [Size], end: NodeNumber) -> Allowed {
   claim @is_left_open(result, rule, rule.absences, repeats, end)
 
   var allowed = Allowed.any_path
@@ -397,8 +397,8 @@ spec fn Matcher.is_fitting(self, pattern: Pattern, end: NodeNumber, path: LinkPa
     and any repeats: List<Size> { pattern.describes(@graph, path, repeats) }
 }
 
-// All that the search finds comes through here, so a bug in it can't give a term, or rule one out,
-// by a path that isn't there.
+// All that the search finds comes through here or `check_path`, so a bug in it can't give a term,
+// or rule one out, by a path that isn't there.
 fn Matcher.check(self, paths: [LinkPath], pattern: Pattern, repeats: [Size], end: NodeNumber) {
   claim every path in paths {
     path.is_in(@graph)
@@ -407,10 +407,19 @@ fn Matcher.check(self, paths: [LinkPath], pattern: Pattern, repeats: [Size], end
   }
 
   for path in paths {
-    has_ends = path.start() == @graph.id_of(@start) and path.end() == @graph.id_of(end)
-    if not (has_ends and path.is_real(@graph) and pattern.fits(@graph, path, repeats)) {
-      panic("the search only finds real paths that join the two nodes and fit their pattern")
+    @check_path(path, end)
+    if not pattern.fits(@graph, path, repeats) {
+      panic("the search only finds paths that fit their pattern")
     }
+  }
+}
+
+pub fn Matcher.check_path(self, path: LinkPath, end: NodeNumber) {
+  claim path.is_in(@graph) and runs(path, @graph, @start, end)
+
+  has_ends = path.start() == @graph.id_of(@start) and path.end() == @graph.id_of(end)
+  if not (has_ends and path.is_real(@graph)) {
+    panic("the search only finds real paths that join the two nodes")
   }
 }
 

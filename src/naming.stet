@@ -2,12 +2,14 @@
 
 part naming_proofs
 
+import ./closest { Closest }
 import ./graph { Graph, NodeNumber }
 import ./link_path { LinkPath }
 import ./matcher { Matcher, Relation }
 import ./pattern { fixing_keeps_paths }
 import ./ranking { Ranking }
 import ./rule { Rule, TableError, parse_rules }
+import ./summary { Entry, Summary }
 
 pub type Table { ranking: Ranking }
 
@@ -15,7 +17,11 @@ pub type Table { ranking: Ranking }
 type Ranked { rules: Frozen<List<Rule>> }
 
 // A misspelled name is refused, since an empty answer would look like "not related".
-pub type QueryError = unknown_node(Text) | unknown_relation(Text) | unknown_counts(List<Text>)
+pub type QueryError =
+  | unknown_node(Text)
+  | unknown_relation(Text)
+  | unknown_counts(List<Text>)
+  | no_paths
 
 QueryError is Shown {
   fn text(self) -> Text {
@@ -23,6 +29,7 @@ QueryError is Shown {
       :unknown_node(id) => "the graph has no node \"{id}\""
       :unknown_relation(name) => "the table has no relation \"{name}\""
       :unknown_counts(names) => "none of the relation's rules counts {names.join(" and ")}"
+      :no_paths => "every term comes with a path, so a summary can't have 0 paths"
     }
   }
 }
@@ -191,6 +198,39 @@ fn unhidden(found: [Relation]) -> List<Relation> {
   }
 
   kept
+}
+
+// Returns one entry for each distinct relation that `between` gives, in the order of their closest
+// paths. A path is closer if it's shorter, and otherwise if it's earlier in `between`. Only the
+// closest `limit` entries are kept, and only the closest `paths` paths of each.
+pub fn Table.summary(
+  self,
+  graph: Graph,
+  from: Str,
+  to: Str,
+  paths: Size = 1,
+  limit: Size? = none,
+) -> List<Entry> fails QueryError {
+  ranked = @ranked_for(graph)
+  var matcher = Matcher(graph, find_node(graph, from))
+  var closest = Closest(graph, ranked.rules, matcher.start, find_node(graph, to))
+  if paths == 0 { fail QueryError.no_paths }
+
+  var summary = Summary(paths, limit)
+  while not closest.is_over(summary) {
+    for rank in 0..ranked.rules.size {
+      for label, leads in closest.leads(edit matcher, rank, summary) {
+        for path in closest.paths(leads, summary.room(label)) {
+          matcher.check_path(path, closest.end)
+          summary.add(ranked.name_path(edit matcher, path))
+        }
+      }
+    }
+
+    closest.go_further()
+  }
+
+  summary.entries
 }
 
 // Lists everyone who is `from`'s `name`, once each, in order of their ids. With `counts`, such as
