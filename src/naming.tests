@@ -3,7 +3,8 @@ import ./graph { Link }
 import ./helpers { pipeline, ring }
 import ./model { Counts, Row, Walk, World }
 import ./samples {
-  altered, draw_row, draw_world, graph_of, mirrored, row_text, stretched, tightened,
+  altered, draw_busy_world, draw_rival_rows, draw_row, draw_world, graph_of, mirrored, row_text,
+  stretched, tightened,
 }
 import ./universe { Universe, in_rank }
 
@@ -148,6 +149,76 @@ fn Trial.closest(self, end: Int) -> List<Answer> {
   answers.sorted_by(answer => (answer.walk.ways.size, @rank_of(answer)))
 }
 
+// Groups the items that are the same, in the order that they first come.
+fn grouped<T: Copy + Owned>(items: [T], is_same: fn(T, T) -> Bool) -> List<List<T>> {
+  var groups = List<List<T>>()
+  for item in items {
+    if groups.find_where(group => is_same(group[0], item)) is some(at) {
+      groups[at].push(item)
+    } else {
+      groups.push([item])
+    }
+  }
+
+  groups
+}
+
+fn relations_of(entry: Entry) -> List<Relation> {
+  entry.paths.map(path => Relation {
+    name: entry.name,
+    term: entry.term,
+    counts: entry.counts,
+    path,
+  })
+}
+
+test "a summary is the model's relations, each once, closest first" {
+  set_time_limit(120s)
+  var compared = 0
+  for seed in 0..1500 {
+    trial = Trial(seed)
+    for end in 0..trial.world.ages.size {
+      found = trial.terms.summary(trial.graph, "0", "{end}", paths: 1000)
+      expected = grouped(trial.closest(end), (a, b) => a.term == b.term and a.counts == b.counts)
+      expect found.map(entry => relations_of(entry).map(answer_of)) == expected
+      compared += found.size
+    }
+  }
+
+  expect compared > 2000
+}
+
+test "among many paths and rules that overlap, a summary is `between` cut down to its limits" {
+  set_time_limit(120s)
+  is_layered = each(false, true)
+  var with_several = 0, cut_short = 0
+  for seed in 0..400 {
+    var rng = random.new(u64(seed))
+    world = draw_busy_world(edit rng, is_layered)
+    terms = Table.parse(draw_rival_rows(edit rng).map(row_text).join("\n"))
+    graph = graph_of(world)
+    related = terms.related(graph, "0")
+    for end in world.ages.size - 2..world.ages.size {
+      closest = terms.between(graph, "0", "{end}").sorted_by(relation => relation.path.moves.size)
+      expect related.first_where(relation => relation.path.end() == "{end}") == closest.first()
+
+      all = grouped(
+        closest,
+        (a, b) => a.name == b.name and a.term == b.term and a.counts == b.counts,
+      )
+      expect terms.summary(graph, "0", "{end}", paths: 1_000_000).map(relations_of) == all
+
+      (paths, limit) = (1 + rng.below(4), rng.below(all.size + 2))
+      expect terms.summary(graph, "0", "{end}", paths, limit).map(relations_of)
+        == all.first_items(limit).map(group => group.first_items(paths).list())
+      with_several += all.count(group => group.size > paths)
+      if 0 < limit < all.size { cut_short += 1 }
+    }
+  }
+
+  expect with_several > 500 and cut_short > 100
+}
+
 test "those who are related are the model's, each by their closest path" {
   set_time_limit(120s)
   var compared = 0, unlike_best = 0
@@ -173,6 +244,7 @@ test "shuffling or repeating the links changes no answer" {
     terms = trial.terms
     expect terms.best(shuffled, "0", "1") == terms.best(trial.graph, "0", "1")
     expect terms.between(shuffled, "0", "1") == terms.between(trial.graph, "0", "1")
+    expect terms.summary(shuffled, "0", "1", 2) == terms.summary(trial.graph, "0", "1", 2)
     expect terms.related(shuffled, "0") == terms.related(trial.graph, "0")
     name = trial.rows[0].name
     expect terms.bearers(shuffled, "0", name) == terms.bearers(trial.graph, "0", name)
@@ -200,6 +272,7 @@ test "writing or leaving out ^ on a mutual kind changes no answer" {
     expect found == plain.bearers(graph, "0", row.name)
     expect terms.between(graph, "0", "1") == plain.between(graph, "0", "1")
     expect terms.best(graph, "0", "1") == plain.best(graph, "0", "1")
+    expect terms.summary(graph, "0", "1", 2) == plain.summary(graph, "0", "1", 2)
     expect terms.related(graph, "0") == plain.related(graph, "0")
     compared += found.size
   }
@@ -230,6 +303,7 @@ test "a region that's joined on at one node changes no answer, and doesn't make 
       found = terms.between(small, nodes[0], to)
       expect terms.between(large, nodes[0], to) == found
       expect terms.best(large, nodes[0], to) == found.first()
+      expect terms.summary(large, nodes[0], to, 2) == terms.summary(small, nodes[0], to, 2)
       compared += found.size
     }
   }
@@ -268,6 +342,29 @@ test "a rule that gives the best term doesn't search beyond its path, whatever i
   }
 
   expect compared > 300
+}
+
+test "no rule searches beyond the paths of a summary that's full, whatever its rank or bounds" {
+  set_time_limit(120s)
+  var compared = 0
+  for seed in 0..20 {
+    var rng = random.new(u64(seed))
+    world = draw_world(edit rng)
+    graphs = Surrounded(world)
+    for _ in 0..15 {
+      // An `unless` may still search to its bounds.
+      rows = draw_rival_rows(edit rng).map(row => Row { ..stretched(row, 1_000_000), bans: [] })
+      terms = Table.parse(rows.map(row_text).join("\n"))
+      end = "{rng.below(world.ages.size)}"
+      paths = 1 + rng.below(2)
+      var full = terms.summary(graphs.small, "0", end, paths, 2)
+      full.truncate(full.find_where(entry => entry.paths.size < paths) else full.size)
+      expect terms.summary(graphs.large, "0", end, paths, full.size) == full
+      compared += full.size
+    }
+  }
+
+  expect compared > 100
 }
 
 test "one repeated step takes one pass, and gives the first path that `between` does" {

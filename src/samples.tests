@@ -20,6 +20,38 @@ pub fn draw_world(edit rng: Rng) -> World {
   }
 }
 
+// A world with many paths from its first node to its last two. In a layered one, each link leads
+// one or two layers on, and a layer has two nodes.
+pub fn draw_busy_world(edit rng: Rng, is_layered: Bool) -> World {
+  size = if is_layered { 11 } else { 6 }
+  var edges = List<Edge>()
+  for from in 0..size {
+    for to in 0..size {
+      ahead = (to + 1) / 2 - (from + 1) / 2
+      odds = if not is_layered { 2 } else if ahead == 1 { 5 } else if ahead == 2 { 1 } else { 0 }
+      if rng.below(6) < odds { edges.push(Edge { from, kind: "x", to }) }
+      if rng.below(24) < odds {
+        edges.push(Edge { from, kind: ["y", "m"][rng.below(2)], to })
+      }
+    }
+  }
+
+  World { ages: List.filled_by(size, _ => draw_age(edit rng)), edges }
+}
+
+// Rows that fit many of the same walks, some of which have the same name and term.
+pub fn draw_rival_rows(edit rng: Rng) -> List<Row> {
+  List.filled_by(4, _ => {
+    var row = stretched(draw_row(edit rng, "term{rng.below(2)}"), 2)
+    if rng.below(2) == 0 { row.bans.clear() }
+    for edit group in row.form.groups {
+      for edit hop in group.hops { hop.ways.push("x") }
+    }
+
+    row
+  })
+}
+
 fn draw_age(edit rng: Rng) -> Age? {
   match rng.below(8) {
     0 | 1 => none
