@@ -9,7 +9,7 @@
 // The claims say that neither pass loses a path. Their terms and lemmas are in search_proofs.stet.
 // That the paths are real is checked where they're used, and their order is only tested.
 
-part search_hiding, search_proofs
+part search_covers, search_hiding, search_proofs
 
 import ./condition { Condition, all_hold, passes_all }
 import ./graph { Graph, Move, NodeNumber }

@@ -90,7 +90,8 @@ fn Walks.before(self, searches: [Search], arrival: Arrival) -> Walks {
   Walks { place: Place { ..@place, stop: arrival.from }, hiders }
 }
 
-// This is the second pass, as in `Reach.paths`, with the hiders at each stop of the trail.
+// This is the second pass, as in `Reach.paths`, with the hiders at each stop of the trail. It never
+// goes to a stop whose walks are all hidden, so it only turns back where a walk repeats a node.
 fn Walks.paths(
   self,
   graph: Graph,
@@ -98,13 +99,16 @@ fn Walks.paths(
   taken: Set<LinkPath>,
   limit: Size,
 ) -> List<LinkPath> {
+  var covers = Covers {}
+  if covers.hides_all(searches, self) { return [] }
+
   reach = searches[@place.search].reach
   var trail: List<Visit> = [Visit { stop: @place.stop }], walks: List<Walks> = [self]
   var on_trail = Set.of([reach.stops[@place.stop].node]), found = List<LinkPath>()
   while found.size < limit and edit trail.last() is some(visit) {
     stop = reach.stops[visit.stop]
     arrival = stop.arrivals.get(visit.tried) else {
-      is_whole = visit.stop == origin and walks[walks.size - 1].hiders.is_empty()
+      is_whole = visit.stop == origin
       _ = on_trail.swap_remove(stop.node)
       _ = trail.pop()
       _ = walks.pop()
@@ -120,9 +124,12 @@ fn Walks.paths(
     (new_gates, _) = reach.lists.split(reach.stops[arrival.from].gates, stop.gates)
     if new_gates.any(node => on_trail.has(node)) { continue }
 
+    earlier = walks[walks.size - 1].before(searches, arrival)
+    if covers.hides_all(searches, earlier) { continue }
+
     on_trail.add(reach.stops[arrival.from].node)
     trail.push(Visit { stop: arrival.from })
-    walks.push(walks[walks.size - 1].before(searches, arrival))
+    walks.push(earlier)
   }
 
   found

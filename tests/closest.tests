@@ -1,6 +1,6 @@
 // The closest relations, for a pair and for everyone, as a user sees them.
 
-import relations { Graph, Link, Node, QueryError, Table }
+import relations { Graph, Link, Node, QueryError, Table, Value }
 import ../src/helpers { links, ring }
 
 const family_rules: Str = embed "../demo/family.rules"
@@ -117,6 +117,118 @@ test "a summary that's full doesn't search further by any rule" {
   expect friends.summary("0", "1", limit: 2) == ["contact: 0 1", "contact: 0 100 101 1"]
   found = friends.terms.summary(friends.graph, "0", "1", limit: 2)
   expect found.map(entry => entry.counts["n"]) == [1, 3]
+}
+
+// The node s, 60 layers of two nodes and then t, each with a link to every node of the next layer.
+// So there are 2^60 paths. A node is given its attributes by its layer and its letter.
+fn lineage(rules: Str, attributes: fn(Int, Str) -> List<(Text, Value)>) -> Case {
+  var found = links("s from 1a, s from 1b, 60a from t, 60b from t"), nodes = List<Node>()
+  for layer in 1..=60 {
+    for own in ["a", "b"] {
+      nodes.push(Node("{layer}{own}", attributes(layer, own)))
+      if layer < 60 {
+        found += ["a", "b"].map(next => Link("{layer}{own}", "from", "{layer + 1}{next}"))
+      }
+    }
+  }
+
+  Case(rules, Graph(found, nodes + ["s", "t"].map(id => Node(id, checked(true)))))
+}
+
+fn checked(is_checked: Bool) -> List<(Text, Value)> {
+  if is_checked { [("checked", :number(1))] } else { [] }
+}
+
+// Each entry's term, and for each of its paths, the nodes where it doesn't take "a".
+fn Case.sources(self, paths: Size = 1, limit: Size? = none) -> List<Text> {
+  @terms.summary(@graph, "s", "t", paths, limit).map(entry => {
+    expect entry.paths.all(path => path.moves.size == 61)
+    expect (entry.counts.get("hops") else 61) == 61
+    turns = entry.paths.map(path => path.nodes.filter(id => id.ends_with("b")).join(" "))
+    "{entry.term}: {turns.map(ids => "[{ids}]").join(" ")}"
+  })
+}
+
+const source = `source = from{hops: 1..100}`
+const checked_source = `checked source = from[has checked]{hops: 1..100}`
+
+test "paths that repeat a relation aren't listed" {
+  found = lineage(source, (_, _) => [])
+  expect found.sources(paths: 3) == ["source: [] [1b] [2b]"]
+  expect found.terms.summary(found.graph, "s", "t")[0].counts["hops"] == 61
+}
+
+test "paths that a better rule hides aren't listed" {
+  rules = "{checked_source}\n{source}"
+  expect lineage(rules, (_, _) => checked(true)).sources() == ["checked source: []"]
+  expect lineage(rules, (layer, own) => checked("{layer}{own}" != "30b")).sources()
+    == ["checked source: []", "source: [30b]"]
+  expect lineage(rules, (layer, own) => checked("{layer}{own}" != "60b")).sources(paths: 2)
+    == ["checked source: [] [1b]", "source: [60b] [1b 60b]"]
+}
+
+test "paths that are hidden by several rules between them aren't listed" {
+  rules = `
+    by a = from{29} from[has checked] from{31}
+    by b = from{29} from[no checked] from{31}
+    source = from{61}
+    `
+  expect lineage(rules, (_, own) => checked(own == "a")).sources() == ["by a: []", "by b: [30b]"]
+}
+
+test "paths that are given other counts by their own rule aren't listed" {
+  rules = `source "{a}/{b}/{c}" = from{a: 0..50} from{b: 0..100} from{c: 0..100}`
+  expect lineage(rules, (_, _) => []).sources(paths: 2) == ["50/11/0: [] [1b]"]
+}
+
+test "the one path that a rule with many shapes doesn't hide is found" {
+  rules = "via = from\{0..100} from[has checked] from\{1..100}\n{source}"
+  all_b = List.filled_by(60, at => "{at + 1}b").join(" ")
+  expect lineage(rules, (_, own) => checked(own == "a")).sources(paths: 2)
+    == ["via: [] [1b]", "source: [{all_b}]"]
+}
+
+// A rule for each of the tags 1 to 25, ahead of "source". The nodes 1a to 24a have their layer's.
+fn tagged(pattern: Str) -> Case {
+  rules = List.filled_by(25, at => "other = {pattern.replace("N", "{at + 1}")}") + [source]
+  lineage(rules.join("\n"), (layer, own) => {
+    [("tag", :number(if own == "a" and layer < 25 { layer } else { 0 }))]
+  })
+}
+
+test "rules that each hide a different half of the paths don't double the work" {
+  untagged = List.filled_by(24, at => "{at + 1}b").join(" ")
+  expect tagged(`from{0..100} from[tag = N] from{0..100}`).sources()
+    == ["other: []", "source: [{untagged}]"]
+  expect tagged(`from[tag != N]{60} from`).sources().size == 1
+}
+
+test "a rule's `unless` decides whether it hides 2^60 paths" {
+  (absence, term) = each(("from", "first"), (`from{61}`, "source"), (`another from{61}`, "source"))
+  rules = "first = from\{1..100} unless {absence}\n{source}"
+  expect lineage(rules, (_, _) => []).sources() == ["{term}: []"]
+}
+
+test "the paths of a relation that's past the limit aren't listed" {
+  // The next entry would be "0", with the 2^59 paths by 1b.
+  rules = `source "{n}" = from[has checked]{n: 0..60} from{1..61}`
+  expect lineage(rules, (_, own) => checked(own == "a")).sources(1_000_000_000, 1) == ["60: []"]
+}
+
+test "hidden paths that go up a lineage and down again aren't listed" {
+  rules = `
+    checked kin = from[has checked]{61} ^from[has checked]{60}
+    kin = from{61} ^from{60}
+    `
+  expect lineage(rules, (_, _) => checked(true)).summary("s", "1a").size == 1
+}
+
+test "a path can be far longer than the stack is deep, with a better rule that nearly has it" {
+  set_time_limit(120s)
+  chain = List.filled_by(50_000, at => Link("{at}", "x", "{at + 1}")) + links("0 y 1")
+  found = Case("plain = x\{1..1000000}\nmixed = x|y\{1..1000000}", Graph(chain))
+  expect found.terms.summary(found.graph, "0", "50000", paths: 2).map(entry => entry.term)
+    == ["plain", "mixed"]
 }
 
 test "everyone who is related is listed once, with the most specific term" {
