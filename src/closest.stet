@@ -7,6 +7,7 @@
 import ./graph { Graph, NodeNumber }
 import ./link_path { LinkPath }
 import ./matcher { Matcher }
+import ./pattern { most_links }
 import ./rule { Rule }
 import ./search { Bundle, Search }
 import ./summary { Label, Summary }
@@ -15,8 +16,11 @@ pub type Closest {
   graph: read Graph,
   rules: [Rule],
   pub readonly end: NodeNumber,
+  // One for each of the best rules, as far as the last that's still needed.
   searches: List<Search>,
   length: Size = 0,
+  // The rank of the next rule to look for paths of this length.
+  turn: Size = 0,
   // What the rules have found of this length so far, best first.
   bundles: List<Bundle> = [],
 }
@@ -29,18 +33,44 @@ pub fn Closest.new(graph: Graph, rules: [Rule], start: NodeNumber, end: NodeNumb
   Closest { graph, rules, end, searches: rules.map(rule => Search(graph, rule.pattern, start)) }
 }
 
-pub fn Closest.is_over(self, summary: Summary) -> Bool {
-  summary.is_full() or @searches.all(search => search.is_over())
+// Gives the next rule its turn, and returns the relations that it gives to paths of the current
+// length, in the order of their first paths. It leaves out those that the summary has no room for,
+// and returns none once no rule can add to it.
+pub fn Closest.next(edit self, edit matcher: Matcher, summary: Summary) -> Map<Label, List<Lead>>? {
+  // A rule that can add nothing is still needed while it may hide the paths of a worse one.
+  while not @may_add(try Size.of(@searches.size - 1), summary) { _ = @searches.pop() }
+
+  if @turn >= @searches.size {
+    @turn = 0
+    @length += 1
+    @bundles.clear()
+  }
+
+  @turn += 1
+  @leads(edit matcher, @turn - 1, summary)
 }
 
-pub fn Closest.go_further(edit self) {
-  @length += 1
-  @bundles.clear()
+// Whether the summary could have room for a path that a rule has yet to find.
+fn Closest.may_add(self, rank: Size, summary: Summary) -> Bool {
+  rule = @rules[rank]
+  if @searches[rank].is_over() { return false }
+  if rule.pattern.segments.all(segment => segment.name is none) {
+    return summary.room(label_by(rule, Map())) > 0
+  }
+
+  summary.limit != summary.entries.size or summary.entries.any(entry => {
+    entry.paths.size < summary.most_paths
+      and entry.name == rule.name
+      and rule.pattern.with_counts(entry.counts) is some(fixed)
+      and most_links(fixed.segments) >= @length
+  })
 }
 
-// Returns the relations that a rule gives to paths of the current length, in the order of their
-// first paths, unless the summary has no room for them. The better rules have to be asked first.
-pub fn Closest.leads(
+fn label_by(rule: Rule, counts: Map<Text, Size>) -> Label {
+  Label(rule.name, rule.wording.term(counts), counts)
+}
+
+fn Closest.leads(
   edit self,
   edit matcher: Matcher,
   rank: Size,
@@ -56,8 +86,7 @@ pub fn Closest.leads(
       :only(_) | :no_path => continue
     }
 
-    counts = rule.pattern.counts(shape.repeats)
-    label = Label(rule.name, rule.wording.term(counts), counts)
+    label = label_by(rule, rule.pattern.counts(shape.repeats))
     if summary.room(label) > 0 {
       // If the better bundles have all of its paths, it can hide none that they don't.
       first = bundle.unhidden(@graph, @searches, @bundles, 1).pop() else continue

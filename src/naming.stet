@@ -217,17 +217,13 @@ pub fn Table.summary(
   if paths == 0 { fail QueryError.no_paths }
 
   var summary = Summary(paths, limit)
-  while not closest.is_over(summary) {
-    for rank in 0..ranked.rules.size {
-      for label, leads in closest.leads(edit matcher, rank, summary) {
-        for path in closest.paths(leads, summary.room(label)) {
-          matcher.check_path(path, closest.end)
-          summary.add(ranked.name_path(edit matcher, path))
-        }
+  while closest.next(edit matcher, summary) is some(relations) {
+    for label, leads in relations {
+      for path in closest.paths(leads, summary.room(label)) {
+        matcher.check_path(path, closest.end)
+        summary.add(ranked.name_path(edit matcher, path))
       }
     }
-
-    closest.go_further()
   }
 
   summary.entries

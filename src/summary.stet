@@ -33,10 +33,6 @@ pub fn Summary.room(self, label: Label) -> Size {
   if @limit == @entries.size { 0 } else { @most_paths }
 }
 
-pub fn Summary.is_full(self) -> Bool {
-  @limit == @entries.size and @entries.all(entry => entry.paths.size == @most_paths)
-}
-
 // The first to be added are the ones that are kept, so they have to come closest first.
 pub fn Summary.add(edit self, take relation: Relation) {
   label = Label(relation.name, relation.term, relation.counts)

@@ -119,6 +119,23 @@ test "a summary that's full doesn't search further by any rule" {
   expect found.map(entry => entry.counts["n"]) == [1, 3]
 }
 
+test "a summary at its limit doesn't search for paths that its entries' counts rule out" {
+  rules = "boss of contact = knows\{1..1000000} boss\ncontact = knows\{n: 1..1000000}"
+  friends = Case(rules, Graph(ring("knows", 4000), mutual: ["knows"]))
+  expect friends.summary("0", "1", paths: 3, limit: 1) == ["contact: 0 1"]
+}
+
+test "a rule without counts stops searching once its relation has all its paths" {
+  friends = Case(`contact = knows{1..1000000}`, Graph(ring("knows", 4000), mutual: ["knows"]))
+  expect friends.summary("0", "1", paths: 2) == ["contact: 0 1, 0 100 101 1"]
+}
+
+test "a rule whose relation has all its paths still hides longer ones" {
+  rules = "near = x\{1..9}\nfar = x|y\{1..9}"
+  known = Case(rules, Graph(links("a x b, a x c, c x b, a y d, d x c")))
+  expect known.summary("a", "b") == ["near: a b", "far: a d c b"]
+}
+
 // The node s, 60 layers of two nodes and then t, each with a link to every node of the next layer.
 // So there are 2^60 paths. A node is given its attributes by its layer and its letter.
 fn lineage(rules: Str, attributes: fn(Int, Str) -> List<(Text, Value)>) -> Case {
