@@ -61,7 +61,7 @@ fn Closest.may_add(self, rank: Size, summary: Summary) -> Bool {
   summary.limit != summary.entries.size or summary.entries.any(entry => {
     entry.paths.size < summary.most_paths
       and entry.name == rule.name
-      and rule.pattern.with_counts(entry.counts) is some(fixed)
+      and (copy rule.pattern).with_counts(entry.counts) is some(fixed)
       and most_links(fixed.segments) >= @length
   })
 }
