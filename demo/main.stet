@@ -43,6 +43,17 @@ fn main() {
     Console.print("  {relation.term}: {relation.path}")
   }
 
+  Console.print("What Bob is to Ann, with each relation once:")
+  for entry in terms.summary(graph, "Ann", "Bob", paths: 2) {
+    Console.print("  {entry.term}")
+    for path in entry.paths { Console.print("    {path}") }
+  }
+
+  Console.print("What everyone is to Ann:")
+  for relation in terms.related(graph, "Ann") {
+    Console.print("  {relation.path.end()}: {relation.term}")
+  }
+
   Console.print("All of Ann's cousins:")
   for cousin in terms.bearers(graph, "Ann", "cousin") {
     counts = cousin.counts.map((name, count) => "{name} {count}")

@@ -16,6 +16,20 @@ test "the demo names Ann's relatives" {
     Every path from Ann to Bob:
       elder brother: Ann -parent-> Mia <-parent- Bob
       elder brother: Ann -parent-> Tom <-parent- Bob
+    What Bob is to Ann, with each relation once:
+      elder brother
+        Ann -parent-> Mia <-parent- Bob
+        Ann -parent-> Tom <-parent- Bob
+    What everyone is to Ann:
+      Bob: elder brother
+      Hal: half sibling
+      Ken: uncle
+      Liz: first cousin
+      Max: first cousin once removed
+      Mia: mother
+      Olga: great-grandparent
+      Rose: grandparent
+      Tom: parent
     All of Ann's cousins:
       Liz: first cousin (degree 1)
       Max: first cousin once removed (degree 1, removed 1)
