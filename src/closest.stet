@@ -15,7 +15,7 @@ import ./summary { Label, Summary }
 pub type Closest {
   graph: read Graph,
   rules: [Rule],
-  pub readonly end: NodeNumber,
+  end: NodeNumber,
   // One for each of the best rules, as far as the last that's still needed.
   searches: List<Search>,
   length: Size = 0,

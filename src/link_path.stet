@@ -59,6 +59,8 @@ internal fn LinkPath.is_real(self, graph: Graph) -> Bool {
 // Orders the paths to one node. A shorter path comes first, and otherwise they're compared from
 // their ends, which is the order that a search finds them in.
 internal fn LinkPath.comes_before(self, other: LinkPath) -> Bool {
+  claim if @moves.size != other.moves.size { result == (@moves.size < other.moves.size) }
+
   if @moves.size != other.moves.size { return @moves.size < other.moves.size }
   for at, move in reverse @moves {
     if @nodes[at] != other.nodes[at] { return @nodes[at] < other.nodes[at] }

@@ -163,14 +163,57 @@ pub fn Matcher.first_paths(edit self, rule: Rule, known: Map<Text, Relation>) ->
 
 // Returns the first relation to each node that has one, unless a known path is as short.
 pub fn Matcher.closer(edit self, rule: Rule, known: Map<Text, Relation>) -> List<Relation> {
+  claim every relation in result { @is_gain(rule, known, relation) }
+  claim every path: LinkPath {
+    if @improves(rule, known, path) {
+      any relation in result { relation.path.end() == path.end() }
+    }
+  }
+
   pass = @pass(rule)
+  ends = pass.ends()
+  prove every path: LinkPath {
+    if @improves(rule, known, path) { @graph.number_of(path.end()) is some(end) and ends.has(end) }
+  }
+
   var found = List<Relation>()
-  for end in pass.ends() {
+  for at, end in ends {
+    invariant every relation in found { @is_gain(rule, known, relation) }
+    invariant every done in ends[..at] {
+      every path: LinkPath {
+        if @improves(rule, known, path) and @graph.number_of(path.end()) == done {
+          any relation in found { relation.path.end() == path.end() }
+        }
+      }
+    }
+
     to_beat = known.get(@graph.id_of(end))?.path.moves.size
-    if @first_by(rule, pass, end, to_beat) is some(relation) { found.push(relation) }
+    relation = @first_by(rule, pass, end, to_beat) else continue
+    if beats(relation.path.moves.size, to_beat) { found.push(relation) }
   }
 
   found
+}
+
+// The rule applies to this path from the start, and no known path to its end is as short.
+pub spec fn Matcher.improves(self, rule: Rule, known: Map<Text, Relation>, path: LinkPath) -> Bool {
+  rule.applies(@graph, path)
+    and @graph.number_of(path.start()) == @start
+    and if known.get(path.end()) is some(other) { path.moves.size < other.path.moves.size }
+}
+
+// The relation is by the rule, and its path is the shortest to its end that improves on the known.
+pub spec fn Matcher.is_gain(
+  self,
+  rule: Rule,
+  known: Map<Text, Relation>,
+  relation: Relation,
+) -> Bool {
+  relation.is_by(rule, @graph) and @improves(rule, known, relation.path) and every path: LinkPath {
+    if @improves(rule, known, path) and path.end() == relation.path.end() {
+      relation.path.moves.size <= path.moves.size
+    }
+  }
 }
 
 // A search for all of a rule's ends at once.
@@ -204,7 +247,14 @@ fn Matcher.first_by(
     :reach(reach) => reach.misses_nothing(@graph, rule.pattern, @start)
   }
 
-  claim @is_found(rule, end, result)
+  claim result is none or @is_found(rule, end, result)
+  claim every path: LinkPath {
+    if runs(path, @graph, @start, end)
+        and rule.applies(@graph, path)
+        and beats(path.moves.size, to_beat) {
+      is_as_short(result, path)
+    }
+  }
 
   match pass {
     :sweep(sweep) if beats(try sweep.length_to(end), to_beat) => @first_swept(rule, sweep, end)
@@ -217,6 +267,10 @@ fn beats(length: Size, to_beat: Size?) -> Bool {
   to_beat is none or (to_beat is some(known) and length < known)
 }
 
+spec fn is_as_short(found: Relation?, path: LinkPath) -> Bool {
+  found is some(relation) and relation.path.moves.size <= path.moves.size
+}
+
 // An absence could rule out the shortest path and leave a longer one, which a sweep doesn't find.
 fn is_swept(rule: Rule) -> Bool { rule.absences.is_empty() and can_sweep(rule.pattern) }
 
@@ -224,9 +278,10 @@ fn Matcher.first_swept(self, rule: Rule, sweep: Sweep, end: NodeNumber) -> Relat
   proved require is_swept(rule) and sweep.covers(@graph, rule.pattern, @start, end)
 
   claim @is_found(rule, end, result)
+  claim if result is some(relation) { sweep.length_to(end) == relation.path.moves.size }
 
   path = try sweep.path_to(@graph, rule.pattern, @start, end)
-  repeats: List<Size> = [path.moves.size]
+  repeats: List<Size> = [try sweep.length_to(end)]
   @check([path], rule.pattern, repeats, end)
   @relation(rule, path, repeats)
 }
@@ -258,19 +313,31 @@ fn Matcher.first_in(
   to_beat: Size?,
 ) -> Relation? {
   claim result is none or @is_found(rule, end, result)
-  claim result is not none or every shape in shapes {
-    every path: LinkPath { not @is_sought(rule, reach, shape, end, path) }
+  claim every shape in shapes {
+    every path: LinkPath {
+      if @is_sought(rule, reach, shape, end, path) and beats(path.moves.size, to_beat) {
+        is_as_short(result, path)
+      }
+    }
   }
 
   var first: Relation? = none
   for at, shape in shapes {
-    invariant first is not none or every done in shapes[..at] {
-      every path: LinkPath { not @is_sought(rule, reach, done, end, path) }
+    invariant every done in shapes[..at] {
+      every path: LinkPath {
+        if @is_sought(rule, reach, done, end, path) and beats(path.moves.size, to_beat) {
+          is_as_short(first, path)
+        }
+      }
     }
 
     if not beats(shape.length, to_beat) { continue }
-    if first is some(known) and known.path.moves.size < shape.length { break }
+    if first is some(known) and known.path.moves.size < shape.length { continue }
     found = @with_shape(rule, reach, shape, end, 1).pop() else continue
+    prove every path: LinkPath {
+      if @is_sought(rule, reach, shape, end, path) { path.moves.size == found.path.moves.size }
+    }
+
     if first is some(known) and not found.path.comes_before(known.path) { continue }
     first = found
   }
@@ -301,7 +368,9 @@ fn Matcher.with_shape(
   limit: Size?,
 ) -> List<Relation> {
   claim every relation in result {
-    relation.is_by(rule, @graph) and runs(relation.path, @graph, @start, end)
+    relation.is_by(rule, @graph)
+      and runs(relation.path, @graph, @start, end)
+      and rule.pattern.describes(@graph, relation.path, shape.repeats)
   }
 
   claim every path: LinkPath {

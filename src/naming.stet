@@ -9,7 +9,7 @@ import ./matcher { Matcher, Relation }
 import ./pattern { fixing_keeps_paths }
 import ./ranking { Ranking }
 import ./rule { Rule, TableError, parse_rules }
-import ./summary { Entry, Summary }
+import ./summary { Entry, Summary, are_distinct, are_within }
 
 pub type Table { ranking: Ranking }
 
@@ -63,6 +63,23 @@ spec fn Ranked.has_term(self, graph: Graph, path: LinkPath) -> Bool {
 // The relation is by the first rule that applies to its path, so no better term is hidden.
 spec fn Ranked.gives(self, graph: Graph, relation: Relation) -> Bool {
   @has_term(graph, relation.path) and relation.is_by(@rules[@rank(graph, relation.path)], graph)
+}
+
+// The path is shorter than the other, or is as long and has a term of a better rank.
+spec fn Ranked.is_closer(self, graph: Graph, path: LinkPath, other: LinkPath) -> Bool {
+  path.moves.size < other.moves.size
+    or (path.moves.size == other.moves.size and @rank(graph, path) < @rank(graph, other))
+}
+
+// Each of the entry's paths joins the two nodes, and is given the entry's relation.
+spec fn Ranked.supports(self, graph: Graph, from: Str, to: Str, entry: Entry) -> Bool {
+  every path in entry.paths {
+    joins(path, from, to) and any relation: Relation {
+      @gives(graph, relation)
+        and relation.path == path
+        and entry.is_for(relation.name, relation.term, relation.counts)
+    }
+  }
 }
 
 spec fn joins(path: LinkPath, from: Str, to: Str) -> Bool {
@@ -211,16 +228,32 @@ pub fn Table.summary(
   paths: Size = 1,
   limit: Size? = none,
 ) -> List<Entry> fails QueryError {
+  spec terms = @ranked_for(graph)
+
+  claim succeeds
+    == (graph.number_of(from) is not none and graph.number_of(to) is not none and paths > 0)
+  claim if succeeds {
+    every entry in result { terms.supports(graph, from, to, entry) }
+  }
+
+  claim if succeeds { are_distinct(result) and are_within(result, paths, limit) }
+
   ranked = @ranked_for(graph)
   var matcher = Matcher(graph, find_node(graph, from))
-  var closest = Closest(graph, ranked.rules, matcher.start, find_node(graph, to))
+  end = find_node(graph, to)
   if paths == 0 { fail QueryError.no_paths }
 
-  var summary = Summary(paths, limit)
+  var closest = Closest(graph, ranked.rules, matcher.start, end), summary = Summary(paths, limit)
   while closest.next(edit matcher, summary) is some(relations) {
+    invariant every entry in summary.entries { ranked.supports(graph, from, to, entry) }
+
     for label, leads in relations {
+      invariant every entry in summary.entries { ranked.supports(graph, from, to, entry) }
+
       for path in closest.paths(leads, summary.room(label)) {
-        matcher.check_path(path, closest.end)
+        invariant every entry in summary.entries { ranked.supports(graph, from, to, entry) }
+
+        matcher.check_path(path, end)
         summary.add(ranked.name_path(edit matcher, path))
       }
     }
@@ -296,16 +329,57 @@ pub fn Table.bearers(
 // Lists everyone who has any term from `from`, once each, in order of their ids. Each comes with
 // the relation for their closest path: the shortest, and of those the first in `between`.
 pub fn Table.related(self, graph: Graph, from: Str) -> List<Relation> fails QueryError {
+  spec terms = @ranked_for(graph)
+
+  claim succeeds == (graph.number_of(from) is not none)
+  claim if succeeds {
+    every relation in result {
+      terms.gives(graph, relation) and relation.path.start() == from
+    }
+  }
+
+  // Nobody is left out or has a closer path than the one that's given, and nobody is listed twice.
+  claim if succeeds {
+    every path: LinkPath {
+      if path.start() == from and terms.has_term(graph, path) {
+        any relation in result {
+          relation.path.end() == path.end() and not terms.is_closer(graph, path, relation.path)
+        }
+      }
+    }
+  }
+
+  claim if succeeds {
+    every later in 0..result.size {
+      every earlier in 0..later { result[earlier].path.end() < result[later].path.end() }
+    }
+  }
+
   ranked = @ranked_for(graph)
   var matcher = Matcher(graph, find_node(graph, from)), found = Map<Text, Relation>()
 
   // A path that's shorter than any by the better rules is hidden by none of them.
-  for rule in ranked.rules {
+  for at, rule in ranked.rules {
+    invariant ranked.are_closest(graph, from, found, at)
+
+    spec before = found
     closer = matcher.closer(rule, found)
-    for relation in take closer { found[relation.path.end()] = relation }
+    spec gains = closer
+    put_all(edit found, closer)
+    proof one_more_rule(ranked, matcher, from, before, gains, found, at)
   }
 
   in_order_of_ends(found)
+}
+
+fn put_all(edit found: Map<Text, Relation>, take relations: List<Relation>) {
+  claim has_put(old found, old relations, found)
+
+  for at, relation in take relations {
+    invariant has_put(old found, (old relations)[..at], found)
+
+    found[relation.path.end()] = relation
+  }
 }
 
 fn in_order_of_ends(found: Map<Text, Relation>) -> List<Relation> {

@@ -95,3 +95,63 @@ proof fn fixing_keeps_absences(
     }
   }
 }
+
+// Each node has the closest of the paths that get their terms from the first `count` rules.
+spec fn Ranked.are_closest(
+  self,
+  graph: Graph,
+  from: Str,
+  found: Map<Text, Relation>,
+  count: Int,
+) -> Bool {
+  (every id, relation in found {
+    joins(relation.path, from, id)
+      and @gives(graph, relation)
+      and @rank(graph, relation.path) < count
+  })
+    and every path: LinkPath {
+      if path.start() == from and @rank(graph, path) < count {
+        found.get(path.end()) is some(relation) and not @is_closer(graph, path, relation.path)
+      }
+    }
+}
+
+// Each end of a relation's path now has one of the relations, and the rest are as they were.
+spec fn has_put(
+  before: Map<Text, Relation>,
+  relations: [Relation],
+  after: Map<Text, Relation>,
+) -> Bool {
+  every id: Text {
+    (any relation in relations {
+      relation.path.end() == id and identical(after.get(id), some(relation))
+    })
+      or (identical(after.get(id), before.get(id))
+        and every relation in relations { relation.path.end() != id })
+  }
+}
+
+proof fn one_more_rule(
+  terms: Ranked,
+  matcher: Matcher,
+  from: Str,
+  before: Map<Text, Relation>,
+  gains: [Relation],
+  after: Map<Text, Relation>,
+  count: Int,
+) {
+  require 0 <= count < terms.rules.size, matcher.graph.number_of(from) == matcher.start
+  require terms.are_closest(matcher.graph, from, before, count), has_put(before, gains, after)
+  require every relation in gains { matcher.is_gain(terms.rules[count], before, relation) }
+  require every path: LinkPath {
+    if matcher.improves(terms.rules[count], before, path) {
+      any relation in gains { relation.path.end() == path.end() }
+    }
+  }
+
+  claim terms.are_closest(matcher.graph, from, after, count + 1)
+
+  prove every relation in gains {
+    relation.path.start() == from and terms.rank(matcher.graph, relation.path) == count
+  }
+}

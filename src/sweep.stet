@@ -4,8 +4,8 @@
 // A shortest walk by that step repeats no node, and fits the pattern if any path to its end does.
 // So a breadth-first search only has to reach each node once, whatever the upper bound is.
 //
-// The claims say that no end is missed. That the paths are real is checked where they're used, and
-// that each is the first is only tested.
+// The claims say that no end is missed, or reached by more links than it needs. That the paths are
+// real is checked where they're used, and that each is the first is only tested.
 
 part sweep_proofs
 
@@ -51,7 +51,7 @@ pub fn Sweep.new(graph: Graph, pattern: Pattern, start: NodeNumber, goal: NodeNu
       newest.has(node) or has_left(arrivals, graph, start_id, step, node)
     }
 
-    invariant has_walks(arrivals, graph, start_id, step, length)
+    invariant has_walks(arrivals, graph, start_id, step, length) and are_within(arrivals, length)
 
     if goal is some(node) and arrivals.has(node) { break }
 
@@ -83,17 +83,17 @@ fn step_from(
 ) -> List<NodeNumber> {
   proved require every move in step.moves { moves.has(graph.canonical(move)) }
 
-  claim has_added(old arrivals, arrivals, result)
+  claim has_added(old arrivals, arrivals, result, length)
   claim every from in nodes { has_left(arrivals, graph, start, step, from) }
 
   var reached = List<NodeNumber>()
   for at, from in nodes {
-    invariant has_added(old arrivals, arrivals, reached)
+    invariant has_added(old arrivals, arrivals, reached, length)
     invariant every done in nodes[..at] { has_left(arrivals, graph, start, step, done) }
 
     spec before = arrivals
     for position, move in moves {
-      invariant has_added(old arrivals, arrivals, reached)
+      invariant has_added(old arrivals, arrivals, reached, length)
       invariant every node, _ in before { arrivals.has(node) }
       invariant every done in moves[..position] {
         has_reached(arrivals, graph, start, step, graph.neighbors_of(from, done))
@@ -102,7 +102,7 @@ fn step_from(
       spec earlier = arrivals
       neighbors = graph.neighbors_of(from, move)
       for index, to in neighbors {
-        invariant has_added(old arrivals, arrivals, reached)
+        invariant has_added(old arrivals, arrivals, reached, length)
         invariant every node, _ in earlier { arrivals.has(node) }
         invariant has_reached(arrivals, graph, start, step, neighbors[..index])
 
@@ -153,7 +153,7 @@ pub fn Sweep.path_to(
   LinkPath { nodes, moves }
 }
 
-// If a path that fits the pattern ends at this node, the sweep has reached it.
+// If a path that fits the pattern ends at this node, the sweep has reached it by no more links.
 pub spec fn Sweep.covers(
   self,
   graph: Graph,
@@ -161,7 +161,14 @@ pub spec fn Sweep.covers(
   start: NodeNumber,
   end: NodeNumber,
 ) -> Bool {
-  @arrivals.has(end) or not has_match(graph, pattern, start, end)
+  every path: LinkPath {
+    every repeats: List<Size> {
+      if is_match(graph, pattern, start, path, repeats)
+          and graph.number_of(path.nodes[path.moves.size]) == end {
+        @length_to(end) is some(length) and length <= path.moves.size
+      }
+    }
+  }
 }
 
 pub spec fn has_match(graph: Graph, pattern: Pattern, start: NodeNumber, end: NodeNumber) -> Bool {

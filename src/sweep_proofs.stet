@@ -2,8 +2,17 @@
 
 part of sweep
 
-spec fn has_added(earlier: Arrivals, later: Arrivals, added: [NodeNumber]) -> Bool {
-  every node: NodeNumber { later.has(node) == (earlier.has(node) or added.has(node)) }
+spec fn has_added(earlier: Arrivals, later: Arrivals, added: [NodeNumber], length: Int) -> Bool {
+  (every node: NodeNumber { later.has(node) == (earlier.has(node) or added.has(node)) })
+    and every node, arrival in later {
+      if earlier.has(node) { arrival == earlier[node] } else { links_to(arrival) == length }
+    }
+}
+
+spec fn links_to(arrival: Arrival?) -> Int { arrival?.length else 0 }
+
+spec fn are_within(arrivals: Arrivals, length: Int) -> Bool {
+  every _, arrival in arrivals { links_to(arrival) <= length }
 }
 
 // Each of the nodes has been reached, unless it fails the step's tests.
@@ -43,8 +52,10 @@ spec fn is_walk(graph: Graph, start: Str, step: Step, path: LinkPath) -> Bool {
     and every at in 0..path.moves.size { step.describes(graph, path, at) }
 }
 
-spec fn has_node(arrivals: Arrivals, graph: Graph, id: Str) -> Bool {
-  graph.number_of(id) is some(node) and arrivals.has(node)
+spec fn has_node(arrivals: Arrivals, graph: Graph, id: Str, length: Int) -> Bool {
+  graph.number_of(id) is some(node)
+    and arrivals.get(node) is some(arrival)
+    and links_to(arrival) <= length
 }
 
 // Each walk has been followed for so many links.
@@ -52,7 +63,7 @@ spec fn has_walks(arrivals: Arrivals, graph: Graph, start: Str, step: Step, leng
   every path: LinkPath {
     every at in 0..path.nodes.size {
       if is_walk(graph, start, step, path) and at <= length {
-        has_node(arrivals, graph, path.nodes[at])
+        has_node(arrivals, graph, path.nodes[at], at)
       }
     }
   }
@@ -67,15 +78,16 @@ proof fn walks_go_on(
   length: Int,
 ) {
   require length >= 0, has_walks(earlier, graph, start, step, length)
-  require every node, _ in earlier {
-    later.has(node) and has_left(later, graph, start, step, node)
+  require are_within(later, length + 1)
+  require every node, arrival in earlier {
+    later.has(node) and later[node] == arrival and has_left(later, graph, start, step, node)
   }
 
   claim has_walks(later, graph, start, step, length + 1)
 
   prove every path: LinkPath {
     if is_walk(graph, start, step, path) and length < path.moves.size {
-      has_node(later, graph, path.nodes[length + 1])
+      has_node(later, graph, path.nodes[length + 1], length + 1)
     }
   } by {
     link_is_followed(later, graph, start, step, path, length)
@@ -93,8 +105,9 @@ proof fn link_is_followed(
   require path.is_in(graph), path.nodes[0] == start, step.describes(graph, path, at)
   require graph.number_of(path.nodes[at]) is some(from)
     and has_left(arrivals, graph, start, step, from)
+  require are_within(arrivals, at + 1)
 
-  claim has_node(arrivals, graph, path.nodes[at + 1])
+  claim has_node(arrivals, graph, path.nodes[at + 1], at + 1)
 
   if graph.number_of(path.nodes[at]) is some(from)
       and graph.number_of(path.nodes[at + 1]) is some(to) {
@@ -113,7 +126,7 @@ proof fn no_walk_escapes(
   longer: Int,
 ) {
   decreases longer - length
-  require length >= 0, has_walks(arrivals, graph, start, step, length)
+  require length >= 0, has_walks(arrivals, graph, start, step, length), are_within(arrivals, length)
   require every node, _ in arrivals { has_left(arrivals, graph, start, step, node) }
 
   claim has_walks(arrivals, graph, start, step, longer)
