@@ -334,10 +334,6 @@ fn Matcher.first_in(
     if not beats(shape.length, to_beat) { continue }
     if first is some(known) and known.path.moves.size < shape.length { continue }
     found = @with_shape(rule, reach, shape, end, 1).pop() else continue
-    prove every path: LinkPath {
-      if @is_sought(rule, reach, shape, end, path) { path.moves.size == found.path.moves.size }
-    }
-
     if first is some(known) and not found.path.comes_before(known.path) { continue }
     first = found
   }

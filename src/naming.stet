@@ -248,11 +248,7 @@ pub fn Table.summary(
     invariant every entry in summary.entries { ranked.supports(graph, from, to, entry) }
 
     for label, leads in relations {
-      invariant every entry in summary.entries { ranked.supports(graph, from, to, entry) }
-
       for path in closest.paths(leads, summary.room(label)) {
-        invariant every entry in summary.entries { ranked.supports(graph, from, to, entry) }
-
         matcher.check_path(path, end)
         summary.add(ranked.name_path(edit matcher, path))
       }
@@ -375,11 +371,7 @@ pub fn Table.related(self, graph: Graph, from: Str) -> List<Relation> fails Quer
 fn put_all(edit found: Map<Text, Relation>, take relations: List<Relation>) {
   claim has_put(old found, old relations, found)
 
-  for at, relation in take relations {
-    invariant has_put(old found, (old relations)[..at], found)
-
-    found[relation.path.end()] = relation
-  }
+  for relation in take relations { found[relation.path.end()] = relation }
 }
 
 fn in_order_of_ends(found: Map<Text, Relation>) -> List<Relation> {

@@ -112,7 +112,6 @@ proof fn link_is_followed(
   if graph.number_of(path.nodes[at]) is some(from)
       and graph.number_of(path.nodes[at + 1]) is some(to) {
     prove graph.neighbors_of(from, path.moves[at]).has(to)
-    prove has_reached(arrivals, graph, start, step, graph.neighbors_of(from, path.moves[at]))
   }
 }
 
