@@ -25,23 +25,26 @@ fn Covers.hides_all(edit self, searches: [Search], walks: Walks) -> Bool {
 
   reach = searches[walks.place.search].reach
   var questions: List<Question> = [Question { walks }]
-  while questions.pop() is some(asked) {
-    var question = asked
+  while edit questions.last() is some(question) {
     stop = question.walks.place.stop
     arrival = reach.stops[stop].arrivals.get(question.tried) else {
-      @by_stop.get_or_insert(stop, []).push(question.needed)
+      @by_stop.get_or_insert(stop, []).push(replace(edit question.needed, []))
+      _ = questions.pop()
+      continue
+    }
+
+    // The hiders that the earlier arrivals needed are few, and are often enough for this one too.
+    narrowed = Walks { place: question.walks.place, hiders: question.needed }
+    if @verdict(narrowed.before(searches, arrival)) is :hidden_by(_) {
+      question.tried += 1
       continue
     }
 
     earlier = question.walks.before(searches, arrival)
     match @verdict(earlier) {
-      :hidden_by(cover) => {
-        question.answer(searches, reach.link_of(arrival), cover)
-        questions.push(question)
-      }
-      :unknown => questions += [question, Question { walks: earlier }]
+      :hidden_by(cover) => question.answer(searches, reach.link_of(arrival), cover)
+      :unknown => questions.push(Question { walks: earlier })
       :open => {
-        questions.push(question)
         for waiting in take questions { @open.add(waiting.walks) }
         return false
       }
@@ -70,15 +73,16 @@ fn Walks.has_hider(self, place: Place) -> Bool {
 // Goes on to the next arrival, given the hiders that have every walk before this one's link.
 fn Question.answer(edit self, searches: [Search], link: LastLink, cover: [Place]) {
   var missing = Set.of(cover)
-  for hider in @needed {
-    if hider.before(searches, link) is some(earlier) { missing.swap_remove(earlier) }
-  }
 
-  for hider in @walks.hiders {
-    if missing.is_empty() { break }
+  // A hider that's in an earlier segment has fewer tests left to fail, so it's likelier to do for
+  // the other arrivals too.
+  others = @walks.hiders.sorted_by(hider => searches[hider.search].reach.stops[hider.stop].segment)
+  for hider in @needed + others {
     if hider.before(searches, link) is some(earlier) and missing.swap_remove(earlier) {
-      @needed.push(hider)
+      @needed.push_unique(hider)
     }
+
+    if missing.is_empty() { break }
   }
 
   @tried += 1
