@@ -104,11 +104,13 @@ fn Closest.leads(
 pub fn Closest.paths(self, leads: [Lead], count: Size) -> List<LinkPath> {
   if count <= 1 { return leads.first_items(count).map(lead => lead.first) }
 
-  var paths = leads.first_items(count).flat_map(lead => {
-    @bundles[lead.bundle].unhidden(@graph, @searches, @bundles[..lead.bundle], count)
-  })
+  var paths = List<LinkPath>()
+  for lead in leads {
+    if paths.get(count - 1) is some(last) and last.comes_before(lead.first) { break }
+    paths += @bundles[lead.bundle].unhidden(@graph, @searches, @bundles[..lead.bundle], count)
+    paths.sort_with((a, b) => a.comes_before(b))
+    paths.truncate(count)
+  }
 
-  paths.sort_with((a, b) => a.comes_before(b))
-  paths.truncate(count)
   paths
 }
