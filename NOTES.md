@@ -14,7 +14,7 @@ None.
 8. A cheaper search loses no relation and changes none, even among tied paths. No bound is refused or cut short to save work.
 9. A summary loses no relation, invents none and repeats none. A limit only drops entries from its end, and `paths` only drops paths from an entry's end.
 10. `related` has everyone who has a term, once, and nobody has a closer path with a term than the one that I'm shown.
-11. Where paths can't run into themselves, a summary's work doesn't grow with the number of paths that it leaves out. Once it has reached its limit and each entry has all the paths that I asked for, no rule searches beyond the longest of those, though an `unless` may.
+11. Where paths can't run into themselves, a summary's work doesn't grow with the number of paths that it leaves out, though it may with the table. Once it has reached its limit and each entry has all the paths that I asked for, no rule searches beyond the longest of those, though an `unless` may.
 12. `related` costs about as much as `bearers` for each of my table's names, put together.
 
 ## Other rules

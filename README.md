@@ -23,6 +23,11 @@ fn main() {
     Console.print("{relation.term}: {relation.path}")
   }
 
+  // second-level supplier, by 2 links
+  for entry in terms.summary(graph, "shop", "mill", limit: 3) {
+    Console.print("{entry.term}, by {entry.paths[0].moves.size} links")
+  }
+
   // bakery: overseas supplier
   // mill: second-level supplier
   for relation in terms.bearers(graph, "shop", "supplier") {
@@ -41,9 +46,21 @@ demo/ has a family tree, and a table of English terms for relatives to start fro
 | `Table.parse(text)` | Reads a table, or fails with the line and column of a mistake. |
 | `terms.best(graph, from, to)` | Says what `to` is to `from`, or returns none. |
 | `terms.between(graph, from, to)` | Returns a relation for each path that has a term, best first: by rank, and then by length. |
+| `terms.summary(graph, from, to, paths, limit)` | Returns each distinct relation that `between` gives, once, closest first. `paths` is the most paths that an entry carries, and is 1 by default. `limit` is the most entries, and by default there's none. |
+| `terms.related(graph, from)` | Lists everyone who has any term from `from`, once each, in order of their ids. Each has the first entry of their summary, with its first path. `from` is listed only if a rule fits a path of no links. |
 | `terms.bearers(graph, from, name)` | Lists everyone who is `from`'s `name`, once each, in order of their ids. Each has the most specific term for their path. To list only those with given counts, add an argument such as `[("level", 2)]`. |
 
 A `Relation` has its rule's `name`, the worded `term`, a map of `counts`, and a `path` with its `nodes` and `moves`. A query fails if it names a node, a relation or a count that doesn't exist.
+
+A summary's `Entry` has a `name`, a `term`, `counts` and `paths`. Relations are the same if those first three are, even when they come from different rules, and an entry has only paths that `between` gives that relation. A path is *closer* than another if it has fewer links, and paths of the same length keep their order in `between`. An entry's paths come closest first, and entries come in the order of their closest paths. Both options keep the closest, as in `terms.summary(graph, "ann", "bob", paths: 3, limit: 5)`. A limit of 0 gives an empty list. 0 paths are refused, since every term comes with a path.
+
+| To answer | Use |
+|-|-|
+| "How are we related?" | `summary`, with a limit of 1 for just the closest relation |
+| "What is everyone here to me?" | `related` |
+| "Who are my cousins?" | `bearers`, which also lists a cousin who has some closer relation to you |
+| "Which of our terms ranks highest?" | `best`. Rank counts for more than length, so it can say "fifth cousin" of someone who's also a first cousin once removed |
+| "What's every path that has a term?" | `between`, where there are few enough to list |
 
 ## Tables
 
@@ -75,15 +92,22 @@ Each line is `name = pattern` or `name "wording" = pattern`, and several lines m
 
 ## Speed
 
-A huge bound, as in `knows{1..1000000}`, says "at any distance". It's cheap in two situations:
+A huge bound, as in `knows{1..1000000}`, says "at any distance". It's cheap in three situations:
 - The rule that gives `best` its answer only searches as far as the length of that path, whatever its bounds.
-- A rule that's a single step, repeated from 0 or 1 times up, with any tests and no `unless`, takes about one pass over the links that it can reach, plus the paths returned. That holds in `best`, even if the rule finds nothing, and in `bearers` if no count is asked for.
+- Once a summary has reached its limit, and each entry has as many paths as were asked for, no rule searches beyond the longest of those paths, whatever its rank or bounds. An `unless` still may.
+- A rule that's a single step, repeated from 0 or 1 times up, with any tests and no `unless`, takes about one pass over the links that it can reach, plus the paths returned. That holds in `best`, even if the rule finds nothing, in `related`, and in `bearers` if no count is asked for.
 
-Elsewhere a search may go as far as its bounds: in `between`, in an `unless`, and by any other rule that lists bearers or finds nothing. `best` tries the rules in order of rank, so that includes those ahead of the one that answers. Time and memory then grow with the links that the pattern can reach from `from`, for each choice of counts. So where a node can be reached by many different numbers of links, as in a graph with cycles, keep those bounds near the longest path that you need. Among 4,000 people with six friends each, by `knows{1..1000000}`, `best` takes under a millisecond and `bearers` 30 ms, but `between` takes gigabytes before it lists any path.
+Elsewhere a search may go as far as its bounds: in `between`, in an `unless`, in a summary that has room for more, and by any other rule that makes a list or finds nothing. `best` tries the rules in order of rank, so that includes those ahead of the one that answers. Time and memory then grow with the links that the pattern can reach from `from`, for each choice of counts. So where a node can be reached by many different numbers of links, as in a graph with cycles, keep those bounds near the longest path that you need. Among 4,000 people with six friends each, by `knows{1..1000000}`, `best` takes under a millisecond and `bearers` 30 ms, but `between` takes gigabytes before it lists any path.
 
-`best` and `bearers` don't list the paths that they pass over. `between` returns every path, and a dense graph can have exponentially many. Finding even one path that repeats no node is NP-hard, so a long pattern that doubles back can be slow in any query. A region that's joined on at a single node doesn't cause that, if both nodes are outside it. There's no limit on a query's work, so set one around it if strangers write the tables.
+`related` costs about as much as `bearers` for each of the table's names, put together. It can cost more where a rule has shorter paths than a better one of the same name, since `bearers` doesn't try those.
 
-bench/main.stet times graphs of a million links. On one machine, building one took under a second, the best term for two people by the demo's table took 90 ms, and listing a million reports took 4 s.
+Where paths can't run into themselves, as in a layered lineage, a summary's work doesn't grow with the number of paths that it leaves out, whether they repeat a relation or a better rule hides them. Of 2^60 paths, it takes under a millisecond to find those that aren't hidden, or that there are none. A summary can still be slow:
+- **While it has room for more.** With no limit, or one that's never reached, a rule with a huge bound searches to that bound, as in `between`. That's so for two nodes that aren't related, and for an entry that has fewer paths than you asked for, unless its counts rule out longer ones. On a graph with cycles, a count such as `knows{n: 1..1000000}` also gives an entry for nearly every length, so set a limit.
+- **If the rules can fit one length in many ways.** Each choice of repeats is compared with all of the better ones. On 60 layers, `from{0..100} from[has checked] from{0..100}` has 61 choices, and took 0.1 s with 13,000 links. With a second test and a third repeat it has 1,800, and took 10 s with 240 links. Tables with over 10,000 took minutes, and rules that are contrived to hide each other's paths can take exponentially long.
+
+`best`, `bearers` and `related` don't list the paths that they pass over. `between` returns every path, and a dense graph can have exponentially many. Finding even one path that repeats no node is NP-hard, so a long pattern that doubles back can be slow in any query. A region that's joined on at a single node doesn't cause that, if both nodes are outside it. There's no limit on a query's work, so set one around it if strangers write the tables.
+
+bench/main.stet times graphs of a million links. On one machine, building one took under a second, the best term for two people by the demo's table took 90 ms, and listing a million reports took 4 s. In a village of 27,000, `related` by that table takes about 30 ms.
 
 `Table.parse` compares each rule with the earlier ones, so read a table once and keep it. The demo's table takes under a millisecond, 1,000 similar rules take about a second, and a pair of rules with huge bounds can take 40 ms.
 
@@ -96,19 +120,22 @@ A rule *applies* to a path if the path follows your links, visits no node twice 
 Proved, for any graph and whatever order the rules are ranked in for it, for calls that return:
 - A graph has just the links, nodes, attributes and mutual kinds that you gave it, and is only refused for a node that's given twice. The same links, in any order and with any repeats, build an identical graph, so their order can't change an answer.
 - No query gives a term when a pattern that must be absent is there.
-- Each relation from `best`, `between` or `bearers` has the name and counts of the best-ranked rule that applies to its path.
+- Each relation from `best`, `between`, `bearers` or `related` has the name and counts of the best-ranked rule that applies to its path.
 - `between` has one relation for each path that any rule applies to, with the better ranks first.
 - `best` returns none only if no rule applies to any path between the nodes, and no path has a term of a better rank than the one that it returns.
 - `bearers` lists just those who are reached by a path that a rule of that name applies to, with the counts that were asked for. It lists each once, in order of their ids.
-- A query is only refused for a node, a relation or counts that don't exist.
+- `related` lists just those who are reached by a path that has a term, each once, in order of their ids. None of them has a shorter path with a term than the one shown, or one as short with a term of a better rank.
+- A summary invents no relation and repeats none: each of an entry's paths joins the two nodes, and the entry has the name and counts of the best-ranked rule that applies to it. Each entry has at least one path, and neither option is exceeded. That a summary loses nothing, and its order, are only tested.
+- A query is only refused for a node, a relation or counts that don't exist, or for a summary with 0 paths.
 - Ranking loses no rule, and changes none, whichever kinds are mutual.
 
 Checked on every call, with a panic if it were ever false:
-- Each path that the search finds, whether it supports a term or rules one out, joins the two nodes, follows your links, visits no node twice and fits its pattern with its counts. The check is proved to mean that, and the proofs above rely on it. That the search misses no path is proved outright.
+- Each path that the search finds, whether it supports a term or rules one out, joins the two nodes, follows your links, visits no node twice and fits its pattern with its counts. The check is proved to mean that, and the proofs above rely on it. That the search misses no path is proved outright, except for the part that passes over hidden paths in a summary.
 
 Only tested, against a brute-force model on thousands of small graphs and tables:
 - No query panics.
-- The order of paths that have the same rank, which of them `best` and `bearers` give, and which counts a path gets if it fits in several ways.
+- The order of paths that have the same rank, which of them `best`, `bearers` and `related` give, and which counts a path gets if it fits in several ways.
+- A summary has every relation and each of its paths once, closest first. That `limit` and `paths` only drop them from the end is tested against `between`, on drawn tables whose rules overlap.
 - A rule is only ranked ahead of an earlier one that fits all of its paths.
 - A rule that narrows an earlier one is ranked ahead of it. For this the model ranks rules by itself, on every world that they could tell apart. Those rules have up to four links, and either tests on one attribute, tests on links, or `unless`. The last two are tried with and without a mutual kind. Large bounds are tested on stricter copies of drawn rules, and other mixes by examples. Rank above says what can be missed.
 
@@ -116,6 +143,6 @@ Only tested, on drawn tables with small and large bounds:
 - Writing or leaving out `^` on a mutual kind changes no answer.
 - What a table saves when it's read gives the same order as ranking its rules afresh for each graph.
 
-Nothing is proved about how long a call takes. Drawn graphs with bottlenecks, drawn rules with large bounds, and the two cheap situations under Speed are tested to finish in time. test/huge_bounds.stet times those two in a built program, with up to a million links.
+Nothing is proved about how long a call takes. Drawn graphs with bottlenecks, drawn rules with large bounds, the three cheap situations under Speed, and summaries of 2^60 paths are tested to finish in time. test/huge_bounds.stet and test/closest.stet time the last two kinds in a built program, with up to a million links.
 
 Reading tables and wording terms are tested by examples. The model's tables are read from text too.
