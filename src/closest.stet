@@ -77,7 +77,7 @@ fn Closest.leads(
   summary: Summary,
 ) -> Map<Label, List<Lead>> {
   rule = @rules[rank]
-  shapes = @searches[rank].shapes_within(@graph, rule.pattern, @length, @end)
+  shapes = @searches[rank].shapes_within(@graph, rule.pattern, matcher.avoided, @length, @end)
   var leads = List<Lead>()
   for shape in shapes {
     bundle: Bundle = match matcher.allowed(rule, shape.repeats, @end) {

@@ -1,5 +1,6 @@
 // Finds the relations that rules give from one node, before any are hidden.
 
+import ./avoided { Avoided }
 import ./graph { Graph, NodeNumber }
 import ./link_path { LinkPath }
 import ./pattern { Pattern }
@@ -24,7 +25,9 @@ internal spec fn Relation.is_by(self, rule: Rule, graph: Graph) -> Bool {
 pub type Matcher {
   pub readonly graph: read Graph,
   pub readonly start: NodeNumber,
-  // A pattern that must be absent is searched for when it's first needed, once for all ends.
+  pub readonly avoided: Avoided,
+  // A pattern that must be absent is searched for when it's first needed, once for all ends. That
+  // search avoids nothing, since a path rules a term out whether or not it may be shown.
   absent_reaches: Map<Pattern, Reach> = Map(),
 }
   claim every pattern, reach in @absent_reaches { reach.misses_nothing(@graph, pattern, @start) }
@@ -45,7 +48,9 @@ fn Allowed.has(self, path: LinkPath) -> Bool {
   }
 }
 
-pub fn Matcher.new(graph: Graph, start: NodeNumber) -> Matcher { Matcher { graph, start } }
+pub fn Matcher.new(graph: Graph, start: NodeNumber, avoid: [NodeNumber]) -> Matcher {
+  Matcher { graph, start, avoided: Avoided(avoid, start) }
+}
 
 // Returns the relations in the order of their paths. A path that fits in several ways is there once
 // for each, in the order of their shapes.
@@ -60,7 +65,7 @@ pub fn Matcher.all(edit self, rule: Rule, end: NodeNumber) -> List<Relation> {
     }
   }
 
-  reach = Reach(@graph, rule.pattern, @start)
+  reach = Reach(@graph, rule.pattern, @avoided, @start)
   shapes = reach.shapes_to(end)
   var found = List<Relation>()
   for at, shape in shapes {
@@ -89,7 +94,7 @@ pub fn Matcher.first(edit self, rule: Rule, end: NodeNumber) -> Relation? {
   claim @is_found(rule, end, result)
 
   if is_swept(rule) {
-    return @first_swept(rule, Sweep(@graph, rule.pattern, @start, end), end)
+    return @first_swept(rule, Sweep(@graph, rule.pattern, @avoided, @start, end), end)
   }
 
   var search = Search(@graph, rule.pattern, @start), longest: Size = 0
@@ -102,7 +107,7 @@ pub fn Matcher.first(edit self, rule: Rule, end: NodeNumber) -> Relation? {
       }
     }
 
-    shapes = search.shapes_within(@graph, rule.pattern, longest, end)
+    shapes = search.shapes_within(@graph, rule.pattern, @avoided, longest, end)
     if @first_in(rule, search.reach, shapes, end, none) is some(relation) { return relation }
     longest += 1
   }
@@ -221,9 +226,9 @@ type Pass = sweep(Sweep) | reach(Reach)
 
 fn Matcher.pass(self, rule: Rule) -> Pass {
   if is_swept(rule) {
-    :sweep(Sweep(@graph, rule.pattern, @start, none))
+    :sweep(Sweep(@graph, rule.pattern, @avoided, @start, none))
   } else {
-    :reach(Reach(@graph, rule.pattern, @start))
+    :reach(Reach(@graph, rule.pattern, @avoided, @start))
   }
 }
 
@@ -400,6 +405,8 @@ pub fn Matcher.allowed(edit self, rule: Rule, repeats: [Size], end: NodeNumber) 
     }
   }
 
+  // That path is from a search that avoids nothing.
+  if allowed is :only(path) and not @avoided.permits(@graph, path) { return :no_path }
   allowed
 }
 
@@ -427,7 +434,10 @@ fn Matcher.two_paths(edit self, pattern: Pattern, end: NodeNumber) -> List<LinkP
       if @is_fitting(pattern, end, path) { result.has(path) }
     })
 
-  if not @absent_reaches.has(pattern) { @absent_reaches[pattern] = Reach(@graph, pattern, @start) }
+  if not @absent_reaches.has(pattern) {
+    @absent_reaches[pattern] = Reach(@graph, pattern, Avoided.nothing(), @start)
+  }
+
   reach = @absent_reaches[pattern]
   shapes = reach.shapes_to(end)
   var found = List<LinkPath>()
@@ -488,10 +498,12 @@ pub fn Matcher.check_path(self, path: LinkPath, end: NodeNumber) {
   }
 }
 
+// Every path in an answer comes through here, so a bug in a search can't show an avoided node.
 fn Matcher.relation(self, rule: Rule, path: LinkPath, repeats: [Size]) -> Relation {
   claim result.path == path
   claim if rule.applies_with(@graph, path, repeats) { result.is_by(rule, @graph) }
 
+  if not @avoided.permits(@graph, path) { panic("the search stays clear of avoided nodes") }
   counts = rule.pattern.counts(repeats)
   Relation { name: rule.name, term: rule.wording.term(counts), counts, path }
 }

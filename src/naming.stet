@@ -88,7 +88,11 @@ spec fn joins(path: LinkPath, from: Str, to: Str) -> Bool {
 
 // Says what `to` is to `from`, or returns none if no rule fits. It's the first of `between`, but
 // is found without listing the other paths.
-pub fn Table.best(self, graph: Graph, from: Str, to: Str) -> Relation? fails QueryError {
+//
+// Like each of the queries, it leaves out the paths that go through or end at a node in `avoid`,
+// other than `from`. The paths that remain keep their terms.
+pub fn Table.best(self, graph: Graph, from: Str, to: Str, avoid: [Text] = []) -> Relation?
+    fails QueryError {
   spec terms = @ranked_for(graph)
 
   claim succeeds == (graph.number_of(from) is not none and graph.number_of(to) is not none)
@@ -106,8 +110,10 @@ pub fn Table.best(self, graph: Graph, from: Str, to: Str) -> Relation? fails Que
   }
 
   ranked = @ranked_for(graph)
-  var matcher = Matcher(graph, find_node(graph, from))
-  end = find_node(graph, to)
+  (start, end) = (find_node(graph, from), find_node(graph, to))
+  var matcher = Matcher(graph, start, find_nodes(graph, avoid))
+  if matcher.avoided.has(end) { return none }
+
   for at, rule in ranked.rules {
     invariant every path: LinkPath {
       if joins(path, from, to) { ranked.rank(graph, path) >= at }
@@ -121,7 +127,8 @@ pub fn Table.best(self, graph: Graph, from: Str, to: Str) -> Relation? fails Que
 
 // Returns all that `to` is to `from`, with one relation for each path that has a term. They're in
 // order of rank, and then shortest first.
-pub fn Table.between(self, graph: Graph, from: Str, to: Str) -> List<Relation> fails QueryError {
+pub fn Table.between(self, graph: Graph, from: Str, to: Str, avoid: [Text] = []) -> List<Relation>
+    fails QueryError {
   spec terms = @ranked_for(graph)
 
   claim succeeds == (graph.number_of(from) is not none and graph.number_of(to) is not none)
@@ -151,8 +158,10 @@ pub fn Table.between(self, graph: Graph, from: Str, to: Str) -> List<Relation> f
   }
 
   ranked = @ranked_for(graph)
-  var matcher = Matcher(graph, find_node(graph, from)), found = List<Relation>()
-  end = find_node(graph, to)
+  (start, end) = (find_node(graph, from), find_node(graph, to))
+  var matcher = Matcher(graph, start, find_nodes(graph, avoid)), found = List<Relation>()
+  if matcher.avoided.has(end) { return [] }
+
   spec var ranks: [Int] = []
   for at, rule in ranked.rules {
     invariant ranked.are_all_ranked(graph, from, to, found, ranks, at)
@@ -239,7 +248,7 @@ pub fn Table.summary(
   claim if succeeds { are_distinct(result) and are_within(result, paths, limit) }
 
   ranked = @ranked_for(graph)
-  var matcher = Matcher(graph, find_node(graph, from))
+  var matcher = Matcher(graph, find_node(graph, from), [])
   end = find_node(graph, to)
   if paths == 0 { fail QueryError.no_paths }
 
@@ -300,7 +309,7 @@ pub fn Table.bearers(
   }
 
   ranked = @ranked_for(graph)
-  var matcher = Matcher(graph, find_node(graph, from)), found = Map<Text, Relation>()
+  var matcher = Matcher(graph, find_node(graph, from), []), found = Map<Text, Relation>()
   rules = ranked.rules_for(name, Map.of_pairs(counts))
   for at, rule in rules {
     invariant every id, relation in found {
@@ -352,7 +361,7 @@ pub fn Table.related(self, graph: Graph, from: Str) -> List<Relation> fails Quer
   }
 
   ranked = @ranked_for(graph)
-  var matcher = Matcher(graph, find_node(graph, from)), found = Map<Text, Relation>()
+  var matcher = Matcher(graph, find_node(graph, from), []), found = Map<Text, Relation>()
 
   // A path that's shorter than any by the better rules is hidden by none of them.
   for at, rule in ranked.rules {
@@ -504,3 +513,5 @@ fn Ranked.name_path(self, edit matcher: Matcher, path: LinkPath) -> Relation {
 fn find_node(graph: Graph, id: Str) -> NodeNumber {
   graph.number_of(id) else fail QueryError.unknown_node(id)
 }
+
+fn find_nodes(graph: Graph, ids: [Text]) -> List<NodeNumber> { ids.map(id => find_node(graph, id)) }

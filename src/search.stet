@@ -11,6 +11,7 @@
 
 part search_covers, search_hiding, search_proofs
 
+import ./avoided { Avoided }
 import ./condition { Condition, all_hold, passes_all }
 import ./graph { Graph, Move, NodeNumber }
 import ./link_path { LinkPath }
@@ -69,7 +70,8 @@ pub type Reach {
     }
   }
 
-// A first pass that's under way. Each call has to be given the same graph and pattern.
+// A first pass that's under way. Each call has to be given the same graph, pattern and avoided
+// nodes.
 pub type Search { pub readonly reach: Reach, waiting: List<Front> }
   claim @reach.has_fronts(@waiting)
 
@@ -101,6 +103,7 @@ pub fn Search.shapes_within(
   edit self,
   graph: Graph,
   pattern: Pattern,
+  avoided: Avoided,
   longest: Size,
   end: NodeNumber,
 ) -> List<Shape> {
@@ -115,13 +118,19 @@ pub fn Search.shapes_within(
     }
   }
 
-  fronts = @advance(graph, pattern, longest)
+  fronts = @advance(graph, pattern, avoided, longest)
   @reach.shapes_at(fronts, end)
 }
 
 // Returns the fronts that get to the pattern's end. Those that would need more than `longest` links
 // for their next round are left waiting.
-fn Search.advance(edit self, graph: Graph, pattern: Pattern, longest: Size?) -> List<Front> {
+fn Search.advance(
+  edit self,
+  graph: Graph,
+  pattern: Pattern,
+  avoided: Avoided,
+  longest: Size?,
+) -> List<Front> {
   claim @reach.has_fronts(result) and (longest is not none or @is_over())
   claim every front in result { front.repeats.size >= pattern.segments.size }
   claim every path: LinkPath {
@@ -159,7 +168,7 @@ fn Search.advance(edit self, graph: Graph, pattern: Pattern, longest: Size?) -> 
     }
 
     spec before = @reach
-    @reach.try_round(graph, pattern, front, edit fronts)
+    @reach.try_round(graph, pattern, avoided, front, edit fronts)
     proof all_records_stay(before, @reach, graph)
   }
 
@@ -168,11 +177,11 @@ fn Search.advance(edit self, graph: Graph, pattern: Pattern, longest: Size?) -> 
 }
 
 // Makes the whole first pass, as far as the bounds allow.
-pub fn Reach.new(graph: Graph, pattern: Pattern, start: NodeNumber) -> Reach {
+pub fn Reach.new(graph: Graph, pattern: Pattern, avoided: Avoided, start: NodeNumber) -> Reach {
   claim result.misses_nothing(graph, pattern, start)
 
   var search = Search(graph, pattern, start)
-  fronts = search.advance(graph, pattern, none)
+  fronts = search.advance(graph, pattern, avoided, none)
   var reach = take search.reach
   reach.shapes_by_end = reach.shapes_of(fronts)
   reach
@@ -238,6 +247,7 @@ fn Reach.try_round(
   edit self,
   graph: Graph,
   pattern: Pattern,
+  avoided: Avoided,
   take front: Front,
   edit fronts: List<Front>,
 ) {
@@ -258,7 +268,7 @@ fn Reach.try_round(
   tied_count = pattern.tied_to(index).map(earlier => front.repeats[earlier])
   count = front.rounds
   if count > 0 {
-    front.stops = @after_steps(graph, index, segment.steps, take front.stops)
+    front.stops = @after_steps(graph, avoided, index, segment.steps, take front.stops)
   }
 
   // A walk with more links than there are nodes to go to has to repeat one.
@@ -310,6 +320,7 @@ fn Reach.meeting(
 fn Reach.after_steps(
   edit self,
   graph: Graph,
+  avoided: Avoided,
   segment: Size,
   steps: [Step],
   take stops: List<StopNumber>,
@@ -319,7 +330,7 @@ fn Reach.after_steps(
   claim @extends(old self) and @has_stops(result, segment)
   claim @has_stepped(old self, graph, steps, old stops, result)
 
-  for step in steps { stops = @after_step(graph, segment, step, stops) }
+  for step in steps { stops = @after_step(graph, avoided, segment, step, stops) }
   stops
 }
 
@@ -327,6 +338,7 @@ fn Reach.after_steps(
 fn Reach.after_step(
   edit self,
   graph: Graph,
+  avoided: Avoided,
   segment: Size,
   step: Step,
   stops: [StopNumber],
@@ -340,7 +352,7 @@ fn Reach.after_step(
   arrivals_at = @arrivals_from(graph, moves, stops)
   spec followed = arrivals_at
   @moves.extend(moves)
-  added = @add_stops(graph, segment, step.conditions, arrivals_at)
+  added = @add_stops(graph, avoided, segment, step.conditions, arrivals_at)
   prove every path: LinkPath {
     every at in 0..path.nodes.size {
       every from in stops {
@@ -431,6 +443,7 @@ fn Reach.follow(
 fn Reach.add_stops(
   edit self,
   graph: Graph,
+  avoided: Avoided,
   segment: Size,
   conditions: [Condition],
   take arrivals_at: ArrivalsByNode,
@@ -458,7 +471,7 @@ fn Reach.add_stops(
       }
     }
 
-    if not @meets(graph, conditions, node) { continue }
+    if avoided.has(node) or not @meets(graph, conditions, node) { continue }
     added.push(@stops.size)
     @add_stop(node, segment, replace(edit arrivals_at[node], []))
   }

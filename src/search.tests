@@ -8,7 +8,7 @@ fn found(graph: Graph, text: Str, from: Str, to: Str, limit: Size? = none) -> Li
   var input = scan.new(text)
   start = graph.number_of(from) else panic("the test names its own nodes")
   end = graph.number_of(to) else panic("the test names its own nodes")
-  reach = Reach(graph, parse_pattern(edit input), start)
+  reach = Reach(graph, parse_pattern(edit input), Avoided.nothing(), start)
   reach.shapes_to(end).flat_map(shape => {
     reach.paths(graph, shape, limit).map(path => "{path.nodes.join(" ")} {shape.repeats}")
   })
@@ -65,14 +65,17 @@ test "a wide segment doesn't keep an earlier one going round a small cycle" {
   var input = scan.new(`x{1..1000000} owns`)
   pattern = parse_pattern(edit input)
   var search = Search(graph, pattern, 0)
-  for longest in 0..=4 { _ = search.shapes_within(graph, pattern, longest, 0) }
+  for longest in 0..=4 {
+    _ = search.shapes_within(graph, pattern, Avoided.nothing(), longest, 0)
+  }
+
   expect search.is_over()
 }
 
 test "a search doesn't go back and forth along mutual links" {
   graph = Graph(List.filled_by(500, at => Link("{at}", "x", "{at + 1}")), mutual: ["x"])
   var input = scan.new(`x{1..9999}`)
-  expect Reach(graph, parse_pattern(edit input), 0).stops.size == 501
+  expect Reach(graph, parse_pattern(edit input), Avoided.nothing(), 0).stops.size == 501
 }
 
 // Searches from "a" to "d" by each pattern, and returns the nodes of the first paths of this length
@@ -91,7 +94,7 @@ fn unhidden(
     var input = scan.new(text)
     pattern = parse_pattern(edit input)
     searches.push(Search(graph, pattern, start))
-    shapes = searches[at].shapes_within(graph, pattern, length, end)
+    shapes = searches[at].shapes_within(graph, pattern, Avoided.nothing(), length, end)
     bundles += shapes.filter(shape => shape.length == length).map(shape => shape.bundle(at))
   }
 
@@ -129,7 +132,8 @@ test "a single path hides only itself, and can be hidden" {
   var input = scan.new(text)
   pattern = parse_pattern(edit input)
   var search = Search(graph, pattern, 0)
-  better = search.shapes_within(graph, pattern, 2, 3).map(shape => shape.bundle(0))
+  better =
+    search.shapes_within(graph, pattern, Avoided.nothing(), 2, 3).map(shape => shape.bundle(0))
   expect Bundle.single(path).unhidden(graph, [search], better, 1).is_empty() == is_hidden
   expect Bundle.single(path).unhidden(graph, [], [:single(path)], 1) == []
 }

@@ -9,6 +9,7 @@
 
 part sweep_proofs
 
+import ./avoided { Avoided }
 import ./condition { all_hold, passes_all }
 import ./graph { Graph, Move, NodeNumber }
 import ./link_path { LinkPath }
@@ -28,7 +29,13 @@ pub fn can_sweep(pattern: Pattern) -> Bool {
 }
 
 // With a goal, it goes no further than that node.
-pub fn Sweep.new(graph: Graph, pattern: Pattern, start: NodeNumber, goal: NodeNumber?) -> Sweep {
+pub fn Sweep.new(
+  graph: Graph,
+  pattern: Pattern,
+  avoided: Avoided,
+  start: NodeNumber,
+  goal: NodeNumber?,
+) -> Sweep {
   proved require can_sweep(pattern)
 
   claim every end: NodeNumber {
@@ -58,7 +65,7 @@ pub fn Sweep.new(graph: Graph, pattern: Pattern, start: NodeNumber, goal: NodeNu
     // A node keeps its first arrival, so this order gives that of `LinkPath.comes_before`.
     newest.sort()
     spec before = arrivals
-    newest = step_from(edit arrivals, graph, start_id, step, moves, newest, length + 1)
+    newest = step_from(edit arrivals, graph, avoided, start_id, step, moves, newest, length + 1)
     proof walks_go_on(before, arrivals, graph, start_id, step, length)
     length += 1
   }
@@ -75,6 +82,7 @@ pub fn Sweep.new(graph: Graph, pattern: Pattern, start: NodeNumber, goal: NodeNu
 fn step_from(
   edit arrivals: Arrivals,
   graph: Graph,
+  avoided: Avoided,
   start: Str,
   step: Step,
   moves: [Move],
@@ -106,7 +114,8 @@ fn step_from(
         invariant every node, _ in earlier { arrivals.has(node) }
         invariant has_reached(arrivals, graph, start, step, neighbors[..index])
 
-        if not arrivals.has(to) and all_hold(step.conditions, graph, start, graph.id_of(to)) {
+        if arrivals.has(to) or avoided.has(to) { continue }
+        if all_hold(step.conditions, graph, start, graph.id_of(to)) {
           arrivals[to] = Arrival { from, move: position, length }
           reached.push(to)
         }
