@@ -236,6 +236,7 @@ pub fn Table.summary(
   to: Str,
   paths: Size = 1,
   limit: Size? = none,
+  avoid: [Text] = [],
 ) -> List<Entry> fails QueryError {
   spec terms = @ranked_for(graph)
 
@@ -248,11 +249,12 @@ pub fn Table.summary(
   claim if succeeds { are_distinct(result) and are_within(result, paths, limit) }
 
   ranked = @ranked_for(graph)
-  var matcher = Matcher(graph, find_node(graph, from), [])
-  end = find_node(graph, to)
+  (start, end) = (find_node(graph, from), find_node(graph, to))
+  var matcher = Matcher(graph, start, find_nodes(graph, avoid))
   if paths == 0 { fail QueryError.no_paths }
+  if matcher.avoided.has(end) { return [] }
 
-  var closest = Closest(graph, ranked.rules, matcher.start, end), summary = Summary(paths, limit)
+  var closest = Closest(graph, ranked.rules, start, end), summary = Summary(paths, limit)
   while closest.next(edit matcher, summary) is some(relations) {
     invariant every entry in summary.entries { ranked.supports(graph, from, to, entry) }
 
@@ -278,6 +280,7 @@ pub fn Table.bearers(
   from: Str,
   name: Str,
   counts: [(Text, Size)] = [],
+  avoid: [Text] = [],
 ) -> List<Relation> fails QueryError {
   spec terms = @ranked_for(graph)
   spec asked = Map.of_pairs(counts)
@@ -309,7 +312,8 @@ pub fn Table.bearers(
   }
 
   ranked = @ranked_for(graph)
-  var matcher = Matcher(graph, find_node(graph, from), []), found = Map<Text, Relation>()
+  var matcher = Matcher(graph, find_node(graph, from), find_nodes(graph, avoid))
+  var found = Map<Text, Relation>()
   rules = ranked.rules_for(name, Map.of_pairs(counts))
   for at, rule in rules {
     invariant every id, relation in found {
@@ -333,7 +337,8 @@ pub fn Table.bearers(
 
 // Lists everyone who has any term from `from`, once each, in order of their ids. Each comes with
 // the relation for their closest path: the shortest, and of those the first in `between`.
-pub fn Table.related(self, graph: Graph, from: Str) -> List<Relation> fails QueryError {
+pub fn Table.related(self, graph: Graph, from: Str, avoid: [Text] = []) -> List<Relation>
+    fails QueryError {
   spec terms = @ranked_for(graph)
 
   claim succeeds == (graph.number_of(from) is not none)
@@ -361,7 +366,8 @@ pub fn Table.related(self, graph: Graph, from: Str) -> List<Relation> fails Quer
   }
 
   ranked = @ranked_for(graph)
-  var matcher = Matcher(graph, find_node(graph, from), []), found = Map<Text, Relation>()
+  var matcher = Matcher(graph, find_node(graph, from), find_nodes(graph, avoid))
+  var found = Map<Text, Relation>()
 
   // A path that's shorter than any by the better rules is hidden by none of them.
   for at, rule in ranked.rules {

@@ -23,6 +23,32 @@ fn Case.between(self, from: Str, to: Str, avoid: [Text]) -> List<Text> {
   found
 }
 
+fn Case.summary(
+  self,
+  from: Str,
+  to: Str,
+  avoid: [Text],
+  paths: Size = 1,
+  limit: Size? = none,
+) -> List<Text> {
+  found = @terms.summary(@graph, from, to, paths, limit, avoid: avoid)
+  found.map(entry => "{entry.term}: {entry.paths.map(path => path.nodes.join(" ")).join(", ")}")
+}
+
+fn Case.related(self, from: Str, avoid: [Text]) -> List<Text> {
+  @terms.related(@graph, from, avoid: avoid).map(line)
+}
+
+fn Case.bearers(
+  self,
+  from: Str,
+  name: Str,
+  avoid: [Text],
+  counts: [(Text, Size)] = [],
+) -> List<Text> {
+  @terms.bearers(@graph, from, name, counts, avoid: avoid).map(line)
+}
+
 fn suppliers(rules: Str = supplier) -> Case {
   Case(rules, Graph(links("a buys b, b buys d, a buys c, c buys e, e buys d")))
 }
@@ -40,12 +66,23 @@ test "a pair's answer is from the paths that remain, for just that query" {
   expect trade.best("a", "d", []) == "tier 2: a b d"
 }
 
-test "a query to an avoided node finds nothing" {
+test "a list has those who can be reached another way" {
+  trade = suppliers()
+  avoid: List<Text> = each(["b"], ["b", "a", "b"])
+  expect trade.related("a", avoid) == ["tier 1: a c", "tier 3: a c e d", "tier 2: a c e"]
+  expect trade.bearers("a", "supplier", avoid) == trade.related("a", avoid)
+  expect trade.bearers("a", "supplier", avoid, [("n", 2)]) == ["tier 2: a c e"]
+}
+
+test "an avoided node is never listed, and a query to one finds nothing" {
   expect suppliers().between("a", "d", ["d"]) == []
+  expect suppliers().summary("a", "d", ["d"]) == []
+  expect suppliers().related("a", ["d"]) == ["tier 1: a b", "tier 1: a c", "tier 2: a c e"]
 }
 
 test "the node that's asked from is never avoided, and the list's order and repeats don't matter" {
   expect suppliers().between("a", "d", ["b", "a", "b"]) == ["tier 3: a c e d"]
+  expect suppliers().summary("a", "d", ["b", "a", "b"]) == ["tier 3: a c e d"]
   expect suppliers("{supplier}\nself = buys\{0}").between("a", "a", ["a"]) == ["self: a"]
 }
 
@@ -61,13 +98,42 @@ test "the first unknown node in the list is refused, after a pair's own" {
   expect trade.between("w", "x", avoid) fails QueryError.unknown_node("w")
 }
 
+test "an unknown node in the list is refused before a summary's options or a relation's name" {
+  trade = suppliers()
+  avoid: List<Text> = ["b", "z", "y"]
+  (paths, limit) = each((1, 9), (1, 0), (0, 9))
+  expect trade.summary("a", "d", avoid, paths, limit) fails QueryError.unknown_node("z")
+  expect trade.summary("a", "x", avoid, paths, limit) fails QueryError.unknown_node("x")
+  expect trade.related("a", avoid) fails QueryError.unknown_node("z")
+  expect trade.related("w", avoid) fails QueryError.unknown_node("w")
+  expect trade.bearers("a", each("supplier", "aunt"), avoid) fails QueryError.unknown_node("z")
+  expect trade.bearers("a", "supplier", avoid, [("m", 1)]) fails QueryError.unknown_node("z")
+  expect trade.bearers("w", "supplier", avoid) fails QueryError.unknown_node("w")
+}
+
+test "0 paths are refused even in a summary to an avoided node" {
+  expect suppliers().summary("a", "d", ["d"], paths: 0) fails QueryError.no_paths
+}
+
+test "a summary's options count only what remains" {
+  sales = ["m", "n", "o"].flat_map(via => links("a sells {via}, {via} ships b"))
+  graph = Graph(sales + links("a owns p, p owns q, q owns b"))
+  trade = Case("partner = sells ships\nowner = owns\{3}", graph)
+  expect trade.summary("a", "b", ["m"], paths: 2) == ["partner: a n b, a o b", "owner: a p q b"]
+  expect trade.summary("a", "b", ["m", "n", "o"], limit: 1) == ["owner: a p q b"]
+}
+
 test "a path through an avoided node still rules a term out" {
   expect household().between("ann", "bob", ["dad"]) == ["sibling: ann mom bob"]
+  expect household().summary("ann", "bob", ["dad"]) == ["sibling: ann mom bob"]
+  expect household().bearers("ann", "half sibling", ["dad"]) == []
 }
 
 test "the one path that an `unless another` lets off can be avoided" {
   expect household().between("ann", "hal", ["mom"]) == ["half sibling: ann dad hal"]
   expect household().between("ann", "hal", ["dad"]) == []
+  expect household().summary("ann", "hal", ["dad"]) == []
+  expect household().related("ann", ["dad"]) == ["sibling: ann mom bob", "parent: ann mom"]
 }
 
 test "a test on links still sees a link to an avoided node" {
@@ -94,7 +160,10 @@ fn by_30b() -> Text {
 
 test "the paths through an avoided node aren't listed" {
   expect lineage().best("s", "t", ["30a"]) == by_30b()
+  expect lineage().summary("s", "t", ["30a"]) == [by_30b()]
   expect lineage().between("s", "t", ["30a", "30b"]) == []
+  expect lineage().summary("s", "t", ["30a", "30b"]) == []
+  expect lineage().related("s", ["30a", "30b"]).size == 58
 }
 
 fn friends(rules: Str) -> Case { Case(rules, Graph(ring("knows", 4000), mutual: ["knows"])) }
@@ -102,9 +171,17 @@ fn friends(rules: Str) -> Case { Case(rules, Graph(ring("knows", 4000), mutual: 
 fn odd_nodes() -> List<Text> { List.filled_by(2000, at => "{2 * at + 1}") }
 
 test "a huge bound stays cheap with thousands of nodes avoided" {
-  expect friends(`contact = knows{n: 1..1000000}`).best("0", "2", odd_nodes()) is none
+  known = friends(`contact = knows{n: 1..1000000}`)
+  expect known.best("0", "2", odd_nodes()) is none
+
+  found = known.terms.related(known.graph, "0", avoid: odd_nodes())
+  expect found.map(relation => "{relation.path.end()}")
+    == List.filled_by(39, at => "{100 * (at + 1)}").sorted()
+  expect found.first_where(relation => relation.path.end() == "2000")?.counts.get("n") == 20
 }
 
 test "a query to an avoided node doesn't search to a huge bound" {
-  expect friends(`contact = knows{n: 2..1000000}`).between("0", "1", ["1"]) == []
+  known = friends(`contact = knows{n: 2..1000000}`)
+  expect known.between("0", "1", ["1"]) == []
+  expect known.summary("0", "1", ["1"], limit: 1) == []
 }
