@@ -60,6 +60,9 @@ fn Walk.from_far_end(self) -> List<(Int, Text, Bool)> {
 
 pub fn Walk.end(self) -> Int { @nodes[@ways.size] }
 
+// The walk neither goes through nor ends at any of these nodes. It may start at one.
+pub fn Walk.is_clear_of(self, avoid: [Int]) -> Bool { @nodes[1..].all(node => not avoid.has(node)) }
+
 fn World.exits(self, node: Int) -> List<(Text, Int)> {
   var exits = List<(Text, Int)>()
   for edge in @edges {

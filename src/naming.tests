@@ -1,4 +1,4 @@
-import random
+import random { Rng }
 import ./graph { Link }
 import ./helpers { pipeline, ring }
 import ./model { Counts, Row, Walk, World }
@@ -9,13 +9,13 @@ import ./samples {
 import ./universe { Universe, in_rank }
 
 // A world and a table, for the model and for the package. The rows are in order of rank.
-data Trial { world: World, rows: List<Row>, graph: Graph, terms: Table }
+data Trial { world: World, rows: List<Row>, graph: Graph, terms: Table, avoid: List<Int> = [] }
 
 data Answer { term: Text, counts: Counts, walk: Walk }
 
 // These rows are too varied for the model to rank, so it takes the package's order. It ranks
 // smaller ones itself, in a test below.
-fn Trial.new(seed: Size) -> Trial {
+fn Trial.new(seed: Size, is_avoiding: Bool = false) -> Trial {
   var rng = random.new(u64(seed))
   world = draw_world(edit rng)
   written = List.filled_by(4, index => draw_row(edit rng, "term{index}"))
@@ -23,11 +23,21 @@ fn Trial.new(seed: Size) -> Trial {
   by_term = Map.of(written, row => (row.term, row))
   graph = graph_of(world)
   rows = terms.ranked_for(graph).rules.map(rule => by_term[rule.wording.term(Map())])
-  Trial { world, rows, graph, terms }
+  avoid = if is_avoiding { draw_avoided(edit rng, world) } else { [] }
+  Trial { world, rows, graph, terms, avoid }
 }
 
-// The model's term for a walk is from the first row that fits it.
+// The list may have the start in it, or a node twice.
+fn draw_avoided(edit rng: Rng, world: World) -> List<Int> {
+  List.filled_by(1 + rng.below(2), _ => rng.below(world.ages.size))
+}
+
+fn ids(nodes: [Int]) -> List<Text> { nodes.map(node => "{node}") }
+
+// The model's term for a walk is from the first row that fits it. A walk that's avoided gets
+// none, but is still a rival.
 fn Trial.answer(self, walk: Walk, rivals: [Walk]) -> Answer? {
+  if not walk.is_clear_of(@avoid) { return none }
   for row in @rows {
     if @world.row_readings(row, walk, rivals).first() is some(counts) {
       return Answer { term: row.term, counts, walk }
@@ -53,9 +63,10 @@ fn answer_of(relation: Relation) -> Answer {
 
 test "the relations between two nodes are the model's, in order, and the best is the first" {
   set_time_limit(120s)
+  (is_avoiding, enough) = each((false, 3000), (true, 1500))
   var compared = 0
-  for seed in 0..1500 { compared += Trial(seed).compare_between() }
-  expect compared > 3000
+  for seed in 0..1500 { compared += Trial(seed, is_avoiding).compare_between() }
+  expect compared > enough
 }
 
 test "a path gets the most specific term that fits it, by the model's own order of rank" {
@@ -92,9 +103,9 @@ fn Trial.compare_between(self) -> Int {
   for end in 0..@world.ages.size {
     walks = @world.walks(0).filter(walk => walk.end() == end)
     expected = walks.filter_map(walk => @answer(walk, walks))
-    found = @terms.between(@graph, "0", "{end}")
+    found = @terms.between(@graph, "0", "{end}", ids(@avoid))
     expect found.map(answer_of) == expected.sorted_by(answer => @rank_of(answer))
-    expect @terms.best(@graph, "0", "{end}") == found.first()
+    expect @terms.best(@graph, "0", "{end}", ids(@avoid)) == found.first()
     compared += found.size
   }
 
@@ -107,11 +118,12 @@ fn Trial.rank_of(self, answer: Answer) -> Int {
 
 test "those who bear a relation are the model's, each with their best path for it" {
   set_time_limit(120s)
+  (is_avoiding, enough_with_several) = each((false, 50), (true, 25))
   var compared = 0, with_several_counts = 0
   for seed in 0..1500 {
-    trial = Trial(seed)
+    trial = Trial(seed, is_avoiding)
     for (name, counts) in trial.rows.flat_map(row => questions(row, seed)) {
-      found = trial.terms.bearers(trial.graph, "0", name, counts).map(answer_of)
+      found = trial.terms.bearers(trial.graph, "0", name, counts, ids(trial.avoid)).map(answer_of)
       ends = List.filled_by(trial.world.ages.size, end => end)
       expect found == ends.filter_map(end => trial.best_for(name, counts, end))
       compared += found.size
@@ -119,7 +131,7 @@ test "those who bear a relation are the model's, each with their best path for i
     }
   }
 
-  expect compared > 1000 and with_several_counts > 50
+  expect compared > 1000 and with_several_counts > enough_with_several
 }
 
 // Asks for a row's relation with none of its counts, then its first, its first two, and so on.
@@ -136,7 +148,9 @@ fn Trial.best_for(self, name: Str, counts: [(Text, Size)], end: Int) -> Answer? 
   for row in @rows.filter(row => row.name == name) {
     fitting = walks.filter(walk => @world.row_readings(row, walk, walks)
       .any(reading => { counts.all(((key, count)) => reading.get(key) == count) }))
-    if fitting.first() is some(walk) { return @answer(walk, walks) }
+    if fitting.first_where(walk => walk.is_clear_of(@avoid)) is some(first) {
+      return @answer(first, walks)
+    }
   }
 
   none
@@ -163,6 +177,10 @@ fn grouped<T: Copy + Owned>(items: [T], is_same: fn(T, T) -> Bool) -> List<List<
   groups
 }
 
+fn is_same_relation(a: Relation, b: Relation) -> Bool {
+  a.name == b.name and a.term == b.term and a.counts == b.counts
+}
+
 fn relations_of(entry: Entry) -> List<Relation> {
   entry.paths.map(path => Relation {
     name: entry.name,
@@ -174,18 +192,19 @@ fn relations_of(entry: Entry) -> List<Relation> {
 
 test "a summary is the model's relations, each once, closest first" {
   set_time_limit(120s)
+  (is_avoiding, enough) = each((false, 2000), (true, 1000))
   var compared = 0
   for seed in 0..1500 {
-    trial = Trial(seed)
+    trial = Trial(seed, is_avoiding)
     for end in 0..trial.world.ages.size {
-      found = trial.terms.summary(trial.graph, "0", "{end}", paths: 1000)
+      found = trial.terms.summary(trial.graph, "0", "{end}", paths: 1000, avoid: ids(trial.avoid))
       expected = grouped(trial.closest(end), (a, b) => a.term == b.term and a.counts == b.counts)
       expect found.map(entry => relations_of(entry).map(answer_of)) == expected
       compared += found.size
     }
   }
 
-  expect compared > 2000
+  expect compared > enough
 }
 
 test "among many paths and rules that overlap, a summary is `between` cut down to its limits" {
@@ -202,10 +221,7 @@ test "among many paths and rules that overlap, a summary is `between` cut down t
       closest = terms.between(graph, "0", "{end}").sorted_by(relation => relation.path.moves.size)
       expect related.first_where(relation => relation.path.end() == "{end}") == closest.first()
 
-      all = grouped(
-        closest,
-        (a, b) => a.name == b.name and a.term == b.term and a.counts == b.counts,
-      )
+      all = grouped(closest, is_same_relation)
       expect terms.summary(graph, "0", "{end}", paths: 1_000_000).map(relations_of) == all
 
       (paths, limit) = (1 + rng.below(4), rng.below(all.size + 2))
@@ -219,19 +235,55 @@ test "among many paths and rules that overlap, a summary is `between` cut down t
   expect with_several > 500 and cut_short > 100
 }
 
+test "among many paths and rules that overlap, avoiding nodes only takes their paths out" {
+  set_time_limit(120s)
+  is_layered = each(false, true)
+  var rerouted = 0, cut_off = 0
+  for seed in 0..300 {
+    var rng = random.new(u64(seed))
+    world = draw_busy_world(edit rng, is_layered)
+    terms = Table.parse(draw_rival_rows(edit rng).map(row_text).join("\n"))
+    graph = graph_of(world)
+    avoided = draw_avoided(edit rng, world)
+    (end, avoid) = ("{world.ages.size - 1}", ids(avoided))
+    all = terms.between(graph, "0", end)
+    left = all.filter(relation => answer_of(relation).walk.is_clear_of(avoided))
+    expect terms.between(graph, "0", end, avoid) == left
+    expect terms.best(graph, "0", end, avoid) == left.first()
+
+    closest = left.sorted_by(relation => relation.path.moves.size)
+    expect terms.related(graph, "0", avoid).first_where(relation => relation.path.end() == end)
+      == closest.first()
+
+    groups = grouped(closest, is_same_relation)
+    (paths, limit) = (1 + rng.below(4), 1 + rng.below(groups.size + 1))
+    expect terms.summary(graph, "0", end, paths, limit, avoid).map(relations_of)
+      == groups.first_items(limit).map(group => group.first_items(paths).list())
+    if left.first() != all.first() {
+      if left.is_empty() { cut_off += 1 } else { rerouted += 1 }
+    }
+  }
+
+  expect rerouted > 20 and cut_off > 20
+}
+
 test "those who are related are the model's, each by their closest path" {
   set_time_limit(120s)
+  (is_avoiding, enough, enough_unlike) = each((false, 2000, 30), (true, 1000, 15))
   var compared = 0, unlike_best = 0
   for seed in 0..1500 {
-    trial = Trial(seed)
-    found = trial.terms.related(trial.graph, "0")
+    trial = Trial(seed, is_avoiding)
+    avoid = ids(trial.avoid)
+    found = trial.terms.related(trial.graph, "0", avoid)
     ends = List.filled_by(trial.world.ages.size, end => end)
     expect found.map(answer_of) == ends.filter_map(end => trial.closest(end).first())
     compared += found.size
-    unlike_best += found.count(one => trial.terms.best(trial.graph, "0", one.path.end()) != one)
+    unlike_best += found.count(
+      one => trial.terms.best(trial.graph, "0", one.path.end(), avoid) != one
+    )
   }
 
-  expect compared > 2000 and unlike_best > 30
+  expect compared > enough and unlike_best > enough_unlike
 }
 
 test "shuffling or repeating the links changes no answer" {
