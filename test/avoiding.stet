@@ -1,0 +1,70 @@
+// Checks that queries which are cheap stay so in the built package when they avoid nodes.
+import relations { Graph, Link, Table }
+
+data TooSlow { label: Text, took: Duration }
+
+fn check<E>(label: Str, allowed: Duration, is_right: fn() -> Bool fails E) {
+  started = Clock.monotonic()
+  if not is_right() { panic("each query has the answer that's expected") }
+  took = Clock.monotonic() - started
+  Log.line("{label}: {took}")
+  if took > allowed { fail TooSlow { label, took } }
+}
+
+// From s to t through 60 layers of two nodes, so there are 2^60 paths.
+fn check_lineage() {
+  layers = [["s"]] + List.filled_by(60, at => ["{at + 1}a", "{at + 1}b"].list()) + [["t"]]
+  var links = List<Link>()
+  for at in 1..layers.size {
+    for from in layers[at - 1] { links += layers[at].map(to => Link(from, "from", to)) }
+  }
+
+  graph = Graph(links)
+  terms = Table.parse(`source = from{hops: 1..100}`)
+  check("a lineage with a way round", 1s, () => {
+    path = terms.best(graph, "s", "t", avoid: ["30a"])?.path else return false
+    path.nodes.has("30b") and terms.summary(graph, "s", "t", avoid: ["30a"])[0].paths == [path]
+  })
+
+  layer: List<Text> = ["30a", "30b"]
+  check("a lineage with none", 1s, () => {
+    terms.best(graph, "s", "t", avoid: layer) is none
+      and terms.between(graph, "s", "t", avoid: layer).is_empty()
+      and terms.summary(graph, "s", "t", avoid: layer).is_empty()
+      and terms.related(graph, "s", avoid: layer).size == 58
+  })
+}
+
+// Each node has a mutual link to those that are 1, 7 and 100 further round.
+fn ring(size: Size) -> Graph {
+  links = List.filled_by(3 * size, at => {
+    Link("{at / 3}", "knows", "{(at / 3 + [1, 7, 100][at % 3]) % size}")
+  })
+
+  Graph(links, mutual: ["knows"])
+}
+
+fn check_ring() {
+  friends = ring(4000)
+  terms = Table.parse(`contact = knows{n: 1..1000000}`)
+  odd = List.filled_by(2000, at => "{2 * at + 1}")
+  check("everyone in half a ring", 1s, () => terms.related(friends, "0", avoid: odd).size == 39)
+  check("nothing in half a ring", 1s, () => terms.best(friends, "0", "2", avoid: odd) is none)
+}
+
+fn check_million_links() {
+  friends = ring(333_333)
+  terms = Table.parse(`contact = knows{n: 2..1000000}`)
+  far = List.filled_by(5000, at => "{100_000 + at}")
+  check("100 near pairs among a million links", 1s, () => {
+    List.filled_by(100, at => at).all(from => {
+      terms.best(friends, "{from}", "{from + 1}", avoid: far)?.path.moves.size == 3
+    })
+  })
+}
+
+fn main() {
+  check_lineage()
+  check_ring()
+  check_million_links()
+}
