@@ -279,6 +279,8 @@ internal fn Graph.number_of(self, id: Str) -> NodeNumber? {
   @numbers.get(id)
 }
 
+internal fn Graph.node_count(self) -> Size { @ids.size }
+
 internal fn Graph.id_of(self, node: NodeNumber) -> Str { @ids[node] }
 
 internal fn Graph.attribute(self, id: Str, name: Str) -> read Value? {

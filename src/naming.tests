@@ -419,6 +419,32 @@ test "no rule searches beyond the paths of a summary that's full, whatever its r
   expect compared > 100
 }
 
+test "avoiding nodes doesn't send a search round a region that leads nowhere, whatever its bounds" {
+  set_time_limit(120s)
+  var with_path = 0, cut_off = 0
+  for seed in 0..20 {
+    var rng = random.new(u64(seed))
+    world = draw_world(edit rng)
+    graphs = Surrounded(world)
+    for _ in 0..30 {
+      // An `unless` may still search to its bounds.
+      row = Row { ..stretched(draw_rival_rows(edit rng)[0], 1_000_000), bans: [] }
+      terms = Table.parse(row_text(row))
+      end = "{1 + rng.below(world.ages.size - 1)}"
+      avoid: List<Text> = ["{1 + rng.below(world.ages.size - 1)}"]
+      if terms.best(graphs.small, "0", end) is none { continue }
+
+      first = terms.between(graphs.small, "0", end, avoid).first()
+      expect terms.best(graphs.large, "0", end, avoid) == first
+      expect terms.summary(graphs.large, "0", end, avoid: avoid)
+        == terms.summary(graphs.small, "0", end, avoid: avoid)
+      if first is none { cut_off += 1 } else { with_path += 1 }
+    }
+  }
+
+  expect with_path > 50 and cut_off > 50
+}
+
 test "one repeated step takes one pass, and gives the first path that `between` does" {
   var with_path = 0, without = 0
   for seed in 0..20 {

@@ -11,6 +11,7 @@
 
 part search_covers, search_hiding, search_proofs
 
+import ./approach { Approach }
 import ./avoided { Avoided }
 import ./condition { Condition, all_hold, passes_all }
 import ./graph { Graph, Move, NodeNumber }
@@ -70,9 +71,9 @@ pub type Reach {
     }
   }
 
-// A first pass that's under way. Each call has to be given the same graph, pattern and avoided
-// nodes.
-pub type Search { pub readonly reach: Reach, waiting: List<Front> }
+// A first pass that's under way. Each call has to be given the same graph, pattern, avoided nodes
+// and end.
+pub type Search { pub readonly reach: Reach, waiting: List<Front>, approach: Approach? = none }
   claim @reach.has_fronts(@waiting)
 
 pub fn Search.new(graph: Graph, pattern: Pattern, start: NodeNumber) -> Search {
@@ -118,8 +119,38 @@ pub fn Search.shapes_within(
     }
   }
 
+  if not avoided.is_empty() { @drop_dead_ends(graph, pattern, avoided, end) }
   fronts = @advance(graph, pattern, avoided, longest)
   @reach.shapes_at(fronts, end)
+}
+
+// Avoided nodes may have cut off the paths that would have stopped the search early, and it mustn't
+// then go round the graph's cycles as far as its bounds. So it drops the stops that can't lead to
+// the end. Finding those takes a pass over the graph, which waits until the search has cost as
+// much.
+fn Search.drop_dead_ends(
+  edit self,
+  graph: Graph,
+  pattern: Pattern,
+  avoided: Avoided,
+  end: NodeNumber,
+) {
+  if @approach is none and @reach.stops.size > graph.node_count() {
+    @approach = Approach(graph, pattern, avoided, @reach.stops[origin].node, end)
+  }
+
+  approach = @approach else return
+  @waiting.retain(front => front.rounds < approach.count(front.repeats.size))
+  for edit front in @waiting {
+    front.stops.retain(stop => {
+      approach.has(front.repeats.size, @reach.stops[stop].node) and not @reach.is_past(stop, end)
+    })
+  }
+}
+
+// Whether every walk to a stop has been to a node and left it.
+fn Reach.is_past(self, stop: StopNumber, node: NodeNumber) -> Bool {
+  @stops[stop].node != node and @lists.has(@stops[stop].gates, node)
 }
 
 // Returns the fronts that get to the pattern's end. Those that would need more than `longest` links

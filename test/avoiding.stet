@@ -46,14 +46,30 @@ fn ring(size: Size) -> Graph {
 
 fn check_ring() {
   friends = ring(4000)
+  check_cut_off(friends, 4000, 1s)
   terms = Table.parse(`contact = knows{n: 1..1000000}`)
   odd = List.filled_by(2000, at => "{2 * at + 1}")
   check("everyone in half a ring", 1s, () => terms.related(friends, "0", avoid: odd).size == 39)
   check("nothing in half a ring", 1s, () => terms.best(friends, "0", "2", avoid: odd) is none)
 }
 
+// Without the option, each of these has its answer within three links. With it, there's none to
+// find.
+fn check_cut_off(friends: Graph, size: Size, allowed: Duration) {
+  terms = Table.parse(`contact = knows{n: 2..1000000}`)
+  others = [2, 8, 101, size - 6, size - 99].map(node => "{node}")
+  check("a node that's cut off from a ring of {size}", allowed, () => {
+    terms.best(friends, "0", "1", avoid: others) is none
+  })
+
+  check("a summary for that node", allowed, () => {
+    terms.summary(friends, "0", "1", limit: 1, avoid: others).is_empty()
+  })
+}
+
 fn check_million_links() {
   friends = ring(333_333)
+  check_cut_off(friends, 333_333, 3s)
   terms = Table.parse(`contact = knows{n: 2..1000000}`)
   far = List.filled_by(5000, at => "{100_000 + at}")
   check("100 near pairs among a million links", 1s, () => {

@@ -185,3 +185,47 @@ test "a query to an avoided node doesn't search to a huge bound" {
   expect known.between("0", "1", ["1"]) == []
   expect known.summary("0", "1", ["1"], limit: 1) == []
 }
+
+// The neighbors of a node in the ring, but for one.
+fn neighbors(node: Int, kept: Int? = none) -> List<Text> {
+  around = [1, 7, 100, -1, -7, -100].map(ahead => (node + ahead).floor_mod(4000))
+  around.filter(other => other != kept).map(other => "{other}")
+}
+
+test "a query to a node that's cut off doesn't search to a huge bound" {
+  pattern = each(`knows{n: 2..1000000}`, `(knows knows){1..1000000}`, `knows{1..1000000} knows`)
+  known = friends("contact = {pattern}")
+  expect known.best("0", "2", []) == "contact: 0 1 2"
+
+  // The second list leaves the ring in two halves, and the third leaves out all the odd nodes.
+  walls = List.filled_by(200, at => "{if at < 100 { 500 + at } else { 2400 + at }}")
+  (to, avoid) = each(("2", neighbors(2)), ("1500", walls), ("2", odd_nodes()))
+  expect known.best("0", to, avoid) is none
+  expect known.summary("0", to, avoid, limit: 1) == []
+}
+
+test "a node is cut off if the rule can't get to it, though other paths can" {
+  bosses = links("2 boss 50, 3 boss 2, 2 owns 60, 3 owns 60")
+  graph = Graph(ring("knows", 4000) + bosses, mutual: ["knows"])
+  (last, to) =
+    each(("boss", "50"), ("knows[has link ^boss] knows", "3"), ("[has link ^boss] owns", "60"))
+  known = Case("far = knows\{1..1000000} {last}", graph)
+  expect known.best("0", to, []) is not none
+  expect known.best("0", to, ["2"]) is none
+  expect known.summary("0", to, ["2"], limit: 1) == []
+}
+
+test "a summary that's left with room doesn't search beyond either of its nodes" {
+  known = friends(`contact = knows{n: 1..1000000}`)
+  avoid = each(neighbors(1, kept: 0), neighbors(0, kept: 1))
+  expect known.summary("0", "1", avoid, limit: 2) == ["contact: 0 1"]
+}
+
+test "a search that's left with a few nodes doesn't keep going round them" {
+  members = ["0", "a", "b", "c", "d", "e"]
+  club = members.flat_map(one => members.map(other => Link(one, "knows", other)))
+  graph = Graph(ring("knows", 4000) + club + links("d knows 9"), mutual: ["knows"])
+  known = Case(`far = knows{1..1000000} knows{1..1000000} knows{4..1000000}`, graph)
+  expect known.best("0", "d", []) is not none
+  expect known.best("0", "d", ["9"]) is none
+}
