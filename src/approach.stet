@@ -3,10 +3,13 @@
 // It only notes whether a node is reached, and not by how many links, so a huge bound costs it one
 // pass. It may keep a node that's no use, but never leaves out one that a path needs.
 
+part approach_proofs
+
 import ./avoided { Avoided }
-import ./condition { all_hold }
+import ./condition { Condition, all_hold, passes_all }
 import ./graph { Graph, Move, NodeNumber }
-import ./pattern { Pattern, Segment, Step }
+import ./link_path { LinkPath }
+import ./pattern { Pattern, Segment, Step, links_before, takes_steps }
 
 // For each segment, the nodes that a path may be at before, between or after its rounds.
 pub type Approach { by_segment: List<Set<NodeNumber>> }
@@ -21,15 +24,44 @@ pub fn Approach.new(
   start: NodeNumber,
   end: NodeNumber,
 ) -> Approach {
+  claim every path: LinkPath {
+    every repeats: List<Size> {
+      if (Course { graph, avoided, start }).is_sought(pattern, end, path, repeats) {
+        result.has_path(graph, pattern, path, repeats)
+      }
+    }
+  }
+
   course = Course { graph, avoided, start }
-  var by_segment = List.filled(pattern.segments.size, Set<NodeNumber>()), exits = Set.of([end])
+  var by_segment = List.filled(pattern.segments.size, Set<NodeNumber>())
+
+  // Where a path may be when it has left the segment.
+  var next = Set.of([end])
   for index, segment in reverse pattern.segments {
-    exits.retain(
-      node => all_hold(segment.end_conditions, graph, graph.id_of(start), graph.id_of(node))
-    )
+    invariant by_segment.size == pattern.segments.size
+    invariant every path: LinkPath {
+      every repeats: List<Size> {
+        if course.is_sought(pattern, end, path, repeats) {
+          is_among(next, graph, path, links_before(pattern.segments, repeats, index))
+            and every done in index..pattern.segments.size {
+              has_rounds(
+                by_segment[done],
+                graph,
+                path,
+                pattern.segments[done],
+                links_before(pattern.segments, repeats, done),
+                repeats[done],
+              )
+            }
+        }
+      }
+    }
+
+    exits = course.meeting(segment.end_conditions, next)
     entries = course.before_rounds(segment, exits)
-    by_segment[index] = exits.union(entries)
-    exits = if segment.least == 0 { by_segment[index] } else { entries }
+    by_segment[index] = entries.union(exits)
+    proof segment_is_covered(course, pattern, end, index, exits, entries, by_segment[index])
+    next = if segment.least == 0 { by_segment[index] } else { entries }
   }
 
   Approach { by_segment }
@@ -42,28 +74,126 @@ pub fn Approach.has(self, segment: Size, node: NodeNumber) -> Bool {
 // A path is at a different node after each round, so it makes fewer rounds than this.
 pub fn Approach.count(self, segment: Size) -> Size { @by_segment[segment].size }
 
+fn Course.meeting(self, conditions: [Condition], nodes: Set<NodeNumber>) -> Set<NodeNumber> {
+  claim every path: LinkPath {
+    every at in 0..path.nodes.size {
+      if @has_path(path)
+          and is_among(nodes, @graph, path, at)
+          and passes_all(conditions, @graph, path.nodes[0], path.nodes[at]) {
+        is_among(result, @graph, path, at)
+      }
+    }
+  }
+
+  nodes.filter(node => all_hold(conditions, @graph, @graph.id_of(@start), @graph.id_of(node)))
+}
+
 // Returns the nodes from which one or more rounds of a segment lead to any of these.
 fn Course.before_rounds(self, segment: Segment, exits: Set<NodeNumber>) -> Set<NodeNumber> {
+  claim @has_gone_back(segment, exits, result, segment.most)
+
   var reached = Set<NodeNumber>(), newest = copy exits, rounds: Size = 0
   while rounds < segment.most and not newest.is_empty() {
-    for step in reverse segment.steps { newest = @before_step(step, newest) }
-    newest.retain(node => not reached.has(node))
+    invariant @has_gone_back(segment, exits, reached, rounds)
+    invariant @is_closed(segment.steps, exits, reached, newest)
+
+    spec earlier = reached
+    newest = @before_steps(segment.steps, newest)
+    spec found = newest
+    newest = newest.difference(reached)
     reached.add_all(newest)
+    prove every node: NodeNumber { reached.has(node) == (earlier.has(node) or found.has(node)) }
+    proof one_more_round(self, segment, exits, earlier, reached, rounds)
     rounds += 1
+  }
+
+  prove if newest.is_empty() { @has_gone_back(segment, exits, reached, segment.most) } by {
+    no_round_escapes(self, segment, exits, reached, rounds)
   }
 
   reached
 }
 
+fn Course.before_steps(self, steps: [Step], take nodes: Set<NodeNumber>) -> Set<NodeNumber> {
+  claim every path: LinkPath {
+    every at in 0..path.nodes.size {
+      if @takes(steps, path, at) and is_among(old nodes, @graph, path, at + steps.size) {
+        is_among(result, @graph, path, at)
+      }
+    }
+  }
+
+  for offset, step in reverse steps {
+    invariant every path: LinkPath {
+      every at in 0..path.nodes.size {
+        if @takes(steps, path, at) and is_among(old nodes, @graph, path, at + steps.size) {
+          is_among(nodes, @graph, path, at + offset)
+        }
+      }
+    }
+
+    nodes = @before_step(step, nodes)
+  }
+
+  nodes
+}
+
 fn Course.before_step(self, step: Step, nodes: Set<NodeNumber>) -> Set<NodeNumber> {
-  back =
-    step.moves.map(move => @graph.canonical(Move { ..move, is_backward: not move.is_backward }))
+  claim every path: LinkPath {
+    every at in 0..path.moves.size {
+      if @has_path(path)
+          and step.describes(@graph, path, at)
+          and is_among(nodes, @graph, path, at + 1) {
+        is_among(result, @graph, path, at)
+      }
+    }
+  }
+
+  entered = @enterable(@meeting(step.conditions, nodes))
   var before = Set<NodeNumber>()
-  for node in nodes {
-    if node == @start or @avoided.has(node) { continue }
-    if not all_hold(step.conditions, @graph, @graph.id_of(@start), @graph.id_of(node)) { continue }
-    for move in back { before.extend(@graph.neighbors_of(node, move)) }
+  for at, move in step.moves {
+    invariant every done in step.moves[..at] {
+      has_neighbors(before, @graph, entered, reversed(@graph, done))
+    }
+
+    add_neighbors(edit before, @graph, entered, reversed(@graph, move))
+  }
+
+  prove every path: LinkPath {
+    every at in 0..path.moves.size {
+      if @has_path(path)
+          and step.describes(@graph, path, at)
+          and is_among(nodes, @graph, path, at + 1) {
+        is_among(before, @graph, path, at)
+      }
+    }
+  } by {
+    prove is_among(entered, @graph, path, at + 1)
+    link_leads_back(@graph, step, entered, before, path, at)
   }
 
   before
+}
+
+// No path goes into an avoided node, or back to its start.
+fn Course.enterable(self, nodes: Set<NodeNumber>) -> Set<NodeNumber> {
+  claim every path: LinkPath {
+    every at in 1..path.nodes.size {
+      if @has_path(path) and is_among(nodes, @graph, path, at) {
+        is_among(result, @graph, path, at)
+      }
+    }
+  }
+
+  nodes.filter(node => node != @start and not @avoided.has(node))
+}
+
+fn reversed(graph: Graph, move: Move) -> Move {
+  graph.canonical(Move { ..move, is_backward: not move.is_backward })
+}
+
+fn add_neighbors(edit found: Set<NodeNumber>, graph: Graph, nodes: Set<NodeNumber>, move: Move) {
+  claim has_neighbors(found, graph, nodes, move) and every node in old found { found.has(node) }
+
+  for node in nodes { found.extend(graph.neighbors_of(node, move)) }
 }

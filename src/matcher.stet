@@ -30,11 +30,20 @@ pub type Matcher {
   // search avoids nothing, since a path rules a term out whether or not it may be shown.
   absent_reaches: Map<Pattern, Reach> = Map(),
 }
-  claim every pattern, reach in @absent_reaches { reach.misses_nothing(@graph, pattern, @start) }
-  claim every method { identical(@graph, old @graph) and @start == old @start }
+  claim every pattern, reach in @absent_reaches {
+    reach.misses_nothing(@graph, pattern, Avoided.nothing(), @start)
+  }
+  claim every method {
+    identical(@graph, old @graph) and @start == old @start and identical(@avoided, old @avoided)
+  }
 
 pub spec fn runs(path: LinkPath, graph: Graph, start: NodeNumber, end: NodeNumber) -> Bool {
   graph.number_of(path.start()) == start and graph.number_of(path.end()) == end
+}
+
+// The rule applies to the path, and the path stays clear of the avoided nodes.
+pub spec fn Matcher.admits(self, rule: Rule, path: LinkPath) -> Bool {
+  rule.applies(@graph, path) and @avoided.misses(@graph, path)
 }
 
 // The paths to one node that a rule's absences leave open.
@@ -48,19 +57,21 @@ fn Allowed.has(self, path: LinkPath) -> Bool {
   }
 }
 
-pub fn Matcher.new(graph: Graph, start: NodeNumber, avoid: [NodeNumber]) -> Matcher {
-  Matcher { graph, start, avoided: Avoided(avoid, start) }
+pub fn Matcher.new(graph: Graph, start: NodeNumber, take avoided: Avoided) -> Matcher {
+  Matcher { graph, start, avoided }
 }
 
 // Returns the relations in the order of their paths. A path that fits in several ways is there once
 // for each, in the order of their shapes.
 pub fn Matcher.all(edit self, rule: Rule, end: NodeNumber) -> List<Relation> {
   claim every relation in result {
-    relation.is_by(rule, @graph) and runs(relation.path, @graph, @start, end)
+    relation.is_by(rule, @graph)
+      and runs(relation.path, @graph, @start, end)
+      and @avoided.misses(@graph, relation.path)
   }
 
   claim every path: LinkPath {
-    if runs(path, @graph, @start, end) and rule.applies(@graph, path) {
+    if runs(path, @graph, @start, end) and @admits(rule, path) {
       any relation in result { relation.path == path }
     }
   }
@@ -70,7 +81,9 @@ pub fn Matcher.all(edit self, rule: Rule, end: NodeNumber) -> List<Relation> {
   var found = List<Relation>()
   for at, shape in shapes {
     invariant every relation in found {
-      relation.is_by(rule, @graph) and runs(relation.path, @graph, @start, end)
+      relation.is_by(rule, @graph)
+        and runs(relation.path, @graph, @start, end)
+        and @avoided.misses(@graph, relation.path)
     }
 
     invariant every done in shapes[..at] {
@@ -101,7 +114,9 @@ pub fn Matcher.first(edit self, rule: Rule, end: NodeNumber) -> Relation? {
   while not search.is_over() {
     invariant every path: LinkPath {
       every repeats: List<Size> {
-        if runs(path, @graph, @start, end) and rule.applies_with(@graph, path, repeats) {
+        if runs(path, @graph, @start, end)
+            and rule.applies_with(@graph, path, repeats)
+            and @avoided.misses(@graph, path) {
           search.will_find(@graph, rule.pattern, path, repeats)
         }
       }
@@ -118,9 +133,11 @@ pub fn Matcher.first(edit self, rule: Rule, end: NodeNumber) -> Relation? {
 // It's a relation to `end` by this rule, and is only none if there isn't one.
 pub spec fn Matcher.is_found(self, rule: Rule, end: NodeNumber, found: Relation?) -> Bool {
   match found {
-    some(relation) => relation.is_by(rule, @graph) and runs(relation.path, @graph, @start, end)
+    some(relation) => relation.is_by(rule, @graph)
+      and runs(relation.path, @graph, @start, end)
+      and @avoided.misses(@graph, relation.path)
     none => every path: LinkPath {
-      not (runs(path, @graph, @start, end) and rule.applies(@graph, path))
+      not (runs(path, @graph, @start, end) and @admits(rule, path))
     }
   }
 }
@@ -128,11 +145,11 @@ pub spec fn Matcher.is_found(self, rule: Rule, end: NodeNumber, found: Relation?
 // Returns the path of the first relation to each node that has one, unless it's already known.
 pub fn Matcher.first_paths(edit self, rule: Rule, known: Map<Text, Relation>) -> List<LinkPath> {
   claim every path in result {
-    rule.applies(@graph, path) and @graph.number_of(path.start()) == @start
+    @admits(rule, path) and @graph.number_of(path.start()) == @start
   }
 
   claim every path: LinkPath {
-    if rule.applies(@graph, path) and @graph.number_of(path.start()) == @start {
+    if @admits(rule, path) and @graph.number_of(path.start()) == @start {
       known.has(path.end()) or any first in result { first.end() == path.end() }
     }
   }
@@ -140,7 +157,7 @@ pub fn Matcher.first_paths(edit self, rule: Rule, known: Map<Text, Relation>) ->
   pass = @pass(rule)
   ends = pass.ends()
   prove every path: LinkPath {
-    if rule.applies(@graph, path) and @graph.number_of(path.start()) == @start {
+    if @admits(rule, path) and @graph.number_of(path.start()) == @start {
       @graph.number_of(path.end()) is some(end) and ends.has(end)
     }
   }
@@ -148,12 +165,12 @@ pub fn Matcher.first_paths(edit self, rule: Rule, known: Map<Text, Relation>) ->
   var paths = List<LinkPath>()
   for at, end in ends {
     invariant every path in paths {
-      rule.applies(@graph, path) and @graph.number_of(path.start()) == @start
+      @admits(rule, path) and @graph.number_of(path.start()) == @start
     }
 
     invariant every done in ends[..at] {
       every path: LinkPath {
-        if rule.applies(@graph, path) and runs(path, @graph, @start, done) {
+        if @admits(rule, path) and runs(path, @graph, @start, done) {
           known.has(path.end()) or any first in paths { first.end() == path.end() }
         }
       }
@@ -200,9 +217,9 @@ pub fn Matcher.closer(edit self, rule: Rule, known: Map<Text, Relation>) -> List
   found
 }
 
-// The rule applies to this path from the start, and no known path to its end is as short.
+// The rule admits this path from the start, and no known path to its end is as short.
 pub spec fn Matcher.improves(self, rule: Rule, known: Map<Text, Relation>, path: LinkPath) -> Bool {
-  rule.applies(@graph, path)
+  @admits(rule, path)
     and @graph.number_of(path.start()) == @start
     and if known.get(path.end()) is some(other) { path.moves.size < other.path.moves.size }
 }
@@ -248,15 +265,13 @@ fn Matcher.first_by(
   to_beat: Size?,
 ) -> Relation? {
   proved require match pass {
-    :sweep(sweep) => is_swept(rule) and sweep.covers(@graph, rule.pattern, @start, end)
-    :reach(reach) => reach.misses_nothing(@graph, rule.pattern, @start)
+    :sweep(sweep) => is_swept(rule) and sweep.covers(@graph, rule.pattern, @avoided, @start, end)
+    :reach(reach) => reach.misses_nothing(@graph, rule.pattern, @avoided, @start)
   }
 
   claim result is none or @is_found(rule, end, result)
   claim every path: LinkPath {
-    if runs(path, @graph, @start, end)
-        and rule.applies(@graph, path)
-        and beats(path.moves.size, to_beat) {
+    if runs(path, @graph, @start, end) and @admits(rule, path) and beats(path.moves.size, to_beat) {
       is_as_short(result, path)
     }
   }
@@ -280,7 +295,7 @@ spec fn is_as_short(found: Relation?, path: LinkPath) -> Bool {
 fn is_swept(rule: Rule) -> Bool { rule.absences.is_empty() and can_sweep(rule.pattern) }
 
 fn Matcher.first_swept(self, rule: Rule, sweep: Sweep, end: NodeNumber) -> Relation? {
-  proved require is_swept(rule) and sweep.covers(@graph, rule.pattern, @start, end)
+  proved require is_swept(rule) and sweep.covers(@graph, rule.pattern, @avoided, @start, end)
 
   claim @is_found(rule, end, result)
   claim if result is some(relation) { sweep.length_to(end) == relation.path.moves.size }
@@ -295,12 +310,17 @@ fn Matcher.first_swept(self, rule: Rule, sweep: Sweep, end: NodeNumber) -> Relat
 pub fn Matcher.along(edit self, rule: Rule, path: LinkPath) -> Relation? {
   proved require path.is_in(@graph) and @graph.number_of(path.start()) == @start
 
-  claim if result is some(relation) { relation.is_by(rule, @graph) and relation.path == path }
-  claim if result is none { not rule.applies(@graph, path) }
+  claim if result is some(relation) {
+    relation.is_by(rule, @graph) and relation.path == path and @avoided.misses(@graph, path)
+  }
+
+  claim if result is none { not @admits(rule, path) }
 
   choices = rule.pattern.repeats_along(@graph, path)
   for at, repeats in choices {
-    invariant every done in choices[..at] { not rule.applies_with(@graph, path, done) }
+    invariant every done in choices[..at] {
+      not (rule.applies_with(@graph, path, done) and @avoided.misses(@graph, path))
+    }
 
     end = @graph.number_of(path.end()) else panic("the path is one of the graph's")
     if @allowed(rule, repeats, end).has(path) { return @relation(rule, path, repeats) }
@@ -356,6 +376,7 @@ spec fn Matcher.is_sought(
 ) -> Bool {
   runs(path, @graph, @start, end)
     and rule.applies_with(@graph, path, shape.repeats)
+    and @avoided.misses(@graph, path)
     and reach.has_walk(@graph, shape, path)
 }
 
@@ -371,6 +392,7 @@ fn Matcher.with_shape(
   claim every relation in result {
     relation.is_by(rule, @graph)
       and runs(relation.path, @graph, @start, end)
+      and @avoided.misses(@graph, relation.path)
       and rule.pattern.describes(@graph, relation.path, shape.repeats)
   }
 
@@ -419,7 +441,9 @@ spec fn Matcher.is_left_open(
   end: NodeNumber,
 ) -> Bool {
   every path: LinkPath {
-    if rule.pattern.is_allowed(repeats) and runs(path, @graph, @start, end) {
+    if rule.pattern.is_allowed(repeats)
+        and runs(path, @graph, @start, end)
+        and @avoided.misses(@graph, path) {
       allowed.has(path)
         == every absence in absences { rule.is_absent(absence, @graph, path, repeats) }
     }
@@ -500,7 +524,7 @@ pub fn Matcher.check_path(self, path: LinkPath, end: NodeNumber) {
 
 // Every path in an answer comes through here, so a bug in a search can't show an avoided node.
 fn Matcher.relation(self, rule: Rule, path: LinkPath, repeats: [Size]) -> Relation {
-  claim result.path == path
+  claim result.path == path and @avoided.misses(@graph, path)
   claim if rule.applies_with(@graph, path, repeats) { result.is_by(rule, @graph) }
 
   if not @avoided.permits(@graph, path) { panic("the search stays clear of avoided nodes") }

@@ -2,6 +2,7 @@
 
 part naming_proofs
 
+import ./avoided { Avoided }
 import ./closest { Closest }
 import ./graph { Graph, NodeNumber }
 import ./link_path { LinkPath }
@@ -71,10 +72,17 @@ spec fn Ranked.is_closer(self, graph: Graph, path: LinkPath, other: LinkPath) ->
     or (path.moves.size == other.moves.size and @rank(graph, path) < @rank(graph, other))
 }
 
-// Each of the entry's paths joins the two nodes, and is given the entry's relation.
-spec fn Ranked.supports(self, graph: Graph, from: Str, to: Str, entry: Entry) -> Bool {
+// Each of the entry's paths joins the two nodes, isn't avoided, and is given the entry's relation.
+spec fn Ranked.supports(
+  self,
+  graph: Graph,
+  from: Str,
+  to: Str,
+  avoid: [Text],
+  entry: Entry,
+) -> Bool {
   every path in entry.paths {
-    joins(path, from, to) and any relation: Relation {
+    joins(path, from, to) and stays_clear(path, avoid) and any relation: Relation {
       @gives(graph, relation)
         and relation.path == path
         and entry.is_for(relation.name, relation.term, relation.counts)
@@ -86,6 +94,17 @@ spec fn joins(path: LinkPath, from: Str, to: Str) -> Bool {
   path.start() == from and path.end() == to
 }
 
+// The path neither goes through nor ends at one of these nodes, other than the one that it's from.
+spec fn stays_clear(path: LinkPath, avoid: [Text]) -> Bool {
+  opaque
+
+  every id in path.nodes { id == path.start() or not avoid.has(id) }
+}
+
+spec fn are_nodes(graph: Graph, ids: [Text]) -> Bool {
+  every id in ids { graph.number_of(id) is not none }
+}
+
 // Says what `to` is to `from`, or returns none if no rule fits. It's the first of `between`, but
 // is found without listing the other paths.
 //
@@ -95,15 +114,20 @@ pub fn Table.best(self, graph: Graph, from: Str, to: Str, avoid: [Text] = []) ->
     fails QueryError {
   spec terms = @ranked_for(graph)
 
-  claim succeeds == (graph.number_of(from) is not none and graph.number_of(to) is not none)
+  claim succeeds
+    == (graph.number_of(from) is not none
+      and graph.number_of(to) is not none
+      and are_nodes(graph, avoid))
   claim if succeeds and result is some(relation) {
-    terms.gives(graph, relation) and joins(relation.path, from, to)
+    terms.gives(graph, relation)
+      and joins(relation.path, from, to)
+      and stays_clear(relation.path, avoid)
   }
 
-  // It's only none if no path has a term, and no path has a term of a better rank.
+  // Of the paths that remain, it's only none if none has a term, and none has a better rank.
   claim if succeeds {
     every path: LinkPath {
-      if joins(path, from, to) and terms.has_term(graph, path) {
+      if joins(path, from, to) and stays_clear(path, avoid) and terms.has_term(graph, path) {
         result is some(relation) and terms.rank(graph, relation.path) <= terms.rank(graph, path)
       }
     }
@@ -111,12 +135,12 @@ pub fn Table.best(self, graph: Graph, from: Str, to: Str, avoid: [Text] = []) ->
 
   ranked = @ranked_for(graph)
   (start, end) = (find_node(graph, from), find_node(graph, to))
-  var matcher = Matcher(graph, start, find_nodes(graph, avoid))
+  var matcher = Matcher(graph, start, find_avoided(graph, start, avoid))
   if matcher.avoided.has(end) { return none }
 
   for at, rule in ranked.rules {
     invariant every path: LinkPath {
-      if joins(path, from, to) { ranked.rank(graph, path) >= at }
+      if joins(path, from, to) and stays_clear(path, avoid) { ranked.rank(graph, path) >= at }
     }
 
     if matcher.first(rule, end) is some(relation) { return relation }
@@ -131,17 +155,22 @@ pub fn Table.between(self, graph: Graph, from: Str, to: Str, avoid: [Text] = [])
     fails QueryError {
   spec terms = @ranked_for(graph)
 
-  claim succeeds == (graph.number_of(from) is not none and graph.number_of(to) is not none)
+  claim succeeds
+    == (graph.number_of(from) is not none
+      and graph.number_of(to) is not none
+      and are_nodes(graph, avoid))
   claim if succeeds {
     every relation in result {
-      terms.gives(graph, relation) and joins(relation.path, from, to)
+      terms.gives(graph, relation)
+        and joins(relation.path, from, to)
+        and stays_clear(relation.path, avoid)
     }
   }
 
-  // No path that has a term is lost.
+  // No path that has a term is lost, unless it's avoided.
   claim if succeeds {
     every path: LinkPath {
-      if joins(path, from, to) and terms.has_term(graph, path) {
+      if joins(path, from, to) and stays_clear(path, avoid) and terms.has_term(graph, path) {
         any relation in result { relation.path == path }
       }
     }
@@ -159,20 +188,20 @@ pub fn Table.between(self, graph: Graph, from: Str, to: Str, avoid: [Text] = [])
 
   ranked = @ranked_for(graph)
   (start, end) = (find_node(graph, from), find_node(graph, to))
-  var matcher = Matcher(graph, start, find_nodes(graph, avoid)), found = List<Relation>()
+  var matcher = Matcher(graph, start, find_avoided(graph, start, avoid)), found = List<Relation>()
   if matcher.avoided.has(end) { return [] }
 
   spec var ranks: [Int] = []
   for at, rule in ranked.rules {
-    invariant ranked.are_all_ranked(graph, from, to, found, ranks, at)
+    invariant ranked.are_all_ranked(graph, from, to, avoid, found, ranks, at)
 
     more = matcher.all(rule, end)
-    proof one_more_rank(ranked, graph, from, to, found, ranks, at, more)
+    proof one_more_rank(ranked, graph, from, to, avoid, found, ranks, at, more)
     spec ranks += more.map(_ => Int(at))
     found.append(more)
   }
 
-  proof first_terms_are_best(ranked, graph, from, to, found, ranks)
+  proof first_terms_are_best(ranked, graph, from, to, avoid, found, ranks)
   unhidden(found)
 }
 
@@ -241,22 +270,25 @@ pub fn Table.summary(
   spec terms = @ranked_for(graph)
 
   claim succeeds
-    == (graph.number_of(from) is not none and graph.number_of(to) is not none and paths > 0)
+    == (graph.number_of(from) is not none
+      and graph.number_of(to) is not none
+      and are_nodes(graph, avoid)
+      and paths > 0)
   claim if succeeds {
-    every entry in result { terms.supports(graph, from, to, entry) }
+    every entry in result { terms.supports(graph, from, to, avoid, entry) }
   }
 
   claim if succeeds { are_distinct(result) and are_within(result, paths, limit) }
 
   ranked = @ranked_for(graph)
   (start, end) = (find_node(graph, from), find_node(graph, to))
-  var matcher = Matcher(graph, start, find_nodes(graph, avoid))
+  var matcher = Matcher(graph, start, find_avoided(graph, start, avoid))
   if paths == 0 { fail QueryError.no_paths }
   if matcher.avoided.has(end) { return [] }
 
   var closest = Closest(graph, ranked.rules, start, end), summary = Summary(paths, limit)
   while closest.next(edit matcher, summary) is some(relations) {
-    invariant every entry in summary.entries { ranked.supports(graph, from, to, entry) }
+    invariant every entry in summary.entries { ranked.supports(graph, from, to, avoid, entry) }
 
     for label, leads in relations {
       for path in closest.paths(leads, summary.room(label)) {
@@ -287,11 +319,13 @@ pub fn Table.bearers(
 
   claim succeeds
     == (graph.number_of(from) is not none
+      and are_nodes(graph, avoid)
       and any rule in terms.rules { is_asked_for(rule, name, asked) })
   claim if succeeds {
     every relation in result {
       terms.gives(graph, relation)
         and relation.path.start() == from
+        and stays_clear(relation.path, avoid)
         and terms.shows(graph, relation.path, name, asked)
     }
   }
@@ -299,7 +333,9 @@ pub fn Table.bearers(
   // Nobody is left out, and nobody is listed twice.
   claim if succeeds {
     every path: LinkPath {
-      if path.start() == from and terms.shows(graph, path, name, asked) {
+      if path.start() == from
+          and stays_clear(path, avoid)
+          and terms.shows(graph, path, name, asked) {
         any relation in result { relation.path.end() == path.end() }
       }
     }
@@ -312,7 +348,8 @@ pub fn Table.bearers(
   }
 
   ranked = @ranked_for(graph)
-  var matcher = Matcher(graph, find_node(graph, from), find_nodes(graph, avoid))
+  start = find_node(graph, from)
+  var matcher = Matcher(graph, start, find_avoided(graph, start, avoid))
   var found = Map<Text, Relation>()
   rules = ranked.rules_for(name, Map.of_pairs(counts))
   for at, rule in rules {
@@ -320,12 +357,15 @@ pub fn Table.bearers(
       relation.path.end() == id
         and ranked.gives(graph, relation)
         and relation.path.start() == from
+        and stays_clear(relation.path, avoid)
         and ranked.shows(graph, relation.path, name, asked)
     }
 
     invariant every done in rules[..at] {
       every path: LinkPath {
-        if path.start() == from and done.applies(graph, path) { found.has(path.end()) }
+        if path.start() == from and stays_clear(path, avoid) and done.applies(graph, path) {
+          found.has(path.end())
+        }
       }
     }
 
@@ -341,17 +381,19 @@ pub fn Table.related(self, graph: Graph, from: Str, avoid: [Text] = []) -> List<
     fails QueryError {
   spec terms = @ranked_for(graph)
 
-  claim succeeds == (graph.number_of(from) is not none)
+  claim succeeds == (graph.number_of(from) is not none and are_nodes(graph, avoid))
   claim if succeeds {
     every relation in result {
-      terms.gives(graph, relation) and relation.path.start() == from
+      terms.gives(graph, relation)
+        and relation.path.start() == from
+        and stays_clear(relation.path, avoid)
     }
   }
 
   // Nobody is left out or has a closer path than the one that's given, and nobody is listed twice.
   claim if succeeds {
     every path: LinkPath {
-      if path.start() == from and terms.has_term(graph, path) {
+      if path.start() == from and stays_clear(path, avoid) and terms.has_term(graph, path) {
         any relation in result {
           relation.path.end() == path.end() and not terms.is_closer(graph, path, relation.path)
         }
@@ -366,12 +408,13 @@ pub fn Table.related(self, graph: Graph, from: Str, avoid: [Text] = []) -> List<
   }
 
   ranked = @ranked_for(graph)
-  var matcher = Matcher(graph, find_node(graph, from), find_nodes(graph, avoid))
+  start = find_node(graph, from)
+  var matcher = Matcher(graph, start, find_avoided(graph, start, avoid))
   var found = Map<Text, Relation>()
 
   // A path that's shorter than any by the better rules is hidden by none of them.
   for at, rule in ranked.rules {
-    invariant ranked.are_closest(graph, from, found, at)
+    invariant ranked.are_closest(graph, matcher.avoided, from, found, at)
 
     spec before = found
     closer = matcher.closer(rule, found)
@@ -407,18 +450,18 @@ fn in_order_of_ends(found: Map<Text, Relation>) -> List<Relation> {
 // Adds those whom a rule reaches, unless they're there already.
 fn Ranked.add_bearers(self, edit found: Map<Text, Relation>, edit matcher: Matcher, rule: Rule) {
   claim identical(matcher.graph, old matcher.graph) and matcher.start == old matcher.start
+  claim identical(matcher.avoided, old matcher.avoided)
   claim every id, _ in old found { found.has(id) }
   claim every id, relation in found {
     identical((old found).get(id), some(relation))
       or (relation.path.end() == id
         and @gives(matcher.graph, relation)
-        and rule.applies(matcher.graph, relation.path)
+        and matcher.admits(rule, relation.path)
         and matcher.graph.number_of(relation.path.start()) == matcher.start)
   }
 
   claim every path: LinkPath {
-    if rule.applies(matcher.graph, path)
-        and matcher.graph.number_of(path.start()) == matcher.start {
+    if matcher.admits(rule, path) and matcher.graph.number_of(path.start()) == matcher.start {
       found.has(path.end())
     }
   }
@@ -507,9 +550,13 @@ fn Ranked.name_path(self, edit matcher: Matcher, path: LinkPath) -> Relation {
     and matcher.graph.number_of(path.start()) == matcher.start
 
   claim identical(matcher.graph, old matcher.graph) and matcher.start == old matcher.start
+  claim identical(matcher.avoided, old matcher.avoided)
   claim result.path == path and @gives(matcher.graph, result)
+  claim matcher.avoided.misses(matcher.graph, path)
 
-  for rule in @rules {
+  for at, rule in @rules {
+    invariant every done in @rules[..at] { not matcher.admits(done, path) }
+
     if matcher.along(rule, path) is some(relation) { return relation }
   }
 
@@ -520,4 +567,15 @@ fn find_node(graph: Graph, id: Str) -> NodeNumber {
   graph.number_of(id) else fail QueryError.unknown_node(id)
 }
 
-fn find_nodes(graph: Graph, ids: [Text]) -> List<NodeNumber> { ids.map(id => find_node(graph, id)) }
+fn find_avoided(graph: Graph, start: NodeNumber, avoid: [Text]) -> Avoided {
+  claim succeeds == are_nodes(graph, avoid)
+  claim if succeeds {
+    every path: LinkPath {
+      if graph.number_of(path.start()) == start {
+        result.misses(graph, path) == stays_clear(path, avoid)
+      }
+    }
+  }
+
+  Avoided(avoid.map(id => find_node(graph, id)), start)
+}

@@ -8,6 +8,7 @@ spec fn Ranked.are_all_ranked(
   graph: Graph,
   from: Str,
   to: Str,
+  avoid: [Text],
   found: [Relation],
   ranks: [Int],
   count: Int,
@@ -18,12 +19,13 @@ spec fn Ranked.are_all_ranked(
       0 <= ranks[at] < count
         and relation.is_by(@rules[ranks[at]], graph)
         and joins(relation.path, from, to)
+        and stays_clear(relation.path, avoid)
     })
     and (every later in 0..ranks.size {
       every earlier in 0..later { ranks[earlier] <= ranks[later] }
     })
     and every path: LinkPath {
-      if joins(path, from, to) and @rank(graph, path) < count {
+      if joins(path, from, to) and stays_clear(path, avoid) and @rank(graph, path) < count {
         any at, relation in found { relation.path == path and ranks[at] == @rank(graph, path) }
       }
     }
@@ -34,23 +36,37 @@ proof fn one_more_rank(
   graph: Graph,
   from: Str,
   to: Str,
+  avoid: [Text],
   found: [Relation],
   ranks: [Int],
   count: Int,
   more: [Relation],
 ) {
-  require terms.are_all_ranked(graph, from, to, found, ranks, count), 0 <= count < terms.rules.size
+  require terms.are_all_ranked(graph, from, to, avoid, found, ranks, count),
+    0 <= count < terms.rules.size
   require every relation in more {
-    relation.is_by(terms.rules[count], graph) and joins(relation.path, from, to)
+    relation.is_by(terms.rules[count], graph)
+      and joins(relation.path, from, to)
+      and stays_clear(relation.path, avoid)
   }
 
   require every path: LinkPath {
-    if joins(path, from, to) and terms.rules[count].applies(graph, path) {
+    if joins(path, from, to)
+        and stays_clear(path, avoid)
+        and terms.rules[count].applies(graph, path) {
       any relation in more { relation.path == path }
     }
   }
 
-  claim terms.are_all_ranked(graph, from, to, found + more, ranks + more.map(_ => count), count + 1)
+  claim terms.are_all_ranked(
+    graph,
+    from,
+    to,
+    avoid,
+    found + more,
+    ranks + more.map(_ => count),
+    count + 1,
+  )
 }
 
 proof fn first_terms_are_best(
@@ -58,10 +74,11 @@ proof fn first_terms_are_best(
   graph: Graph,
   from: Str,
   to: Str,
+  avoid: [Text],
   found: [Relation],
   ranks: [Int],
 ) {
-  require terms.are_all_ranked(graph, from, to, found, ranks, terms.rules.size)
+  require terms.are_all_ranked(graph, from, to, avoid, found, ranks, terms.rules.size)
 
   claim every at, relation in found {
     if is_first_for_path(found, at) { ranks[at] == terms.rank(graph, relation.path) }
@@ -100,17 +117,19 @@ proof fn fixing_keeps_absences(
 spec fn Ranked.are_closest(
   self,
   graph: Graph,
+  avoided: Avoided,
   from: Str,
   found: Map<Text, Relation>,
   count: Int,
 ) -> Bool {
   (every id, relation in found {
     joins(relation.path, from, id)
+      and avoided.misses(graph, relation.path)
       and @gives(graph, relation)
       and @rank(graph, relation.path) < count
   })
     and every path: LinkPath {
-      if path.start() == from and @rank(graph, path) < count {
+      if path.start() == from and avoided.misses(graph, path) and @rank(graph, path) < count {
         found.get(path.end()) is some(relation) and not @is_closer(graph, path, relation.path)
       }
     }
@@ -141,7 +160,8 @@ proof fn one_more_rule(
   count: Int,
 ) {
   require 0 <= count < terms.rules.size, matcher.graph.number_of(from) == matcher.start
-  require terms.are_closest(matcher.graph, from, before, count), has_put(before, gains, after)
+  require terms.are_closest(matcher.graph, matcher.avoided, from, before, count),
+    has_put(before, gains, after)
   require every relation in gains { matcher.is_gain(terms.rules[count], before, relation) }
   require every path: LinkPath {
     if matcher.improves(terms.rules[count], before, path) {
@@ -149,7 +169,7 @@ proof fn one_more_rule(
     }
   }
 
-  claim terms.are_closest(matcher.graph, from, after, count + 1)
+  claim terms.are_closest(matcher.graph, matcher.avoided, from, after, count + 1)
 
   prove every relation in gains {
     relation.path.start() == from and terms.rank(matcher.graph, relation.path) == count

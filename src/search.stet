@@ -11,7 +11,7 @@
 
 part search_covers, search_hiding, search_proofs
 
-import ./approach { Approach }
+import ./approach { Approach, round_is_kept }
 import ./avoided { Avoided }
 import ./condition { Condition, all_hold, passes_all }
 import ./graph { Graph, Move, NodeNumber }
@@ -111,6 +111,7 @@ pub fn Search.shapes_within(
   claim every path: LinkPath {
     every repeats: List<Size> {
       if (old self).will_find(graph, pattern, path, repeats)
+          and avoided.misses(graph, path)
           and graph.number_of(path.nodes[path.moves.size]) == end {
         @will_find(graph, pattern, path, repeats) or any shape in result {
           shape.repeats == repeats and @reach.has_walk(graph, shape, path)
@@ -135,21 +136,72 @@ fn Search.drop_dead_ends(
   avoided: Avoided,
   end: NodeNumber,
 ) {
+  claim every path: LinkPath {
+    every repeats: List<Size> {
+      if (old self).will_find(graph, pattern, path, repeats)
+          and avoided.misses(graph, path)
+          and graph.number_of(path.nodes[path.moves.size]) == end {
+        @will_find(graph, pattern, path, repeats)
+      }
+    }
+  }
+
   if @approach is none and @reach.stops.size > graph.node_count() {
     @approach = Approach(graph, pattern, avoided, @reach.stops[origin].node, end)
   }
 
   approach = @approach else return
-  @waiting.retain(front => front.rounds < approach.count(front.repeats.size))
-  for edit front in @waiting {
-    front.stops.retain(stop => {
-      approach.has(front.repeats.size, @reach.stops[stop].node) and not @reach.is_past(stop, end)
-    })
+  @waiting = @waiting.map(front => @reach.without_dead_ends(front, approach, end))
+}
+
+fn Reach.without_dead_ends(self, front: Front, approach: Approach, end: NodeNumber) -> Front {
+  proved require @has_fronts([front])
+
+  claim @has_fronts([result])
+  claim every graph: Graph {
+    every pattern: Pattern {
+      every path: LinkPath {
+        every repeats: List<Size> {
+          if @is_on_course(graph, pattern, path, repeats, front)
+              and approach.has_path(graph, pattern, path, repeats)
+              and graph.number_of(path.nodes[path.moves.size]) == end {
+            @is_on_course(graph, pattern, path, repeats, result)
+          }
+        }
+      }
+    }
+  } by {
+    round_is_kept(
+      approach,
+      graph,
+      pattern,
+      path,
+      repeats,
+      front.repeats.size,
+      max(front.rounds - 1, 0),
+    )
+    paths_never_turn_back(
+      self,
+      graph,
+      path,
+      front.length + pattern.segments[front.repeats.size].links(max(front.rounds - 1, 0)),
+    )
   }
+
+  index = front.repeats.size
+  stops = front.stops.filter(stop => {
+    front.rounds < approach.count(index)
+      and approach.has(index, @stops[stop].node)
+      and not @is_past(stop, end)
+  })
+
+  Front { repeats: front.repeats, length: front.length, rounds: front.rounds, stops }
 }
 
 // Whether every walk to a stop has been to a node and left it.
 fn Reach.is_past(self, stop: StopNumber, node: NodeNumber) -> Bool {
+  claim if result { @is_behind(stop, node) and @stops[stop].node != node }
+
   @stops[stop].node != node and @lists.has(@stops[stop].gates, node)
 }
 
@@ -166,7 +218,7 @@ fn Search.advance(
   claim every front in result { front.repeats.size >= pattern.segments.size }
   claim every path: LinkPath {
     every repeats: List<Size> {
-      if (old self).will_find(graph, pattern, path, repeats) {
+      if (old self).will_find(graph, pattern, path, repeats) and avoided.misses(graph, path) {
         @will_find(graph, pattern, path, repeats)
           or @reach.has_course(graph, pattern, path, repeats, result)
       }
@@ -180,7 +232,7 @@ fn Search.advance(
     invariant every done in finished { done.repeats.size >= pattern.segments.size }
     invariant every path: LinkPath {
       every repeats: List<Size> {
-        if (old self).will_find(graph, pattern, path, repeats) {
+        if (old self).will_find(graph, pattern, path, repeats) and avoided.misses(graph, path) {
           @reach.has_course(graph, pattern, path, repeats, fronts)
             or @reach.has_course(graph, pattern, path, repeats, @waiting)
             or @reach.has_course(graph, pattern, path, repeats, finished)
@@ -209,7 +261,7 @@ fn Search.advance(
 
 // Makes the whole first pass, as far as the bounds allow.
 pub fn Reach.new(graph: Graph, pattern: Pattern, avoided: Avoided, start: NodeNumber) -> Reach {
-  claim result.misses_nothing(graph, pattern, start)
+  claim result.misses_nothing(graph, pattern, avoided, start)
 
   var search = Search(graph, pattern, start)
   fronts = search.advance(graph, pattern, avoided, none)
@@ -288,7 +340,8 @@ fn Reach.try_round(
   claim @extends(old self) and @has_fronts(fronts) and (old fronts).is_prefix_of(fronts)
   claim every path: LinkPath {
     every repeats: List<Size> {
-      if (old self).is_on_course(graph, pattern, path, repeats, old front) {
+      if (old self).is_on_course(graph, pattern, path, repeats, old front)
+          and avoided.misses(graph, path) {
         @has_course(graph, pattern, path, repeats, fronts)
       }
     }
@@ -306,7 +359,8 @@ fn Reach.try_round(
   length = front.length + count * segment.steps.size
   prove every path: LinkPath {
     every repeats: List<Size> {
-      if (old self).is_on_course(graph, pattern, path, repeats, old front) {
+      if (old self).is_on_course(graph, pattern, path, repeats, old front)
+          and avoided.misses(graph, path) {
         @records_any(graph, path, length, front.stops)
       }
     }
@@ -359,7 +413,7 @@ fn Reach.after_steps(
   proved require @has_stops(stops, segment)
 
   claim @extends(old self) and @has_stops(result, segment)
-  claim @has_stepped(old self, graph, steps, old stops, result)
+  claim @has_stepped(old self, graph, avoided, steps, old stops, result)
 
   for step in steps { stops = @after_step(graph, avoided, segment, step, stops) }
   stops
@@ -377,7 +431,7 @@ fn Reach.after_step(
   proved require @has_stops(stops, segment)
 
   claim @extends(old self) and @has_stops(result, segment)
-  claim @has_stepped(old self, graph, [step], stops, result)
+  claim @has_stepped(old self, graph, avoided, [step], stops, result)
 
   moves = canonical_moves(graph, step)
   arrivals_at = @arrivals_from(graph, moves, stops)
@@ -388,6 +442,7 @@ fn Reach.after_step(
     every at in 0..path.nodes.size {
       every from in stops {
         if path.is_in(graph)
+            and avoided.misses(graph, path)
             and (old self).records(graph, path, at, from)
             and step.describes(graph, path, at) {
           @records_any(graph, path, at + 1, added)
@@ -483,9 +538,11 @@ fn Reach.add_stops(
 
   claim @extends(old self) and @has_stops(result, segment)
   claim every node, arrivals in old arrivals_at {
-    is_refused(graph, conditions, @stops[origin].node, node) or any stop in result {
-      @stops[stop].node == node and @stops[stop].arrivals == arrivals
-    }
+    avoided.has(node)
+      or is_refused(graph, conditions, @stops[origin].node, node)
+      or any stop in result {
+        @stops[stop].node == node and @stops[stop].arrivals == arrivals
+      }
   }
 
   var added = List<StopNumber>()
@@ -497,9 +554,11 @@ fn Reach.add_stops(
     }
 
     invariant every done in nodes[..at] {
-      is_refused(graph, conditions, @stops[origin].node, done) or any stop in added {
-        @stops[stop].node == done and @stops[stop].arrivals == items_at(old arrivals_at, done)
-      }
+      avoided.has(done)
+        or is_refused(graph, conditions, @stops[origin].node, done)
+        or any stop in added {
+          @stops[stop].node == done and @stops[stop].arrivals == items_at(old arrivals_at, done)
+        }
     }
 
     if avoided.has(node) or not @meets(graph, conditions, node) { continue }

@@ -246,6 +246,7 @@ pub spec fn Search.will_find(
   repeats: [Size],
 ) -> Bool {
   @reach.has_course(graph, pattern, path, repeats, @waiting)
+    and if @approach is some(approach) { approach.has_path(graph, pattern, path, repeats) }
 }
 
 // Each path that was at one of the stops, and takes these steps, is then at one of the next.
@@ -253,6 +254,7 @@ spec fn Reach.has_stepped(
   self,
   earlier: Reach,
   graph: Graph,
+  avoided: Avoided,
   steps: [Step],
   stops: [StopNumber],
   next_stops: [StopNumber],
@@ -260,6 +262,7 @@ spec fn Reach.has_stepped(
   every path: LinkPath {
     every at in 0..path.nodes.size {
       if path.is_in(graph)
+          and avoided.misses(graph, path)
           and earlier.records_any(graph, path, at, stops)
           and takes_steps(steps, graph, path, at) {
         @records_any(graph, path, at + steps.size, next_stops)
@@ -348,11 +351,18 @@ pub spec fn Reach.has_walk(self, graph: Graph, shape: Shape, path: LinkPath) -> 
   shape.length == path.moves.size and @records(graph, path, shape.length, shape.end)
 }
 
-// Each path that fits the pattern is among the walks of a shape that has its repeats.
-pub spec fn Reach.misses_nothing(self, graph: Graph, pattern: Pattern, start: NodeNumber) -> Bool {
+// Each path that fits the pattern and isn't avoided is among the walks of a shape that has its
+// repeats.
+pub spec fn Reach.misses_nothing(
+  self,
+  graph: Graph,
+  pattern: Pattern,
+  avoided: Avoided,
+  start: NodeNumber,
+) -> Bool {
   every path: LinkPath {
     every repeats: List<Size> {
-      if is_match(graph, pattern, start, path, repeats) {
+      if is_match(graph, pattern, start, path, repeats) and avoided.misses(graph, path) {
         graph.number_of(path.nodes[path.moves.size]) is some(end)
           and any shape in items_at(@shapes_by_end, end) {
             shape.repeats == repeats and @has_walk(graph, shape, path)

@@ -39,7 +39,7 @@ pub fn Sweep.new(
   proved require can_sweep(pattern)
 
   claim every end: NodeNumber {
-    if goal is none or goal == end { result.covers(graph, pattern, start, end) }
+    if goal is none or goal == end { result.covers(graph, pattern, avoided, start, end) }
   }
 
   segment = pattern.segments[0]
@@ -55,10 +55,11 @@ pub fn Sweep.new(
   var newest: List<NodeNumber> = [start], length: Size = 0
   while length < segment.most and not newest.is_empty() {
     invariant every node, _ in arrivals {
-      newest.has(node) or has_left(arrivals, graph, start_id, step, node)
+      newest.has(node) or has_left(arrivals, graph, avoided, start_id, step, node)
     }
 
-    invariant has_walks(arrivals, graph, start_id, step, length) and are_within(arrivals, length)
+    invariant has_walks(arrivals, graph, avoided, start_id, step, length)
+      and are_within(arrivals, length)
 
     if goal is some(node) and arrivals.has(node) { break }
 
@@ -66,12 +67,14 @@ pub fn Sweep.new(
     newest.sort()
     spec before = arrivals
     newest = step_from(edit arrivals, graph, avoided, start_id, step, moves, newest, length + 1)
-    proof walks_go_on(before, arrivals, graph, start_id, step, length)
+    proof walks_go_on(before, arrivals, graph, avoided, start_id, step, length)
     length += 1
   }
 
-  prove if newest.is_empty() { has_walks(arrivals, graph, start_id, step, segment.most) } by {
-    no_walk_escapes(arrivals, graph, start_id, step, length, segment.most)
+  prove if newest.is_empty() {
+    has_walks(arrivals, graph, avoided, start_id, step, segment.most)
+  } by {
+    no_walk_escapes(arrivals, graph, avoided, start_id, step, length, segment.most)
   }
 
   proof matches_are_walks(graph, pattern, start, start_id)
@@ -92,19 +95,19 @@ fn step_from(
   proved require every move in step.moves { moves.has(graph.canonical(move)) }
 
   claim has_added(old arrivals, arrivals, result, length)
-  claim every from in nodes { has_left(arrivals, graph, start, step, from) }
+  claim every from in nodes { has_left(arrivals, graph, avoided, start, step, from) }
 
   var reached = List<NodeNumber>()
   for at, from in nodes {
     invariant has_added(old arrivals, arrivals, reached, length)
-    invariant every done in nodes[..at] { has_left(arrivals, graph, start, step, done) }
+    invariant every done in nodes[..at] { has_left(arrivals, graph, avoided, start, step, done) }
 
     spec before = arrivals
     for position, move in moves {
       invariant has_added(old arrivals, arrivals, reached, length)
       invariant every node, _ in before { arrivals.has(node) }
       invariant every done in moves[..position] {
-        has_reached(arrivals, graph, start, step, graph.neighbors_of(from, done))
+        has_reached(arrivals, graph, avoided, start, step, graph.neighbors_of(from, done))
       }
 
       spec earlier = arrivals
@@ -112,7 +115,7 @@ fn step_from(
       for index, to in neighbors {
         invariant has_added(old arrivals, arrivals, reached, length)
         invariant every node, _ in earlier { arrivals.has(node) }
-        invariant has_reached(arrivals, graph, start, step, neighbors[..index])
+        invariant has_reached(arrivals, graph, avoided, start, step, neighbors[..index])
 
         if arrivals.has(to) or avoided.has(to) { continue }
         if all_hold(step.conditions, graph, start, graph.id_of(to)) {
@@ -140,9 +143,13 @@ pub fn Sweep.path_to(
   start: NodeNumber,
   end: NodeNumber,
 ) -> LinkPath? {
-  proved require can_sweep(pattern) and @covers(graph, pattern, start, end)
+  proved require can_sweep(pattern)
 
-  claim result is not none or not has_match(graph, pattern, start, end)
+  claim every avoided: Avoided {
+    if @covers(graph, pattern, avoided, start, end) {
+      result is not none or not has_match(graph, pattern, avoided, start, end)
+    }
+  }
 
   segment = pattern.segments[0]
   if not @arrivals.has(end) or (end == start and segment.least > 0) { return none }
@@ -162,17 +169,20 @@ pub fn Sweep.path_to(
   LinkPath { nodes, moves }
 }
 
-// If a path that fits the pattern ends at this node, the sweep has reached it by no more links.
+// If a path that fits the pattern and isn't avoided ends at this node, the sweep has reached it by
+// no more links.
 pub spec fn Sweep.covers(
   self,
   graph: Graph,
   pattern: Pattern,
+  avoided: Avoided,
   start: NodeNumber,
   end: NodeNumber,
 ) -> Bool {
   every path: LinkPath {
     every repeats: List<Size> {
       if is_match(graph, pattern, start, path, repeats)
+          and avoided.misses(graph, path)
           and graph.number_of(path.nodes[path.moves.size]) == end {
         @length_to(end) is some(length) and length <= path.moves.size
       }
@@ -180,9 +190,16 @@ pub spec fn Sweep.covers(
   }
 }
 
-pub spec fn has_match(graph: Graph, pattern: Pattern, start: NodeNumber, end: NodeNumber) -> Bool {
+pub spec fn has_match(
+  graph: Graph,
+  pattern: Pattern,
+  avoided: Avoided,
+  start: NodeNumber,
+  end: NodeNumber,
+) -> Bool {
   any path: LinkPath {
     graph.number_of(path.nodes[path.moves.size]) == end
+      and avoided.misses(graph, path)
       and any repeats: List<Size> { is_match(graph, pattern, start, path, repeats) }
   }
 }

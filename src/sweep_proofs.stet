@@ -15,15 +15,18 @@ spec fn are_within(arrivals: Arrivals, length: Int) -> Bool {
   every _, arrival in arrivals { links_to(arrival) <= length }
 }
 
-// Each of the nodes has been reached, unless it fails the step's tests.
+// Each of the nodes has been reached, unless it's avoided or fails the step's tests.
 spec fn has_reached(
   arrivals: Arrivals,
   graph: Graph,
+  avoided: Avoided,
   start: Str,
   step: Step,
   nodes: [NodeNumber],
 ) -> Bool {
-  every node in nodes { arrivals.has(node) or fails_step(graph, start, step, node) }
+  every node in nodes {
+    arrivals.has(node) or avoided.has(node) or fails_step(graph, start, step, node)
+  }
 }
 
 spec fn fails_step(graph: Graph, start: Str, step: Step, node: NodeNumber) -> Bool {
@@ -36,12 +39,20 @@ spec fn fails_step(graph: Graph, start: Str, step: Step, node: NodeNumber) -> Bo
 spec fn has_left(
   arrivals: Arrivals,
   graph: Graph,
+  avoided: Avoided,
   start: Str,
   step: Step,
   from: NodeNumber,
 ) -> Bool {
   every move in step.moves {
-    has_reached(arrivals, graph, start, step, graph.neighbors_of(from, graph.canonical(move)))
+    has_reached(
+      arrivals,
+      graph,
+      avoided,
+      start,
+      step,
+      graph.neighbors_of(from, graph.canonical(move)),
+    )
   }
 }
 
@@ -58,11 +69,18 @@ spec fn has_node(arrivals: Arrivals, graph: Graph, id: Str, length: Int) -> Bool
     and links_to(arrival) <= length
 }
 
-// Each walk has been followed for so many links.
-spec fn has_walks(arrivals: Arrivals, graph: Graph, start: Str, step: Step, length: Int) -> Bool {
+// Each walk that isn't avoided has been followed for so many links.
+spec fn has_walks(
+  arrivals: Arrivals,
+  graph: Graph,
+  avoided: Avoided,
+  start: Str,
+  step: Step,
+  length: Int,
+) -> Bool {
   every path: LinkPath {
     every at in 0..path.nodes.size {
-      if is_walk(graph, start, step, path) and at <= length {
+      if is_walk(graph, start, step, path) and avoided.misses(graph, path) and at <= length {
         has_node(arrivals, graph, path.nodes[at], at)
       }
     }
@@ -73,38 +91,45 @@ proof fn walks_go_on(
   earlier: Arrivals,
   later: Arrivals,
   graph: Graph,
+  avoided: Avoided,
   start: Str,
   step: Step,
   length: Int,
 ) {
-  require length >= 0, has_walks(earlier, graph, start, step, length)
+  require length >= 0, has_walks(earlier, graph, avoided, start, step, length)
   require are_within(later, length + 1)
   require every node, arrival in earlier {
-    later.has(node) and later[node] == arrival and has_left(later, graph, start, step, node)
+    later.has(node)
+      and later[node] == arrival
+      and has_left(later, graph, avoided, start, step, node)
   }
 
-  claim has_walks(later, graph, start, step, length + 1)
+  claim has_walks(later, graph, avoided, start, step, length + 1)
 
   prove every path: LinkPath {
-    if is_walk(graph, start, step, path) and length < path.moves.size {
+    if is_walk(graph, start, step, path)
+        and avoided.misses(graph, path)
+        and length < path.moves.size {
       has_node(later, graph, path.nodes[length + 1], length + 1)
     }
   } by {
-    link_is_followed(later, graph, start, step, path, length)
+    link_is_followed(later, graph, avoided, start, step, path, length)
   }
 }
 
 proof fn link_is_followed(
   arrivals: Arrivals,
   graph: Graph,
+  avoided: Avoided,
   start: Str,
   step: Step,
   path: LinkPath,
   at: Int,
 ) {
   require path.is_in(graph), path.nodes[0] == start, step.describes(graph, path, at)
+  require avoided.misses(graph, path)
   require graph.number_of(path.nodes[at]) is some(from)
-    and has_left(arrivals, graph, start, step, from)
+    and has_left(arrivals, graph, avoided, start, step, from)
   require are_within(arrivals, at + 1)
 
   claim has_node(arrivals, graph, path.nodes[at + 1], at + 1)
@@ -119,20 +144,23 @@ proof fn link_is_followed(
 proof fn no_walk_escapes(
   arrivals: Arrivals,
   graph: Graph,
+  avoided: Avoided,
   start: Str,
   step: Step,
   length: Int,
   longer: Int,
 ) {
   decreases longer - length
-  require length >= 0, has_walks(arrivals, graph, start, step, length), are_within(arrivals, length)
-  require every node, _ in arrivals { has_left(arrivals, graph, start, step, node) }
+  require length >= 0,
+    has_walks(arrivals, graph, avoided, start, step, length),
+    are_within(arrivals, length)
+  require every node, _ in arrivals { has_left(arrivals, graph, avoided, start, step, node) }
 
-  claim has_walks(arrivals, graph, start, step, longer)
+  claim has_walks(arrivals, graph, avoided, start, step, longer)
 
   if length < longer {
-    walks_go_on(arrivals, arrivals, graph, start, step, length)
-    no_walk_escapes(arrivals, graph, start, step, length + 1, longer)
+    walks_go_on(arrivals, arrivals, graph, avoided, start, step, length)
+    no_walk_escapes(arrivals, graph, avoided, start, step, length + 1, longer)
   }
 }
 
