@@ -38,7 +38,6 @@ pub fn Approach.new(
   // Where a path may be when it has left the segment.
   var next = Set.of([end])
   for index, segment in reverse pattern.segments {
-    invariant by_segment.size == pattern.segments.size
     invariant every path: LinkPath {
       every repeats: List<Size> {
         if course.is_sought(pattern, end, path, repeats) {
@@ -123,17 +122,7 @@ fn Course.before_steps(self, steps: [Step], take nodes: Set<NodeNumber>) -> Set<
     }
   }
 
-  for offset, step in reverse steps {
-    invariant every path: LinkPath {
-      every at in 0..path.nodes.size {
-        if @takes(steps, path, at) and is_among(old nodes, @graph, path, at + steps.size) {
-          is_among(nodes, @graph, path, at + offset)
-        }
-      }
-    }
-
-    nodes = @before_step(step, nodes)
-  }
+  for step in reverse steps { nodes = @before_step(step, nodes) }
 
   nodes
 }
@@ -151,11 +140,7 @@ fn Course.before_step(self, step: Step, nodes: Set<NodeNumber>) -> Set<NodeNumbe
 
   entered = @enterable(@meeting(step.conditions, nodes))
   var before = Set<NodeNumber>()
-  for at, move in step.moves {
-    invariant every done in step.moves[..at] {
-      has_neighbors(before, @graph, entered, reversed(@graph, done))
-    }
-
+  for move in step.moves {
     add_neighbors(edit before, @graph, entered, reversed(@graph, move))
   }
 

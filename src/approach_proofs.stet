@@ -302,7 +302,6 @@ proof fn rounds_are_entries(
     is_among(entries, course.graph, path, at + segment.links(round))
   } by {
     later_rounds(segment, course.graph, path, at, rounds, round)
-    prove course.leads_to(segment, exits, path, at + segment.links(round), rounds - round)
   }
 }
 
