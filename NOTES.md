@@ -1,7 +1,7 @@
 # Notes
 
 ## Open questions about the spec
-None.
+- How far does "queries that are cheap today stay cheap" go, when avoiding nodes takes away the answer that made a query cheap? It's taken to cover the cheap situations in README.md, a `to` that's avoided, and a `to` that's cut off. It can't cover every case, since finding a path that repeats no node is NP-hard. README.md says under Speed when a search can still go to a huge bound.
 
 ## What must always hold
 1. Every term comes with a path of my own links, which joins the two nodes, fits the term's pattern with the counts that I'm given, and visits no node twice.
@@ -17,8 +17,8 @@ None.
 11. Where paths can't run into themselves, a summary's work doesn't grow with the number of paths that it leaves out, though it may with the table. Once it has reached its limit and each entry has all the paths that I asked for, no rule searches beyond the longest of those, though an `unless` may.
 12. `related` costs about as much as `bearers` for each of my table's names, put together.
 13. No path that I'm given goes through or ends at a node that I asked to avoid, other than the one that I asked from.
-14. Avoiding nodes loses no relation whose path stays clear of them. Rules 4, 5, 9 and 10 are about the paths that do.
-15. A query that's cheap stays cheap when I avoid nodes, even thousands of them.
+14. Avoiding nodes loses no relation whose path stays clear of them. Those paths keep their terms, and rules 4, 5, 9 and 10 are about them.
+15. A query that's cheap stays cheap when I avoid nodes, even thousands of them, as far as the open question says.
 
 ## Other rules
 - A path is its links, so links of two kinds between the same nodes are two paths. A link that's given twice is one, and so is a mutual link that's given both ways.
@@ -36,5 +36,4 @@ None.
 - `bearers` gives a node's first path by the best rule of that name that reaches it, with the term and counts that `between` gives that path. So those may not be the counts that were asked for. Rules that lack a count that's asked for are left out. If a count is asked for twice, the last value is used.
 - Two relations have the same counts if each name has the same number, in whatever order their rules name them.
 - A summary that has both an unknown node and 0 for `paths` is refused for the node. 0 paths are refused even with a limit of 0.
-- Avoiding a node changes no other path's term. An `unless` and a test on links still see the node, so avoiding one parent doesn't turn siblings into half siblings.
-- An unknown node in `avoid` is refused after `from` and `to`, and before anything else. The first in the list is named.
+- A summary with 0 paths is refused even if its `to` is avoided.

@@ -50,7 +50,7 @@ demo/ has a family tree, and a table of English terms for relatives to start fro
 | `terms.related(graph, from)` | Lists everyone who has any term from `from`, once each, in order of their ids. Each has the first entry of their summary, with its first path. `from` is listed only if a rule fits a path of no links. |
 | `terms.bearers(graph, from, name)` | Lists everyone who is `from`'s `name`, once each, in order of their ids. Each has the most specific term for their path. To list only those with given counts, add an argument such as `[("level", 2)]`. |
 
-A `Relation` has its rule's `name`, the worded `term`, a map of `counts`, and a `path` with its `nodes` and `moves`. A query fails if it names a node, a relation or a count that doesn't exist.
+A `Relation` has its rule's `name`, the worded `term`, a map of `counts`, and a `path` with its `nodes` and `moves`. Each of the five queries also takes `avoid`, which is described below. A query fails if it names a node, a relation or a count that doesn't exist.
 
 A summary's `Entry` has a `name`, a `term`, `counts` and `paths`. Relations are the same if those first three are, even when they come from different rules, and an entry has only paths that `between` gives that relation. A path is *closer* than another if it has fewer links, and paths of the same length keep their order in `between`. An entry's paths come closest first, and entries come in the order of their closest paths. Both options keep the closest, as in `terms.summary(graph, "ann", "bob", paths: 3, limit: 5)`. A limit of 0 gives an empty list. 0 paths are refused, since every term comes with a path.
 
@@ -61,6 +61,28 @@ A summary's `Entry` has a `name`, a `term`, `counts` and `paths`. Relations are 
 | "Who are my cousins?" | `bearers`, which also lists a cousin who has some closer relation to you |
 | "Which of our terms ranks highest?" | `best`. Rank counts for more than length, so it can say "fifth cousin" of someone who's also a first cousin once removed |
 | "What's every path that has a term?" | `between`, where there are few enough to list |
+
+### Avoiding nodes
+
+`avoid` is a list of node ids, and is empty by default. A query leaves out every path that goes through or ends at one of them, and answers from the paths that remain, in its usual order. Filtering the results yourself would lose those who can be reached another way.
+
+```stet
+terms = Table.parse(`supplier "tier {n}" = buys{n: 1..5}`)
+graph = Graph([
+  Link("shop", "buys", "barred"), Link("barred", "buys", "mill"),
+  Link("shop", "buys", "agent"), Link("agent", "buys", "bakery"), Link("bakery", "buys", "mill"),
+])
+
+// tier 3: shop -buys-> agent -buys-> bakery -buys-> mill
+if terms.best(graph, "shop", "mill", avoid: ["barred"]) is some(relation) {
+  Console.print("{relation.term}: {relation.path}")
+}
+```
+
+- An avoided node is never listed, and a query to one finds nothing. A summary's `paths` and `limit` count only what remains.
+- `from` is never avoided, so you can pass the same list whoever is asking. The option lasts for one query, so one graph serves every viewer.
+- An id that isn't a node is refused as `unknown_node`, since a misspelling would expose someone. That's checked after `from` and `to`, and before anything else, and the first in the list is named. Otherwise the list's order and repeats don't matter.
+- The paths that remain keep their terms, since an `unless` and a test on links still see avoided nodes. Avoiding one parent doesn't turn siblings into half siblings. So a term can hint that someone is there, though no path shows them.
 
 ## Tables
 
@@ -107,6 +129,8 @@ Where paths can't run into themselves, as in a layered lineage, a summary's work
 
 `best`, `bearers` and `related` don't list the paths that they pass over. `between` returns every path, and a dense graph can have exponentially many. Finding even one path that repeats no node is NP-hard, so a long pattern that doubles back can be slow in any query. A region that's joined on at a single node doesn't cause that, if both nodes are outside it. There's no limit on a query's work, so set one around it if strangers write the tables.
 
+`avoid` costs a lookup for each id, so about 0.1 ms for 5,000, and the cheap situations above stay cheap with it. A query to an avoided node doesn't search at all. If avoiding nodes cuts `to` off, `best` and `summary` find that out in a few passes over the graph for each rule, whatever its bounds: 2 ms among 4,000 people, and 0.2 s with a million links. That check ignores `unless`, tied counts and some walks that repeat a node. So if those are all that stand in the way of a path, or of filling a summary, the search can still go to its bounds.
+
 bench/main.stet times graphs of a million links. On one machine, building one took under a second, the best term for two people by the demo's table took 90 ms, and listing a million reports took 4 s. In a village of 27,000, `related` by that table takes about 30 ms.
 
 `Table.parse` compares each rule with the earlier ones, so read a table once and keep it. The demo's table takes under a millisecond, 1,000 similar rules take about a second, and a pair of rules with huge bounds can take 40 ms.
@@ -115,7 +139,7 @@ A query ranks the rules again only if its graph could change their order. That t
 
 ## What's proved and what's tested
 
-A rule *applies* to a path if the path follows your links, visits no node twice and fits the rule's pattern, and no path between the same two nodes breaks an `unless`. The claims spell that out, down to what each test on a node means. Start from `Table.best` in src/naming.stet to read them.
+A rule *applies* to a path if the path follows your links, visits no node twice and fits the rule's pattern, and no path between the same two nodes breaks an `unless`. The claims spell that out, down to what each test on a node means. With `avoid`, the paths that a query is said to return, or to choose among, are those that stay clear of its nodes, but an `unless` is still about every path. Start from `Table.best` in src/naming.stet to read them.
 
 Proved, for any graph and whatever order the rules are ranked in for it, for calls that return:
 - A graph has just the links, nodes, attributes and mutual kinds that you gave it, and is only refused for a node that's given twice. The same links, in any order and with any repeats, build an identical graph, so their order can't change an answer.
@@ -126,16 +150,19 @@ Proved, for any graph and whatever order the rules are ranked in for it, for cal
 - `bearers` lists just those who are reached by a path that a rule of that name applies to, with the counts that were asked for. It lists each once, in order of their ids.
 - `related` lists just those who are reached by a path that has a term, each once, in order of their ids. None of them has a shorter path with a term than the one shown, or one as short with a term of a better rank.
 - A summary invents no relation and repeats none: each of an entry's paths joins the two nodes, and the entry has the name and counts of the best-ranked rule that applies to it. Each entry has at least one path, and neither option is exceeded. That a summary loses nothing, and its order, are only tested.
+- Avoiding nodes loses no clear path from `between`, and nobody who has one from `best`, `bearers` or `related`. For a summary, that's only tested.
 - A query is only refused for a node, a relation or counts that don't exist, or for a summary with 0 paths.
 - Ranking loses no rule, and changes none, whichever kinds are mutual.
 
 Checked on every call, with a panic if it were ever false:
 - Each path that the search finds, whether it supports a term or rules one out, joins the two nodes, follows your links, visits no node twice and fits its pattern with its counts. The check is proved to mean that, and the proofs above rely on it. That the search misses no path is proved outright, except for the part that passes over hidden paths in a summary.
+- No path from any of the five queries goes through or ends at an avoided node, other than `from`. That check is proved to mean this too.
 
 Only tested, against a brute-force model on thousands of small graphs and tables:
 - No query panics.
 - The order of paths that have the same rank, which of them `best`, `bearers` and `related` give, and which counts a path gets if it fits in several ways.
 - A summary has every relation and each of its paths once, closest first. That `limit` and `paths` only drop them from the end is tested against `between`, on drawn tables whose rules overlap.
+- With `avoid`, each query has the model's answer from the paths that remain.
 - A rule is only ranked ahead of an earlier one that fits all of its paths.
 - A rule that narrows an earlier one is ranked ahead of it. For this the model ranks rules by itself, on every world that they could tell apart. Those rules have up to four links, and either tests on one attribute, tests on links, or `unless`. The last two are tried with and without a mutual kind. Large bounds are tested on stricter copies of drawn rules, and other mixes by examples. Rank above says what can be missed.
 
@@ -143,6 +170,6 @@ Only tested, on drawn tables with small and large bounds:
 - Writing or leaving out `^` on a mutual kind changes no answer.
 - What a table saves when it's read gives the same order as ranking its rules afresh for each graph.
 
-Nothing is proved about how long a call takes. Drawn graphs with bottlenecks, drawn rules with large bounds, the three cheap situations under Speed, and summaries of 2^60 paths are tested to finish in time. test/huge_bounds.stet and test/closest.stet time the last two kinds in a built program, with up to a million links.
+Nothing is proved about how long a call takes. Drawn graphs with bottlenecks, drawn rules with large bounds, the three cheap situations under Speed, and summaries of 2^60 paths are tested to finish in time. test/huge_bounds.stet and test/closest.stet time the last two kinds in a built program, with up to a million links. test/avoiding.stet does the same for queries that avoid thousands of nodes, or whose end is cut off.
 
-Reading tables and wording terms are tested by examples. The model's tables are read from text too.
+Reading tables, wording terms and which mistake a query is refused for are tested by examples. The model's tables are read from text too.
