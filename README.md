@@ -139,24 +139,29 @@ A query ranks the rules again only if its graph could change their order. That t
 
 ## What's proved and what's tested
 
-A rule *applies* to a path if the path follows your links, visits no node twice and fits the rule's pattern, and no path between the same two nodes breaks an `unless`. The claims spell that out, down to what each test on a node means. With `avoid`, the paths that a query is said to return, or to choose among, are those that stay clear of its nodes, but an `unless` is still about every path. Start from `Table.best` in src/naming.stet to read them.
+A rule *applies* to a path if the path follows your links, visits no node twice and fits the rule's pattern, and no path between the same two nodes breaks an `unless`. The claims spell that out, down to what each test on a node means. Start from `Table.best` in src/naming.stet to read them.
 
-Proved, for any graph and whatever order the rules are ranked in for it, for calls that return:
+The proofs have three limits:
+- They take the order of rank as given. That it follows your lines, and puts a specific term ahead of a general one, is only tested. So is reading your table's text.
+- They're about calls that return, so they don't rule out a panic or a very slow query.
+- They don't say that a summary is complete or in order. That it has every relation, closest first, is only tested, with or without `avoid`.
+
+Proved, for any graph and table:
 - A graph has just the links, nodes, attributes and mutual kinds that you gave it, and is only refused for a node that's given twice. The same links, in any order and with any repeats, build an identical graph, so their order can't change an answer.
-- No query gives a term when a pattern that must be absent is there.
+- No query gives a term when a pattern that must be absent is there, even by way of an avoided node.
 - Each relation from `best`, `between`, `bearers` or `related` has the name and counts of the best-ranked rule that applies to its path.
 - `between` has one relation for each path that any rule applies to, with the better ranks first.
-- `best` returns none only if no rule applies to any path between the nodes, and no path has a term of a better rank than the one that it returns.
+- `best` returns none only if no rule applies to any path between the nodes. Otherwise no path has a term of a better rank than the one that it returns.
 - `bearers` lists just those who are reached by a path that a rule of that name applies to, with the counts that were asked for. It lists each once, in order of their ids.
 - `related` lists just those who are reached by a path that has a term, each once, in order of their ids. None of them has a shorter path with a term than the one shown, or one as short with a term of a better rank.
-- A summary invents no relation and repeats none: each of an entry's paths joins the two nodes, and the entry has the name and counts of the best-ranked rule that applies to it. Each entry has at least one path, and neither option is exceeded. That a summary loses nothing, and its order, are only tested.
-- Avoiding nodes loses no clear path from `between`, and nobody who has one from `best`, `bearers` or `related`. For a summary, that's only tested.
-- A query is only refused for a node, a relation or counts that don't exist, or for a summary with 0 paths.
+- With `avoid`, those four queries do the same among the paths that stay clear of its nodes. So `between` loses no clear path, and the other three lose nobody who has one.
+- A summary invents no relation, and has no two entries for the same one. Each of an entry's paths joins the two nodes, and the entry has the name and counts of the best-ranked rule that applies to that path. Each entry has at least one path, and neither `paths` nor `limit` is exceeded.
+- A query is refused if it names a node, a relation or counts that don't exist, or asks for a summary with 0 paths, and never otherwise. That includes an unknown id in `avoid`.
 - Ranking loses no rule, and changes none, whichever kinds are mutual.
 
-Checked on every call, with a panic if it were ever false:
-- Each path that the search finds, whether it supports a term or rules one out, joins the two nodes, follows your links, visits no node twice and fits its pattern with its counts. The check is proved to mean that, and the proofs above rely on it. That the search misses no path is proved outright, except for the part that passes over hidden paths in a summary.
-- No path from any of the five queries goes through or ends at an avoided node, other than `from`. That check is proved to mean this too.
+Checked on every call, with a panic if it were ever false. Each check is proved to mean what's said here, and the proofs above rely on them:
+- Each path that supports a term or rules one out joins the two nodes, follows your links, visits no node twice and fits its pattern with its counts.
+- No path from any of the five queries goes through or ends at an avoided node, other than `from`.
 
 Only tested, against a brute-force model on thousands of small graphs and tables:
 - No query panics.
@@ -164,7 +169,7 @@ Only tested, against a brute-force model on thousands of small graphs and tables
 - A summary has every relation and each of its paths once, closest first. That `limit` and `paths` only drop them from the end is tested against `between`, on drawn tables whose rules overlap.
 - With `avoid`, each query has the model's answer from the paths that remain.
 - A rule is only ranked ahead of an earlier one that fits all of its paths.
-- A rule that narrows an earlier one is ranked ahead of it. For this the model ranks rules by itself, on every world that they could tell apart. Those rules have up to four links, and either tests on one attribute, tests on links, or `unless`. The last two are tried with and without a mutual kind. Large bounds are tested on stricter copies of drawn rules, and other mixes by examples. Rank above says what can be missed.
+- A rule that narrows an earlier one is ranked ahead of it. The model works that out by itself for rules of up to four links that have just one of these: tests on one attribute, tests on links, or an `unless`. The last two are tried with and without a mutual kind. Large bounds are tested on stricter copies of drawn rules, and other mixes by examples. Rank above says what can be missed.
 
 Only tested, on drawn tables with small and large bounds:
 - Writing or leaving out `^` on a mutual kind changes no answer.
