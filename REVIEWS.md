@@ -42,3 +42,38 @@ README.md or NOTES.md names each of these. The ring is the ticket's, of 4,000 no
 - **Large bounds lose an everyday narrower rule.** After `paternal ancestor = parent[sex = "male"] parent{0..999}`, the rule `male-line ancestor = parent[sex = "male"]{1..1000}` isn't given, even for a father. It is with bounds of 200. A roundabout `unless` also gives the general term, as README.md says. Neither has a warning.
 - **A term can show that a private person exists.** By the demo's table, with Tom avoided, Ann's summary for Bob says "sibling" and has just the path by Mia. That tells her that they share another parent.
 - **A slip in a table can silently make a rule fit nothing,** since any word is a kind of link. `c = x Unless x` and `c = x -- note` are both accepted.
+
+## 2027-01-09, second review, at ff01bcc
+
+The code is the same as in the review above, so its bugs still stand. I looked elsewhere, with a driver that isn't committed, and found three more.
+
+I compared all five queries with a brute-force model of my own, on 10,000 drawn tables with three small graphs each. They mixed groups, tied counts, `unless`, every kind of test, mutual kinds, `avoid` and `bearers` with counts, and every answer agreed. In 7,100 drawn pairs of a rule and a stricter copy with few tests, the copy always won. I also tried README.md's examples, about 40 odd lines of a table, the largest bounds, 200 tasks that share a graph and a table, inbred families, hubs and long lineages. Nothing panicked.
+
+### Bugs, worst first
+
+**1. A general term hides a specific one of a single link, when it has a few tests that use `start`.** The link is `shop buys mill`. The shop's floor is 10 and its budget is 1000, and the mill's price is 500. The table is:
+
+    mid-price = buys[price > 100, price < 900]
+    good fit = buys[price > 200, price < 800, price >= start.floor, price <= start.budget]
+
+- Right: the mill is a "good fit", since a price from 200 to 800 is also from 100 to 900. SPEC.md says that the more specific term hides the general one. Neither of README.md's exceptions applies, as there's no repeat and no `unless`.
+- Seen: all five queries say "mid-price", with no warning, even `bearers` of "good fit". They say "good fit" if the test on the floor is taken out, or if the lines are swapped.
+- So too, `knows[born >= 1800, born < 1900]` hides a later `knows[born < start.died, died > start.born, born >= 1850, born < 1870]`.
+- Long lists do it as well. A rule with `country != start.country` and 15 tests like `country != "FR"` hides a later `buys[country != start.country, country = "JP"]`, though none of the 15 is "JP". Without the test on `start`, it takes 90.
+
+**2. A summary takes minutes to find the only path in a lineage, when its steps share a source.** Each of the nodes "0" to "499999" has a link "from" to the next number, and one to "config". That's a million links, with no cycle. The rule is `source = from{n: 1..1000000}`.
+
+- Right: the summary from "0" to "500000" with a limit of 1 takes about a second. README.md says that it stops at that path's length, and that time grows with the links that can be reached. It takes 0.6 s if each step has a config of its own, and `best` takes 0.2 s either way.
+- Seen: it took 208 s. Chains of 20,000 and 80,000 took 0.4 s and 6 s, and so did `between`.
+- It's worse with two chains. Let "s" lead to "a0" and "b0", and let each "a*i*" and "b*i*" lead to the next of its letter and to "r*i*". The summary from "s" to the last "a" took 3 s with chains of 20,000, and 79 s with 100,000. With 40,000, `between` took 12 s, and so did `best` by `from{n: 2..1000000}`.
+
+**3. `age > 60` doesn't hide `age > 18` when the lower bound is in the hundreds.** Take a chain of 400 links "x", whose nodes all have the age 70. The rules are `adults = x[age > 18]{400..1000}` and then `seniors = x[age > 60]{400..1000}`.
+
+- Right: the last node is "seniors" to the first. README.md says that large rules are compared part by part, and each part is as strict as the one in its place.
+- Seen: `best` gives the general term. With 200 in place of 400 it gives the specific one. Few tables will have such a bound.
+
+### Known gaps, for the owner to decide
+
+- **Ranking again can make every query take seconds, on a graph of two links.** README.md says 40 ms a pair, but not how that adds up. With "knows" mutual, take the rules `knows{1..1000000} ^knows[job = K]{0..1000000}`, for 30 values of K. They're read in 1 ms, and then each `best` takes 2.8 s. With 100 it takes 31 s. It doesn't need the huge bounds that README.md blames: 100 rules like `knows[born < start.died, died > start.born, born < start.married, job = K, has link knows]` take 8 s a query.
+- **A pattern that doubles back can be slow with small bounds.** Let 300 people each have a link "wrote" to the same three papers. By `(wrote ^wrote){n: 1..6}`, a summary of two of them with the default options takes 31 s. With a limit of 3, it gives the same three entries in under a millisecond.
+- **Subtracting in a test is accepted, and fits nothing.** `parent[born < start.born-20]` asks about an attribute called "born-20", since a name may have a `-`. With spaces around the `-`, it's refused.
