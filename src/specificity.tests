@@ -2,7 +2,9 @@ import random
 import ./model { Row }
 import ./ranking { Ranking }
 import ./rule { parse_rules }
-import ./samples { altered, draw_row, draw_world, respelled, row_text, stretched, tightened }
+import ./samples {
+  altered, draw_row, draw_world, respelled, row_text, stretched, symbols, tightened,
+}
 import ./universe { Universe }
 
 // As in the model's worlds, "m" is mutual.
@@ -253,4 +255,62 @@ test "a rule overtakes another just when the model finds it more specific" {
   }
 
   expect narrower > 2000
+}
+
+// Tests that one node passes, and for each of them, a test that follows from it.
+data Brackets { strict: List<Text>, loose: List<Text> }
+
+// The node's attribute a3 is 3, as is the start's, and so on.
+fn draw_brackets(edit rng: random.Rng, size: Size) -> Brackets {
+  var strict = List<Text>(), loose = List<Text>()
+  attributes = 1 + rng.below(size)
+  while strict.size < size {
+    (own, other) = (rng.below(attributes), rng.below(attributes + 2))
+    symbol = symbols[rng.below(symbols.size)]
+    true_ones = if own < other { "< <= !=" } else if own > other { "> >= !=" } else { "= <= >=" }
+    if not true_ones.words().has(symbol) { continue }
+
+    is_constant = rng.below(2) == 0
+    operand = if is_constant { "{other}" } else { "start.a{other}" }
+    var looser: List<Text> = ["has a{own}", "a{own} {symbol} {operand}"]
+    if symbol is "<" | ">" {
+      looser += ["a{own} {symbol}= {operand}", "a{own} != {operand}"]
+    }
+
+    if is_constant and symbol is "<" | "<=" | "=" { looser.push("a{own} < {other + 9}") }
+    if is_constant and symbol is ">" | ">=" | "=" { looser.push("a{own} != {other - 9}") }
+    strict.push("a{own} {symbol} {operand}")
+    loose.push(looser[rng.below(looser.size)])
+  }
+
+  rng.shuffle(edit loose)
+  Brackets { strict, loose }
+}
+
+test "the number of tests makes no difference to which of two rules is the narrower" {
+  set_time_limit(120s)
+  (size, seeds) = each((3, 20), (10, 10), (40, 3), (400, 1))
+
+  // The last two don't match part by part.
+  (specific, general) = each(
+    (`x[?]`, `x[?]`),
+    (`[?] x`, `[?] x`),
+    (`x[?]{1..1000}`, `x[?]{1..1000}`),
+    (`x[?]{1..3}`, `x[?] x{0..2}`),
+    (`x|y[?]`, `x[?]{0..1} y[?]{0..1}`),
+  )
+  for seed in 0..seeds {
+    var rng = random.new(u64(seed))
+    brackets = draw_brackets(edit rng, size)
+    (strict, loose) = (brackets.strict.join(", "), brackets.loose.join(", "))
+    narrow = specific.replace("?", "{strict}, age > 60")
+    expect overtakes(narrow, general.replace("?", "{loose}, age > 18"))
+    expect overtakes(narrow, general.replace("?", "{strict}, age > 18"))
+    expect not overtakes(narrow, general.replace("?", "{loose}, age > 61"))
+
+    // These fit the same paths.
+    one = specific.replace("?", "{strict}, age = 61")
+    other = specific.replace("?", "age > 60, {loose}, age < 62, {strict}")
+    expect not overtakes(one, other) and not overtakes(other, one)
+  }
 }
