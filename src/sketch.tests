@@ -84,7 +84,16 @@ test "a sketch of another length covers nothing" {
   expect not is_covered(`[a > 1]`, [`x[a > 0]`]) and not is_covered(`x x`, [`x`])
 }
 
+test "a long chain of tests takes little work" {
+  tests = List.filled_by(30, at => "a{at} < start.a{at + 1}").join(", ")
+  expect not is_covered("[{tests}] x", []) and is_covered("[{tests}, a30 <= start.a0] x", [])
+}
+
 test "a question that would take too long is given up" {
-  tests = List.filled_by(30, at => "a{at} < start.a{at + 1}")
-  expect is_covered("[{tests.join(", ")}] x", []) fails OverBudget {}
+  // Twelve attributes all differ, and have eleven values to choose from.
+  tests = List.filled_by(12, at => {
+    List.filled_by(at, other => "a{at} != start.a{other}") + ["a{at} > 0", "a{at} < 12"]
+  })
+
+  expect is_covered("[{tests.flatten().join(", ")}] x", []) fails OverBudget {}
 }
