@@ -19,6 +19,14 @@ pub type Feature = attribute(Text) | link(Move)
 
 pub type Condition = compare(Text, Comparison, Operand) | has(Feature) | lacks(Feature)
 
+// Returns the attribute or the link of a node that a test is about.
+pub fn Condition.feature(self) -> Feature {
+  match self {
+    :compare(name, _, _) => :attribute(name)
+    :has(feature) | :lacks(feature) => feature
+  }
+}
+
 // What it means for a node to pass a bracket's tests, on a path from `start`.
 pub spec fn passes_all(conditions: [Condition], graph: Graph, start: Str, node: Str) -> Bool {
   opaque

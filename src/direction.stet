@@ -1,8 +1,6 @@
 // The places where a rule depends on which way a link points.
 
-import ./condition { Condition }
 import ./graph { Move }
-import ./pattern { Pattern }
 import ./rule { Rule }
 
 // Returns the rule with no ^ on a mutual kind, so that all of its spellings become one.
@@ -24,23 +22,17 @@ pub fn directed_kinds(take rule: Rule) -> Set<Text> {
 
 // `change` is given each move, and whether it's in a test on links.
 fn edit_moves(edit rule: Rule, change: fn(edit Move, Bool)) {
-  edit_pattern(edit rule.pattern, change)
-  for edit absence in rule.absences { edit_pattern(edit absence.pattern, change) }
-}
-
-fn edit_pattern(edit pattern: Pattern, change: fn(edit Move, Bool)) {
-  edit_tests(edit pattern.start_conditions, change)
-  for edit segment in pattern.segments {
-    edit_tests(edit segment.end_conditions, change)
-    for edit step in segment.steps {
-      edit_tests(edit step.conditions, change)
-      for edit move in step.moves { change(edit move, false) }
+  rule.edit_patterns((edit pattern) => {
+    for edit segment in pattern.segments {
+      for edit step in segment.steps {
+        for edit move in step.moves { change(edit move, false) }
+      }
     }
-  }
-}
+  })
 
-fn edit_tests(edit conditions: List<Condition>, change: fn(edit Move, Bool)) {
-  for edit condition in conditions {
-    if edit condition is :has(:link(move)) | :lacks(:link(move)) { change(edit move, true) }
-  }
+  rule.edit_brackets((edit conditions) => {
+    for edit condition in conditions {
+      if edit condition is :has(:link(move)) | :lacks(:link(move)) { change(edit move, true) }
+    }
+  })
 }

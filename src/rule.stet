@@ -1,6 +1,7 @@
 // The rows of a table, and reading them from text.
 
 import scan { Scanner }
+import ./condition { Condition }
 import ./graph { Graph }
 import ./link_path { LinkPath }
 import ./pattern { Pattern, fixing_keeps_paths }
@@ -86,6 +87,23 @@ pub fn Rule.forbidden(self, absence: Absence, repeats: [Size]) -> Pattern {
   }
 
   fixed
+}
+
+// `change` is given the rule's own pattern, and then each absence's.
+pub fn Rule.edit_patterns(edit self, change: fn(edit Pattern)) {
+  change(edit @pattern)
+  for edit absence in @absences { change(edit absence.pattern) }
+}
+
+// `change` is given each place that can have tests, whether or not it has any.
+pub fn Rule.edit_brackets(edit self, change: fn(edit List<Condition>)) {
+  @edit_patterns((edit pattern) => {
+    change(edit pattern.start_conditions)
+    for edit segment in pattern.segments {
+      change(edit segment.end_conditions)
+      for edit step in segment.steps { change(edit step.conditions) }
+    }
+  })
 }
 
 // A mistake in a table's text. Lines and columns count from 1.

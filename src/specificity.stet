@@ -8,9 +8,10 @@
 import ./condition { Condition }
 import ./containment { Paths, is_within, shortest_paths }
 import ./direction { undirected }
+import ./marks { marked }
 import ./pattern { Pattern, Segment, Step, fewest_links, most_links }
 import ./rule { Absence, Rule }
-import ./sketch { Budget, Fact, Sketch }
+import ./sketch { Budget }
 
 // The work that one question about two rules may take, so that no table is slow to read. It's
 // about 10 ms.
@@ -24,8 +25,9 @@ pub fn narrows(specific: Rule, general: Rule, mutual: Set<Text>) -> Bool {
   if known_within(specific, general, mutual) != true { return false }
 
   // Of two rules that fit the same paths, the first stays first.
-  is_same = known_within(general, specific, mutual) else (outlines(specific) == outlines(general))
-  not is_same
+  if known_within(general, specific, mutual) is some(is_same) { return not is_same }
+  (marked_specific, marked_general) = marked(specific, general)
+  outlines(marked_specific) != outlines(marked_general)
 }
 
 // A rule as it is when every kind is mutual, which makes rules as alike as they can be. One thing
@@ -50,9 +52,27 @@ pub fn Likeness.may_narrow(self, earlier: Likeness, all_kinds: Set<Text>) -> Boo
 // Returns none if it would take too long to tell. A query may have to ask, so rules with huge
 // bounds are lined up before the whole budget is spent on them.
 fn known_within(specific: Rule, general: Rule, mutual: Set<Text>) -> Bool? {
-  if try_within(specific, general, mutual, glance_steps) is some(answer) { return answer }
-  if lines_up(specific, general) { return true }
-  try_within(specific, general, mutual, budget_steps)
+  // A look sets each test against each of the others.
+  tests = test_count([specific, general])
+  look = min(glance_steps + tests * tests, budget_steps)
+  if try_within(specific, general, mutual, look) is some(answer) { return answer }
+
+  (marked_specific, marked_general) = marked(specific, general)
+  if lines_up(marked_specific, marked_general) { return true }
+  if try_within(specific, general, mutual, budget_steps) is some(answer) { return answer }
+
+  if test_count([marked_specific, marked_general]) >= tests { return none }
+  if try_within(marked_specific, marked_general, mutual, budget_steps) == true {
+    true
+  } else {
+    none
+  }
+}
+
+fn test_count(take rules: List<Rule>) -> Size {
+  var count: Size = 0
+  for edit rule in rules { rule.edit_brackets((edit bracket) => count += bracket.size) }
+  count
 }
 
 fn try_within(specific: Rule, general: Rule, mutual: Set<Text>, steps: Int) -> Bool? {
@@ -120,7 +140,7 @@ data Alignment { covered: Size, amounts: Map<Text, Amount> }
 
 // Each general segment has to cover a run of the specific ones.
 fn alignments(specific: Pattern, general: Pattern, edit budget: Budget) -> List<Alignment> {
-  if not implies(specific.start_conditions, general.start_conditions, edit budget) { return [] }
+  if not implies(specific.start_conditions, general.start_conditions) { return [] }
 
   var partial: List<Alignment> = [Alignment { covered: 0, amounts: Map() }]
   for segment in general.segments {
@@ -128,7 +148,7 @@ fn alignments(specific: Pattern, general: Pattern, edit budget: Budget) -> List<
     for alignment in partial {
       for end in alignment.covered..=specific.segments.size {
         budget.spend(1)
-        next = alignment.extended(segment, specific, end, edit budget) else continue
+        next = alignment.extended(segment, specific, end) else continue
         budget.spend(longer.size + next.amounts.size)
         longer.push_unique(next)
       }
@@ -140,18 +160,10 @@ fn alignments(specific: Pattern, general: Pattern, edit budget: Budget) -> List<
   partial.filter(alignment => alignment.covered == specific.segments.size)
 }
 
-fn Alignment.extended(
-  self,
-  general: Segment,
-  specific: Pattern,
-  end: Size,
-  edit budget: Budget,
-) -> Alignment? {
+fn Alignment.extended(self, general: Segment, specific: Pattern, end: Size) -> Alignment? {
   run = specific.segments[@covered..end]
-  if not is_run_within(run, general, edit budget) { return none }
-  if not implies(conditions_after(specific, end), general.end_conditions, edit budget) {
-    return none
-  }
+  if not is_run_within(run, general) { return none }
+  if not implies(conditions_after(specific, end), general.end_conditions) { return none }
 
   var amounts = @amounts
   if general.name is some(name) {
@@ -163,7 +175,7 @@ fn Alignment.extended(
   Alignment { covered: end, amounts }
 }
 
-fn is_run_within(run: [Segment], general: Segment, edit budget: Budget) -> Bool {
+fn is_run_within(run: [Segment], general: Segment) -> Bool {
   var at: Size = 0
   for segment in run {
     // However often it's repeated, a segment has to end at the same place in the general group.
@@ -171,7 +183,7 @@ fn is_run_within(run: [Segment], general: Segment, edit budget: Budget) -> Bool 
     if not is_once and segment.steps.size % general.steps.size != 0 { return false }
 
     for step in segment.steps {
-      if not is_step_within(step, general.steps[at], edit budget) { return false }
+      if not is_step_within(step, general.steps[at]) { return false }
       at = (at + 1) % general.steps.size
     }
   }
@@ -181,9 +193,9 @@ fn is_run_within(run: [Segment], general: Segment, edit budget: Budget) -> Bool 
     and most_links(run) <= most_links([general])
 }
 
-fn is_step_within(specific: Step, general: Step, edit budget: Budget) -> Bool {
+fn is_step_within(specific: Step, general: Step) -> Bool {
   specific.moves.all(move => general.moves.has(move))
-    and implies(specific.conditions, general.conditions, edit budget)
+    and implies(specific.conditions, general.conditions)
 }
 
 // What's known of the node that a pattern's first `end` segments lead to.
@@ -263,15 +275,7 @@ fn outline(pattern: Pattern) -> Outline {
   Outline { fewest_links: fewest_links(pattern.segments), choices, conditions, ties }
 }
 
-// Whether a node that meets the known conditions meets the wanted ones, wherever it is in a path.
-fn implies(known: [Condition], wanted: [Condition], edit budget: Budget) -> Bool {
-  if wanted.all(condition => known.has(condition)) { return true }
-  cover = any_node(wanted)
-  any_node(known).is_covered_by([cover], Set(), edit budget)
-}
-
-// The node isn't at 0, since that's the start, and no link is said to lead to it. So it doesn't
-// matter which kinds are mutual.
-fn any_node(conditions: [Condition]) -> Sketch {
-  Sketch { moves: [], facts: conditions.map(condition => Fact { at: 1, condition }) }
+// Marks have done the reasoning about tests.
+fn implies(known: [Condition], wanted: [Condition]) -> Bool {
+  wanted.all(condition => known.has(condition))
 }
