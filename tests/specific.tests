@@ -53,3 +53,35 @@ test "a general term may have a long list of countries" {
   nodes = [Node("shop", [("country", :text("UK"))]), Node("mill", [("country", :text("JP"))])]
   expect best(rules, Graph(links("shop buys mill"), nodes), "shop", "mill") == "specific"
 }
+
+fn term_for_bob(adult: Str, senior: Str, known: Str = "ann knows bob") -> Text? {
+  rules = "adult = knows[age > 18] unless {adult}\nsenior = knows[age > 60] unless {senior}"
+  best(rules, Graph(links(known), [numbered("bob", [("age", 70)])]), "ann", "bob")
+}
+
+test "a specific term's `unless` may be spelled differently" {
+  (adult, senior) = each(
+    (`owns|leases{1..1000}`, `leases|owns{1..1000}`),
+    (`owns{1..1000}`, `owns owns{0..999}`),
+    (`owns{1..30} ^owns{1..30}`, `owns{up: 1..30} ^owns{1..30}`),
+    (`owns|leases{1..1000}`, `leases|owns owns|leases{0..999}`),
+    (`(owns leases){1..1000}`, `owns leases (owns leases){0..999}`),
+  )
+  expect term_for_bob(adult, senior) == "senior"
+}
+
+test "that `unless` still rules both terms out, and still has to be as wide" {
+  adult = `owns|leases{1..1000}`
+  expect term_for_bob(adult, `leases|owns{1..1000}`, "ann knows bob, ann leases bob") is none
+  expect term_for_bob(adult, `leases|owns{1..999}`) == "adult"
+}
+
+test "a specific term's repeat may have a large lower bound" {
+  chain = List.filled_by(400, at => Link("{at}", "x", "{at + 1}"))
+  graph = Graph(chain, List.filled_by(401, at => numbered("{at}", [("age", 70)])))
+  rules = `
+    adults = x[age > 18]{400..1000}
+    seniors = x[age > 60]{400..1000}
+    `
+  expect best(rules, graph, "0", "400") == "seniors"
+}
