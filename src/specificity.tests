@@ -5,6 +5,7 @@ import ./rule { parse_rules }
 import ./samples {
   altered, draw_row, draw_world, respelled, row_text, stretched, symbols, tightened,
 }
+import ./spellings { draw_plan }
 import ./universe { Universe }
 
 // As in the model's worlds, "m" is mutual.
@@ -317,5 +318,16 @@ test "the number of tests makes no difference to which of two rules is the narro
     one = specific.replace("?", "{strict}, age = 61")
     other = specific.replace("?", "age > 60, {loose}, age < 62, {strict}")
     expect not overtakes(one, other) and not overtakes(other, one)
+  }
+}
+
+test "bounds and spelling make no difference to which of two rules is the narrower" {
+  set_time_limit(120s)
+  for seed in 0..200 {
+    var rng = random.new(u64(seed))
+    (wide, narrow) = draw_plan(edit rng).with_stricter(edit rng)
+    (general, specific) = (wide.spelled(edit rng), narrow.spelled(edit rng))
+    expect overtakes(specific, general) and not overtakes(general, specific)
+    expect not overtakes(wide.spelled(edit rng), general)
   }
 }
