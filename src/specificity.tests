@@ -19,7 +19,7 @@ fn overtakes(later: Str, earlier: Str) -> Bool { order("a = {earlier}\nb = {late
 
 fn lines_up_marked(specific: Rule, general: Rule) -> Bool {
   (marked_specific, marked_general) = marked(specific, general)
-  lines_up(marked_specific, marked_general)
+  lines_up(marked_specific, marked_general, budget_steps)
 }
 
 test "a rule moves to just ahead of the first that it narrows" {
