@@ -40,16 +40,20 @@ pub fn marked(take one: Rule, take other: Rule) -> (Rule, Rule) {
 // A bracket after a repeat is on a node that has passed the last step's tests, and a comparison
 // with the start needs the start to have that attribute.
 fn add_what_goes_without_saying(edit pattern: Pattern) {
+  var passed = copy pattern.start_conditions
   for edit segment in pattern.segments {
-    steps = segment.steps.first_items(if segment.least > 0 { segment.steps.size } else { 0 })
-    for test in segment.end_conditions + steps.flat_map(step => step.conditions) {
-      if test is :compare(_, _, :of_start(name)) {
-        pattern.start_conditions.push(:has(:attribute(name)))
-      }
-    }
+    passed += segment.end_conditions
+    if segment.least == 0 { continue }
 
-    if steps.last() is some(step) and not segment.end_conditions.is_empty() {
-      segment.end_conditions += step.conditions
+    passed += segment.steps.flat_map(step => step.conditions)
+    if not segment.end_conditions.is_empty() {
+      segment.end_conditions += segment.steps[segment.steps.size - 1].conditions
+    }
+  }
+
+  for test in passed {
+    if test is :compare(_, _, :of_start(name)) {
+      pattern.start_conditions.push_unique(:has(:attribute(name)))
     }
   }
 }
