@@ -2,6 +2,7 @@
 
 import ./condition { Condition }
 import ./pattern { Pattern, Segment, Step, most_links }
+import ./rule { Rule }
 
 // These go by the tests as they're written, and leave it to marks to reason about them.
 pub fn has_tests(known: [Condition], wanted: [Condition]) -> Bool {
@@ -68,6 +69,16 @@ pub fn joined(written: Pattern, outer: [Segment]) -> Pattern {
     pattern.segments = with_neighbors_joined(pattern.segments)
     if not take_in_round(edit pattern.segments) { return pattern }
   }
+}
+
+// Returns the rule with each of its patterns joined.
+pub fn all_joined(take rule: Rule) -> Rule {
+  for edit absence in rule.absences {
+    absence.pattern = joined(absence.pattern, rule.pattern.segments)
+  }
+
+  rule.pattern = joined(rule.pattern, rule.absences.flat_map(absence => absence.pattern.segments))
+  rule
 }
 
 fn with_neighbors_joined(written: [Segment]) -> List<Segment> {

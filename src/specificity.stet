@@ -2,14 +2,14 @@
 //
 // It only does if the other fits every path that it does, in any graph that has the given mutual
 // kinds, so that it could never be given after the other. That's judged by what the patterns mean.
-// If their bounds are too large for that, it's judged by lining up their segments, and where they
-// don't line up, the answer is no.
+// If that's too much work, it's judged by lining up their segments, and
+// where they don't line up, the answer is no.
 
 import ./alignment { lines_up }
 import ./containment { Paths, is_within, shortest_paths }
 import ./direction { undirected }
 import ./marks { marked }
-import ./pattern { Pattern, fewest_links }
+import ./rewriting { all_joined }
 import ./rule { Rule }
 import ./sketch { Budget }
 
@@ -25,9 +25,9 @@ pub fn narrows(specific: Rule, general: Rule, mutual: Set<Text>) -> Bool {
   if known_within(specific, general, mutual) != true { return false }
 
   // Of two rules that fit the same paths, the first stays first.
-  if known_within(general, specific, mutual) is some(is_same) { return not is_same }
-  (marked_specific, marked_general) = marked(specific, general)
-  outlines(marked_specific) != outlines(marked_general)
+  is_same =
+    known_within(general, specific, mutual) else are_alike_in_small(specific, general, mutual)
+  not is_same
 }
 
 // A rule as it is when every kind is mutual, which makes rules as alike as they can be. One thing
@@ -80,28 +80,34 @@ fn try_within(specific: Rule, general: Rule, mutual: Set<Text>, steps: Int) -> B
   is_within(specific, general, mutual, edit budget) catch _ { none }
 }
 
-// What two spellings of one pattern have in common, such as `a{2}` and `a a`. Neither of those
-// narrows the other. The totals are for the longest path.
-data Outline { fewest_links: i128, choices: i128, conditions: i128, ties: Size }
+// Whether two rules fit the same paths once their bounds are small enough to try every count. That
+// tells a part which only looks stricter, such as `m[has link m]`, from one that is.
+fn are_alike_in_small(specific: Rule, general: Rule, mutual: Set<Text>) -> Bool {
+  var rules = [all_joined(specific), all_joined(general)], bounds = Set<Size>()
+  for edit rule in rules { edit_bounds(edit rule, (edit bound) => bounds.add(bound)) }
 
-Outline is Ordered
-
-fn outlines(rule: Rule) -> (Outline, List<(Bool, Outline)>) {
-  absences = rule.absences.map(absence => (absence.spares_own_path, outline(absence.pattern)))
-  (outline(rule.pattern), absences.sorted())
-}
-
-fn outline(pattern: Pattern) -> Outline {
-  var choices: i128 = 0, conditions: i128 = pattern.start_conditions.size, ties: Size = 0
-  for index, segment in pattern.segments {
-    for step in segment.steps {
-      choices += i128(segment.most) * step.moves.size
-      conditions += i128(segment.most) * step.conditions.size
-    }
-
-    conditions += segment.end_conditions.size
-    if segment.least < segment.most and pattern.tied_to(index) is not none { ties += 1 }
+  // The bounds keep their order, and which of them are even, and which are next to each other.
+  var smaller = Map<Size, Size>(), last: Size = 0, small: Size = 0
+  for bound in bounds.keys().sorted() {
+    gap = bound - last
+    small += min(gap, 2 + gap % 2)
+    smaller[bound] = small
+    last = bound
   }
 
-  Outline { fewest_links: fewest_links(pattern.segments), choices, conditions, ties }
+  for edit rule in rules {
+    edit_bounds(edit rule, (edit bound) => bound = smaller[bound])
+  }
+
+  try_within(rules[1], rules[0], mutual, budget_steps) == true
+    and try_within(rules[0], rules[1], mutual, budget_steps) == true
+}
+
+fn edit_bounds(edit rule: Rule, change: fn(edit Size)) {
+  rule.edit_patterns((edit pattern) => {
+    for edit segment in pattern.segments {
+      change(edit segment.least)
+      change(edit segment.most)
+    }
+  })
 }

@@ -90,6 +90,13 @@ test "rules whose bounds are too large to write out are ranked if they line up" 
     (`x unless y{1..9999}`, `x unless y{1..999}`),
     (`x{1..999} unless y[age > 18]`, `x{1..999} unless y[age > 60]`),
     (`x{n: 1..999} unless y|z{n}`, `x{m: 1..999} unless y{m}`),
+    (`(x x){200..500}`, `x{400..1000}`),
+    (`x{n: 400..1000} y{n}`, `x{400..1000} y{400..1000}`),
+    (`x{1..999} unless y{1..999}`, `x{n: 1..999} unless y{n}`),
+    (`x x{0..99} unless y{1..100}`, `x{n: 1..999} unless y{n}`),
+    (`x[has a]{1..5} x[has a]{0..994}`, `x{1..999}[has a]`),
+    (`(x y){2} z[has a]{1..999}`, `x y x y z{1..999}`),
+    (`x[a < start.b]{1..999}`, `[has b] x{1..999}`),
     (`x{n: 1..999}[has a] unless y{m: 1..3} z{m}`, `x{1..999} unless y{n: 1..3} z{n}`),
   )
   expect overtakes(specific, general) and not overtakes(general, specific)
@@ -165,6 +172,12 @@ test "of two spellings of one rule, the first stays first" {
     (`x{1..1000000}`, `x x{0..999999}`),
     (`x|y{1..1000000}`, `y|x|x{1..1000000}`),
     (`x unless (y z){1..999}`, `x unless y (z y){0..998} z`),
+    (`m{1..1000000}`, `m[has link m]{1..1000000}`),
+    (`x{n: 1..999} x{n}`, `(x x){1..999}`),
+    (`x{400..1000}`, `(x x){200..499} x{0..2}`),
+    (`x unless y{1..1000000}`, `x unless another y{1..1000000}`),
+    (`x unless y{1..1000}`, `x unless y{1..500} unless y{501..1000}`),
+    (`[a > 5] x[a > start.a, a > 1]{400..999}`, `[a > 5] x[a > start.a, a > 2]{400..999}`),
     (`x{1..72057594037927936} x{0..9}`, `x{1..9} x{0..72057594037927935} x{0..1}`),
   )
   expect not overtakes(one, other) and not overtakes(other, one)
