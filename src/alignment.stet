@@ -19,6 +19,20 @@ pub fn lines_up(specific: Rule, general: Rule, steps: Int) -> Bool {
   }
 }
 
+// The same for two patterns that share no counts with others.
+pub fn is_pattern_within(specific: Pattern, general: Pattern, edit budget: Budget) -> Bool {
+  if specific == general { return true }
+  if not are_lengths_within(specific.segments, general.segments) { return false }
+
+  // This is for rewriting them.
+  budget.spend(8 * (specific.segments.size + general.segments.size))
+  not alignments(specific, general, [], edit budget).is_empty()
+}
+
+fn are_lengths_within(specific: [Segment], general: [Segment]) -> Bool {
+  fewest_links(specific) >= fewest_links(general) and most_links(specific) <= most_links(general)
+}
+
 // How often a general segment is repeated, in terms of the specific pattern's counts.
 type Amount = named(Text) | between(Size, Size)
 
@@ -73,8 +87,7 @@ fn Alignment.extended(self, general: Segment, specific: Pattern, end: Size) -> A
 }
 
 fn is_run_within(run: [Segment], general: Segment) -> Bool {
-  if fewest_links(run) < fewest_links([general]) { return false }
-  if most_links(run) > most_links([general]) { return false }
+  if not are_lengths_within(run, [general]) { return false }
 
   size = general.steps.size
   var at: Size = 0

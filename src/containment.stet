@@ -4,6 +4,7 @@
 // It writes each pattern out for every choice of its repeats. The shortest come first, so rules
 // that differ are usually told apart at once.
 
+import ./alignment { is_pattern_within }
 import ./pattern { Pattern, fewest_links, most_links }
 import ./rule { Absence, Rule }
 import ./sketch { Budget, Fact, Sketch, borrowed }
@@ -57,7 +58,8 @@ pub fn Paths.are_within(self, general: Rule, mutual: Set<Text>, edit budget: Bud
 fn Reading.rules_out(self, absence: Absence, mutual: Set<Text>, edit budget: Budget) -> Bool {
   budget.spend(1)
   has_it = @absences.any(own => {
-    own.pattern == absence.pattern and (absence.spares_own_path or not own.spares_own_path)
+    (absence.spares_own_path or not own.spares_own_path)
+      and is_pattern_within(absence.pattern, own.pattern, edit budget)
   })
 
   if has_it { return true }

@@ -2,8 +2,8 @@
 //
 // It only does if the other fits every path that it does, in any graph that has the given mutual
 // kinds, so that it could never be given after the other. That's judged by what the patterns mean.
-// If that's too much work, it's judged by lining up their segments, and
-// where they don't line up, the answer is no.
+// If that's too much work, it's judged by lining up their segments, and where they don't line up,
+// the answer is no.
 
 import ./alignment { lines_up }
 import ./containment { Paths, is_within, shortest_paths }
@@ -61,12 +61,9 @@ fn known_within(specific: Rule, general: Rule, mutual: Set<Text>) -> Bool? {
   if lines_up(marked_specific, marked_general, budget_steps) { return true }
   if try_within(specific, general, mutual, budget_steps) is some(answer) { return answer }
 
-  if test_count([marked_specific, marked_general]) >= tests { return none }
-  if try_within(marked_specific, marked_general, mutual, budget_steps) == true {
-    true
-  } else {
-    none
-  }
+  // Marks can make an `unless` line up, or leave fewer tests to go through.
+  steps = if test_count([marked_specific, marked_general]) < tests { budget_steps } else { look }
+  if try_within(marked_specific, marked_general, mutual, steps) == true { true } else { none }
 }
 
 fn test_count(take rules: List<Rule>) -> Size {

@@ -102,6 +102,20 @@ test "rules whose bounds are too large to write out are ranked if they line up" 
   expect overtakes(specific, general) and not overtakes(general, specific)
 }
 
+test "a large `unless` is compared part by part, even where the rules' own patterns can't be" {
+  (wide, narrow) = each(
+    (`y|z{1..1000}`, `z|y{1..1000}`),
+    (`y y{0..999}`, `y{1..1000}`),
+    (`y{up: 1..300} ^y{1..300}`, `y{1..300} ^y{1..300}`),
+    (`y{n} z|w{1..1000}`, `y{n} w|z{1..1000}`),
+    (`y[age > 18]{1..1001}`, `y[age > 18]{1..1000}`),
+    (`y[age > 18]{1..1000}`, `y[age > 60]{1..1000}`),
+  )
+  specific = "x[has a]\{1..3} w\{n: 1..2} unless {wide}"
+  general = "x[has a] x\{0..2} w\{n: 1..2} unless {narrow}"
+  expect overtakes(specific, general) and not overtakes(general, specific)
+}
+
 test "a rule stays where it is if it fits a path that the earlier one doesn't" {
   (later, earlier) = each(
     (`x[has a]`, `x[has b]`),
