@@ -49,7 +49,7 @@ fn alignments(
   edit budget: Budget,
 ) -> List<Alignment> {
   general = joined(wide, outer)
-  specific = unrolled(narrow, general.segments.sum(segment => segment.steps.size))
+  specific = unrolled(narrow, wide.segments.sum(segment => segment.steps.size))
   if not has_tests(specific.start_conditions, general.start_conditions) { return [] }
 
   var partial: List<Alignment> = [Alignment { covered: 0, amounts: Map() }]

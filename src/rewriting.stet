@@ -29,7 +29,7 @@ fn steps_of(segment: Segment) -> List<Step> {
 
 // Leaves out each segment that's repeated 0 times, and keeps the tests that come after it.
 fn without_empty_segments(pattern: Pattern) -> Pattern {
-  var kept = Pattern { start_conditions: pattern.start_conditions, segments: [] }
+  var kept = Pattern { start_conditions: copy pattern.start_conditions, segments: [] }
   for segment in pattern.segments {
     if segment.most > 0 {
       kept.segments.push(segment)
@@ -43,11 +43,14 @@ fn without_empty_segments(pattern: Pattern) -> Pattern {
   kept
 }
 
-// Gives each step a segment of its own, in each fixed repeat of up to so many links.
+// Gives each step a segment of its own, in each fixed repeat of one round or up to so many links.
 pub fn unrolled(written: Pattern, links: Size) -> Pattern {
   pattern = without_empty_segments(written)
   segments = pattern.segments.flat_map(segment => {
-    if not is_fixed(segment) or most_links([segment]) > links { return [segment] }
+    if not is_fixed(segment) or most_links([segment]) > max(links, segment.steps.size) {
+      return [segment]
+    }
+
     steps_of(segment).map(step => Segment { steps: [step] })
   })
 
