@@ -3,8 +3,8 @@
 import ./avoided { Avoided }
 import ./graph { Graph, NodeNumber }
 import ./link_path { LinkPath }
-import ./pattern { Pattern }
-import ./rule { Absence, Rule }
+import ./pattern { Pattern, have_same_ties }
+import ./rule { Absence, Rule, only_ties_matter }
 import ./search { Reach, Search, Shape }
 import ./sweep { Sweep, can_sweep }
 
@@ -316,12 +316,22 @@ pub fn Matcher.along(edit self, rule: Rule, path: LinkPath) -> Relation? {
 
   claim if result is none { not @admits(rule, path) }
 
-  choices = rule.pattern.repeats_along(@graph, path)
+  is_tied = rule.tied_segments()
+  choices = rule.pattern.repeats_along(@graph, path, is_tied)
   for at, repeats in choices {
     invariant every done in choices[..at] {
-      not (rule.applies_with(@graph, path, done) and @avoided.misses(@graph, path))
+      every others: List<Size> {
+        not (have_same_ties(done, others, is_tied, is_tied.size)
+          and rule.applies_with(@graph, path, others)
+          and @avoided.misses(@graph, path))
+      }
     }
 
+    if not rule.pattern.fits(@graph, path, repeats) {
+      panic("a path is only split so that it fits")
+    }
+
+    proof only_ties_matter(rule, is_tied, @graph, path, repeats)
     end = @graph.number_of(path.end()) else panic("the path is one of the graph's")
     if @allowed(rule, repeats, end).has(path) { return @relation(rule, path, repeats) }
   }

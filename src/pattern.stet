@@ -1,5 +1,7 @@
 // Patterns over paths, and what it means for a path to fit one.
 
+part pattern_splits
+
 import ./condition { Condition, all_hold, passes_all }
 import ./graph { Graph, Move }
 import ./link_path { LinkPath }
@@ -119,69 +121,6 @@ fn fit_steps(steps: [Step], graph: Graph, path: LinkPath, at: Size) -> Bool {
   }
 
   true
-}
-
-// Returns all the repeats with which a path fits, starting with those that repeat the earlier
-// segments most.
-pub fn Pattern.repeats_along(self, graph: Graph, path: LinkPath) -> List<List<Size>> {
-  claim every repeats in result { @describes(graph, path, repeats) }
-  claim every repeats: List<Size> {
-    if @describes(graph, path, repeats) { result.has(repeats) }
-  }
-
-  var splits: List<Split> = [Split { repeats: [], length: 0 }]
-  for index, segment in @segments {
-    invariant every repeats: List<Size> {
-      if @describes(graph, path, repeats) {
-        any split in splits {
-          split.repeats == repeats[..index]
-            and split.length == links_before(@segments, repeats, index)
-        }
-      }
-    }
-
-    splits = segment.extend_all(splits, graph, path)
-  }
-
-  splits.retain(split => split.length == path.moves.size and @fits(graph, path, split.repeats))
-  splits.map(split => split.repeats)
-}
-
-// The repeats of a pattern's first segments, and how many of a path's links they take up.
-data Split { repeats: List<Size>, length: Size }
-
-fn Segment.extend_all(self, splits: [Split], graph: Graph, path: LinkPath) -> List<Split> {
-  claim every split in splits {
-    every count in @least..@most + 1 {
-      if @goes_round(graph, path, split.length, count) {
-        any longer in result { @is_extension(split, count, longer) }
-      }
-    }
-  }
-
-  splits.flat_map(split => @extend(split, graph, path))
-}
-
-spec fn Segment.is_extension(self, split: Split, count: Int, longer: Split) -> Bool {
-  longer.repeats == split.repeats + [count] and longer.length == split.length + @links(count)
-}
-
-fn Segment.extend(self, split: Split, graph: Graph, path: LinkPath) -> List<Split> {
-  claim every count in @least..@most + 1 {
-    if @goes_round(graph, path, split.length, count) {
-      any longer in result { @is_extension(split, count, longer) }
-    }
-  }
-
-  var longer = List<Split>()
-  for count in reverse @least..@rounds(graph, path, split.length, @most) + 1 {
-    longer.push(Split {
-      repeats: split.repeats + [count],
-      length: split.length + count * @steps.size,
-    })
-  }
-
-  longer
 }
 
 fn Pattern.allows(self, repeats: [Size]) -> Bool {

@@ -4,7 +4,7 @@ import scan { Scanner }
 import ./condition { Condition }
 import ./graph { Graph }
 import ./link_path { LinkPath }
-import ./pattern { Pattern, fixing_keeps_paths }
+import ./pattern { Pattern, fixing_keeps_paths, have_same_ties }
 import ./syntax { is_at_pattern_end, parse_pattern, parse_quoted, word_bytes }
 import ./wording { Wording, parse_wording }
 
@@ -87,6 +87,46 @@ pub fn Rule.forbidden(self, absence: Absence, repeats: [Size]) -> Pattern {
   }
 
   fixed
+}
+
+// Says of each of the pattern's segments whether its count is used again, there or in an absence.
+pub fn Rule.tied_segments(self) -> List<Bool> {
+  claim @has_ties(result)
+
+  @pattern.segments.map(segment => {
+    name = segment.name else return false
+    @pattern.segments.count(other => other.name == name) > 1
+      or @absences.any(absence => absence.pattern.has_count(name))
+  })
+}
+
+// Each segment whose count an absence uses is marked as tied too.
+pub spec fn Rule.has_ties(self, is_tied: [Bool]) -> Bool {
+  @pattern.has_ties(is_tied) and every index, segment in @pattern.segments {
+    every absence in @absences {
+      every other in absence.pattern.segments {
+        if segment.name is not none and segment.name == other.name { is_tied[index] }
+      }
+    }
+  }
+}
+
+// If a rule applies to a path, it does so with any repeats that fit and have the same tied counts.
+pub proof fn only_ties_matter(
+  rule: Rule,
+  is_tied: [Bool],
+  graph: Graph,
+  path: LinkPath,
+  repeats: [Size],
+) {
+  require rule.has_ties(is_tied), rule.pattern.describes(graph, path, repeats)
+
+  claim every others: List<Size> {
+    if have_same_ties(repeats, others, is_tied, is_tied.size)
+        and rule.applies_with(graph, path, others) {
+      rule.applies_with(graph, path, repeats)
+    }
+  }
 }
 
 // `change` is given the rule's own pattern, and then each absence's.
