@@ -1,12 +1,19 @@
 // Stores very many lists of nodes that have their tails in common. Equal lists have one number, so
 // two lists can be compared in the time that it takes to reach the tail that they share.
+//
+// A list can be as long as a path, and is asked about at each link. So a call that has to read far
+// along one leaves notes on the way, and later calls only read as far as a note.
 
 import ./graph { NodeNumber }
+import ./node_set { NodeSet }
 
 // A list's number is greater than its tail's.
 pub type ListNumber = Size
 
 pub const empty_list: ListNumber = 0
+
+// How many cells are read between one note and the next.
+const stride = 32
 
 data Cell { head: NodeNumber, tail: ListNumber }
 
@@ -16,9 +23,20 @@ pub type NodeLists {
   cells: List<Cell> = [],
   first_with: Map<NodeNumber, ListNumber> = Map(),
   numbers: Map<Cell, ListNumber> = Map(),
+  // Some lists' nodes, each filed under the first list that it heads.
+  sets: Map<ListNumber, NodeSet> = Map(),
+  // What some pairs of lists have in common.
+  commons: Map<(ListNumber, ListNumber), ListNumber> = Map(),
 }
   claim every at, cell in @cells { cell.tail <= at }
   claim every cell, list in @numbers { 0 < list <= @cells.size and @cells[list - 1] == cell }
+  claim every list, set in @sets {
+    @has_list(list) and every node: NodeNumber {
+      if set.holds(node) { @holds(list, node) }
+    }
+  }
+
+  claim every pair, both in @commons { @is_within_both(both, pair.0, pair.1) }
 
 pub fn NodeLists.new() -> NodeLists { NodeLists {} }
 
@@ -33,6 +51,12 @@ spec fn is_in(cells: [Cell], list: Int, node: NodeNumber) -> Bool {
   0 < list <= cells.size
     and (cells[list - 1].head == node
       or (cells[list - 1].tail < list and is_in(cells, cells[list - 1].tail, node)))
+}
+
+spec fn NodeLists.is_within_both(self, both: Int, one: Int, other: Int) -> Bool {
+  @has_list(both) and @has_list(one) and @has_list(other) and every node: NodeNumber {
+    if @holds(both, node) { @holds(one, node) and @holds(other, node) }
+  }
 }
 
 // Each of the earlier lists is still there, with the same nodes.
@@ -64,17 +88,44 @@ pub fn NodeLists.joined(edit self, head: NodeNumber, tail: ListNumber) -> ListNu
   next
 }
 
-pub fn NodeLists.has(self, take list: ListNumber, node: NodeNumber) -> Bool {
-  claim if result { @holds(old list, node) }
+pub fn NodeLists.has(edit self, list: ListNumber, node: NodeNumber) -> Bool {
+  proved require @has_list(list)
 
-  // No older list has the node, so a long list is seldom read to its end.
-  first = @first_with.get(node) else return false
-  while list >= first {
-    if @cells[list - 1].head == node { return true }
-    list = @cells[list - 1].tail
+  claim identical(@cells, old @cells)
+  claim if result { @holds(list, node) }
+
+  // No older list has the node, so a long list is seldom read far.
+  first = copy @first_with.get(node) else return false
+  var rest = list, passed: Size = 0
+  while rest >= first {
+    if @cells[rest - 1].head == node { return true }
+    if @sets.get(rest) is some(set) { return set.has(first, node) }
+    rest = @cells[rest - 1].tail
+    passed += 1
+    if passed == 2 * stride { @add_sets(list) }
   }
 
   false
+}
+
+// Gives a set to one in each stride of a list's tails, from the longest that has one already.
+fn NodeLists.add_sets(edit self, list: ListNumber) {
+  proved require @has_list(list)
+
+  claim identical(@cells, old @cells)
+
+  var tails = List<ListNumber>(), rest = list
+  while rest != empty_list and not @sets.has(rest) {
+    tails.push(rest)
+    rest = @cells[rest - 1].tail
+  }
+
+  var set = copy @sets.get(rest) else NodeSet()
+  for at, tail in reverse tails {
+    head = @cells[tail - 1].head
+    set.add(@first_with[head], head)
+    if (tails.size - at) % stride == 0 { @sets[tail] = set }
+  }
 }
 
 // Returns the nodes that a list has ahead of the tail that it shares with another, and that tail.
@@ -120,14 +171,47 @@ pub fn NodeLists.common(edit self, one: ListNumber, other: ListNumber) -> ListNu
     }
   }
 
-  (ahead, tail) = @split(one, other)
-  if ahead.is_empty() { return tail }
+  if one == other or (other != empty_list and @cells[other - 1].tail == one) { return one }
 
-  others = Set.of(@split(other, tail).0)
-  var both = tail
-  for node in reverse ahead {
-    if others.has(node) { both = @joined(node, both) }
+  var left = @trimmed(one, other), right = @trimmed(other, left), turns = List<Turn>()
+  while left != right and left != empty_list and not @commons.has((left, right)) {
+    // Taking the newer cell first means that two lists which have grown since they last met come
+    // to the same pairs of tails as they did then.
+    if right > left and not @has(left, @cells[right - 1].head) {
+      turns.push(Turn { left, right, keeps_head: false })
+      right = @cells[right - 1].tail
+    } else {
+      turns.push(Turn { left, right, keeps_head: @has(right, @cells[left - 1].head) })
+      left = @cells[left - 1].tail
+    }
+  }
+
+  var both = copy @commons.get((left, right)) else left
+  for at, turn in reverse turns {
+    if turn.keeps_head { both = @joined(@cells[turn.left - 1].head, both) }
+    if at % stride == stride - 1 { @commons[(turn.left, turn.right)] = both }
   }
 
   both
+}
+
+// Two tails that were compared, and whether the first one's head is in both.
+data Turn { left: ListNumber, right: ListNumber, keeps_head: Bool }
+
+// Returns a list without those of its first few nodes that come before any of another's. Lists that
+// only differ in those then meet the other as one.
+fn NodeLists.trimmed(edit self, take list: ListNumber, other: ListNumber) -> ListNumber {
+  proved require @has_list(list) and @has_list(other)
+
+  claim identical(@cells, old @cells) and @has_list(result)
+  claim every node: NodeNumber {
+    if @holds(result, node) { @holds(old list, node) }
+  }
+
+  for _ in 0..stride {
+    if list == empty_list or @has(other, @cells[list - 1].head) { break }
+    list = @cells[list - 1].tail
+  }
+
+  list
 }

@@ -154,7 +154,7 @@ fn Search.drop_dead_ends(
   @waiting = @waiting.map(front => @reach.without_dead_ends(front, approach, end))
 }
 
-fn Reach.without_dead_ends(self, front: Front, approach: Approach, end: NodeNumber) -> Front {
+fn Reach.without_dead_ends(edit self, front: Front, approach: Approach, end: NodeNumber) -> Front {
   proved require @has_fronts([front])
 
   claim @has_fronts([result])
@@ -199,7 +199,7 @@ fn Reach.without_dead_ends(self, front: Front, approach: Approach, end: NodeNumb
 }
 
 // Whether every walk to a stop has been to a node and left it.
-fn Reach.is_past(self, stop: StopNumber, node: NodeNumber) -> Bool {
+fn Reach.is_past(edit self, stop: StopNumber, node: NodeNumber) -> Bool {
   claim if result { @is_behind(stop, node) and @stops[stop].node != node }
 
   @stops[stop].node != node and @lists.has(@stops[stop].gates, node)
@@ -466,7 +466,12 @@ pub fn canonical_moves(graph: Graph, step: Step) -> List<Move> {
 }
 
 // The arrivals refer to the moves as if they'd been added to the end of the Reach's.
-fn Reach.arrivals_from(self, graph: Graph, moves: [Move], stops: [StopNumber]) -> ArrivalsByNode {
+fn Reach.arrivals_from(
+  edit self,
+  graph: Graph,
+  moves: [Move],
+  stops: [StopNumber],
+) -> ArrivalsByNode {
   proved require every stop in stops { stop < @stops.size }
 
   claim are_from(result, stops, @moves.size + moves.size)
@@ -502,7 +507,7 @@ fn Reach.arrivals_from(self, graph: Graph, moves: [Move], stops: [StopNumber]) -
 
 // Records an arrival at each node that a move leads to, unless every walk has already been there.
 fn Reach.follow(
-  self,
+  edit self,
   edit arrivals_at: ArrivalsByNode,
   graph: Graph,
   move: Move,
