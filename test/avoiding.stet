@@ -1,5 +1,5 @@
 // Checks that queries which are cheap stay so in the built package when they avoid nodes.
-import relations { Graph, Link, Table }
+import relations { Graph, Link, Node, Table }
 
 data TooSlow { label: Text, took: Duration }
 
@@ -79,8 +79,41 @@ fn check_million_links() {
   })
 }
 
+// The only way from the dense group to t is by the gate.
+fn check_gate(label: Str, links: [Link], nodes: [Node], distance: Size) {
+  gate = [Link("999", "knows", "gate"), Link("gate", "knows", "t")]
+  graph = Graph(links + gate, nodes, mutual: ["knows"])
+  terms = Table.parse(`contact = knows{n: 1..1000000}`)
+  check("{label}, with nothing avoided", 1s, () => {
+    terms.summary(graph, "0", "t", limit: 1)[0].counts["n"] == distance
+  })
+
+  check("{label}, a summary without the gate", 1s, () => {
+    terms.summary(graph, "0", "t", limit: 1, avoid: ["gate"]).is_empty()
+  })
+
+  check("{label}, the best term without it", 1s, () => {
+    Table.parse(`contact = knows{n: 2..1000000}`).best(graph, "0", "t", avoid: ["gate"]) is none
+  })
+}
+
+fn check_dense_groups() {
+  var links = List.filled_by(500_000, at => Link("p{at}", "knows", "p{at + 1}"))
+  links.push(Link("t", "knows", "p0"))
+  for one in 0..1000 {
+    links += List.filled_by(one, other => Link("{one}", "knows", "{other}"))
+  }
+
+  check_gate("a clique and a chain", links, [], 3)
+
+  links =
+    List.filled_by(200_000, at => Link("{at / 50}", "knows", "{(at / 50 + at % 50 + 1) % 4000}"))
+  check_gate("a band among loners", links, List.filled_by(1_000_000, at => Node("loner{at}")), 22)
+}
+
 fn main() {
   check_lineage()
   check_ring()
   check_million_links()
+  check_dense_groups()
 }
