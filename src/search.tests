@@ -1,5 +1,6 @@
+import random
 import scan
-import ./graph { Link }
+import ./graph { Link, Node }
 import ./helpers { lattice, links }
 import ./syntax { parse_pattern }
 
@@ -136,4 +137,38 @@ test "a single path hides only itself, and can be hidden" {
     search.shapes_within(graph, pattern, Avoided.nothing(), 2, 3).map(shape => shape.bundle(0))
   expect Bundle.single(path).unhidden(graph, [search], better, 1).is_empty() == is_hidden
   expect Bundle.single(path).unhidden(graph, [], [:single(path)], 1) == []
+}
+
+// Returns how many arrivals a search from "0" records before it sees that "gate" has cut off "t".
+fn work_to_give_up(graph: Graph, text: Str) -> Size {
+  [start, gate, end] = ["0", "gate", "t"].filter_map(id => graph.number_of(id))
+    else panic("the test names its own nodes")
+  var input = scan.new(text)
+  pattern = parse_pattern(edit input)
+  var search = Search(graph, pattern, start), longest: Size = 0
+  while not search.is_over() {
+    expect search.shapes_within(graph, pattern, Avoided([gate], start), longest, end).is_empty()
+    longest += 1
+  }
+
+  search.reach.stops.sum(stop => stop.arrivals.size)
+}
+
+test "finding that the end is cut off takes a few passes over just what the search can reach" {
+  text = each(`x{1..1000000}`, `(x x){1..1000000}`, `x{1..1000000} x|y`)
+  for seed in 0..12 {
+    var rng = random.new(u64(seed))
+    (size, friends) = (30 + rng.below(100), 2 + rng.below(30))
+    group = links("0 x 1, 1 x gate, gate x t")
+      + List.filled_by(size * friends, at => Link("{at % size}", "x", "{rng.below(size)}"))
+    mutual: List<Text> = if seed % 2 == 0 { ["x"] } else { [] }
+    work = work_to_give_up(Graph(group, mutual: mutual), text)
+    expect work < 20 * group.size
+
+    // These are beyond the end, or by a kind that isn't followed, or have no links at all.
+    (from, kind) = [("t", "x"), ("0", "z"), ("p", "x")][rng.below(3)]
+    chain = [Link(from, kind, "p0")] + List.filled_by(3000, at => Link("p{at}", kind, "p{at + 1}"))
+    loners = List.filled_by(rng.below(3000), at => Node("loner{at}"))
+    expect work_to_give_up(Graph(group + chain, loners, mutual), text) == work
+  }
 }
