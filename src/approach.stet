@@ -5,34 +5,34 @@
 
 part approach_proofs
 
-import ./avoided { Avoided }
 import ./condition { Condition, all_hold, passes_all }
 import ./graph { Graph, Move, NodeNumber }
 import ./link_path { LinkPath }
 import ./pattern { Pattern, Segment, Step, links_before, takes_steps }
+import ./region { Region }
 
 // For each segment, the nodes that a path may be at before, between or after its rounds.
 pub type Approach { by_segment: List<Set<NodeNumber>> }
 
 // What every path that's sought has in common, apart from its pattern and its end.
-data Course { graph: read Graph, avoided: read Avoided, start: NodeNumber }
+data Course { graph: read Graph, region: read Region, start: NodeNumber }
 
 pub fn Approach.new(
   graph: Graph,
   pattern: Pattern,
-  avoided: Avoided,
+  region: Region,
   start: NodeNumber,
   end: NodeNumber,
 ) -> Approach {
   claim every path: LinkPath {
     every repeats: List<Size> {
-      if (Course { graph, avoided, start }).is_sought(pattern, end, path, repeats) {
+      if (Course { graph, region, start }).is_sought(pattern, end, path, repeats) {
         result.has_path(graph, pattern, path, repeats)
       }
     }
   }
 
-  course = Course { graph, avoided, start }
+  course = Course { graph, region, start }
   var by_segment = List.filled(pattern.segments.size, Set<NodeNumber>())
 
   // Where a path may be when it has left the segment.
@@ -141,7 +141,7 @@ fn Course.before_step(self, step: Step, nodes: Set<NodeNumber>) -> Set<NodeNumbe
   entered = @enterable(@meeting(step.conditions, nodes))
   var before = Set<NodeNumber>()
   for move in step.moves {
-    add_neighbors(edit before, @graph, entered, reversed(@graph, move))
+    add_neighbors(edit before, @graph, entered, @graph.reversed(move))
   }
 
   prove every path: LinkPath {
@@ -160,7 +160,7 @@ fn Course.before_step(self, step: Step, nodes: Set<NodeNumber>) -> Set<NodeNumbe
   before
 }
 
-// No path goes into an avoided node, or back to its start.
+// No path leaves the region, or goes back to its start.
 fn Course.enterable(self, nodes: Set<NodeNumber>) -> Set<NodeNumber> {
   claim every path: LinkPath {
     every at in 1..path.nodes.size {
@@ -170,11 +170,7 @@ fn Course.enterable(self, nodes: Set<NodeNumber>) -> Set<NodeNumber> {
     }
   }
 
-  nodes.filter(node => node != @start and not @avoided.has(node))
-}
-
-fn reversed(graph: Graph, move: Move) -> Move {
-  graph.canonical(Move { ..move, is_backward: not move.is_backward })
+  nodes.filter(node => node != @start and @region.has(node))
 }
 
 fn add_neighbors(edit found: Set<NodeNumber>, graph: Graph, nodes: Set<NodeNumber>, move: Move) {

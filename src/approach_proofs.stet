@@ -41,7 +41,9 @@ pub spec fn Approach.has_path(
 }
 
 spec fn Course.has_path(self, path: LinkPath) -> Bool {
-  path.is_in(@graph) and @graph.number_of(path.nodes[0]) == @start and @avoided.misses(@graph, path)
+  path.is_in(@graph)
+    and @graph.number_of(path.nodes[0]) == @start
+    and @region.has_path(@graph, path)
 }
 
 spec fn Course.is_sought(
@@ -217,15 +219,15 @@ proof fn link_leads_back(
   at: Int,
 ) {
   require path.is_in(graph), step.describes(graph, path, at), is_among(nodes, graph, path, at + 1)
-  require every move in step.moves { has_neighbors(before, graph, nodes, reversed(graph, move)) }
+  require every move in step.moves { has_neighbors(before, graph, nodes, graph.reversed(move)) }
 
   claim is_among(before, graph, path, at)
 
   if step.moves.first_where(move => graph.canonical(move) == path.moves[at]) is some(taken)
       and graph.number_of(path.nodes[at]) is some(from)
       and graph.number_of(path.nodes[at + 1]) is some(to) {
-    prove graph.joins(path.nodes[at + 1], reversed(graph, taken), path.nodes[at])
-    prove graph.neighbors_of(to, reversed(graph, taken)).has(from)
+    prove graph.joins(path.nodes[at + 1], graph.reversed(taken), path.nodes[at])
+    prove graph.neighbors_of(to, graph.reversed(taken)).has(from)
   }
 }
 

@@ -298,6 +298,11 @@ internal fn Graph.canonical(self, move: Move) -> Move {
   if @mutual_kinds.has(move.kind) { Move { kind: move.kind } } else { move }
 }
 
+// Returns the canonical move that goes back along the same link.
+internal fn Graph.reversed(self, move: Move) -> Move {
+  @canonical(Move { ..move, is_backward: not move.is_backward })
+}
+
 // Returns the nodes that a canonical move leads to, each of them once.
 internal fn Graph.neighbors_of(self, node: NodeNumber, move: Move) -> [NodeNumber] {
   claim every to in result { to < @ids.size }

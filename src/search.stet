@@ -18,6 +18,7 @@ import ./graph { Graph, Move, NodeNumber }
 import ./link_path { LinkPath }
 import ./node_lists { ListNumber, NodeLists, empty_list }
 import ./pattern { Pattern, Segment, Step, links_before, takes_steps }
+import ./region { Region }
 import ./seen_nodes { SeenNodes }
 
 // A position in a Reach's stops. A stop comes after those that lead to it.
@@ -49,6 +50,7 @@ pub type Reach {
   seen: SeenNodes,
   lists: NodeLists,
   moves: List<Move> = [],
+  links_followed: Size = 0,
   shapes_by_end: Map<NodeNumber, List<Shape>> = Map(),
 }
   claim @stops.size > 0 and @stops[origin].arrivals.is_empty()
@@ -73,7 +75,13 @@ pub type Reach {
 
 // A first pass that's under way. Each call has to be given the same graph, pattern, avoided nodes
 // and end.
-pub type Search { pub readonly reach: Reach, waiting: List<Front>, approach: Approach? = none }
+pub type Search {
+  pub readonly reach: Reach,
+  waiting: List<Front>,
+  approach: Approach? = none,
+  // How many links had been followed when it last tried to find its region.
+  last_measured: Size = 0,
+}
   claim @reach.has_fronts(@waiting)
 
 pub fn Search.new(graph: Graph, pattern: Pattern, start: NodeNumber) -> Search {
@@ -127,8 +135,7 @@ pub fn Search.shapes_within(
 
 // Avoided nodes may have cut off the paths that would have stopped the search early, and it mustn't
 // then go round the graph's cycles as far as its bounds. So it drops the stops that can't lead to
-// the end. Finding those takes a pass over the graph, which waits until the search has cost as
-// much.
+// the end.
 fn Search.drop_dead_ends(
   edit self,
   graph: Graph,
@@ -146,12 +153,24 @@ fn Search.drop_dead_ends(
     }
   }
 
-  if @approach is none and @reach.stops.size > graph.node_count() {
-    @approach = Approach(graph, pattern, avoided, @reach.stops[origin].node, end)
+  if @approach is none and @region_to_pass(graph, pattern, avoided) is some(region) {
+    @approach = Approach(graph, pattern, region, @reach.stops[origin].node, end)
   }
 
   approach = @approach else return
   @waiting = @waiting.map(front => @reach.without_dead_ends(front, approach, end))
+}
+
+// Finding the dead ends takes a pass over a region, which waits until the search has cost as much.
+// That's the whole graph once there are more stops than nodes. But a search can cost far more
+// before then, so each time that its cost doubles, it also sees how much of the graph it could get
+// to.
+fn Search.region_to_pass(edit self, graph: Graph, pattern: Pattern, avoided: Avoided) -> Region? {
+  if @reach.stops.size > graph.node_count() { return :all_but(avoided) }
+  if @reach.links_followed <= 2 * @last_measured { return none }
+
+  @last_measured = @reach.links_followed
+  Region.within(graph, pattern, avoided, @reach.stops[origin].node, @last_measured / 2)
 }
 
 fn Reach.without_dead_ends(edit self, front: Front, approach: Approach, end: NodeNumber) -> Front {
@@ -525,6 +544,7 @@ fn Reach.follow(
   claim @has_followed(arrivals_at, graph, arrival.from, move, arrival.move)
 
   neighbors = graph.neighbors_of(@stops[arrival.from].node, move)
+  @links_followed += neighbors.size
   for to in neighbors {
     if @lists.has(@stops[arrival.from].gates, to) { continue }
     add_to(edit arrivals_at, to, arrival)

@@ -162,13 +162,14 @@ test "finding that the end is cut off takes a few passes over just what the sear
     group = links("0 x 1, 1 x gate, gate x t")
       + List.filled_by(size * friends, at => Link("{at % size}", "x", "{rng.below(size)}"))
     mutual: List<Text> = if seed % 2 == 0 { ["x"] } else { [] }
-    work = work_to_give_up(Graph(group, mutual: mutual), text)
-    expect work < 20 * group.size
+    expect work_to_give_up(Graph(group, mutual: mutual), text) < 20 * group.size
 
     // These are beyond the end, or by a kind that isn't followed, or have no links at all.
     (from, kind) = [("t", "x"), ("0", "z"), ("p", "x")][rng.below(3)]
     chain = [Link(from, kind, "p0")] + List.filled_by(3000, at => Link("p{at}", kind, "p{at + 1}"))
-    loners = List.filled_by(rng.below(3000), at => Node("loner{at}"))
+    loners = List.filled_by(3000, at => Node("loner{at}"))
+    work = work_to_give_up(Graph(group, loners, mutual), text)
+    expect work < 20 * group.size
     expect work_to_give_up(Graph(group + chain, loners, mutual), text) == work
   }
 }
