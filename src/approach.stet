@@ -8,7 +8,7 @@ part approach_proofs
 import ./condition { Condition, all_hold, passes_all }
 import ./graph { Graph, Move, NodeNumber }
 import ./link_path { LinkPath }
-import ./pattern { Pattern, Segment, Step, links_before, takes_steps }
+import ./pattern { Pattern, Segment, Step, later_rounds, links_before, takes_steps }
 import ./region { Region }
 
 // For each segment, the nodes that a path may be at before, between or after its rounds.

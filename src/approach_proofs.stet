@@ -131,26 +131,6 @@ spec fn Course.has_followed(
   }
 }
 
-// What's left of some rounds after the first few is rounds too.
-proof fn later_rounds(
-  segment: Segment,
-  graph: Graph,
-  path: LinkPath,
-  at: Int,
-  rounds: Int,
-  first: Int,
-) {
-  require segment.goes_round(graph, path, at, rounds), 0 <= first <= rounds
-
-  claim segment.goes_round(graph, path, at + segment.links(first), rounds - first)
-
-  prove every round in 0..rounds - first {
-    takes_steps(segment.steps, graph, path, at + segment.links(first) + segment.links(round))
-  } by {
-    prove takes_steps(segment.steps, graph, path, at + segment.links(first + round))
-  }
-}
-
 proof fn one_more_round(
   course: Course,
   segment: Segment,

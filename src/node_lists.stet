@@ -85,6 +85,7 @@ pub fn NodeLists.joined(edit self, head: NodeNumber, tail: ListNumber) -> ListNu
   }
 
   @cells.push(cell)
+  prove @extends(old self)
   next
 }
 
@@ -116,12 +117,20 @@ fn NodeLists.add_sets(edit self, list: ListNumber) {
 
   var tails = List<ListNumber>(), rest = list
   while rest != empty_list and not @sets.has(rest) {
+    invariant @has_list(rest) and every at, tail in tails {
+      0 < tail <= @cells.size and @cells[tail - 1].tail == (tails.get(at + 1) else rest)
+    }
+
     tails.push(rest)
     rest = @cells[rest - 1].tail
   }
 
   var set = copy @sets.get(rest) else NodeSet()
   for at, tail in reverse tails {
+    invariant identical(@cells, old @cells) and every node: NodeNumber {
+      if set.holds(node) { @holds(tails.get(at) else rest, node) }
+    }
+
     head = @cells[tail - 1].head
     set.add(@first_with[head], head)
     if (tails.size - at) % stride == 0 { @sets[tail] = set }
@@ -175,28 +184,75 @@ pub fn NodeLists.common(edit self, one: ListNumber, other: ListNumber) -> ListNu
 
   var left = @trimmed(one, other), right = @trimmed(other, left), turns = List<Turn>()
   while left != right and left != empty_list and not @commons.has((left, right)) {
+    invariant identical(@cells, old @cells) and @are_turns(turns, one, other)
+    invariant @follows(left, right, turns, turns.size, one, other)
+
     // Taking the newer cell first means that two lists which have grown since they last met come
     // to the same pairs of tails as they did then.
     if right > left and not @has(left, @cells[right - 1].head) {
-      turns.push(Turn { left, right, keeps_head: false })
+      turns.push(Turn { left, right, kept: none })
       right = @cells[right - 1].tail
     } else {
-      turns.push(Turn { left, right, keeps_head: @has(right, @cells[left - 1].head) })
-      left = @cells[left - 1].tail
+      cell = @cells[left - 1]
+      turns.push(Turn { left, right, kept: if @has(right, cell.head) { cell.head } else { none } })
+      left = cell.tail
     }
   }
 
   var both = copy @commons.get((left, right)) else left
   for at, turn in reverse turns {
-    if turn.keeps_head { both = @joined(@cells[turn.left - 1].head, both) }
+    invariant @extends(old self) and @has_list(both)
+    invariant every node: NodeNumber {
+      if @holds(both, node) { (old self).is_in_pair(node, turns, at, one, other) }
+    }
+
+    if turn.kept is some(node) { both = @joined(node, both) }
     if at % stride == stride - 1 { @commons[(turn.left, turn.right)] = both }
   }
 
   both
 }
 
-// Two tails that were compared, and whether the first one's head is in both.
-data Turn { left: ListNumber, right: ListNumber, keeps_head: Bool }
+// Two tails that were compared, and the first one's head if it's in both.
+data Turn { left: ListNumber, right: ListNumber, kept: NodeNumber? }
+
+// Each turn keeps only a node of both its tails, and they have no nodes that the pair before lacks.
+spec fn NodeLists.are_turns(self, turns: [Turn], one: Int, other: Int) -> Bool {
+  every at, turn in turns {
+    @follows(turn.left, turn.right, turns, at, one, other)
+      and if turn.kept is some(node) { @holds(turn.left, node) and @holds(turn.right, node) }
+  }
+}
+
+spec fn NodeLists.follows(
+  self,
+  left: Int,
+  right: Int,
+  turns: [Turn],
+  count: Int,
+  one: Int,
+  other: Int,
+) -> Bool {
+  @has_list(left) and @has_list(right) and every node: NodeNumber {
+    if @holds(left, node) and @holds(right, node) { @is_in_pair(node, turns, count, one, other) }
+  }
+}
+
+// The node is in both of the last pair, after so many turns that began with `one` and `other`.
+spec fn NodeLists.is_in_pair(
+  self,
+  node: NodeNumber,
+  turns: [Turn],
+  count: Int,
+  one: Int,
+  other: Int,
+) -> Bool {
+  if turns.get(count - 1) is some(turn) {
+    @holds(turn.left, node) and @holds(turn.right, node)
+  } else {
+    @holds(one, node) and @holds(other, node)
+  }
+}
 
 // Returns a list without those of its first few nodes that come before any of another's. Lists that
 // only differ in those then meet the other as one.

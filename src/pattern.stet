@@ -80,6 +80,26 @@ pub spec fn Step.describes(self, graph: Graph, path: LinkPath, at: Int) -> Bool 
     and passes_all(@conditions, graph, path.nodes[0], path.nodes[at + 1])
 }
 
+// What's left of some rounds after the first few is rounds too.
+pub proof fn later_rounds(
+  segment: Segment,
+  graph: Graph,
+  path: LinkPath,
+  at: Int,
+  rounds: Int,
+  first: Int,
+) {
+  require segment.goes_round(graph, path, at, rounds), 0 <= first <= rounds
+
+  claim segment.goes_round(graph, path, at + segment.links(first), rounds - first)
+
+  prove every round in 0..rounds - first {
+    takes_steps(segment.steps, graph, path, at + segment.links(first) + segment.links(round))
+  } by {
+    prove takes_steps(segment.steps, graph, path, at + segment.links(first + round))
+  }
+}
+
 pub fn Pattern.fits(self, graph: Graph, path: LinkPath, repeats: [Size]) -> Bool {
   claim result == @describes(graph, path, repeats)
 

@@ -1,9 +1,12 @@
 // The part of a graph that a search could get to, going by just the moves in its pattern.
 
+part region_proofs
+
 import ./avoided { Avoided }
 import ./graph { Graph, Move, NodeNumber }
 import ./link_path { LinkPath }
-import ./pattern { Pattern }
+import ./pattern { Pattern, links_before, takes_steps }
+import ./search { is_match }
 
 pub type Region = just(Set<NodeNumber>) | all_but(Avoided)
 
@@ -15,23 +18,69 @@ pub fn Region.within(
   start: NodeNumber,
   most_links: Size,
 ) -> Region? {
-  moves = moves_of(graph, pattern)
-  both_ways = Set.of(moves + moves.map(move => graph.reversed(move))).keys()
-  var nodes = Set.of([start]), waiting: List<NodeNumber> = [start], links: Size = 0
-  while waiting.pop() is some(node) {
-    links += both_ways.sum(move => graph.neighbors_of(node, move).size)
-    if links > most_links { return none }
-
-    for move in moves {
-      for to in graph.neighbors_of(node, move) {
-        if nodes.has(to) or avoided.has(to) { continue }
-        nodes.add(to)
-        waiting.push(to)
+  claim every path: LinkPath {
+    every repeats: List<Size> {
+      if result is some(region)
+          and is_match(graph, pattern, start, path, repeats)
+          and avoided.misses(graph, path) {
+        region.has_path(graph, path)
       }
     }
   }
 
+  moves = moves_of(graph, pattern)
+  both_ways = Set.of(moves + moves.map(move => graph.reversed(move))).keys()
+  var nodes = Set.of([start]), waiting: List<NodeNumber> = [start], links: Size = 0
+  while waiting.pop() is some(node) {
+    invariant nodes.has(start) and every known in nodes {
+      waiting.has(known) or has_left(nodes, graph, avoided, moves, known)
+    }
+
+    links += both_ways.sum(move => graph.neighbors_of(node, move).size)
+    if links > most_links { return none }
+
+    for at, move in moves {
+      invariant nodes.has(start) and has_left(nodes, graph, avoided, moves[..at], node)
+      invariant every known in nodes {
+        known == node or waiting.has(known) or has_left(nodes, graph, avoided, moves, known)
+      }
+
+      add_new(edit nodes, edit waiting, graph.neighbors_of(node, move), avoided)
+    }
+  }
+
+  prove every path: LinkPath {
+    every repeats: List<Size> {
+      if is_match(graph, pattern, start, path, repeats) and avoided.misses(graph, path) {
+        are_among(nodes, graph, path, path.moves.size)
+      }
+    }
+  } by {
+    moves_are_known(graph, pattern, moves, path, repeats, pattern.segments.size)
+    path_stays(nodes, graph, avoided, moves, path, path.moves.size)
+  }
+
   :just(nodes)
+}
+
+fn add_new(
+  edit nodes: Set<NodeNumber>,
+  edit waiting: List<NodeNumber>,
+  found: [NodeNumber],
+  avoided: Avoided,
+) {
+  claim every node: NodeNumber {
+    nodes.has(node) == ((old nodes).has(node) or (found.has(node) and not avoided.has(node)))
+      and if (old waiting).has(node) or (nodes.has(node) and not (old nodes).has(node)) {
+        waiting.has(node)
+      }
+  }
+
+  for node in found {
+    if nodes.has(node) or avoided.has(node) { continue }
+    nodes.add(node)
+    waiting.push(node)
+  }
 }
 
 pub fn Region.has(self, node: NodeNumber) -> Bool {
@@ -49,6 +98,8 @@ pub spec fn Region.has_path(self, graph: Graph, path: LinkPath) -> Bool {
 }
 
 fn moves_of(graph: Graph, pattern: Pattern) -> List<Move> {
+  claim has_moves(result, graph, pattern)
+
   written = pattern.segments.flat_map(segment => segment.steps.flat_map(step => step.moves))
   Set.of(written.map(move => graph.canonical(move))).keys()
 }

@@ -158,7 +158,8 @@ fn Search.drop_dead_ends(
   }
 
   approach = @approach else return
-  @waiting = @waiting.map(front => @reach.without_dead_ends(front, approach, end))
+  past = @reach.stops_past(@waiting, end)
+  @waiting = @waiting.map(front => @reach.without_dead_ends(front, approach, past, end))
 }
 
 // Finding the dead ends takes a pass over a region, which waits until the search has cost as much.
@@ -166,6 +167,16 @@ fn Search.drop_dead_ends(
 // before then, so each time that its cost doubles, it also sees how much of the graph it could get
 // to.
 fn Search.region_to_pass(edit self, graph: Graph, pattern: Pattern, avoided: Avoided) -> Region? {
+  claim every path: LinkPath {
+    every repeats: List<Size> {
+      if result is some(region)
+          and is_match(graph, pattern, @reach.stops[origin].node, path, repeats)
+          and avoided.misses(graph, path) {
+        region.has_path(graph, path)
+      }
+    }
+  }
+
   if @reach.stops.size > graph.node_count() { return :all_but(avoided) }
   if @reach.links_followed <= 2 * @last_measured { return none }
 
@@ -173,8 +184,14 @@ fn Search.region_to_pass(edit self, graph: Graph, pattern: Pattern, avoided: Avo
   Region.within(graph, pattern, avoided, @reach.stops[origin].node, @last_measured / 2)
 }
 
-fn Reach.without_dead_ends(edit self, front: Front, approach: Approach, end: NodeNumber) -> Front {
-  proved require @has_fronts([front])
+fn Reach.without_dead_ends(
+  self,
+  front: Front,
+  approach: Approach,
+  past: Set<StopNumber>,
+  end: NodeNumber,
+) -> Front {
+  proved require @has_fronts([front]) and @are_past(past, end)
 
   claim @has_fronts([result])
   claim every graph: Graph {
@@ -211,17 +228,24 @@ fn Reach.without_dead_ends(edit self, front: Front, approach: Approach, end: Nod
   stops = front.stops.filter(stop => {
     front.rounds < approach.count(index)
       and approach.has(index, @stops[stop].node)
-      and not @is_past(stop, end)
+      and not past.has(stop)
   })
 
   Front { repeats: front.repeats, length: front.length, rounds: front.rounds, stops }
 }
 
-// Whether every walk to a stop has been to a node and left it.
-fn Reach.is_past(edit self, stop: StopNumber, node: NodeNumber) -> Bool {
-  claim if result { @is_behind(stop, node) and @stops[stop].node != node }
+// Returns the stops whose every walk has been to a node and left it.
+fn Reach.stops_past(edit self, fronts: [Front], node: NodeNumber) -> Set<StopNumber> {
+  proved require @has_fronts(fronts)
 
-  @stops[stop].node != node and @lists.has(@stops[stop].gates, node)
+  claim @are_past(result, node)
+
+  var past = Set<StopNumber>()
+  for stop in fronts.flat_map(front => front.stops) {
+    if @stops[stop].node != node and @lists.has(@stops[stop].gates, node) { past.add(stop) }
+  }
+
+  past
 }
 
 // Returns the fronts that get to the pattern's end. Those that would need more than `longest` links

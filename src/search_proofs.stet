@@ -157,6 +157,10 @@ spec fn Reach.is_behind(self, stop: Int, node: NodeNumber) -> Bool {
   0 <= stop < @stops.size and @lists.holds(@stops[stop].gates, node)
 }
 
+spec fn Reach.are_past(self, stops: Set<StopNumber>, node: NodeNumber) -> Bool {
+  every stop in stops { @is_behind(stop, node) and @stops[stop].node != node }
+}
+
 // No later node of a path is one that every walk so far has passed.
 proof fn paths_never_turn_back(reach: Reach, graph: Graph, path: LinkPath, at: Int) {
   claim every stop in 0..reach.stops.size {
