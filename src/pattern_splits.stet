@@ -80,9 +80,7 @@ fn Segment.rounds_from(self, graph: Graph, path: LinkPath, starts: [Size]) -> Ma
   claim every start in starts { @has_rounds(result, graph, path, start) }
 
   var rounds = Map<Size, Size>(), reached = List<Size>.filled(@steps.size, 0)
-  for at, start in starts {
-    invariant every done in starts[..at] { @has_rounds(rounds, graph, path, done) }
-
+  for start in starts {
     edit furthest = reached[start % @steps.size]
     known = max(furthest - start, 0) / @steps.size
     count = known + @rounds(graph, path, start + known * @steps.size, @most - known)
@@ -241,11 +239,7 @@ fn Segment.extend_untied(
   }
 
   var longer = List<Split>(), starts_by_ties = Map<(List<Size>, Size), List<Size>>()
-  for at, split in splits {
-    invariant are_one_longer(longer, splits) and every done in splits[..at] {
-      @has_covered(longer, done.length, done.repeats, is_tied, rounds, ends)
-    }
-
+  for split in splits {
     invariant every key, starts in starts_by_ties {
       every start in starts {
         start % @steps.size == key.1 and @has_covered(longer, start, key.0, is_tied, rounds, ends)
@@ -310,10 +304,6 @@ fn Segment.extend(self, split: Split, least: Size, most: Int, ends: [Size]) -> L
         reached.has(end) and (end - split.length) / @steps.size == count
       }
     }
-  } by {
-    prove @links(least) <= @links(count) <= @links(most)
-    prove @links(count) % @steps.size == 0
-    prove near.has(end)
   }
 
   reached.reversed().map(end => Split {

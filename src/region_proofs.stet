@@ -85,11 +85,6 @@ proof fn rounds_are_known(
 
   if rounds > 0 {
     rounds_are_known(graph, pattern, moves, path, index, at, rounds - 1)
-    spec first = at + segment.links(rounds - 1)
-    prove takes_steps(segment.steps, graph, path, first)
-    prove every link in first..first + segment.steps.size {
-      segment.steps[link - first].describes(graph, path, link)
-    }
   }
 }
 
