@@ -2,7 +2,7 @@
 
 import ./condition { Condition }
 import ./pattern { Pattern, Segment, fewest_links, most_links }
-import ./rewriting { has_tests, is_fixed, is_step_within, joined, unrolled }
+import ./rewriting { has_tests, is_fixed, is_step_within, joinings, unrolled }
 import ./rule { Absence, Rule }
 import ./sketch { Budget }
 
@@ -48,8 +48,15 @@ fn alignments(
   outer: [Segment],
   edit budget: Budget,
 ) -> List<Alignment> {
-  general = joined(wide, outer)
   specific = unrolled(narrow, wide.segments.sum(segment => segment.steps.size))
+  joinings(wide, outer).flat_map(general => alignments_as_written(specific, general, edit budget))
+}
+
+fn alignments_as_written(
+  specific: Pattern,
+  general: Pattern,
+  edit budget: Budget,
+) -> List<Alignment> {
   if not has_tests(specific.start_conditions, general.start_conditions) { return [] }
 
   var partial: List<Alignment> = [Alignment { covered: 0, amounts: Map() }]

@@ -59,7 +59,10 @@ pub fn unrolled(written: Pattern, links: Size) -> Pattern {
 
 // Rewrites a pattern with as few segments as it can, as `x{1..9}` for `x x{0..8}`. It may share
 // counts with the `outer` segments.
-pub fn joined(written: Pattern, outer: [Segment]) -> Pattern {
+//
+// In `x{1..9} x y (x y){0..8}`, the lone `x` could go with either repeat. So there may be two ways,
+// of which the first gives such a step to the group.
+pub fn joinings(written: Pattern, outer: [Segment]) -> List<Pattern> {
   // A name only limits the paths if it's used twice, for a count that can vary.
   all_segments = written.segments + outer
   var pattern = without_empty_segments(written)
@@ -68,19 +71,25 @@ pub fn joined(written: Pattern, outer: [Segment]) -> Pattern {
     if uses == 1 or is_fixed(segment) { segment.name = none }
   }
 
-  loop {
-    pattern.segments = with_neighbors_joined(pattern.segments)
-    if not take_in_round(edit pattern.segments) { return pattern }
+  var groups_first = copy pattern, ways = List<Pattern>()
+  while take_in_round(edit groups_first.segments, 2) {}
+  for way in take [groups_first, pattern] {
+    var segments = with_neighbors_joined(way.segments)
+    while take_in_round(edit segments, 1) { segments = with_neighbors_joined(segments) }
+    ways.push_unique(Pattern { ..way, segments })
   }
+
+  ways
 }
 
 // Returns the rule with each of its patterns joined.
 pub fn all_joined(take rule: Rule) -> Rule {
   for edit absence in rule.absences {
-    absence.pattern = joined(absence.pattern, rule.pattern.segments)
+    absence.pattern = joinings(absence.pattern, rule.pattern.segments)[0]
   }
 
-  rule.pattern = joined(rule.pattern, rule.absences.flat_map(absence => absence.pattern.segments))
+  counted = rule.absences.flat_map(absence => absence.pattern.segments)
+  rule.pattern = joinings(rule.pattern, counted)[0]
   rule
 }
 
@@ -133,9 +142,10 @@ fn as_one(first: Segment, take second: Segment) -> Segment? {
 
 // Joins a repeat to one more round that's written out beside it or around it, as in
 // `x y (x y){0..8}` and `x (y x){0..8} y`. Returns false if there's no such round.
-fn take_in_round(edit segments: List<Segment>) -> Bool {
+fn take_in_round(edit segments: List<Segment>, fewest_steps: Size) -> Bool {
   for at in reverse 0..segments.size {
     size = segments[at].steps.size
+    if size < fewest_steps { continue }
     for first in max(at - size, 0)..=at {
       for last in at..min(at + size - (at - first) + 1, segments.size) {
         whole = around(segments[first..at], segments[at], segments[at + 1..last + 1]) else continue

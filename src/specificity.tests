@@ -97,6 +97,8 @@ test "rules whose bounds are too large to write out are ranked if they line up" 
     (`x[has a]{1..5} x[has a]{0..994}`, `x{1..999}[has a]`),
     (`(x y){2} z[has a]{1..999}`, `x y x y z{1..999}`),
     (`x[a < start.b]{1..999}`, `[has b] x{1..999}`),
+    (`x{1..999} (x y[has a]){1..999}`, `x{1..999} x y (x y){0..998}`),
+    (`x{2..1000} y[has a] (x y){0..998}`, `x{1..999} x y (x y){0..998}`),
     (`x{n: 1..999}[has a] unless y{m: 1..3} z{m}`, `x{1..999} unless y{n: 1..3} z{n}`),
   )
   expect overtakes(specific, general) and not overtakes(general, specific)
