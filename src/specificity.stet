@@ -80,14 +80,27 @@ fn try_within(specific: Rule, general: Rule, mutual: Set<Text>, steps: Int) -> B
 // Whether two rules fit the same paths once their bounds are small enough to try every count. That
 // tells a part which only looks stricter, such as `m[has link m]`, from one that is.
 fn are_alike_in_small(specific: Rule, general: Rule, mutual: Set<Text>) -> Bool {
-  var rules = [all_joined(specific), all_joined(general)], bounds = Set<Size>()
+  rules = [all_joined(specific), all_joined(general)]
+
+  // The first keeps which bounds are even and which are next to each other, but may be too large.
+  are_alike(shrunk(rules, gap => min(gap, 2 + gap % 2)), mutual)
+    else are_alike(shrunk(rules, gap => min(gap, 1)), mutual)
+    else false
+}
+
+fn are_alike(rules: [Rule], mutual: Set<Text>) -> Bool? {
+  (try try_within(rules[1], rules[0], mutual, budget_steps))
+    and (try try_within(rules[0], rules[1], mutual, budget_steps))
+}
+
+// Returns the rules with their bounds in the same order, and smaller gaps between them.
+fn shrunk(take rules: List<Rule>, smaller_gap: fn(Size) -> Size) -> List<Rule> {
+  var bounds = Set<Size>()
   for edit rule in rules { edit_bounds(edit rule, (edit bound) => bounds.add(bound)) }
 
-  // The bounds keep their order, and which of them are even, and which are next to each other.
   var smaller = Map<Size, Size>(), last: Size = 0, small: Size = 0
   for bound in bounds.keys().sorted() {
-    gap = bound - last
-    small += min(gap, 2 + gap % 2)
+    small += smaller_gap(bound - last)
     smaller[bound] = small
     last = bound
   }
@@ -96,8 +109,7 @@ fn are_alike_in_small(specific: Rule, general: Rule, mutual: Set<Text>) -> Bool 
     edit_bounds(edit rule, (edit bound) => bound = smaller[bound])
   }
 
-  try_within(rules[1], rules[0], mutual, budget_steps) == true
-    and try_within(rules[0], rules[1], mutual, budget_steps) == true
+  rules
 }
 
 fn edit_bounds(edit rule: Rule, change: fn(edit Size)) {

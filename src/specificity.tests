@@ -194,6 +194,10 @@ test "of two spellings of one rule, the first stays first" {
     (`x unless y{1..1000000}`, `x unless another y{1..1000000}`),
     (`x unless y{1..1000}`, `x unless y{1..500} unless y{501..1000}`),
     (`[a > 5] x[a > start.a, a > 1]{400..999}`, `[a > 5] x[a > start.a, a > 2]{400..999}`),
+    (
+      `m{1..1001} x{1..1001} unless another (x m){0..1000} x|m{1..1001} y[has age]{1..1001}`,
+      `m{1..1001} x{1..1001} unless (x m){0..1000} x|m{1..1001} y[has age]{1..1001}`,
+    ),
     (`x{1..72057594037927936} x{0..9}`, `x{1..9} x{0..72057594037927935} x{0..1}`),
   )
   expect not overtakes(one, other) and not overtakes(other, one)
