@@ -15,7 +15,8 @@ pub const empty_list: ListNumber = 0
 // How many cells are read between one note and the next.
 const stride = 32
 
-data Cell { head: NodeNumber, tail: ListNumber }
+// `first` is the first list that had the same head. No older list has that node.
+data Cell { head: NodeNumber, tail: ListNumber, first: ListNumber }
 
 // List n is in cells[n - 1]. Most nodes head just one list, so `numbers` leaves out each one's
 // first.
@@ -75,9 +76,9 @@ pub fn NodeLists.joined(edit self, head: NodeNumber, tail: ListNumber) -> ListNu
     @holds(result, node) == (node == head or (old self).holds(tail, node))
   }
 
-  cell = Cell { head, tail }
   next: ListNumber = @cells.size + 1
   first = copy @first_with.get_or_insert(head, next)
+  cell = Cell { head, tail, first }
   if first != next {
     if @cells[first - 1] == cell { return first }
     if @numbers.get(cell) is some(list) { return list }
@@ -95,7 +96,7 @@ pub fn NodeLists.has(edit self, list: ListNumber, node: NodeNumber) -> Bool {
   claim identical(@cells, old @cells)
   claim if result { @holds(list, node) }
 
-  // No older list has the node, so a long list is seldom read far.
+  // A long list is seldom read far, since most nodes are newer than most of it.
   first = copy @first_with.get(node) else return false
   var rest = list, passed: Size = 0
   while rest >= first {
@@ -107,6 +108,15 @@ pub fn NodeLists.has(edit self, list: ListNumber, node: NodeNumber) -> Bool {
   }
 
   false
+}
+
+fn NodeLists.has_head_of(edit self, list: ListNumber, other: ListNumber) -> Bool {
+  proved require @has_list(list)
+
+  claim identical(@cells, old @cells)
+  claim if result { @holds(list, @cells[other - 1].head) }
+
+  list >= @cells[other - 1].first and @has(list, @cells[other - 1].head)
 }
 
 // Gives a set to one in each stride of a list's tails, from the longest that has one already.
@@ -131,8 +141,7 @@ fn NodeLists.add_sets(edit self, list: ListNumber) {
       if set.holds(node) { @holds(tails.get(at) else rest, node) }
     }
 
-    head = @cells[tail - 1].head
-    set.add(@first_with[head], head)
+    set.add(@cells[tail - 1].first, @cells[tail - 1].head)
     if (tails.size - at) % stride == 0 { @sets[tail] = set }
   }
 }
@@ -183,18 +192,25 @@ pub fn NodeLists.common(edit self, one: ListNumber, other: ListNumber) -> ListNu
   if one == other or (other != empty_list and @cells[other - 1].tail == one) { return one }
 
   var left = @trimmed(one, other), right = @trimmed(other, left), turns = List<Turn>()
-  while left != right and left != empty_list and not @commons.has((left, right)) {
+  while left != right and left != empty_list {
     invariant identical(@cells, old @cells) and @are_turns(turns, one, other)
     invariant @follows(left, right, turns, turns.size, one, other)
 
+    if is_worth_a_note(left, right) and @commons.has((left, right)) { break }
+
     // Taking the newer cell first means that two lists which have grown since they last met come
     // to the same pairs of tails as they did then.
-    if right > left and not @has(left, @cells[right - 1].head) {
+    if right > left and not @has_head_of(left, right) {
       turns.push(Turn { left, right, kept: none })
       right = @cells[right - 1].tail
     } else {
       cell = @cells[left - 1]
-      turns.push(Turn { left, right, kept: if @has(right, cell.head) { cell.head } else { none } })
+      turns.push(Turn {
+        left,
+        right,
+        kept: if @has_head_of(right, left) { cell.head } else { none },
+      })
+
       left = cell.tail
     }
   }
@@ -207,10 +223,15 @@ pub fn NodeLists.common(edit self, one: ListNumber, other: ListNumber) -> ListNu
     }
 
     if turn.kept is some(node) { both = @joined(node, both) }
-    if at % stride == stride - 1 { @commons[(turn.left, turn.right)] = both }
+    if is_worth_a_note(turn.left, turn.right) { @commons[(turn.left, turn.right)] = both }
   }
 
   both
+}
+
+// It's true of one pair in each stride, on average, however regularly the lists are numbered.
+fn is_worth_a_note(left: ListNumber, right: ListNumber) -> Bool {
+  ((u64(max(left, right)) *% 0x9e37_79b9_7f4a_7c15) >> 32) % stride == 0
 }
 
 // Two tails that were compared, and the first one's head if it's in both.
@@ -264,8 +285,8 @@ fn NodeLists.trimmed(edit self, take list: ListNumber, other: ListNumber) -> Lis
     if @holds(result, node) { @holds(old list, node) }
   }
 
-  for _ in 0..stride {
-    if list == empty_list or @has(other, @cells[list - 1].head) { break }
+  for _ in 0..stride / 4 {
+    if list == empty_list or @has_head_of(other, list) { break }
     list = @cells[list - 1].tail
   }
 
