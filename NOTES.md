@@ -1,12 +1,12 @@
 # Notes
 
 ## Open questions about the spec
-- How far does "queries that are cheap today stay cheap" go, when avoiding nodes takes away the answer that made a query cheap? It's taken to cover the cheap situations in README.md, a `to` that's avoided, and a `to` that's cut off. It can't cover every case, since finding a path that repeats no node is NP-hard. README.md says under Speed when a search can still go to a huge bound.
+- Which should give way, where a later rule is stricter part by part, and it's too much work to tell whether that changes what it fits? It has to hide the earlier rule if it does, and mustn't move if it doesn't. It's taken to be narrower, since that nearly always is so, and otherwise both terms fit just the same paths. README.md says under Rank when that can happen.
 
 ## What must always hold
 1. Every term comes with a path of my own links, which joins the two nodes, fits the term's pattern with the counts that I'm given, and visits no node twice.
 2. I'm never given a term when a pattern that it needs to be absent is there, even by way of a node that I avoid.
-3. A path gets one term, which is the most specific that fits it in graphs with my mutual kinds. This has two limits, which README.md describes under Rank: with very large bounds or a roundabout `unless`, I may get a general term that's earlier in the table. No table is refused for that.
+3. A path gets one term, which is the most specific that fits it in graphs with my mutual kinds. This has three limits, which README.md describes under Rank: with very large bounds, a test that only follows from many together, or a roundabout `unless`, I may get a general term that's earlier in the table. No table is refused for that.
 4. No relation is lost: every path that has a term is returned, and the best term is the first of those.
 5. A list of those who bear a relation has everyone who does, once, and nobody else.
 6. The order of my links never changes an answer.
@@ -18,7 +18,12 @@
 12. `related` costs about as much as `bearers` for each of my table's names, put together.
 13. No path that I'm given goes through or ends at a node that I asked to avoid, other than the one that I asked from.
 14. Avoiding nodes loses no relation whose path stays clear of them. Those paths keep their terms, and rules 4, 5, 9 and 10 are about them.
-15. A query that's cheap stays cheap when I avoid nodes, even thousands of them, as far as the open question says.
+15. A query that's cheap stays cheap when I avoid nodes, even thousands of them. That covers the cheap situations in README.md, a `to` that's avoided, and a `to` that's cut off, whatever else is in the graph. It can't cover every case, since finding a path that repeats no node is NP-hard.
+16. A rule never moves ahead of one that it doesn't narrow, except as the open question says.
+17. Where each of a general rule's tests follows from one of a narrower rule's, the number of tests makes no difference to their rank.
+18. Large rules are compared part by part, whatever their bounds, and in an `unless` too. The order of alternatives, a name on a count that's used once, and a repeat that's written in parts make no difference.
+19. Giving a long path its term doesn't cost more for each way that a rule's repeats could divide it, apart from counts that are used twice.
+20. A lineage takes about as long when its steps share a source as when each has its own.
 
 ## Other rules
 - A path is its links, so links of two kinds between the same nodes are two paths. A link that's given twice is one, and so is a mutual link that's given both ways.
@@ -27,7 +32,6 @@
 - A node exists if a link or the list of nodes names it. One that's in that list twice is refused. If a `Node` is given an attribute twice, the last value counts.
 - Ids, kinds and texts are compared by their bytes. A text and a number are unequal, and neither is less.
 - A node is related to itself only by a pattern that fits a path of no links, such as `parent{0}`.
-- Of two rules that fit the same paths, the first is given, however each is written. In the two cases under Rank in README.md, the later one may be.
 - A kind of link that's called `unless` or `another` is refused unless it's in quotes. Any other word is taken for a kind, so a misspelled kind isn't reported.
 - A path that rules a term out also has to visit no node twice.
 - If a path fits a rule with several counts, the earlier repeats take as many steps as they can without breaking an `unless`.

@@ -86,7 +86,7 @@ if terms.best(graph, "shop", "mill", avoid: ["barred"]) is some(relation) {
 
 ## Tables
 
-Each line is `name = pattern` or `name "wording" = pattern`, and several lines may have the same name. `#` starts a comment. A kind of link or an attribute needs quotes if it has anything but ASCII letters, digits, `_` and `-`, or could be taken for a keyword, such as `unless`, `another` or `has`. Inside quotes, write a quote twice.
+Each line is `name = pattern` or `name "wording" = pattern`, and several lines may have the same name. `#` starts a comment. A kind of link or an attribute needs quotes if it has anything but ASCII letters, digits, `_` and `-`, or could be taken for a keyword, such as `unless`, `another` or `has`. Inside quotes, write a quote twice. Any other word is taken for a name, so a slip can make a rule fit nothing, with no warning. `x Unless y` has a kind called "Unless", and `born < start.born-20` asks about an attribute called "born-20", since there's no arithmetic.
 
 | Pattern | It fits |
 |-|-|
@@ -108,9 +108,16 @@ Each line is `name = pattern` or `name "wording" = pattern`, and several lines m
 - **Tests** compare an attribute, by `=`, `!=`, `<`, `<=`, `>` or `>=`, with a number, a text or one of the first node's attributes, as in `born < start.born`. No comparison holds of a missing attribute. `has title` and `no title` ask about an attribute, and `has link ^boss` and `no link boss` about links.
 - **`unless`** can be used several times, and may begin a new line. Its pattern can use the rule's counts, as in `unless owns{level}`.
 - **A wording** can have a count as `{n}` (2), `{n:ordinal}` (second), `{n:times}` (twice) or `{n:repeat great-}` (great-great-). Write `{{` for a brace.
-- **Rank** is the order of the lines, and a path gets the term of the first rule that fits it. But a rule that narrows an earlier one is ranked just ahead of it. It does so if the earlier rule fits every path that it fits, and some others too, in any graph that has the same mutual kinds as the one that you ask about. So "father" hides "parent" in either order, and `age > 60` hides `age > 18`, however they're written. A `^` on a mutual kind makes no difference, and one table can be used with graphs whose mutual kinds differ. In two cases a narrower rule may be missed, so put it first:
-  - The bounds are too large to try every count. `x{1..20} y{1..20}` is small enough, but may not be with tests on its steps or an `unless`. Such rules are only compared part by part: each step, bracket, repeat and `unless` has to be as strict as the one in its place. That sees through a repeat that's written in parts, like `x x{0..998}`, unless its count is used twice. It doesn't see that `[age > 60] x[age > start.age]{1..999}` narrows `x[age > 18]{1..999}`.
+- **Rank** is the order of the lines, and a path gets the term of the first rule that fits it. But a rule that narrows an earlier one is ranked just ahead of it. It does so if the earlier rule fits every path that it fits, and some others too, in any graph that has the same mutual kinds as the one that you ask about. So "father" hides "parent" in either order, and `age > 60` hides `age > 18`, however they're written. A `^` on a mutual kind makes no difference, and one table can be used with graphs whose mutual kinds differ. Where each of the earlier rule's tests follows from one of the later rule's, it makes no difference how many there are. In three cases a narrower rule may be missed, with no warning, so put it first:
+  - The bounds are too large to try every count. `x{1..20} y{1..20}` is small enough, but may not be with tests on its steps or an `unless`. Such rules are only compared part by part, whatever their bounds: each step, bracket, repeat and `unless` has to be as strict as the one in its place. The order of alternatives makes no difference, nor does a name on a count that's used once. Nor does writing a repeat in parts, like `x x{0..998}` or `x (y x){0..998} y`, unless its count is used twice. These aren't seen:
+    - One repeat that's in the place of several unlike parts. So `parent[sex = "male"]{1..1000}` isn't seen to narrow `parent[sex = "male"] parent{0..999}`, though it is with bounds of 200.
+    - A test that only follows from tests on several nodes. So `[age > 60] x[age > start.age]{1..999}` isn't seen to narrow `x[age > 18]{1..999}`.
+    - Several `unless` that are only as wide together, as `y{1..500}` and `y{501..1000}` are for `y{1..1000}`.
+    - Parts that can be matched up in too many ways, as with a dozen repeats of one step whose counts are all used twice, or a pattern of hundreds of parts.
+  - A test follows from no single one of the later rule's, but only from several together, and they're too much work. That can happen with hundreds of tests, or with many `!=` among the start's attributes.
   - The earlier rule has an `unless`, which the later one avoids only in a roundabout way. Having an `unless` that's as wide is seen, and so is testing the path's first or last node. It isn't seen that `x` avoids `unless [no link x] y`.
+
+  Of two rules that fit just the same paths, the first stays first. In those three cases, a later one that looks stricter may not be seen to be the same, and is then put first. That takes a part that's stricter to no effect, such as `unless` for `unless another` among five or more large repeats.
 
 ## Speed
 
@@ -121,21 +128,26 @@ A huge bound, as in `knows{1..1000000}`, says "at any distance". It's cheap in t
 
 Elsewhere a search may go as far as its bounds: in `between`, in an `unless`, in a summary that has room for more, and by any other rule that makes a list or finds nothing. `best` tries the rules in order of rank, so that includes those ahead of the one that answers. Time and memory then grow with the links that the pattern can reach from `from`, for each choice of counts. So where a node can be reached by many different numbers of links, as in a graph with cycles, keep those bounds near the longest path that you need. Among 4,000 people with six friends each, by `knows{1..1000000}`, `best` takes under a millisecond and `bearers` 30 ms, but `between` takes gigabytes before it lists any path.
 
+`bearers` and a summary give each path its term by trying the rules along it. That takes about one pass over the path for each part of a rule, however many ways its repeats could fit, or one for each value of a count that's used twice. So listing the 2,000 ancestors in a chain takes half a second, even below `parent{1..1000000}[has tag] parent{1..1000000}`.
+
+A lineage costs about the same whether or not its steps share their sources. A summary of the only path through 500,000 steps takes under a second if they all share one. It's slower where hundreds of long chains share them at random: 5 s for 700 chains of 700.
+
 `related` costs about as much as `bearers` for each of the table's names, put together. It can cost more where a rule has shorter paths than a better one of the same name, since `bearers` doesn't try those.
 
 Where paths can't run into themselves, as in a layered lineage, a summary's work doesn't grow with the number of paths that it leaves out, whether they repeat a relation or a better rule hides them. Of 2^60 paths, it takes under a millisecond to find those that aren't hidden, or that there are none. A summary can still be slow:
-- **While it has room for more.** With no limit, or one that's never reached, a rule with a huge bound searches to that bound, as in `between`. That's so for two nodes that aren't related, and for an entry that has fewer paths than you asked for, unless its counts rule out longer ones. On a graph with cycles, a count such as `knows{n: 1..1000000}` also gives an entry for nearly every length, so set a limit.
+- **While it has room for more.** With no limit, or one that's never reached, a rule with a huge bound searches to that bound, as in `between`. That's so for two nodes that aren't related, and for an entry that has fewer paths than you asked for, unless its counts rule out longer ones. Among those 4,000 people, asking for 2 paths to someone whose only friend you are takes 6 s and 3 GB. On a graph with cycles, a count such as `knows{n: 1..1000000}` also gives an entry for nearly every length, so set a limit.
+- **If most walks of a length repeat a node,** even with a small limit. Let 32 people all know each other, and let Ann know two of them. By `knows{n: 1..1000000}`, her summary for one of those takes a second with a limit of 8, and each further entry takes some 25 times as long.
 - **If the rules can fit one length in many ways.** Each choice of repeats is compared with all of the better ones. On 60 layers, `from{0..100} from[has checked] from{0..100}` has 61 choices, and took 0.1 s with 13,000 links. With a second test and a third repeat it has 1,800, and took 10 s with 240 links. Tables with over 10,000 took minutes, and rules that are contrived to hide each other's paths can take exponentially long.
 
-`best`, `bearers` and `related` don't list the paths that they pass over. `between` returns every path, and a dense graph can have exponentially many. Finding even one path that repeats no node is NP-hard, so a long pattern that doubles back can be slow in any query. A region that's joined on at a single node doesn't cause that, if both nodes are outside it. There's no limit on a query's work, so set one around it if strangers write the tables.
+`best`, `bearers` and `related` don't list the paths that they pass over. `between` returns every path, and a dense graph can have exponentially many. Finding even one path that repeats no node is NP-hard, so a pattern that doubles back can be slow in any query, even with small bounds. If 300 people all wrote the same three papers, a summary for two of them by `(wrote ^wrote){n: 1..6}` takes 30 s without a limit. A region that's joined on at a single node doesn't cause that, if both nodes are outside it. There's no limit on a query's work, so set one around it if strangers write the tables.
 
-`avoid` costs a lookup for each id, so about 0.1 ms for 5,000, and the cheap situations above stay cheap with it. A query to an avoided node doesn't search at all. If avoiding nodes cuts `to` off, `best` and `summary` find that out in a few passes over the graph for each rule, whatever its bounds: 2 ms among 4,000 people, and 0.2 s with a million links. That check ignores `unless`, tied counts and some walks that repeat a node. So if those are all that stand in the way of a path, or of filling a summary, the search can still go to its bounds.
+`avoid` costs a lookup for each id, so about 0.1 ms for 5,000, and the cheap situations above stay cheap with it. A query to an avoided node doesn't search at all. If avoiding nodes cuts `to` off, `best` and `summary` find that out in a few passes for each rule, whatever its bounds. Those are over just the nodes that the rule's kinds of link lead to from `from`, and their links, however dense they are. It takes 2 ms among 4,000 people, and up to 0.3 s with a million links. That check ignores `unless`, tied counts and some walks that repeat a node. So if those are all that stand in the way of a path, or of filling a summary, the search can still go to its bounds, and a query that was cheap can take gigabytes. That happens if you ask for 2 paths, or for at least 3 links, and only one path of 2 links is left.
 
 bench/main.stet times graphs of a million links. On one machine, building one took under a second, the best term for two people by the demo's table took 90 ms, and listing a million reports took 4 s. In a village of 27,000, `related` by that table takes about 30 ms.
 
-`Table.parse` compares each rule with the earlier ones, so read a table once and keep it. The demo's table takes under a millisecond, 1,000 similar rules take about a second, and a pair of rules with huge bounds can take 40 ms.
+`Table.parse` compares each rule with the earlier ones, so read a table once and keep it. The demo's table takes under a millisecond, 1,000 similar rules take about a second, and a pair of rules with huge bounds can take 40 ms. A pair with a thousand tests each on one attribute can take half a second.
 
-A query ranks the rules again only if its graph could change their order. That takes two rules of which one may narrow the other, and a `^` or a test on links, in either, for a kind that's mutual in the graph. It then compares such pairs again, which usually takes microseconds, but can take those 40 ms a pair if their bounds are huge and they don't match part by part. The demo's table never needs it for "spouse".
+A query ranks the rules again only if its graph could change their order. That takes two rules of which one may narrow the other, and a `^` or a test on links, in either, for a kind that's mutual in the graph. It then compares such pairs again, which usually takes microseconds, but can take those 40 ms a pair if their bounds are large and they don't match part by part. That adds up over the pairs, for every query, however small the graph is. With "knows" mutual, 30 rules like `knows{1..1000000} ^knows[job = 7]{0..1000000}` cost each query 3 to 4 s, and 100 cost ten times as much. The demo's table never needs it for "spouse".
 
 ## What's proved and what's tested
 
@@ -169,12 +181,12 @@ Only tested, against a brute-force model on thousands of small graphs and tables
 - A summary has every relation and each of its paths once, closest first. That `limit` and `paths` only drop them from the end is tested against `between`, on drawn tables whose rules overlap.
 - With `avoid`, each query has the model's answer from the paths that remain.
 - A rule is only ranked ahead of an earlier one that fits all of its paths.
-- A rule that narrows an earlier one is ranked ahead of it. The model works that out by itself for rules of up to four links that have just one of these: tests on one attribute, tests on links, or an `unless`. The last two are tried with and without a mutual kind. Large bounds are tested on stricter copies of drawn rules, and other mixes by examples. Rank above says what can be missed.
+- A rule that narrows an earlier one is ranked ahead of it. The model works that out by itself for rules of up to four links that have just one of these: tests on one attribute, tests on links, or an `unless`. The last two are tried with and without a mutual kind. Large bounds, different spellings and brackets of up to 400 tests are tested on stricter copies and equal copies of drawn rules, and other mixes by examples. Rank above says what can be missed.
 
 Only tested, on drawn tables with small and large bounds:
 - Writing or leaving out `^` on a mutual kind changes no answer.
 - What a table saves when it's read gives the same order as ranking its rules afresh for each graph.
 
-Nothing is proved about how long a call takes. Drawn graphs with bottlenecks, drawn rules with large bounds, the three cheap situations under Speed, and summaries of 2^60 paths are tested to finish in time. test/huge_bounds.stet and test/closest.stet time the last two kinds in a built program, with up to a million links. test/avoiding.stet does the same for queries that avoid thousands of nodes, or whose end is cut off.
+Nothing is proved about how long a call takes. Drawn graphs with bottlenecks, drawn rules with large bounds, the three cheap situations under Speed, and summaries of 2^60 paths are tested to finish in time. test/huge_bounds.stet and test/closest.stet time the last two kinds in a built program, with up to a million links. test/avoiding.stet does the same for queries that avoid thousands of nodes, or whose end is cut off. test/long_paths.stet and test/shared_sources.stet time long histories, and lineages whose steps share sources.
 
 Reading tables, wording terms and which mistake a query is refused for are tested by examples. The model's tables are read from text too.

@@ -1,5 +1,7 @@
 # Reviews
 
+The six bugs in the two reviews of 2027-01-09 have been fixed. Their known gaps stay as limits, which README.md states.
+
 ## 2027-01-09, at 254c5cd
 
 I called the built package from a driver that isn't committed, and found three bugs. Times are from one machine.
