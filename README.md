@@ -113,7 +113,7 @@ Each line is `name = pattern` or `name "wording" = pattern`, and several lines m
     - One repeat that's in the place of several unlike parts. So `parent[sex = "male"]{1..1000}` isn't seen to narrow `parent[sex = "male"] parent{0..999}`, though it is with bounds of 200.
     - A test that only follows from tests on several nodes. So `[age > 60] x[age > start.age]{1..999}` isn't seen to narrow `x[age > 18]{1..999}`.
     - Several `unless` that are only as wide together, as `y{1..500}` and `y{501..1000}` are for `y{1..1000}`.
-    - Parts that can be matched up in too many ways, as with a dozen repeats of one step whose counts are all used twice, or a pattern of hundreds of parts.
+    - Parts that can be matched up in too many ways, as with a dozen repeats of one step whose counts are all used twice, or hundreds of repeats that overlap.
   - A test follows from no single one of the later rule's, but only from several together, and they're too much work. That can happen with hundreds of tests, or with many `!=` among the start's attributes.
   - The earlier rule has an `unless`, which the later one avoids only in a roundabout way. Having an `unless` that's as wide is seen, and so is testing the path's first or last node. It isn't seen that `x` avoids `unless [no link x] y`.
 

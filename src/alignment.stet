@@ -61,10 +61,12 @@ fn alignments_as_written(
 
   var partial: List<Alignment> = [Alignment { covered: 0, amounts: Map() }]
   for segment in general.segments {
+    longest = most_links([segment])
     var longer = List<Alignment>()
     for alignment in partial {
       for end in alignment.covered..=specific.segments.size {
         budget.spend(1)
+        if most_links(specific.segments[alignment.covered..end]) > longest { break }
         next = alignment.extended(segment, specific, end) else continue
         budget.spend(longer.size + next.amounts.size)
         longer.push_unique(next)

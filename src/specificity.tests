@@ -170,6 +170,11 @@ test "rules with four repeats that overlap are ranked quickly" {
   expect order(text) == "b ".repeat(30) + "a"
 }
 
+test "rules of a thousand parts are compared part by part" {
+  parts = List.filled_by(1000, at => "k{at}\{1..999}").join(" ")
+  expect overtakes("x[age > 60] {parts}", "x[age > 18] {parts}")
+}
+
 test "many rules that share an absence with a huge bound are ranked quickly" {
   jobs = List.filled_by(300, job => "a = x[job = {job}] unless y\{1..1000000}")
   expect order("b = x\n{jobs.join("\n")}") == "a ".repeat(300) + "b"
