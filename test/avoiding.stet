@@ -1,15 +1,6 @@
 // Checks that queries which are cheap stay so in the built package when they avoid nodes.
 import relations { Graph, Link, Node, Table }
-
-data TooSlow { label: Text, took: Duration }
-
-fn check<E>(label: Str, allowed: Duration, is_right: fn() -> Bool fails E) {
-  started = Clock.monotonic()
-  if not is_right() { panic("each query has the answer that's expected") }
-  took = Clock.monotonic() - started
-  Log.line("{label}: {took}")
-  if took > allowed { fail TooSlow { label, took } }
-}
+import ./support/timing { check }
 
 // From s to t through 60 layers of two nodes, so there are 2^60 paths.
 fn check_lineage() {

@@ -1,18 +1,9 @@
 // Checks that summaries and lists of everyone related finish in time in the built package.
 import random
 import relations { Graph, Link, Node, Table }
+import ./support/timing { check }
 
 const family_rules: Str = embed "../demo/family.rules"
-
-data TooSlow { label: Text, took: Duration }
-
-fn check<E>(label: Str, allowed: Duration, is_right: fn() -> Bool fails E) {
-  started = Clock.monotonic()
-  if not is_right() { panic("each query has the answer that's expected") }
-  took = Clock.monotonic() - started
-  Log.line("{label}: {took}")
-  if took > allowed { fail TooSlow { label, took } }
-}
 
 // From s to t through 60 layers, with a link from each node to every node of the next layer. Every
 // node is checked but one.

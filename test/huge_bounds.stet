@@ -1,7 +1,6 @@
 // Checks that the queries which README.md calls cheap take under a second in the built package.
 import relations { Graph, Link, Table }
-
-data TooSlow { rule: Text, took: Duration }
+import ./support/timing { check }
 
 // Each node has a link to those that are 1, 7 and 100 further round.
 fn ring(size: Size, mutual: [Text]) -> Graph {
@@ -12,29 +11,25 @@ fn ring(size: Size, mutual: [Text]) -> Graph {
   Graph(links + [Link("0", "boss", "x")], mutual: mutual)
 }
 
-fn check<E>(rule: Str, is_right: fn(Table) -> Bool fails E) {
+fn check_rule<E>(rule: Str, is_right: fn(Table) -> Bool fails E) {
   terms = Table.parse(rule)
-  started = Clock.monotonic()
-  if not is_right(terms) { panic("each query has the answer that's expected") }
-  took = Clock.monotonic() - started
-  Log.line("{rule}: {took}")
-  if took > 1s { fail TooSlow { rule, took } }
+  check(rule, 1s, () => is_right(terms))
 }
 
 fn main() {
   contact = `contact "{n}" = knows{n: 1..1000000}`
   friends = ring(4000, ["knows"])
-  check(contact, terms => terms.best(friends, "0", "1")?.term == "1")
-  check(contact, terms => terms.best(friends, "0", "2000")?.term == "20")
-  check(contact, terms => terms.best(friends, "0", "x") is none)
-  check(contact, terms => terms.bearers(friends, "0", "contact").size == 3999)
-  check(contact.replace("1..", "2.."), terms => terms.best(friends, "0", "1")?.term == "3")
+  check_rule(contact, terms => terms.best(friends, "0", "1")?.term == "1")
+  check_rule(contact, terms => terms.best(friends, "0", "2000")?.term == "20")
+  check_rule(contact, terms => terms.best(friends, "0", "x") is none)
+  check_rule(contact, terms => terms.bearers(friends, "0", "contact").size == 3999)
+  check_rule(contact.replace("1..", "2.."), terms => terms.best(friends, "0", "1")?.term == "3")
 
   // These have a million links, and the largest bound that a table can have.
   largest = "1..72057594037927936"
   followers = ring(333_333, [])
-  check("far = knows\{{largest}}", terms => terms.best(followers, "0", "x") is none)
-  check("peer = knows\{{largest}} ^knows\{{largest}}", terms => {
+  check_rule("far = knows\{{largest}}", terms => terms.best(followers, "0", "x") is none)
+  check_rule("peer = knows\{{largest}} ^knows\{{largest}}", terms => {
     terms.best(followers, "0", "6")?.path.moves.size == 2
   })
 }
