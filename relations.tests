@@ -1,4 +1,4 @@
-import ./src/helpers { lattice, links, pipeline, ring }
+import ./test/support/graphs { lineage, links, pipeline, ring }
 
 fn summary(relation: Relation) -> Text { "{relation.term}: {relation.path.nodes.join(" ")}" }
 
@@ -105,9 +105,9 @@ test "a node that isn't in the graph is refused" {
   expect terms.between(household(), "zed", "ann") fails QueryError.unknown_node("zed")
 }
 
-test "the best of 2^59 paths is found without listing them" {
-  found = Table.parse(`source = from{hops: 1..99}`).best(Graph(lattice(60)), "a0", "b60")
-  expect found?.counts.get("hops") == 60
+test "the best of 2^60 paths is found without listing them" {
+  found = Table.parse(`source = from{hops: 1..99}`).best(Graph(lineage()), "s", "t")
+  expect found?.counts.get("hops") == 61
 }
 
 test "a source that's read both directly and through a view doesn't make a query hang" {
@@ -147,9 +147,9 @@ test "a pattern that must be absent can use the term's counts" {
   expect between(rules, Graph(links("a x b, b x c, a y d, d y c")), "a", "c") == []
 }
 
-test "2^59 paths are ruled out without listing them" {
+test "2^60 paths are ruled out without listing them" {
   rules = `only source = from{1..99} unless another from{1..99}`
-  expect between(rules, Graph(lattice(60)), "a0", "b60") == []
+  expect between(rules, Graph(lineage()), "s", "t") == []
 }
 
 test "a term is worded with its counts" {

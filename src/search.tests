@@ -1,7 +1,7 @@
 import random
 import scan
+import ../test/support/graphs { lineage, links }
 import ./graph { Link, Node }
-import ./helpers { lattice, links }
 import ./syntax { parse_pattern }
 
 // Returns each path's nodes, and its repeats.
@@ -48,16 +48,16 @@ test "the largest bound doesn't keep a search going round a cycle" {
   expect found(graph, `x{1..72057594037927936}`, "a", "d") == ["a b c d [3]"]
 }
 
-test "a search can stop at the first of 2^59 paths" {
-  expect found(Graph(lattice(60)), `from{1..99}`, "a0", "b60", limit: 1).size == 1
+test "a search can stop at the first of 2^60 paths" {
+  expect found(Graph(lineage()), `from{1..99}`, "s", "t", limit: 1).size == 1
 }
 
 test "walks that would have to come back through a bottleneck aren't tried one by one" {
-  // Only "side" leads round the bottleneck at a0, and it has no way into the lattice.
-  around = "report from a0, chart from a0, report from side, side from top, a0 from top"
-  graph = Graph(lattice(60) + links(around))
+  // Only "side" leads round the bottleneck at s, and it has no way into the lineage.
+  around = "report from s, chart from s, report from side, side from top, s from top"
+  graph = Graph(lineage() + links(around))
   expect found(graph, `from{1..99} ^from{1..99}`, "report", "chart")
-    == ["report a0 chart [1, 1]", "report side top a0 chart [2, 2]"]
+    == ["report s chart [1, 1]", "report side top s chart [2, 2]"]
 }
 
 test "a wide segment doesn't keep an earlier one going round a small cycle" {

@@ -1,16 +1,10 @@
 // Checks that queries which are cheap stay so in the built package when they avoid nodes.
 import relations { Graph, Link, Node, Table }
+import ./support/graphs { lineage, ring }
 import ./support/timing { check }
 
-// From s to t through 60 layers of two nodes, so there are 2^60 paths.
 fn check_lineage() {
-  layers = [["s"]] + List.filled_by(60, at => ["{at + 1}a", "{at + 1}b"].list()) + [["t"]]
-  var links = List<Link>()
-  for at in 1..layers.size {
-    for from in layers[at - 1] { links += layers[at].map(to => Link(from, "from", to)) }
-  }
-
-  graph = Graph(links)
+  graph = Graph(lineage())
   terms = Table.parse(`source = from{hops: 1..100}`)
   check("a lineage with a way round", 1s, () => {
     path = terms.best(graph, "s", "t", avoid: ["30a"])?.path else return false
@@ -26,17 +20,8 @@ fn check_lineage() {
   })
 }
 
-// Each node has a mutual link to those that are 1, 7 and 100 further round.
-fn ring(size: Size) -> Graph {
-  links = List.filled_by(3 * size, at => {
-    Link("{at / 3}", "knows", "{(at / 3 + [1, 7, 100][at % 3]) % size}")
-  })
-
-  Graph(links, mutual: ["knows"])
-}
-
 fn check_ring() {
-  friends = ring(4000)
+  friends = Graph(ring("knows", 4000), mutual: ["knows"])
   check_cut_off(friends, 4000, 1s)
   terms = Table.parse(`contact = knows{n: 1..1000000}`)
   odd = List.filled_by(2000, at => "{2 * at + 1}")
@@ -59,7 +44,7 @@ fn check_cut_off(friends: Graph, size: Size, allowed: Duration) {
 }
 
 fn check_million_links() {
-  friends = ring(333_333)
+  friends = Graph(ring("knows", 333_333), mutual: ["knows"])
   check_cut_off(friends, 333_333, 3s)
   terms = Table.parse(`contact = knows{n: 2..1000000}`)
   far = List.filled_by(5000, at => "{100_000 + at}")

@@ -1,21 +1,16 @@
 // Checks that summaries and lists of everyone related finish in time in the built package.
 import random
 import relations { Graph, Link, Node, Table }
+import ./support/graphs { layers, lineage, ring }
 import ./support/timing { check }
 
 const family_rules: Str = embed "../demo/family.rules"
 
-// From s to t through 60 layers, with a link from each node to every node of the next layer. Every
-// node is checked but one.
+// Each layer has `width` nodes. Every node is checked but one.
 fn check_lineage(width: Size, unchecked: Str, terms_found: [Text]) {
-  var layers = List.filled_by(60, at => List.filled_by(width, own => "{at + 1}.{own}"))
-  layers = [["s"]] + layers + [["t"]]
-  var links = List<Link>()
-  for at in 1..layers.size {
-    for from in layers[at - 1] { links += layers[at].map(to => Link(from, "from", to)) }
-  }
-
-  checked = layers.flatten().filter(id => id != unchecked)
+  endings = List.filled_by(width, own => ".{own}")
+  links = lineage(endings)
+  checked = layers(endings).flatten().filter(id => id != unchecked)
   graph = Graph(links, checked.map(id => Node(id, [("checked", :number(1))])))
   terms = Table.parse(`
     checked source = from[has checked]{hops: 1..100}
@@ -27,11 +22,7 @@ fn check_lineage(width: Size, unchecked: Str, terms_found: [Text]) {
 }
 
 fn check_ring() {
-  links = List.filled_by(12_000, at => {
-    Link("{at / 3}", "knows", "{(at / 3 + [1, 7, 100][at % 3]) % 4000}")
-  })
-
-  friends = Graph(links, mutual: ["knows"])
+  friends = Graph(ring("knows", 4000), mutual: ["knows"])
   contact = `contact = knows{n: 1..1000000}`
   terms = Table.parse("boss of contact = knows\{1..1000000} boss\n{contact}")
   check("a summary in a ring", 1s, () => {

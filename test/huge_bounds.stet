@@ -1,14 +1,11 @@
 // Checks that the queries which README.md calls cheap take under a second in the built package.
 import relations { Graph, Link, Table }
+import ./support/graphs { ring }
 import ./support/timing { check }
 
-// Each node has a link to those that are 1, 7 and 100 further round.
-fn ring(size: Size, mutual: [Text]) -> Graph {
-  links = List.filled_by(3 * size, at => {
-    Link("{at / 3}", "knows", "{(at / 3 + [1, 7, 100][at % 3]) % size}")
-  })
-
-  Graph(links + [Link("0", "boss", "x")], mutual: mutual)
+// No link of the kind "knows" leads to x.
+fn acquaintances(size: Size, mutual: [Text]) -> Graph {
+  Graph(ring("knows", size) + [Link("0", "boss", "x")], mutual: mutual)
 }
 
 fn check_rule<E>(rule: Str, is_right: fn(Table) -> Bool fails E) {
@@ -18,7 +15,7 @@ fn check_rule<E>(rule: Str, is_right: fn(Table) -> Bool fails E) {
 
 fn main() {
   contact = `contact "{n}" = knows{n: 1..1000000}`
-  friends = ring(4000, ["knows"])
+  friends = acquaintances(4000, ["knows"])
   check_rule(contact, terms => terms.best(friends, "0", "1")?.term == "1")
   check_rule(contact, terms => terms.best(friends, "0", "2000")?.term == "20")
   check_rule(contact, terms => terms.best(friends, "0", "x") is none)
@@ -27,7 +24,7 @@ fn main() {
 
   // These have a million links, and the largest bound that a table can have.
   largest = "1..72057594037927936"
-  followers = ring(333_333, [])
+  followers = acquaintances(333_333, [])
   check_rule("far = knows\{{largest}}", terms => terms.best(followers, "0", "x") is none)
   check_rule("peer = knows\{{largest}} ^knows\{{largest}}", terms => {
     terms.best(followers, "0", "6")?.path.moves.size == 2

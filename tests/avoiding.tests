@@ -1,7 +1,7 @@
 // Keeping chosen nodes out of an answer, as a user sees it.
 
 import relations { Graph, Link, QueryError, Relation, Table }
-import ../src/helpers { links, ring }
+import ../test/support/graphs { lineage, links, ring }
 
 const family_rules: Str = embed "../demo/family.rules"
 const supplier = `supplier "tier {n}" = buys{n: 1..5}`
@@ -141,17 +141,7 @@ test "a test on links still sees a link to an avoided node" {
   expect family.between("ann", "mom", ["dad"]) == ["married: ann mom"]
 }
 
-// The node s, 60 layers of two nodes and then t, each with a link to every node of the next layer.
-fn lineage() -> Case {
-  var found = links("s from 1a, s from 1b, 60a from t, 60b from t")
-  for layer in 1..60 {
-    for own in ["a", "b"] {
-      found += ["a", "b"].map(next => Link("{layer}{own}", "from", "{layer + 1}{next}"))
-    }
-  }
-
-  Case(`source = from{hops: 1..100}`, Graph(found))
-}
+fn layered() -> Case { Case(`source = from{hops: 1..100}`, Graph(lineage())) }
 
 fn by_30b() -> Text {
   layers = List.filled_by(60, at => if at == 29 { "30b" } else { "{at + 1}a" })
@@ -159,11 +149,11 @@ fn by_30b() -> Text {
 }
 
 test "the paths through an avoided node aren't listed" {
-  expect lineage().best("s", "t", ["30a"]) == by_30b()
-  expect lineage().summary("s", "t", ["30a"]) == [by_30b()]
-  expect lineage().between("s", "t", ["30a", "30b"]) == []
-  expect lineage().summary("s", "t", ["30a", "30b"]) == []
-  expect lineage().related("s", ["30a", "30b"]).size == 58
+  expect layered().best("s", "t", ["30a"]) == by_30b()
+  expect layered().summary("s", "t", ["30a"]) == [by_30b()]
+  expect layered().between("s", "t", ["30a", "30b"]) == []
+  expect layered().summary("s", "t", ["30a", "30b"]) == []
+  expect layered().related("s", ["30a", "30b"]).size == 58
 }
 
 fn friends(rules: Str) -> Case { Case(rules, Graph(ring("knows", 4000), mutual: ["knows"])) }

@@ -1,7 +1,7 @@
 // The closest relations, for a pair and for everyone, as a user sees them.
 
 import relations { Graph, Link, Node, QueryError, Table, Value }
-import ../src/helpers { links, ring }
+import ../test/support/graphs { lineage, links, ring }
 
 const family_rules: Str = embed "../demo/family.rules"
 
@@ -136,20 +136,14 @@ test "a rule whose relation has all its paths still hides longer ones" {
   expect known.summary("a", "b") == ["near: a b", "far: a d c b"]
 }
 
-// The node s, 60 layers of two nodes and then t, each with a link to every node of the next layer.
-// So there are 2^60 paths. A node is given its attributes by its layer and its letter.
-fn lineage(rules: Str, attributes: fn(Int, Str) -> List<(Text, Value)>) -> Case {
-  var found = links("s from 1a, s from 1b, 60a from t, 60b from t"), nodes = List<Node>()
+// The lineage of 2^60 paths. A node is given its attributes by its layer and its letter.
+fn layered(rules: Str, attributes: fn(Int, Str) -> List<(Text, Value)>) -> Case {
+  var nodes = ["s", "t"].map(id => Node(id, checked(true)))
   for layer in 1..=60 {
-    for own in ["a", "b"] {
-      nodes.push(Node("{layer}{own}", attributes(layer, own)))
-      if layer < 60 {
-        found += ["a", "b"].map(next => Link("{layer}{own}", "from", "{layer + 1}{next}"))
-      }
-    }
+    for own in ["a", "b"] { nodes.push(Node("{layer}{own}", attributes(layer, own))) }
   }
 
-  Case(rules, Graph(found, nodes + ["s", "t"].map(id => Node(id, checked(true)))))
+  Case(rules, Graph(lineage(), nodes))
 }
 
 fn checked(is_checked: Bool) -> List<(Text, Value)> {
@@ -170,17 +164,17 @@ const source = `source = from{hops: 1..100}`
 const checked_source = `checked source = from[has checked]{hops: 1..100}`
 
 test "paths that repeat a relation aren't listed" {
-  found = lineage(source, (_, _) => [])
+  found = layered(source, (_, _) => [])
   expect found.sources(paths: 3) == ["source: [] [1b] [2b]"]
   expect found.terms.summary(found.graph, "s", "t")[0].counts["hops"] == 61
 }
 
 test "paths that a better rule hides aren't listed" {
   rules = "{checked_source}\n{source}"
-  expect lineage(rules, (_, _) => checked(true)).sources() == ["checked source: []"]
-  expect lineage(rules, (layer, own) => checked("{layer}{own}" != "30b")).sources()
+  expect layered(rules, (_, _) => checked(true)).sources() == ["checked source: []"]
+  expect layered(rules, (layer, own) => checked("{layer}{own}" != "30b")).sources()
     == ["checked source: []", "source: [30b]"]
-  expect lineage(rules, (layer, own) => checked("{layer}{own}" != "60b")).sources(paths: 2)
+  expect layered(rules, (layer, own) => checked("{layer}{own}" != "60b")).sources(paths: 2)
     == ["checked source: [] [1b]", "source: [60b] [1b 60b]"]
 }
 
@@ -190,25 +184,25 @@ test "paths that are hidden by several rules between them aren't listed" {
     by b = from{29} from[no checked] from{31}
     source = from{61}
     `
-  expect lineage(rules, (_, own) => checked(own == "a")).sources() == ["by a: []", "by b: [30b]"]
+  expect layered(rules, (_, own) => checked(own == "a")).sources() == ["by a: []", "by b: [30b]"]
 }
 
 test "paths that are given other counts by their own rule aren't listed" {
   rules = `source "{a}/{b}/{c}" = from{a: 0..50} from{b: 0..100} from{c: 0..100}`
-  expect lineage(rules, (_, _) => []).sources(paths: 2) == ["50/11/0: [] [1b]"]
+  expect layered(rules, (_, _) => []).sources(paths: 2) == ["50/11/0: [] [1b]"]
 }
 
 test "the one path that a rule with many shapes doesn't hide is found" {
   rules = "via = from\{0..100} from[has checked] from\{1..100}\n{source}"
   all_b = List.filled_by(60, at => "{at + 1}b").join(" ")
-  expect lineage(rules, (_, own) => checked(own == "a")).sources(paths: 2)
+  expect layered(rules, (_, own) => checked(own == "a")).sources(paths: 2)
     == ["via: [] [1b]", "source: [{all_b}]"]
 }
 
 // A rule for each of the tags 1 to 25, ahead of "source". The nodes 1a to 24a have their layer's.
 fn tagged(pattern: Str) -> Case {
   rules = List.filled_by(25, at => "other = {pattern.replace("N", "{at + 1}")}") + [source]
-  lineage(rules.join("\n"), (layer, own) => {
+  layered(rules.join("\n"), (layer, own) => {
     [("tag", :number(if own == "a" and layer < 25 { layer } else { 0 }))]
   })
 }
@@ -223,13 +217,13 @@ test "rules that each hide a different half of the paths don't double the work" 
 test "a rule's `unless` decides whether it hides 2^60 paths" {
   (absence, term) = each(("from", "first"), (`from{61}`, "source"), (`another from{61}`, "source"))
   rules = "first = from\{1..100} unless {absence}\n{source}"
-  expect lineage(rules, (_, _) => []).sources() == ["{term}: []"]
+  expect layered(rules, (_, _) => []).sources() == ["{term}: []"]
 }
 
 test "the paths of a relation that's past the limit aren't listed" {
   // The next entry would be "0", with the 2^59 paths by 1b.
   rules = `source "{n}" = from[has checked]{n: 0..60} from{1..61}`
-  expect lineage(rules, (_, own) => checked(own == "a")).sources(1_000_000_000, 1) == ["60: []"]
+  expect layered(rules, (_, own) => checked(own == "a")).sources(1_000_000_000, 1) == ["60: []"]
 }
 
 test "hidden paths that go up a lineage and down again aren't listed" {
@@ -237,7 +231,7 @@ test "hidden paths that go up a lineage and down again aren't listed" {
     checked kin = from[has checked]{61} ^from[has checked]{60}
     kin = from{61} ^from{60}
     `
-  expect lineage(rules, (_, _) => checked(true)).summary("s", "1a").size == 1
+  expect layered(rules, (_, _) => checked(true)).summary("s", "1a").size == 1
 }
 
 test "a path can be far longer than the stack is deep, with a better rule that nearly has it" {

@@ -1,7 +1,7 @@
 // A specific term hides a general one, as a user sees it.
 
 import relations { Graph, Link, Node, Table, Value }
-import ../src/helpers { links }
+import ../test/support/graphs { links }
 
 fn numbered(id: Str, attributes: [(Text, Int)]) -> Node {
   Node(id, attributes.map(((name, number)) => (name, Value.number(number))))

@@ -1,4 +1,6 @@
-import ./graph { Link }
+// The graphs that the tests and the scripts share.
+
+import relations { Link }
 
 // Reads links such as "ann parent bob, bob parent cat".
 pub fn links(text: Str) -> List<Link> {
@@ -8,14 +10,19 @@ pub fn links(text: Str) -> List<Link> {
   })
 }
 
-// Each level has the nodes a and b, and both have a "from" link to both on the next level. So the
-// paths from "a0" double with each level.
-pub fn lattice(levels: Size) -> List<Link> {
+// The node s, 60 layers and then t. Layer 1 has the nodes 1a and 1b, unless it's given other
+// endings, and so on.
+pub fn layers(endings: [Text] = ["a", "b"]) -> List<List<Text>> {
+  [["s"]] + List.filled_by(60, at => endings.map(ending => "{at + 1}{ending}")) + [["t"]]
+}
+
+// Each node of `layers` has a "from" link to every node of the next layer. With two to a layer,
+// there are 2^60 paths from s to t.
+pub fn lineage(endings: [Text] = ["a", "b"]) -> List<Link> {
+  nodes = layers(endings)
   var found = List<Link>()
-  for level in 0..levels {
-    for from in ["a", "b"] {
-      for to in ["a", "b"] { found.push(Link("{from}{level}", "from", "{to}{level + 1}")) }
-    }
+  for at in 1..nodes.size {
+    for from in nodes[at - 1] { found += nodes[at].map(to => Link(from, "from", to)) }
   }
 
   found
