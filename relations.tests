@@ -1,13 +1,5 @@
 import ./test/support/graphs { lineage, links, pipeline, ring }
-
-fn summary(relation: Relation) -> Text { "{relation.term}: {relation.path.nodes.join(" ")}" }
-
-fn between(rules: Str, known: Graph, from: Str, to: Str) -> List<Text> {
-  terms = Table.parse(rules)
-  found = terms.between(known, from, to)
-  expect terms.best(known, from, to) == found.first()
-  found.map(summary)
-}
+import ./tests/cases { Case, line }
 
 // Ann and Bob have the same two parents, and Hal shares only their father.
 fn household() -> Graph {
@@ -30,7 +22,7 @@ test "a specific term hides a general one for the same path, and only for that p
     paternal sibling = parent[sex = "male"] ^parent
     sibling = parent ^parent
     `
-  expect between(rules, household(), "ann", "bob")
+  expect Case(rules, household()).between("ann", "bob")
     == ["paternal sibling: ann dad bob", "sibling: ann mom bob"]
 }
 
@@ -46,25 +38,25 @@ test "a node has to pass every test in a bracket" {
     Node("kim", [("sex", :text(sex)), ("born", :number(born))]),
   ]
   known = Graph(links("ann parent mom, kim parent mom"), people)
-  expect between(rules, known, "ann", "kim") == ["{term}: ann mom kim"]
+  expect Case(rules, known).between("ann", "kim") == ["{term}: ann mom kim"]
 }
 
 test "a test for a mutual link sees it from both ends, whichever way it's written" {
   move = each("spouse", "^spouse")
   rules = "unmarried = knows[no link {move}]\nmarried = knows[has link {move}]"
   known = Graph(links("a knows b, a knows c, a knows d, b spouse c"), mutual: ["spouse"])
-  expect ["b", "c", "d"].flat_map(to => between(rules, known, "a", to))
+  expect ["b", "c", "d"].flat_map(to => Case(rules, known).between("a", to))
     == ["married: a b", "married: a c", "unmarried: a d"]
 }
 
 test "two links between the same nodes are different paths" {
   known = Graph(links("a boss b, b spouse a"), mutual: ["spouse"])
-  expect between("spouse = spouse\npartner = ^spouse\nboss = boss", known, "a", "b")
+  expect Case("spouse = spouse\npartner = ^spouse\nboss = boss", known).between("a", "b")
     == ["spouse: a b", "boss: a b"]
 }
 
 test "rank counts for more than length" {
-  expect between("far = x x\nnear = x", Graph(links("a x b, b x c, a x c")), "a", "c")
+  expect Case("far = x x\nnear = x", Graph(links("a x b, b x c, a x c"))).between("a", "c")
     == ["far: a b c", "near: a c"]
 }
 
@@ -82,7 +74,7 @@ test "paths with different counts are ordered from the far end too" {
   terms = Table.parse(`kin = x{up: 0..3} y{down: 0..3}`)
   known = Graph(links("a x b, b x e, e y f, a x c, c y d, d y f"))
   found = terms.between(known, "a", "f")
-  expect found.map(summary) == ["kin: a c d f", "kin: a b e f"]
+  expect found.map(line) == ["kin: a c d f", "kin: a b e f"]
   expect terms.best(known, "a", "f") == found[0]
   expect terms.bearers(known, "a", "kin").last() == found[0]
 }
@@ -94,8 +86,8 @@ test "a path that fits a pattern in two ways is given once" {
 }
 
 test "nobody is their own sibling, but a table can have a term for oneself" {
-  expect between("sibling = parent ^parent", household(), "ann", "ann") == []
-  expect between(`self = parent{0}`, household(), "ann", "ann") == ["self: ann"]
+  expect Case("sibling = parent ^parent", household()).between("ann", "ann") == []
+  expect Case(`self = parent{0}`, household()).between("ann", "ann") == ["self: ann"]
 }
 
 test "a node that isn't in the graph is refused" {
@@ -114,9 +106,9 @@ test "a source that's read both directly and through a view doesn't make a query
   readers = links("report from t0, report from view, view from t0, chart from t0")
   known = Graph(pipeline(40) + readers)
   rules = "kin = from\{1..20} ^from\{1..20}"
-  expect between(rules, known, "report", "chart")
+  expect Case(rules, known).between("report", "chart")
     == ["kin: report t0 chart", "kin: report view t0 chart"]
-  expect between("kin = from\{3..20} ^from\{1..20}", known, "report", "chart") == []
+  expect Case("kin = from\{3..20} ^from\{1..20}", known).between("report", "chart") == []
 
   // These are the chart, the view, and t1 to t39.
   expect Table.parse(rules).bearers(known, "report", "kin").size == 41
@@ -125,36 +117,36 @@ test "a source that's read both directly and through a view doesn't make a query
 test "a term isn't given if a pattern that must be absent is there" {
   rules = "step-parent = parent spouse unless parent"
   known = Graph(links("ann parent mom, ann parent dad, hal parent dad, dad spouse mom"))
-  expect between(rules, known, "hal", "mom") == ["step-parent: hal dad mom"]
-  expect between(rules, known, "ann", "mom") == []
+  expect Case(rules, known).between("hal", "mom") == ["step-parent: hal dad mom"]
+  expect Case(rules, known).between("ann", "mom") == []
 }
 
 test "only unless another lets off the supporting path" {
   half = "half sibling = parent ^parent unless another parent ^parent"
-  expect between(half, household(), "ann", "hal") == ["half sibling: ann dad hal"]
-  expect between(half, household(), "ann", "bob") == []
-  expect between(half.replace("another", ""), household(), "ann", "hal") == []
+  expect Case(half, household()).between("ann", "hal") == ["half sibling: ann dad hal"]
+  expect Case(half, household()).between("ann", "bob") == []
+  expect Case(half.replace("another", ""), household()).between("ann", "hal") == []
 }
 
 test "a walk that repeats a node doesn't rule a term out" {
-  expect between("parent = parent unless parent ^parent parent", household(), "hal", "dad")
+  expect Case("parent = parent unless parent ^parent parent", household()).between("hal", "dad")
     == ["parent: hal dad"]
 }
 
 test "a pattern that must be absent can use the term's counts" {
   rules = `only = x{n: 1..3} unless y{n}`
-  expect between(rules, Graph(links("a x b, b x c, a y c")), "a", "c") == ["only: a b c"]
-  expect between(rules, Graph(links("a x b, b x c, a y d, d y c")), "a", "c") == []
+  expect Case(rules, Graph(links("a x b, b x c, a y c"))).between("a", "c") == ["only: a b c"]
+  expect Case(rules, Graph(links("a x b, b x c, a y d, d y c"))).between("a", "c") == []
 }
 
 test "2^60 paths are ruled out without listing them" {
   rules = `only source = from{1..99} unless another from{1..99}`
-  expect between(rules, Graph(lineage()), "s", "t") == []
+  expect Case(rules, Graph(lineage())).between("s", "t") == []
 }
 
 test "a term is worded with its counts" {
   rules = `supplier "{level:ordinal}-level supplier" = buys{level: 1..3}`
-  expect between(rules, Graph(links("a buys b, b buys c, a buys c")), "a", "c")
+  expect Case(rules, Graph(links("a buys b, b buys c, a buys c"))).between("a", "c")
     == ["first-level supplier: a c", "second-level supplier: a b c"]
 }
 
@@ -163,9 +155,9 @@ test "everyone who bears a relation is listed once, under the term for their pat
     half sibling = parent ^parent unless another parent ^parent
     sibling = parent ^parent
     `)
-  expect terms.bearers(household(), "ann", "sibling").map(summary)
+  expect terms.bearers(household(), "ann", "sibling").map(line)
     == ["sibling: ann dad bob", "half sibling: ann dad hal"]
-  expect terms.bearers(household(), "ann", "half sibling").map(summary)
+  expect terms.bearers(household(), "ann", "half sibling").map(line)
     == ["half sibling: ann dad hal"]
   expect terms.bearers(household(), "dad", "sibling") == []
 }
@@ -179,9 +171,9 @@ test "a relation can have several rules" {
 test "a list can be limited to given counts" {
   terms = Table.parse(`supplier "tier {level}" = buys{level: 1..2}`)
   known = Graph(links("a buys b, b buys c, a buys c, c buys d"))
-  expect terms.bearers(known, "a", "supplier").map(summary)
+  expect terms.bearers(known, "a", "supplier").map(line)
     == ["tier 1: a b", "tier 1: a c", "tier 2: a c d"]
-  expect terms.bearers(known, "a", "supplier", [("level", 2)]).map(summary)
+  expect terms.bearers(known, "a", "supplier", [("level", 2)]).map(line)
     == ["tier 2: a b c", "tier 2: a c d"]
   expect terms.bearers(known, "a", "supplier", [("level", 3)]) == []
 }
@@ -193,7 +185,7 @@ test "a list with several counts leaves out a rule that lacks one of them" {
     kin = z{aside: 1..2}
     `)
   known = Graph(links("a x b, b y c, c y d"))
-  expect terms.bearers(known, "a", "kin", [("up", 1), ("down", 2)]).map(summary) == ["kin: a b c d"]
+  expect terms.bearers(known, "a", "kin", [("up", 1), ("down", 2)]).map(line) == ["kin: a b c d"]
 
   apart: List<(Text, Size)> = [("up", 1), ("aside", 1)]
   expect terms.bearers(known, "a", "kin", apart) fails QueryError.unknown_counts(["up", "aside"])
@@ -218,14 +210,14 @@ test "a refusal says what it's about" {
 
 test "of a count that's asked for twice, the last is used" {
   terms = Table.parse(`kin = x{n: 1..2}`)
-  expect terms.bearers(Graph(links("a x b, b x c")), "a", "kin", [("n", 1), ("n", 2)]).map(summary)
+  expect terms.bearers(Graph(links("a x b, b x c")), "a", "kin", [("n", 1), ("n", 2)]).map(line)
     == ["kin: a b c"]
 }
 
 test "a specific term hides a general one that's above it in the table" {
   rules = "parent = parent\nfather = parent[sex = \"male\"]"
-  expect between(rules, household(), "ann", "dad") == ["father: ann dad"]
-  expect between(rules, household(), "ann", "mom") == ["parent: ann mom"]
+  expect Case(rules, household()).between("ann", "dad") == ["father: ann dad"]
+  expect Case(rules, household()).between("ann", "mom") == ["parent: ann mom"]
 }
 
 test "a specific term hides a general one that's written another way" {
@@ -236,7 +228,7 @@ test "a specific term hides a general one that's written another way" {
   )
   duke = Node("c", [("sex", :text("male")), ("age", :number(70)), ("title", :text("duke"))])
   known = Graph(links("a knows b, b knows c, a knows c"), [duke])
-  expect between(rules, known, "a", "c") == [term]
+  expect Case(rules, known).between("a", "c") == [term]
 }
 
 test "a specific term hides a general one when the bounds are generous" {
@@ -251,15 +243,15 @@ test "a specific term hides a general one when the bounds are generous" {
   )
   staff = ["b", "c"].map(id => Node(id, [("title", :text("cook"))]))
   known = Graph(links("a boss b, c boss b"), staff)
-  expect between("general = {general}\nspecific = {specific}", known, "a", "c")
+  expect Case("general = {general}\nspecific = {specific}", known).between("a", "c")
     == ["specific: a b c"]
 }
 
 test "a specific term hides a general one, though it follows a mutual link backward" {
   rules = "spouse = spouse\nhusband = ^spouse[sex = \"male\"]"
   known = Graph(links("ann spouse bob"), [Node("bob", [("sex", :text("male"))])], ["spouse"])
-  expect between(rules, known, "ann", "bob") == ["husband: ann bob"]
-  expect Table.parse(rules).bearers(known, "ann", "spouse").map(summary) == ["husband: ann bob"]
+  expect Case(rules, known).between("ann", "bob") == ["husband: ann bob"]
+  expect Table.parse(rules).bearers(known, "ann", "spouse").map(line) == ["husband: ann bob"]
 }
 
 test "a specific term hides a general one, though it tests for a mutual link backward" {
@@ -269,7 +261,7 @@ test "a specific term hides a general one, though it tests for a mutual link bac
     `
   bob = Node("bob", [("sex", :text("male"))])
   known = Graph(links("bob parent ann, bob spouse cat"), [bob], ["spouse"])
-  expect between(rules, known, "ann", "bob") == ["son: ann bob"]
+  expect Case(rules, known).between("ann", "bob") == ["son: ann bob"]
 }
 
 test "a specific term hides a general one, though its absence has a mutual link backward" {
@@ -279,7 +271,7 @@ test "a specific term hides a general one, though its absence has a mutual link 
     `
   bob = Node("bob", [("age", :number(70))])
   known = Graph(links("ann knows bob, bob spouse cat"), [bob], ["spouse"])
-  expect between(rules, known, "ann", "bob") == ["old friend: ann bob"]
+  expect Case(rules, known).between("ann", "bob") == ["old friend: ann bob"]
 }
 
 test "one table ranks its rules for each graph, by the kinds that are mutual there" {
@@ -340,7 +332,7 @@ test "a repeated step with a huge bound is cheap when it finds nothing" {
 test "a huge bound is cheap when the nearest path is too short to fit" {
   terms = Table.parse(`contact "{n}" = knows{n: 2..1000000}`)
   known = acquaintances(["knows"])
-  expect terms.best(known, "0", "1").map(summary) == "3: 0 100 101 1"
+  expect terms.best(known, "0", "1").map(line) == "3: 0 100 101 1"
   for from in 1..20 {
     expect terms.best(known, "{from}", "{from + 1}")?.term == "3"
   }
@@ -348,7 +340,7 @@ test "a huge bound is cheap when the nearest path is too short to fit" {
 
 test "two huge bounds in one rule are cheap" {
   terms = Table.parse(`peer "{u} {d}" = knows{u: 1..1000000} ^knows{d: 1..1000000}`)
-  expect terms.best(acquaintances([]), "0", "6").map(summary) == "1 1: 0 7 6"
+  expect terms.best(acquaintances([]), "0", "6").map(line) == "1 1: 0 7 6"
 }
 
 test "a query stays cheap when it has to rank rules with huge bounds" {

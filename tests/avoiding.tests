@@ -1,53 +1,10 @@
 // Keeping chosen nodes out of an answer, as a user sees it.
 
-import relations { Graph, Link, QueryError, Relation, Table }
+import relations { Graph, Link, QueryError }
 import ../test/support/graphs { lineage, links, ring }
+import ./cases { Case, family_rules }
 
-const family_rules: Str = embed "../demo/family.rules"
 const supplier = `supplier "tier {n}" = buys{n: 1..5}`
-
-// A graph with its table.
-data Case { terms: Table, graph: Graph }
-
-fn Case.new(rules: Str, take graph: Graph) -> Case { Case { terms: Table.parse(rules), graph } }
-
-fn line(relation: Relation) -> Text { "{relation.term}: {relation.path.nodes.join(" ")}" }
-
-fn Case.best(self, from: Str, to: Str, avoid: [Text]) -> Text? {
-  @terms.best(@graph, from, to, avoid: avoid).map(line)
-}
-
-fn Case.between(self, from: Str, to: Str, avoid: [Text]) -> List<Text> {
-  found = @terms.between(@graph, from, to, avoid: avoid).map(line)
-  expect @best(from, to, avoid) == found.first()
-  found
-}
-
-fn Case.summary(
-  self,
-  from: Str,
-  to: Str,
-  avoid: [Text],
-  paths: Size = 1,
-  limit: Size? = none,
-) -> List<Text> {
-  found = @terms.summary(@graph, from, to, paths, limit, avoid: avoid)
-  found.map(entry => "{entry.term}: {entry.paths.map(path => path.nodes.join(" ")).join(", ")}")
-}
-
-fn Case.related(self, from: Str, avoid: [Text]) -> List<Text> {
-  @terms.related(@graph, from, avoid: avoid).map(line)
-}
-
-fn Case.bearers(
-  self,
-  from: Str,
-  name: Str,
-  avoid: [Text],
-  counts: [(Text, Size)] = [],
-) -> List<Text> {
-  @terms.bearers(@graph, from, name, counts, avoid: avoid).map(line)
-}
 
 fn suppliers(rules: Str = supplier) -> Case {
   Case(rules, Graph(links("a buys b, b buys d, a buys c, c buys e, e buys d")))
@@ -70,19 +27,19 @@ test "a list has those who can be reached another way" {
   trade = suppliers()
   avoid: List<Text> = each(["b"], ["b", "a", "b"])
   expect trade.related("a", avoid) == ["tier 1: a c", "tier 3: a c e d", "tier 2: a c e"]
-  expect trade.bearers("a", "supplier", avoid) == trade.related("a", avoid)
-  expect trade.bearers("a", "supplier", avoid, [("n", 2)]) == ["tier 2: a c e"]
+  expect trade.bearers("a", "supplier", avoid: avoid) == trade.related("a", avoid)
+  expect trade.bearers("a", "supplier", [("n", 2)], avoid: avoid) == ["tier 2: a c e"]
 }
 
 test "an avoided node is never listed, and a query to one finds nothing" {
   expect suppliers().between("a", "d", ["d"]) == []
-  expect suppliers().summary("a", "d", ["d"]) == []
+  expect suppliers().summary("a", "d", avoid: ["d"]) == []
   expect suppliers().related("a", ["d"]) == ["tier 1: a b", "tier 1: a c", "tier 2: a c e"]
 }
 
 test "the node that's asked from is never avoided, and the list's order and repeats don't matter" {
   expect suppliers().between("a", "d", ["b", "a", "b"]) == ["tier 3: a c e d"]
-  expect suppliers().summary("a", "d", ["b", "a", "b"]) == ["tier 3: a c e d"]
+  expect suppliers().summary("a", "d", avoid: ["b", "a", "b"]) == ["tier 3: a c e d"]
   expect suppliers("{supplier}\nself = buys\{0}").between("a", "a", ["a"]) == ["self: a"]
 }
 
@@ -102,37 +59,39 @@ test "an unknown node in the list is refused before a summary's options or a rel
   trade = suppliers()
   avoid: List<Text> = ["b", "z", "y"]
   (paths, limit) = each((1, 9), (1, 0), (0, 9))
-  expect trade.summary("a", "d", avoid, paths, limit) fails QueryError.unknown_node("z")
-  expect trade.summary("a", "x", avoid, paths, limit) fails QueryError.unknown_node("x")
+  expect trade.summary("a", "d", paths, limit, avoid: avoid) fails QueryError.unknown_node("z")
+  expect trade.summary("a", "x", paths, limit, avoid: avoid) fails QueryError.unknown_node("x")
   expect trade.related("a", avoid) fails QueryError.unknown_node("z")
   expect trade.related("w", avoid) fails QueryError.unknown_node("w")
-  expect trade.bearers("a", each("supplier", "aunt"), avoid) fails QueryError.unknown_node("z")
-  expect trade.bearers("a", "supplier", avoid, [("m", 1)]) fails QueryError.unknown_node("z")
-  expect trade.bearers("w", "supplier", avoid) fails QueryError.unknown_node("w")
+  name = each("supplier", "aunt")
+  expect trade.bearers("a", name, avoid: avoid) fails QueryError.unknown_node("z")
+  expect trade.bearers("a", "supplier", [("m", 1)], avoid: avoid) fails QueryError.unknown_node("z")
+  expect trade.bearers("w", "supplier", avoid: avoid) fails QueryError.unknown_node("w")
 }
 
 test "0 paths are refused even in a summary to an avoided node" {
-  expect suppliers().summary("a", "d", ["d"], paths: 0) fails QueryError.no_paths
+  expect suppliers().summary("a", "d", paths: 0, avoid: ["d"]) fails QueryError.no_paths
 }
 
 test "a summary's options count only what remains" {
   sales = ["m", "n", "o"].flat_map(via => links("a sells {via}, {via} ships b"))
   graph = Graph(sales + links("a owns p, p owns q, q owns b"))
   trade = Case("partner = sells ships\nowner = owns\{3}", graph)
-  expect trade.summary("a", "b", ["m"], paths: 2) == ["partner: a n b, a o b", "owner: a p q b"]
-  expect trade.summary("a", "b", ["m", "n", "o"], limit: 1) == ["owner: a p q b"]
+  expect trade.summary("a", "b", paths: 2, avoid: ["m"])
+    == ["partner: a n b, a o b", "owner: a p q b"]
+  expect trade.summary("a", "b", limit: 1, avoid: ["m", "n", "o"]) == ["owner: a p q b"]
 }
 
 test "a path through an avoided node still rules a term out" {
   expect household().between("ann", "bob", ["dad"]) == ["sibling: ann mom bob"]
-  expect household().summary("ann", "bob", ["dad"]) == ["sibling: ann mom bob"]
-  expect household().bearers("ann", "half sibling", ["dad"]) == []
+  expect household().summary("ann", "bob", avoid: ["dad"]) == ["sibling: ann mom bob"]
+  expect household().bearers("ann", "half sibling", avoid: ["dad"]) == []
 }
 
 test "the one path that an `unless another` lets off can be avoided" {
   expect household().between("ann", "hal", ["mom"]) == ["half sibling: ann dad hal"]
   expect household().between("ann", "hal", ["dad"]) == []
-  expect household().summary("ann", "hal", ["dad"]) == []
+  expect household().summary("ann", "hal", avoid: ["dad"]) == []
   expect household().related("ann", ["dad"]) == ["sibling: ann mom bob", "parent: ann mom"]
 }
 
@@ -150,9 +109,9 @@ fn by_30b() -> Text {
 
 test "the paths through an avoided node aren't listed" {
   expect layered().best("s", "t", ["30a"]) == by_30b()
-  expect layered().summary("s", "t", ["30a"]) == [by_30b()]
+  expect layered().summary("s", "t", avoid: ["30a"]) == [by_30b()]
   expect layered().between("s", "t", ["30a", "30b"]) == []
-  expect layered().summary("s", "t", ["30a", "30b"]) == []
+  expect layered().summary("s", "t", avoid: ["30a", "30b"]) == []
   expect layered().related("s", ["30a", "30b"]).size == 58
 }
 
@@ -173,7 +132,7 @@ test "a huge bound stays cheap with thousands of nodes avoided" {
 test "a query to an avoided node doesn't search to a huge bound" {
   known = friends(`contact = knows{n: 2..1000000}`)
   expect known.between("0", "1", ["1"]) == []
-  expect known.summary("0", "1", ["1"], limit: 1) == []
+  expect known.summary("0", "1", limit: 1, avoid: ["1"]) == []
 }
 
 // The neighbors of a node in the ring, but for one.
@@ -191,7 +150,7 @@ test "a query to a node that's cut off doesn't search to a huge bound" {
   walls = List.filled_by(200, at => "{if at < 100 { 500 + at } else { 2400 + at }}")
   (to, avoid) = each(("2", neighbors(2)), ("1500", walls), ("2", odd_nodes()))
   expect known.best("0", to, avoid) is none
-  expect known.summary("0", to, avoid, limit: 1) == []
+  expect known.summary("0", to, limit: 1, avoid: avoid) == []
 }
 
 test "a node is cut off if the rule can't get to it, though other paths can" {
@@ -202,13 +161,13 @@ test "a node is cut off if the rule can't get to it, though other paths can" {
   known = Case("far = knows\{1..1000000} {last}", graph)
   expect known.best("0", to, []) is not none
   expect known.best("0", to, ["2"]) is none
-  expect known.summary("0", to, ["2"], limit: 1) == []
+  expect known.summary("0", to, limit: 1, avoid: ["2"]) == []
 }
 
 test "a summary that's left with room doesn't search beyond either of its nodes" {
   known = friends(`contact = knows{n: 1..1000000}`)
   avoid = each(neighbors(1, kept: 0), neighbors(0, kept: 1))
-  expect known.summary("0", "1", avoid, limit: 2) == ["contact: 0 1"]
+  expect known.summary("0", "1", limit: 2, avoid: avoid) == ["contact: 0 1"]
 }
 
 test "a search that's left with a few nodes doesn't keep going round them" {

@@ -2,23 +2,7 @@
 
 import relations { Graph, Link, Node, QueryError, Table, Value }
 import ../test/support/graphs { lineage, links, ring }
-
-const family_rules: Str = embed "../demo/family.rules"
-
-// A graph with its table.
-data Case { terms: Table, graph: Graph }
-
-fn Case.new(rules: Str, take graph: Graph) -> Case { Case { terms: Table.parse(rules), graph } }
-
-fn Case.related(self, from: Str) -> List<Text> {
-  found = @terms.related(@graph, from)
-  found.map(relation => "{relation.term}: {relation.path.nodes.join(" ")}")
-}
-
-fn Case.summary(self, from: Str, to: Str, paths: Size = 1, limit: Size? = none) -> List<Text> {
-  found = @terms.summary(@graph, from, to, paths, limit)
-  found.map(entry => "{entry.term}: {entry.paths.map(path => path.nodes.join(" ")).join(", ")}")
-}
+import ./cases { Case, family_rules }
 
 fn siblings() -> Case {
   parents = links("ann parent mia, ann parent tom, bob parent mia, bob parent tom")
@@ -40,7 +24,7 @@ fn traders() -> Case {
   Case(rules, Graph(links("a sells m, m ships b, a funds b, a sells b, a owns b")))
 }
 
-fn line() -> Case {
+fn two_steps() -> Case {
   Case(`line "{u}/{d}" = x{u: 0..2} x{d: 0..2}`, Graph(links("a x b, b x c")))
 }
 
@@ -104,7 +88,7 @@ test "a summary is refused for 0 paths or an unknown node, whatever its limit" {
 }
 
 test "counts that no path is given have no entry" {
-  expect line().summary("a", "c", paths: each(1, 5)) == ["2/0: a b c"]
+  expect two_steps().summary("a", "c", paths: each(1, 5)) == ["2/0: a b c"]
 }
 
 test "a term whose every path is ruled out has no entry" {
@@ -265,7 +249,7 @@ test "a node with no relations has an empty list, and an unknown one is refused"
 }
 
 test "a node is related to itself by a rule that fits a path of no links" {
-  expect line().related("a") == ["0/0: a", "1/0: a b", "2/0: a b c"]
+  expect two_steps().related("a") == ["0/0: a", "1/0: a b", "2/0: a b c"]
 }
 
 test "a relative whose shortest path is ruled out is listed by a longer one" {
