@@ -1,16 +1,16 @@
 import random
-import scan
 import ../test/support/graphs { lineage, links }
 import ./graph { Link, Node }
-import ./syntax { parse_pattern }
+import ./helpers { parsed }
+
+fn number(graph: Graph, id: Str) -> NodeNumber {
+  graph.number_of(id) else panic("the test names its own nodes")
+}
 
 // Returns each path's nodes, and its repeats.
 fn found(graph: Graph, text: Str, from: Str, to: Str, limit: Size? = none) -> List<Text> {
-  var input = scan.new(text)
-  start = graph.number_of(from) else panic("the test names its own nodes")
-  end = graph.number_of(to) else panic("the test names its own nodes")
-  reach = Reach(graph, parse_pattern(edit input), Avoided.nothing(), start)
-  reach.shapes_to(end).flat_map(shape => {
+  reach = Reach(graph, parsed(text), Avoided.nothing(), number(graph, from))
+  reach.shapes_to(number(graph, to)).flat_map(shape => {
     reach.paths(graph, shape, limit).map(path => "{path.nodes.join(" ")} {shape.repeats}")
   })
 }
@@ -63,8 +63,7 @@ test "walks that would have to come back through a bottleneck aren't tried one b
 test "a wide segment doesn't keep an earlier one going round a small cycle" {
   things = List.filled_by(500, at => Link("b", "owns", "thing{at}"))
   graph = Graph(links("a x b, b x c, c x a, a x d, d x b, d x c") + things, mutual: ["x"])
-  var input = scan.new(`x{1..1000000} owns`)
-  pattern = parse_pattern(edit input)
+  pattern = parsed(`x{1..1000000} owns`)
   var search = Search(graph, pattern, 0)
   for longest in 0..=4 {
     _ = search.shapes_within(graph, pattern, Avoided.nothing(), longest, 0)
@@ -75,8 +74,7 @@ test "a wide segment doesn't keep an earlier one going round a small cycle" {
 
 test "a search doesn't go back and forth along mutual links" {
   graph = Graph(List.filled_by(500, at => Link("{at}", "x", "{at + 1}")), mutual: ["x"])
-  var input = scan.new(`x{1..9999}`)
-  expect Reach(graph, parse_pattern(edit input), Avoided.nothing(), 0).stops.size == 501
+  expect Reach(graph, parsed(`x{1..9999}`), Avoided.nothing(), 0).stops.size == 501
 }
 
 // Searches from "a" to "d" by each pattern, and returns the nodes of the first paths of this length
@@ -88,12 +86,10 @@ fn unhidden(
   singles: [LinkPath] = [],
   limit: Size = 9,
 ) -> List<Text> {
-  start = graph.number_of("a") else panic("the test names its own nodes")
-  end = graph.number_of("d") else panic("the test names its own nodes")
+  (start, end) = (number(graph, "a"), number(graph, "d"))
   var searches = List<Search>(), bundles = singles.map(path => Bundle.single(path))
   for at, text in patterns {
-    var input = scan.new(text)
-    pattern = parse_pattern(edit input)
+    pattern = parsed(text)
     searches.push(Search(graph, pattern, start))
     shapes = searches[at].shapes_within(graph, pattern, Avoided.nothing(), length, end)
     bundles += shapes.filter(shape => shape.length == length).map(shape => shape.bundle(at))
@@ -130,8 +126,7 @@ test "a single path hides only itself, and can be hidden" {
 
   graph = three_ways()
   (text, is_hidden) = each((`x[has link y] x`, true), (`x[has link z] x`, false))
-  var input = scan.new(text)
-  pattern = parse_pattern(edit input)
+  pattern = parsed(text)
   var search = Search(graph, pattern, 0)
   better =
     search.shapes_within(graph, pattern, Avoided.nothing(), 2, 3).map(shape => shape.bundle(0))
@@ -141,10 +136,8 @@ test "a single path hides only itself, and can be hidden" {
 
 // Returns how many arrivals a search from "0" records before it sees that "gate" has cut off "t".
 fn work_to_give_up(graph: Graph, text: Str) -> Size {
-  [start, gate, end] = ["0", "gate", "t"].filter_map(id => graph.number_of(id))
-    else panic("the test names its own nodes")
-  var input = scan.new(text)
-  pattern = parse_pattern(edit input)
+  (start, gate, end) = (number(graph, "0"), number(graph, "gate"), number(graph, "t"))
+  pattern = parsed(text)
   var search = Search(graph, pattern, start), longest: Size = 0
   while not search.is_over() {
     expect search.shapes_within(graph, pattern, Avoided([gate], start), longest, end).is_empty()

@@ -1,10 +1,8 @@
-import scan
-import ./syntax { parse_pattern }
+import ./helpers { parsed }
 
 // Reads a pattern that has no repeats.
 fn sketch(text: Str) -> Sketch {
-  var input = scan.new(text)
-  pattern = parse_pattern(edit input)
+  pattern = parsed(text)
   steps = pattern.segments.flat_map(segment => segment.steps)
   var facts = pattern.start_conditions.map(condition => Fact { at: 0, condition })
   for at, step in steps {

@@ -1,7 +1,4 @@
-fn parsed(text: Str) -> Pattern {
-  var input = scan.new(text)
-  parse_pattern(edit input)
-}
+import ./helpers { parsed }
 
 fn refusal(text: Str) -> Text {
   _ = parsed(text) catch error { return "{error.column}: {error.message}" }

@@ -1,8 +1,8 @@
-import ./syntax { parse_pattern }
+import ./helpers { parsed }
 
 fn worded(text: Str, count: Size) -> Text {
-  var pattern_input = scan.new(`x{n: 0..999}`), input = scan.new("\"{text}\"")
-  wording = parse_wording(edit input, parse_pattern(edit pattern_input)) catch error {
+  var input = scan.new("\"{text}\"")
+  wording = parse_wording(edit input, parsed(`x{n: 0..999}`)) catch error {
     return "{error.column}: {error.message}"
   }
 
