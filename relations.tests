@@ -1,13 +1,7 @@
-import ./test/support/graphs { lineage, links, pipeline, ring }
-import ./tests/cases { Case, line }
+// `best`, `between` and `bearers`, as a user sees them. The other topics are in tests/.
 
-// Ann and Bob have the same two parents, and Hal shares only their father.
-fn household() -> Graph {
-  Graph(
-    links("ann parent mom, ann parent dad, bob parent mom, bob parent dad, hal parent dad"),
-    ["dad", "bob"].map(id => Node(id, [("sex", :text("male"))])),
-  )
-}
+import ./test/support/graphs { household, lineage, links, pipeline }
+import ./tests/cases { Case, line }
 
 test "the best term comes with its counts and its path" {
   terms = Table.parse(`colleague = boss{up: 1..3} ^boss{down: 1..3}`)
@@ -15,15 +9,6 @@ test "the best term comes with its counts and its path" {
   expect found.name == "colleague"
   expect found.counts == Map.of_pairs([("up", 2), ("down", 1)])
   expect "{found.path}" == "a -boss-> b -boss-> c <-boss- d"
-}
-
-test "a specific term hides a general one for the same path, and only for that path" {
-  rules = `
-    paternal sibling = parent[sex = "male"] ^parent
-    sibling = parent ^parent
-    `
-  expect Case(rules, household()).between("ann", "bob")
-    == ["paternal sibling: ann dad bob", "sibling: ann mom bob"]
 }
 
 test "a node has to pass every test in a bracket" {
@@ -53,11 +38,6 @@ test "two links between the same nodes are different paths" {
   known = Graph(links("a boss b, b spouse a"), mutual: ["spouse"])
   expect Case("spouse = spouse\npartner = ^spouse\nboss = boss", known).between("a", "b")
     == ["spouse: a b", "boss: a b"]
-}
-
-test "rank counts for more than length" {
-  expect Case("far = x x\nnear = x", Graph(links("a x b, b x c, a x c"))).between("a", "c")
-    == ["far: a b c", "near: a c"]
 }
 
 test "paths of one rank and length are ordered from the far end, by id, kind and direction" {
@@ -212,142 +192,6 @@ test "of a count that's asked for twice, the last is used" {
   terms = Table.parse(`kin = x{n: 1..2}`)
   expect terms.bearers(Graph(links("a x b, b x c")), "a", "kin", [("n", 1), ("n", 2)]).map(line)
     == ["kin: a b c"]
-}
-
-test "a specific term hides a general one that's above it in the table" {
-  rules = "parent = parent\nfather = parent[sex = \"male\"]"
-  expect Case(rules, household()).between("ann", "dad") == ["father: ann dad"]
-  expect Case(rules, household()).between("ann", "mom") == ["parent: ann mom"]
-}
-
-test "a specific term hides a general one that's written another way" {
-  (rules, term) = each(
-    ("grandparent = knows knows\ngrandfather = knows\{2}[sex = \"male\"]", "grandfather: a b c"),
-    ("adult = knows[age > 18]\nsenior = knows[age > 60]", "senior: a c"),
-    ("titled = knows[has title]\nduke = knows[title = \"duke\"]", "duke: a c"),
-  )
-  duke = Node("c", [("sex", :text("male")), ("age", :number(70)), ("title", :text("duke"))])
-  known = Graph(links("a knows b, b knows c, a knows c"), [duke])
-  expect Case(rules, known).between("a", "c") == [term]
-}
-
-test "a specific term hides a general one when the bounds are generous" {
-  (general, specific) = each(
-    (`boss{1..20} ^boss{1..20} unless peer{1..5}`, `boss{1..20} ^boss{1..20} unless peer{1..9}`),
-    (`boss|^boss{1..999} unless peer`, `boss|^boss{1..999} unless peer|friend`),
-    (`boss ^boss unless peer{1..999}`, `boss ^boss[has title] unless peer{1..9999}`),
-    (
-      `boss{1..20} ^boss{0..19} ^boss[has title]`,
-      `boss[has title]{1..20} ^boss[has title]{1..20}[title = "cook"]`,
-    ),
-  )
-  staff = ["b", "c"].map(id => Node(id, [("title", :text("cook"))]))
-  known = Graph(links("a boss b, c boss b"), staff)
-  expect Case("general = {general}\nspecific = {specific}", known).between("a", "c")
-    == ["specific: a b c"]
-}
-
-test "a specific term hides a general one, though it follows a mutual link backward" {
-  rules = "spouse = spouse\nhusband = ^spouse[sex = \"male\"]"
-  known = Graph(links("ann spouse bob"), [Node("bob", [("sex", :text("male"))])], ["spouse"])
-  expect Case(rules, known).between("ann", "bob") == ["husband: ann bob"]
-  expect Table.parse(rules).bearers(known, "ann", "spouse").map(line) == ["husband: ann bob"]
-}
-
-test "a specific term hides a general one, though it tests for a mutual link backward" {
-  rules = `
-    child = ^parent[has link spouse]
-    son = ^parent[has link ^spouse, sex = "male"]
-    `
-  bob = Node("bob", [("sex", :text("male"))])
-  known = Graph(links("bob parent ann, bob spouse cat"), [bob], ["spouse"])
-  expect Case(rules, known).between("ann", "bob") == ["son: ann bob"]
-}
-
-test "a specific term hides a general one, though its absence has a mutual link backward" {
-  rules = `
-    friend = knows unless spouse
-    old friend = knows[age > 60] unless ^spouse
-    `
-  bob = Node("bob", [("age", :number(70))])
-  known = Graph(links("ann knows bob, bob spouse cat"), [bob], ["spouse"])
-  expect Case(rules, known).between("ann", "bob") == ["old friend: ann bob"]
-}
-
-test "one table ranks its rules for each graph, by the kinds that are mutual there" {
-  terms = Table.parse("partner = spouse|^spouse\nspouse = spouse")
-  mutual = Graph(links("ann spouse bob"), mutual: ["spouse"])
-  directed = Graph(links("ann spouse bob"))
-  for _ in 0..2 {
-    expect terms.best(mutual, "ann", "bob")?.term == "partner"
-    expect terms.best(mutual, "bob", "ann")?.term == "partner"
-    expect terms.best(directed, "ann", "bob")?.term == "spouse"
-    expect terms.best(directed, "bob", "ann")?.term == "partner"
-  }
-}
-
-test "a path can be far longer than the stack is deep" {
-  chain = Graph(List.filled_by(100_000, at => Link("{at}", "next", "{at + 1}")))
-  found = Table.parse(`later "{n} on" = next{n: 1..1000000}`).best(chain, "0", "100000")
-  expect found?.term == "100000 on"
-}
-
-fn acquaintances(mutual: [Text]) -> Graph {
-  Graph(ring("knows", 4000) + links("0 boss x"), mutual: mutual)
-}
-
-test "the best term by a huge bound is found without searching to the bound" {
-  terms = Table.parse(`contact "{n}" = knows{n: 1..1000000}`)
-  known = acquaintances(["knows"])
-  expect terms.best(known, "0", "1")?.term == "1"
-  expect terms.best(known, "0", "2000")?.term == "20"
-}
-
-test "everyone at any distance is listed without searching to the bound" {
-  known = acquaintances(["knows"])
-  terms = Table.parse(`contact = knows{n: 1..1000000}`)
-  for from in 1..3 {
-    expect terms.bearers(known, "{from}", "contact").size == 3999
-  }
-
-  found = terms.bearers(known, "0", "contact")
-  distances = found.map(relation => relation.counts["n"])
-  expect found.size == 3999 and distances.max() == 29 and distances.sum() == 60_900
-  expect found == Table.parse(`contact = knows{n: 1..100}`).bearers(known, "0", "contact")
-
-  // With an `unless`, the search goes by every count.
-  expect found
-    == Table.parse(`contact = knows{n: 1..30} unless boss boss`).bearers(known, "0", "contact")
-}
-
-test "a repeated step with a huge bound is cheap when it finds nothing" {
-  contact = `contact = knows{n: 1..1000000}`
-  known = acquaintances(["knows"])
-  expect Table.parse("{contact}\nboss = boss").best(known, "0", "x")?.term == "boss"
-  for from in 0..10 {
-    expect Table.parse(contact).best(known, "{from}", "x") is none
-  }
-}
-
-test "a huge bound is cheap when the nearest path is too short to fit" {
-  terms = Table.parse(`contact "{n}" = knows{n: 2..1000000}`)
-  known = acquaintances(["knows"])
-  expect terms.best(known, "0", "1").map(line) == "3: 0 100 101 1"
-  for from in 1..20 {
-    expect terms.best(known, "{from}", "{from + 1}")?.term == "3"
-  }
-}
-
-test "two huge bounds in one rule are cheap" {
-  terms = Table.parse(`peer "{u} {d}" = knows{u: 1..1000000} ^knows{d: 1..1000000}`)
-  expect terms.best(acquaintances([]), "0", "6").map(line) == "1 1: 0 7 6"
-}
-
-test "a query stays cheap when it has to rank rules with huge bounds" {
-  jobs = List.filled_by(5, job => "job {job} = ^knows\{1..1000000}[job = {job}]")
-  terms = Table.parse("contact = knows\{1..1000000}\n{jobs.join("\n")}")
-  known = Graph(links("a knows b"), [Node("b", [("job", :number(3))])], ["knows"])
-  for _ in 0..200 { expect terms.best(known, "a", "b")?.term == "job 3" }
 }
 
 const every_feature =

@@ -218,14 +218,6 @@ test "hidden paths that go up a lineage and down again aren't listed" {
   expect layered(rules, (_, _) => checked(true)).summary("s", "1a").size == 1
 }
 
-test "a path can be far longer than the stack is deep, with a better rule that nearly has it" {
-  set_time_limit(120s)
-  chain = List.filled_by(50_000, at => Link("{at}", "x", "{at + 1}")) + links("0 y 1")
-  found = Case("plain = x\{1..1000000}\nmixed = x|y\{1..1000000}", Graph(chain))
-  expect found.terms.summary(found.graph, "0", "50000", paths: 2).map(entry => entry.term)
-    == ["plain", "mixed"]
-}
-
 test "everyone who is related is listed once, with the most specific term" {
   expect siblings().related("ann") == ["brother: ann mia bob", "parent: ann mia", "parent: ann tom"]
 }

@@ -2,6 +2,8 @@
 
 import random
 import relations { Graph, Link, Node, Table, Value }
+import ../test/support/graphs { links }
+import ./cases { Case }
 
 // Each node has the next as its parent, and those in each list have an attribute: t0, t1 and so on.
 fn history(size: Size, tagged: [List<Size>]) -> Graph {
@@ -67,4 +69,18 @@ test "a count that's used twice only adds a pass for each of its values that cou
   )
   rules = "released \"\{n}\" = {pattern}\noldest = parent\{1..1000000}[has last]"
   expect Table.parse(rules).bearers(history(size, [[15_000]]), "0", "oldest")[0].term == term
+}
+
+test "a path can be far longer than the stack is deep" {
+  chain = Graph(List.filled_by(100_000, at => Link("{at}", "next", "{at + 1}")))
+  found = Table.parse(`later "{n} on" = next{n: 1..1000000}`).best(chain, "0", "100000")
+  expect found?.term == "100000 on"
+}
+
+test "a path can be far longer than the stack is deep, with a better rule that nearly has it" {
+  set_time_limit(120s)
+  chain = List.filled_by(50_000, at => Link("{at}", "x", "{at + 1}")) + links("0 y 1")
+  found = Case("plain = x\{1..1000000}\nmixed = x|y\{1..1000000}", Graph(chain))
+  expect found.terms.summary(found.graph, "0", "50000", paths: 2).map(entry => entry.term)
+    == ["plain", "mixed"]
 }

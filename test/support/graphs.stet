@@ -1,6 +1,6 @@
 // The graphs that the tests and the scripts share.
 
-import relations { Link }
+import relations { Graph, Link, Node }
 
 // Reads links such as "ann parent bob, bob parent cat".
 pub fn links(text: Str) -> List<Link> {
@@ -8,6 +8,14 @@ pub fn links(text: Str) -> List<Link> {
     [from, kind, to] = part.words().list() else panic("a link has three words")
     Link(from, kind, to)
   })
+}
+
+// Ann and Bob have the same two parents, and Hal shares only their father.
+pub fn household() -> Graph {
+  Graph(
+    links("ann parent mom, ann parent dad, bob parent mom, bob parent dad, hal parent dad"),
+    ["dad", "bob"].map(id => Node(id, [("sex", :text("male"))])),
+  )
 }
 
 // The node s, 60 layers and then t. Layer 1 has the nodes 1a and 1b, unless it's given other
