@@ -1,4 +1,4 @@
-// `best`, `between` and `bearers`, as a user sees them. The other topics are in tests/.
+// Patterns, `best`, `between` and `bearers`, as a user sees them. The other topics are in tests/.
 
 import ./test/support/graphs { household, lineage, links, pipeline }
 import ./tests/cases { Case, line }
@@ -26,12 +26,39 @@ test "a node has to pass every test in a bracket" {
   expect Case(rules, known).between("ann", "kim") == ["{term}: ann mom kim"]
 }
 
+test "of an attribute that's given twice, the last value counts" {
+  (first, last, term) = each((70, 10, "minor"), (10, 70, "senior"))
+  bob = Node("bob", [("age", :number(first)), ("age", :number(last))])
+  rules = "senior = knows[age > 60]\nminor = knows[age < 18]"
+  expect Case(rules, Graph(links("ann knows bob"), [bob])).best("ann", "bob") == "{term}: ann bob"
+}
+
+test "a minus in a test is part of an attribute's name" {
+  rules = "elder = parent[born < start.born-20]"
+  var people = [Node("ann", [("born", :number(2000))]), Node("tom", [("born", :number(1950))])]
+  expect Case(rules, Graph(links("ann parent tom"), people)).best("ann", "tom") is none
+
+  people[0].attributes["born-20"] = :number(1980)
+  expect Case(rules, Graph(links("ann parent tom"), people)).best("ann", "tom") == "elder: ann tom"
+}
+
 test "a test for a mutual link sees it from both ends, whichever way it's written" {
   move = each("spouse", "^spouse")
   rules = "unmarried = knows[no link {move}]\nmarried = knows[has link {move}]"
   known = Graph(links("a knows b, a knows c, a knows d, b spouse c"), mutual: ["spouse"])
   expect ["b", "c", "d"].flat_map(to => Case(rules, known).between("a", to))
     == ["married: a b", "married: a c", "unmarried: a d"]
+}
+
+test "a mutual link is always written as followed forward" {
+  terms = Table.parse("spouse = ^spouse")
+  mutual = Graph(links("ann spouse bob"), mutual: ["spouse"])
+  expect terms.best(mutual, "bob", "ann").map(found => "{found.path}") == "bob -spouse-> ann"
+  expect terms.best(mutual, "ann", "bob").map(found => "{found.path}") == "ann -spouse-> bob"
+
+  directed = Graph(links("ann spouse bob"))
+  expect terms.best(directed, "bob", "ann").map(found => "{found.path}") == "bob <-spouse- ann"
+  expect terms.best(directed, "ann", "bob") is none
 }
 
 test "two links between the same nodes are different paths" {
@@ -68,6 +95,14 @@ test "a path that fits a pattern in two ways is given once" {
 test "nobody is their own sibling, but a table can have a term for oneself" {
   expect Case("sibling = parent ^parent", household()).between("ann", "ann") == []
   expect Case(`self = parent{0}`, household()).between("ann", "ann") == ["self: ann"]
+}
+
+test "a rule with no steps fits just the path of no links" {
+  ann = Node("ann", [("title", :text("dame"))])
+  known = Case("titled = [has title]", Graph(links("ann knows bob"), [ann]))
+  expect known.related("ann") == ["titled: ann"]
+  expect known.related("bob") == []
+  expect known.best("ann", "bob") is none
 }
 
 test "a node that isn't in the graph is refused" {
@@ -119,6 +154,17 @@ test "a pattern that must be absent can use the term's counts" {
   expect Case(rules, Graph(links("a x b, b x c, a y d, d y c"))).between("a", "c") == []
 }
 
+test "a path gets other counts if an `unless` rules out its first ones" {
+  rules = `line "{u}/{d}" = x{u: 0..2} x{d: 0..2} unless y{u}`
+  known = Case(rules, Graph(links("a x b, b x c, a y m, m y c")))
+  expect known.between("a", "c") == ["1/1: a b c"]
+  expect known.summary("a", "c") == ["1/1: a b c"]
+
+  // The path of no links fits `y{0}`, so a isn't listed.
+  expect known.related("a") == ["1/0: a b", "1/1: a b c"]
+  expect known.bearers("a", "line") == ["1/0: a b", "1/1: a b c"]
+}
+
 test "2^60 paths are ruled out without listing them" {
   rules = `only source = from{1..99} unless another from{1..99}`
   expect Case(rules, Graph(lineage())).between("s", "t") == []
@@ -156,6 +202,19 @@ test "a list can be limited to given counts" {
   expect terms.bearers(known, "a", "supplier", [("level", 2)]).map(line)
     == ["tier 2: a b c", "tier 2: a c d"]
   expect terms.bearers(known, "a", "supplier", [("level", 3)]) == []
+}
+
+test "a node that's listed for some counts has the term that `between` gives its path" {
+  known = Case(`line "{u}/{d}" = x{u: 0..2} x{d: 0..2}`, Graph(links("a x b, b x c")))
+  expect known.bearers("a", "line", [("u", 1)]) == ["1/0: a b", "2/0: a b c"]
+}
+
+test "a list is in order of its ids' bytes" {
+  contacts = ["émile", "ann", "Zoe", "9", "10"].map(id => Link("me", "knows", id))
+  known = Case("contact = knows", Graph(contacts))
+  in_order = ["10", "9", "Zoe", "ann", "émile"].map(id => "contact: me {id}")
+  expect known.related("me") == in_order
+  expect known.bearers("me", "contact") == in_order
 }
 
 test "a list with several counts leaves out a rule that lacks one of them" {

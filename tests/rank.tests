@@ -179,3 +179,20 @@ test "a specific term's repeat may have a large lower bound" {
     `
   expect best(rules, graph, "0", "400") == "seniors"
 }
+
+test "one repeat narrows several unlike parts if its bounds are small, or else can be put first" {
+  rules = each(
+    `
+      paternal ancestor = parent[sex = "male"] parent{0..199}
+      male-line ancestor = parent[sex = "male"]{1..200}
+      `,
+    `
+      male-line ancestor = parent[sex = "male"]{1..1000}
+      paternal ancestor = parent[sex = "male"] parent{0..999}
+      `,
+  )
+  people = [Node("tom", [("sex", :text("male"))]), Node("eve", [("sex", :text("female"))])]
+  family = Graph(links("ann parent tom, tom parent eve"), people)
+  expect best(rules, family, "ann", "tom") == "male-line ancestor"
+  expect best(rules, family, "ann", "eve") == "paternal ancestor"
+}
