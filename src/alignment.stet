@@ -1,10 +1,10 @@
 // Compares two rules part by part, which takes no longer for large bounds.
 
+import ./budget { Budget }
 import ./condition { Condition }
 import ./pattern { Pattern, Segment, fewest_links, most_links }
 import ./rewriting { has_tests, is_fixed, is_step_within, joinings, unrolled }
 import ./rule { Absence, Rule }
-import ./sketch { Budget }
 
 // It's right when it says yes, but it often says no wrongly.
 pub fn lines_up(specific: Rule, general: Rule, steps: Int) -> Bool {

@@ -4,9 +4,10 @@
 // it. So there's nothing to guess, unless two attributes can be put right by raising either, as
 // with "!=".
 
+import ./budget { Budget }
 import ./condition { Comparison }
+import ./fact { Fact }
 import ./graph { Value }
-import ./sketch { Budget, Fact }
 
 // Every value has a place on one line, where adding 1 gives the next value.
 type Point = i128

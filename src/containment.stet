@@ -5,9 +5,11 @@
 // that differ are usually told apart at once.
 
 import ./alignment { is_pattern_within }
+import ./budget { Budget }
+import ./fact { Fact }
 import ./pattern { Pattern, fewest_links, most_links }
 import ./rule { Absence, Rule }
-import ./sketch { Budget, Fact, Sketch, borrowed }
+import ./sketch { Sketch, borrowed }
 
 // A rule with one choice of its repeats. The absences have its counts in them.
 data Reading { sketch: Sketch, absences: List<Absence> }

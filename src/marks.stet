@@ -6,10 +6,12 @@
 // rule is within the other, the rules are too. The reverse needn't hold, since the marks don't show
 // what follows from two brackets together.
 
+import ./budget { Budget }
 import ./condition { Condition, Feature }
+import ./fact { Fact }
 import ./pattern { Pattern }
 import ./rule { Rule }
-import ./sketch { Budget, Fact, Sketch }
+import ./sketch { Sketch }
 
 // Each bracket's marks are in one order, so those that mean the same are then equal.
 pub fn marked(take one: Rule, take other: Rule) -> (Rule, Rule) {

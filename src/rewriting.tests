@@ -1,8 +1,8 @@
 import random { Rng }
 import ./alignment { lines_up }
+import ./budget { Budget }
 import ./containment { is_within }
 import ./rule { parse_rules }
-import ./sketch { Budget }
 
 // There are few words to choose from, so that neighbors are often alike.
 fn draw_rule(edit rng: Rng, steps: [Text]) -> Rule {

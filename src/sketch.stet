@@ -4,21 +4,9 @@
 // forward, in its moves and in its facts.
 
 import ./attributes { has_possible_attributes }
-import ./condition { Condition, Feature }
+import ./budget { Budget }
+import ./fact { Fact }
 import ./graph { Move }
-
-// The steps of work that are left. Some questions about sketches take exponentially many.
-pub data Budget { left: Int }
-
-pub data OverBudget {}
-
-pub fn Budget.spend(edit self, steps: Int) {
-  if steps > @left { fail OverBudget {} }
-  @left -= steps
-}
-
-// Whether a condition holds of the node at a position in a path.
-pub data Fact { at: Size, condition: Condition, holds: Bool = true }
 
 // The paths of one length that take one of `moves[i]` as link i, and of which the facts are true.
 pub data Sketch { moves: List<List<Move>>, facts: List<Fact> }
@@ -94,13 +82,4 @@ fn Sketch.has_possible_links(self, mutual: Set<Text>) -> Bool {
   }
 
   true
-}
-
-// Returns the feature that a fact is about, and whether it's there, unless it's a comparison.
-fn Fact.presence(self) -> (Feature, Bool)? {
-  match @condition {
-    :has(feature) => (feature, @holds)
-    :lacks(feature) => (feature, not @holds)
-    :compare(_, _, _) => none
-  }
 }

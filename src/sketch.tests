@@ -1,3 +1,4 @@
+import ./budget { OverBudget }
 import ./helpers { parsed }
 
 // Reads a pattern that has no repeats.

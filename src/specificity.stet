@@ -6,12 +6,12 @@
 // the answer is no.
 
 import ./alignment { lines_up }
+import ./budget { Budget }
 import ./containment { Paths, is_within, shortest_paths }
 import ./direction { undirected }
 import ./marks { marked }
 import ./rewriting { all_joined }
 import ./rule { Rule }
-import ./sketch { Budget }
 
 // The work that one question about two rules may take, so that no table is slow to read. It's
 // about 10 ms.
