@@ -13,9 +13,11 @@ import ./pattern { Pattern }
 import ./rule { Rule }
 import ./sketch { Sketch }
 
+pub data Marked { specific: Rule, general: Rule }
+
 // Each bracket's marks are in one order, so those that mean the same are then equal.
-pub fn marked(take one: Rule, take other: Rule) -> (Rule, Rule) {
-  var rules = [one, other], brackets = Set<List<Condition>>()
+pub fn Marked.new(take specific: Rule, take general: Rule) -> Marked {
+  var rules = [specific, general], brackets = Set<List<Condition>>()
   for edit rule in rules {
     rule.edit_patterns((edit pattern) => add_what_goes_without_saying(edit pattern))
     rule.edit_brackets((edit bracket) => brackets.add(bracket))
@@ -36,7 +38,7 @@ pub fn marked(take one: Rule, take other: Rule) -> (Rule, Rule) {
     rule.edit_brackets((edit bracket) => bracket = copy marked_as[bracket])
   }
 
-  (rules[0], rules[1])
+  Marked { specific: rules[0], general: rules[1] }
 }
 
 // A bracket after a repeat is on a node that has passed the last step's tests, and a comparison

@@ -1,20 +1,29 @@
 // Says whether one rule narrows another.
 //
-// It only does if the other fits every path that it does, in any graph that has the given mutual
-// kinds, so that it could never be given after the other. That's judged by what the patterns mean.
-// If that's too much work, it's judged by lining up their segments, and where they don't line up,
-// the answer is no.
+// It does if the other fits every path that it fits, and some more, in any graph that has the given
+// mutual kinds. It could then never be given after the other. There are two ways to see that one
+// rule is within another:
+// - containment.stet writes both out for every count. It goes by what the patterns mean, but large
+//   bounds or many tests are too much work for it.
+// - alignment.stet lines them up part by part, whatever their bounds, but misses some pairs.
+//
+// marks.stet helps both, by putting a few marks in place of the rules' tests.
+//
+// If neither shows that the specific rule is within the general one, it doesn't narrow it. If it is
+// within it, but it's too much work to tell whether they fit just the same paths,
+// `are_alike_in_small` guesses that from copies with small bounds.
 
 import ./alignment { lines_up }
 import ./budget { Budget }
 import ./containment { Paths, is_within, shortest_paths }
 import ./direction { undirected }
-import ./marks { marked }
+import ./marks { Marked }
 import ./rewriting { all_joined }
 import ./rule { Rule }
 
-// The work that one question about two rules may take, so that no table is slow to read. It's
-// about 10 ms.
+// The work that one attempt to compare two rules may take, which is about 10 ms. A pair may need
+// several attempts. Marking their tests is outside this limit, so that no number of tests can use
+// it up, and that takes longer the more tests there are on one attribute.
 const budget_steps = 400_000
 
 // The work for a first look, which is enough to settle most questions.
@@ -49,21 +58,39 @@ pub fn Likeness.may_narrow(self, earlier: Likeness, all_kinds: Set<Text>) -> Boo
   shortest.are_within(earlier.widened, all_kinds, edit budget) catch _ { true }
 }
 
-// Returns none if it would take too long to tell. A query may have to ask, so rules with huge
-// bounds are lined up before the whole budget is spent on them.
+// Whether the general rule fits every path that the specific one does, or none if it would take too
+// long to tell. A query may have to ask, so the attempts that are usually quick come first.
 fn known_within(specific: Rule, general: Rule, mutual: Set<Text>) -> Bool? {
-  // A look sets each test against each of the others.
+  // A glance settles small rules, and those that differ in their shortest paths.
   tests = test_count([specific, general])
-  look = min(glance_steps + tests * tests, budget_steps)
-  if try_within(specific, general, mutual, look) is some(answer) { return answer }
+  if try_within(specific, general, mutual, glance_at(tests)) is some(answer) { return answer }
 
-  (marked_specific, marked_general) = marked(specific, general)
-  if lines_up(marked_specific, marked_general, budget_steps) { return true }
+  // Rules with huge bounds would use up the whole budget, and most of them line up.
+  marked = Marked(specific, general)
+  if is_shown_part_by_part(marked) { return true }
+
+  // This is for rules that don't line up, and whose bounds are small enough to try every count.
   if try_within(specific, general, mutual, budget_steps) is some(answer) { return answer }
 
-  // Marks can make an `unless` line up, or leave fewer tests to go through.
-  steps = if test_count([marked_specific, marked_general]) < tests { budget_steps } else { look }
-  if try_within(marked_specific, marked_general, mutual, steps) == true { true } else { none }
+  // What's left may only be too hard because of its tests. Marks hide what follows from two
+  // brackets together, so a no for the marked rules says nothing about the real ones.
+  if is_shown_by_marks(marked, mutual, tests) { true } else { none }
+}
+
+// A glance has room to set each test against each of the others.
+fn glance_at(tests: Size) -> Int { min(glance_steps + tests * tests, budget_steps) }
+
+fn is_shown_part_by_part(marked: Marked) -> Bool {
+  lines_up(marked.specific, marked.general, budget_steps)
+}
+
+// Writes out the marked rules, which had so many tests before they were marked.
+fn is_shown_by_marks(marked: Marked, mutual: Set<Text>, tests: Size) -> Bool {
+  // Unless there are fewer marks than tests, the whole budget would only run out again. A glance is
+  // still worth taking, since marks can make two `unless` line up.
+  has_fewer = test_count([marked.specific, marked.general]) < tests
+  steps = if has_fewer { budget_steps } else { glance_at(tests) }
+  try_within(marked.specific, marked.general, mutual, steps) == true
 }
 
 fn test_count(take rules: List<Rule>) -> Size {
@@ -72,13 +99,16 @@ fn test_count(take rules: List<Rule>) -> Size {
   count
 }
 
+// Writes the rules out for every count, or returns none if that takes more than so many steps.
 fn try_within(specific: Rule, general: Rule, mutual: Set<Text>, steps: Int) -> Bool? {
   var budget = Budget { left: steps }
   is_within(specific, general, mutual, edit budget) catch _ { none }
 }
 
-// Whether two rules fit the same paths once their bounds are small enough to try every count. That
-// tells a part which only looks stricter, such as `m[has link m]`, from one that is.
+// Guesses whether two large rules fit the same paths, by whether they do once their bounds are
+// small enough to try every count. That tells a part which only looks stricter, such as
+// `m[has link m]`, from one that is. If even that is too much work, they're taken to differ, as
+// they nearly always do.
 fn are_alike_in_small(specific: Rule, general: Rule, mutual: Set<Text>) -> Bool {
   rules = [all_joined(specific), all_joined(general)]
 

@@ -17,11 +17,6 @@ fn order(text: Str) -> Text {
 
 fn overtakes(later: Str, earlier: Str) -> Bool { order("a = {earlier}\nb = {later}") == "b a" }
 
-fn lines_up_marked(specific: Rule, general: Rule) -> Bool {
-  (marked_specific, marked_general) = marked(specific, general)
-  lines_up(marked_specific, marked_general, budget_steps)
-}
-
 test "a rule moves to just ahead of the first that it narrows" {
   expect order(`
     spouse = spouse
@@ -149,7 +144,7 @@ test "a rule stays where it is if it fits a path that the earlier one doesn't" {
   expect not overtakes(later, earlier)
 
   [general, specific] = parse_rules("a = {earlier}\nb = {later}") else panic("there are two rules")
-  expect not lines_up_marked(specific, general)
+  expect not is_shown_part_by_part(Marked(specific, general))
 }
 
 test "a rule stays where it is if its tests would take too long to compare" {
@@ -226,7 +221,7 @@ test "by the model, a rule only overtakes one that fits all of its paths" {
     [general, specific] = parse_rules(text) else panic("there are two rows")
 
     // These bounds are small, so ranking never lines them up. That's tried here too.
-    if order(text) == "a b" and not lines_up_marked(specific, general) { continue }
+    if order(text) == "a b" and not is_shown_part_by_part(Marked(specific, general)) { continue }
 
     for _ in 0..10 {
       world = draw_world(edit rng)
