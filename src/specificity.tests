@@ -147,7 +147,19 @@ test "a rule stays where it is if it fits a path that the earlier one doesn't" {
   expect not is_shown_part_by_part(Marked(specific, general))
 }
 
-test "a rule stays where it is if its tests would take too long to compare" {
+test "a narrower rule stays where it is if its tests would take too long to compare" {
+  // So many attributes all differ, and each but the last is below their number. That leaves the
+  // last just one value, which follows from no single test.
+  (size, is_seen) = each((3, true), (12, false))
+  tests = List.filled_by(size, at => {
+    most = if at == size - 1 { size } else { size - 1 }
+    List.filled_by(at, other => "a{at} != start.a{other}") + ["a{at} > 0", "a{at} <= {most}"]
+  })
+
+  expect overtakes("[{tests.flatten().join(", ")}] x", "[a{size - 1} = {size}] x") == is_seen
+}
+
+test "a rule with a long chain of tests stays where it is if it's no narrower" {
   tests = List.filled_by(30, at => "a{at} < start.a{at + 1}")
   expect not overtakes("x[{tests.join(", ")}]", `x|y[has b]`)
 }
