@@ -2,6 +2,8 @@
 //
 // It only notes whether a node is reached, and not by how many links, so a huge bound costs it one
 // pass. It may keep a node that's no use, but never leaves out one that a path needs.
+//
+// It's the second step in noticing a cut-off end, which search_dead_ends.stet describes.
 
 part approach_proofs
 

@@ -3,7 +3,7 @@
 part pattern_splits
 
 import ./condition { Condition, all_hold, passes_all }
-import ./graph { Graph, Move }
+import ./graph { Graph, Move, NodeNumber }
 import ./link_path { LinkPath }
 
 // One link of a path: any of the moves, to a node that meets all of the conditions.
@@ -28,6 +28,19 @@ pub spec fn Pattern.describes(self, graph: Graph, path: LinkPath, repeats: [Size
     and every index, segment in @segments {
       segment.describes(graph, path, links_before(@segments, repeats, index), repeats[index])
     }
+}
+
+// A path of the graph that leaves `start`, and fits the pattern with these repeats.
+pub spec fn is_match(
+  graph: Graph,
+  pattern: Pattern,
+  start: NodeNumber,
+  path: LinkPath,
+  repeats: [Size],
+) -> Bool {
+  path.is_in(graph)
+    and graph.number_of(path.nodes[0]) == start
+    and pattern.describes(graph, path, repeats)
 }
 
 // Each repeat is in its bounds, and those with the same name are equal.

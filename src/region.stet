@@ -1,12 +1,13 @@
 // The part of a graph that a search could get to, going by just the moves in its pattern.
+//
+// It's the first step in noticing a cut-off end, which search_dead_ends.stet describes.
 
 part region_proofs
 
 import ./avoided { Avoided }
 import ./graph { Graph, Move, NodeNumber }
 import ./link_path { LinkPath }
-import ./pattern { Pattern, links_before, takes_steps }
-import ./search { is_match }
+import ./pattern { Pattern, is_match, links_before, takes_steps }
 
 pub type Region = just(Set<NodeNumber>) | all_but(Avoided)
 
@@ -18,15 +19,7 @@ pub fn Region.within(
   start: NodeNumber,
   most_links: Size,
 ) -> Region? {
-  claim every path: LinkPath {
-    every repeats: List<Size> {
-      if result is some(region)
-          and is_match(graph, pattern, start, path, repeats)
-          and avoided.misses(graph, path) {
-        region.has_path(graph, path)
-      }
-    }
-  }
+  claim if result is some(region) { region.has_matches(graph, pattern, avoided, start) }
 
   moves = moves_of(graph, pattern)
   both_ways = Set.of(moves + moves.map(move => graph.reversed(move))).keys()
@@ -94,6 +87,23 @@ pub fn Region.has(self, node: NodeNumber) -> Bool {
 pub spec fn Region.has_path(self, graph: Graph, path: LinkPath) -> Bool {
   every id in path.nodes {
     if graph.number_of(id) is some(node) { @has(node) }
+  }
+}
+
+// Each path from `start` that fits the pattern and isn't avoided stays in the region.
+pub spec fn Region.has_matches(
+  self,
+  graph: Graph,
+  pattern: Pattern,
+  avoided: Avoided,
+  start: NodeNumber,
+) -> Bool {
+  every path: LinkPath {
+    every repeats: List<Size> {
+      if is_match(graph, pattern, start, path, repeats) and avoided.misses(graph, path) {
+        @has_path(graph, path)
+      }
+    }
   }
 }
 

@@ -6,10 +6,13 @@
 // node. It can stop at the first path that it finds, and the first pass can stop at any length and
 // go on later, so a search for one path needn't go as far as the bounds allow.
 //
+// Two other jobs have files of their own. search_dead_ends.stet cuts the first pass short when
+// avoided nodes have cut off its end, and search_hiding.stet is the second pass for a summary.
+//
 // The claims say that neither pass loses a path. Their terms and lemmas are in search_proofs.stet.
 // That the paths are real is checked where they're used, and their order is only tested.
 
-part search_covers, search_hiding, search_proofs
+part search_covers, search_dead_ends, search_hiding, search_proofs
 
 import ./approach { Approach, round_is_kept }
 import ./avoided { Avoided }
@@ -17,7 +20,7 @@ import ./condition { Condition, all_hold, passes_all }
 import ./graph { Graph, Move, NodeNumber }
 import ./link_path { LinkPath }
 import ./node_lists { ListNumber, NodeLists, empty_list }
-import ./pattern { Pattern, Segment, Step, links_before, takes_steps }
+import ./pattern { Pattern, Segment, Step, is_match, links_before, takes_steps }
 import ./region { Region }
 import ./seen_nodes { SeenNodes }
 
@@ -78,9 +81,9 @@ pub type Reach {
 pub type Search {
   pub readonly reach: Reach,
   waiting: List<Front>,
+  // These two are for search_dead_ends.stet.
   approach: Approach? = none,
-  // How many links had been followed when it last tried to find its region.
-  last_measured: Size = 0,
+  cost_at_last_measure: Size = 0,
 }
   claim @reach.has_fronts(@waiting)
 
@@ -131,121 +134,6 @@ pub fn Search.shapes_within(
   if not avoided.is_empty() { @drop_dead_ends(graph, pattern, avoided, end) }
   fronts = @advance(graph, pattern, avoided, longest)
   @reach.shapes_at(fronts, end)
-}
-
-// Avoided nodes may have cut off the paths that would have stopped the search early, and it mustn't
-// then go round the graph's cycles as far as its bounds. So it drops the stops that can't lead to
-// the end.
-fn Search.drop_dead_ends(
-  edit self,
-  graph: Graph,
-  pattern: Pattern,
-  avoided: Avoided,
-  end: NodeNumber,
-) {
-  claim every path: LinkPath {
-    every repeats: List<Size> {
-      if (old self).will_find(graph, pattern, path, repeats)
-          and avoided.misses(graph, path)
-          and graph.number_of(path.nodes[path.moves.size]) == end {
-        @will_find(graph, pattern, path, repeats)
-      }
-    }
-  }
-
-  if @approach is none and @region_to_pass(graph, pattern, avoided) is some(region) {
-    @approach = Approach(graph, pattern, region, @reach.stops[origin].node, end)
-  }
-
-  approach = @approach else return
-  past = @reach.stops_past(@waiting, end)
-  @waiting = @waiting.map(front => @reach.without_dead_ends(front, approach, past, end))
-}
-
-// Finding the dead ends takes a pass over a region, which waits until the search has cost as much.
-// That's the whole graph once there are more stops than nodes. But a search can cost far more
-// before then, so each time that its cost doubles, it also sees how much of the graph it could get
-// to.
-fn Search.region_to_pass(edit self, graph: Graph, pattern: Pattern, avoided: Avoided) -> Region? {
-  claim every path: LinkPath {
-    every repeats: List<Size> {
-      if result is some(region)
-          and is_match(graph, pattern, @reach.stops[origin].node, path, repeats)
-          and avoided.misses(graph, path) {
-        region.has_path(graph, path)
-      }
-    }
-  }
-
-  if @reach.stops.size > graph.node_count() { return :all_but(avoided) }
-  if @reach.links_followed <= 2 * @last_measured { return none }
-
-  @last_measured = @reach.links_followed
-  Region.within(graph, pattern, avoided, @reach.stops[origin].node, @last_measured / 2)
-}
-
-fn Reach.without_dead_ends(
-  self,
-  front: Front,
-  approach: Approach,
-  past: Set<StopNumber>,
-  end: NodeNumber,
-) -> Front {
-  proved require @has_fronts([front]) and @are_past(past, end)
-
-  claim @has_fronts([result])
-  claim every graph: Graph {
-    every pattern: Pattern {
-      every path: LinkPath {
-        every repeats: List<Size> {
-          if @is_on_course(graph, pattern, path, repeats, front)
-              and approach.has_path(graph, pattern, path, repeats)
-              and graph.number_of(path.nodes[path.moves.size]) == end {
-            @is_on_course(graph, pattern, path, repeats, result)
-          }
-        }
-      }
-    }
-  } by {
-    round_is_kept(
-      approach,
-      graph,
-      pattern,
-      path,
-      repeats,
-      front.repeats.size,
-      max(front.rounds - 1, 0),
-    )
-    paths_never_turn_back(
-      self,
-      graph,
-      path,
-      front.length + pattern.segments[front.repeats.size].links(max(front.rounds - 1, 0)),
-    )
-  }
-
-  index = front.repeats.size
-  stops = front.stops.filter(stop => {
-    front.rounds < approach.count(index)
-      and approach.has(index, @stops[stop].node)
-      and not past.has(stop)
-  })
-
-  Front { repeats: front.repeats, length: front.length, rounds: front.rounds, stops }
-}
-
-// Returns the stops whose every walk has been to a node and left it.
-fn Reach.stops_past(edit self, fronts: [Front], node: NodeNumber) -> Set<StopNumber> {
-  proved require @has_fronts(fronts)
-
-  claim @are_past(result, node)
-
-  var past = Set<StopNumber>()
-  for stop in fronts.flat_map(front => front.stops) {
-    if @stops[stop].node != node and @lists.has(@stops[stop].gates, node) { past.add(stop) }
-  }
-
-  past
 }
 
 // Returns the fronts that get to the pattern's end. Those that would need more than `longest` links

@@ -338,19 +338,6 @@ spec fn is_refused(
   }
 }
 
-// A path of the graph that leaves `start`, and fits the pattern with these repeats.
-pub spec fn is_match(
-  graph: Graph,
-  pattern: Pattern,
-  start: NodeNumber,
-  path: LinkPath,
-  repeats: [Size],
-) -> Bool {
-  path.is_in(graph)
-    and graph.number_of(path.nodes[0]) == start
-    and pattern.describes(graph, path, repeats)
-}
-
 pub spec fn Reach.has_walk(self, graph: Graph, shape: Shape, path: LinkPath) -> Bool {
   shape.length == path.moves.size and @records(graph, path, shape.length, shape.end)
 }

@@ -13,8 +13,8 @@ import ./avoided { Avoided }
 import ./condition { all_hold, passes_all }
 import ./graph { Graph, Move, NodeNumber }
 import ./link_path { LinkPath }
-import ./pattern { Pattern, Step, links_before, takes_steps }
-import ./search { canonical_moves, is_match }
+import ./pattern { Pattern, Step, is_match, links_before, takes_steps }
+import ./search { canonical_moves }
 
 // `move` is a position in a Sweep's moves, and `length` is the number of links from the start.
 data Arrival { from: NodeNumber, move: Size, length: Size }
