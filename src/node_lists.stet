@@ -1,8 +1,12 @@
 // Stores very many lists of nodes that have their tails in common. Equal lists have one number, so
 // two lists can be compared in the time that it takes to reach the tail that they share.
 //
-// A list can be as long as a path, and is asked about at each link. So a call that has to read far
-// along one leaves notes on the way, and later calls only read as far as a note.
+// A list can be as long as a path, and is asked about at each link. So two kinds of shortcut are
+// saved, about one for each stride of cells, and a later call only reads as far as the first:
+// - `has` saves a *set* of all the nodes in a tail.
+// - `common` saves its *answer* for a pair of tails.
+
+part node_lists_proofs
 
 import ./graph { NodeNumber }
 import ./node_set { NodeSet }
@@ -12,8 +16,17 @@ pub type ListNumber = Size
 
 pub const empty_list: ListNumber = 0
 
-// How many cells are read between one note and the next.
+// How many cells there are between one shortcut and the next.
 const stride = 32
+
+// Making sets costs far more than reading cells. They leave up to a stride ahead of the first set,
+// so waiting for a second one means that a list has grown by a stride before it gets any more, and
+// that short lists get none.
+const reads_before_sets = 2 * stride
+
+// Trimming saves no shortcut, so each call pays for it again. This keeps it small beside the stride
+// that a call may read anyway.
+const most_trimmed = stride / 4
 
 // `first` is the first list that had the same head. No older list has that node.
 data Cell { head: NodeNumber, tail: ListNumber, first: ListNumber }
@@ -27,7 +40,7 @@ pub type NodeLists {
   // Some lists' nodes, each filed under the first list that it heads.
   sets: Map<ListNumber, NodeSet> = Map(),
   // What some pairs of lists have in common.
-  commons: Map<(ListNumber, ListNumber), ListNumber> = Map(),
+  answers: Map<(ListNumber, ListNumber), ListNumber> = Map(),
 }
   claim every at, cell in @cells { cell.tail <= at }
   claim every cell, list in @numbers { 0 < list <= @cells.size and @cells[list - 1] == cell }
@@ -37,7 +50,7 @@ pub type NodeLists {
     }
   }
 
-  claim every pair, both in @commons { @is_within_both(both, pair.0, pair.1) }
+  claim every pair, both in @answers { @is_within_both(both, pair.0, pair.1) }
 
 pub fn NodeLists.new() -> NodeLists { NodeLists {} }
 
@@ -52,12 +65,6 @@ spec fn is_in(cells: [Cell], list: Int, node: NodeNumber) -> Bool {
   0 < list <= cells.size
     and (cells[list - 1].head == node
       or (cells[list - 1].tail < list and is_in(cells, cells[list - 1].tail, node)))
-}
-
-spec fn NodeLists.is_within_both(self, both: Int, one: Int, other: Int) -> Bool {
-  @has_list(both) and @has_list(one) and @has_list(other) and every node: NodeNumber {
-    if @holds(both, node) { @holds(one, node) and @holds(other, node) }
-  }
 }
 
 // Each of the earlier lists is still there, with the same nodes.
@@ -104,7 +111,7 @@ pub fn NodeLists.has(edit self, list: ListNumber, node: NodeNumber) -> Bool {
     if @sets.get(rest) is some(set) { return set.has(first, node) }
     rest = @cells[rest - 1].tail
     passed += 1
-    if passed == 2 * stride { @add_sets(list) }
+    if passed == reads_before_sets { @add_sets(list) }
   }
 
   false
@@ -191,88 +198,10 @@ pub fn NodeLists.common(edit self, one: ListNumber, other: ListNumber) -> ListNu
 
   if one == other or (other != empty_list and @cells[other - 1].tail == one) { return one }
 
-  var left = @trimmed(one, other), right = @trimmed(other, left), turns = List<Turn>()
-  while left != right and left != empty_list {
-    invariant identical(@cells, old @cells) and @are_turns(turns, one, other)
-    invariant @follows(left, right, turns, turns.size, one, other)
-
-    if is_worth_a_note(left, right) and @commons.has((left, right)) { break }
-
-    // Taking the newer cell first means that two lists which have grown since they last met come
-    // to the same pairs of tails as they did then.
-    if right > left and not @has_head_of(left, right) {
-      turns.push(Turn { left, right, kept: none })
-      right = @cells[right - 1].tail
-    } else {
-      cell = @cells[left - 1]
-      turns.push(Turn {
-        left,
-        right,
-        kept: if @has_head_of(right, left) { cell.head } else { none },
-      })
-
-      left = cell.tail
-    }
-  }
-
-  var both = copy @commons.get((left, right)) else left
-  for at, turn in reverse turns {
-    invariant @extends(old self) and @has_list(both)
-    invariant every node: NodeNumber {
-      if @holds(both, node) { (old self).is_in_pair(node, turns, at, one, other) }
-    }
-
-    if turn.kept is some(node) { both = @joined(node, both) }
-    if is_worth_a_note(turn.left, turn.right) { @commons[(turn.left, turn.right)] = both }
-  }
-
-  both
-}
-
-// It's true of one pair in each stride, on average, however regularly the lists are numbered.
-fn is_worth_a_note(left: ListNumber, right: ListNumber) -> Bool {
-  ((u64(max(left, right)) *% 0x9e37_79b9_7f4a_7c15) >> 32) % stride == 0
-}
-
-// Two tails that were compared, and the first one's head if it's in both.
-data Turn { left: ListNumber, right: ListNumber, kept: NodeNumber? }
-
-// Each turn keeps only a node of both its tails, and they have no nodes that the pair before lacks.
-spec fn NodeLists.are_turns(self, turns: [Turn], one: Int, other: Int) -> Bool {
-  every at, turn in turns {
-    @follows(turn.left, turn.right, turns, at, one, other)
-      and if turn.kept is some(node) { @holds(turn.left, node) and @holds(turn.right, node) }
-  }
-}
-
-spec fn NodeLists.follows(
-  self,
-  left: Int,
-  right: Int,
-  turns: [Turn],
-  count: Int,
-  one: Int,
-  other: Int,
-) -> Bool {
-  @has_list(left) and @has_list(right) and every node: NodeNumber {
-    if @holds(left, node) and @holds(right, node) { @is_in_pair(node, turns, count, one, other) }
-  }
-}
-
-// The node is in both of the last pair, after so many turns that began with `one` and `other`.
-spec fn NodeLists.is_in_pair(
-  self,
-  node: NodeNumber,
-  turns: [Turn],
-  count: Int,
-  one: Int,
-  other: Int,
-) -> Bool {
-  if turns.get(count - 1) is some(turn) {
-    @holds(turn.left, node) and @holds(turn.right, node)
-  } else {
-    @holds(one, node) and @holds(other, node)
-  }
+  left = @trimmed(one, other)
+  right = @trimmed(other, left)
+  walk = @walk(left, right)
+  @rebuilt(walk)
 }
 
 // Returns a list without those of its first few nodes that come before any of another's. Lists that
@@ -285,10 +214,80 @@ fn NodeLists.trimmed(edit self, take list: ListNumber, other: ListNumber) -> Lis
     if @holds(result, node) { @holds(old list, node) }
   }
 
-  for _ in 0..stride / 4 {
+  for _ in 0..most_trimmed {
     if list == empty_list or @has_head_of(other, list) { break }
     list = @cells[list - 1].tail
   }
 
   list
+}
+
+// The pairs of tails that two lists were taken down through. `rest` is what the tails after the
+// last turn have in common.
+data Walk { one: ListNumber, other: ListNumber, turns: List<Turn>, rest: ListNumber }
+
+// Two tails that were compared, and the first one's head if it's in both.
+data Turn { left: ListNumber, right: ListNumber, kept: NodeNumber? }
+
+// Takes a head off one list or the other, until they meet or come to a pair with a saved answer.
+fn NodeLists.walk(edit self, one: ListNumber, other: ListNumber) -> Walk {
+  proved require @has_list(one) and @has_list(other)
+
+  claim identical(@cells, old @cells)
+  claim result.one == one and result.other == other and @is_walk(result)
+
+  var left = one, right = other, turns = List<Turn>()
+  while left != right and left != empty_list {
+    invariant identical(@cells, old @cells) and @are_turns(turns, one, other)
+    invariant @follows(left, right, turns, turns.size, one, other)
+
+    if is_worth_saving(left, right) and @answers.has((left, right)) { break }
+
+    // Taking the newer cell first means that two lists which have grown since they last met come
+    // to the same pairs of tails as they did then.
+    if right > left and not @has_head_of(left, right) {
+      turns.push(Turn { left, right, kept: none })
+      right = @cells[right - 1].tail
+    } else {
+      cell = @cells[left - 1]
+      kept: NodeNumber? = if @has_head_of(right, left) { cell.head } else { none }
+      turns.push(Turn { left, right, kept })
+      left = cell.tail
+    }
+  }
+
+  Walk { one, other, turns, rest: @answers.get((left, right)) else left }
+}
+
+// Puts the nodes that a walk kept back on its rest. Each list on the way is the answer for that
+// turn's pair, and some of those are saved.
+fn NodeLists.rebuilt(edit self, walk: Walk) -> ListNumber {
+  proved require @is_walk(walk)
+
+  claim @extends(old self) and @has_list(result)
+  claim every node: NodeNumber {
+    if @holds(result, node) {
+      (old self).holds(walk.one, node) and (old self).holds(walk.other, node)
+    }
+  }
+
+  var both = walk.rest
+  for at, turn in reverse walk.turns {
+    invariant @extends(old self) and @has_list(both)
+    invariant every node: NodeNumber {
+      if @holds(both, node) {
+        (old self).is_in_pair(node, walk.turns, at, walk.one, walk.other)
+      }
+    }
+
+    if turn.kept is some(node) { both = @joined(node, both) }
+    if is_worth_saving(turn.left, turn.right) { @answers[(turn.left, turn.right)] = both }
+  }
+
+  both
+}
+
+// It's true of one pair in each stride, on average, however regularly the lists are numbered.
+fn is_worth_saving(left: ListNumber, right: ListNumber) -> Bool {
+  ((u64(max(left, right)) *% 0x9e37_79b9_7f4a_7c15) >> 32) % stride == 0
 }

@@ -48,5 +48,5 @@ test "long lists that share their tails have just their own nodes, and the right
     }
   }
 
-  expect lists.sets.size > 20 and lists.commons.size > 20
+  expect lists.sets.size > 20 and lists.answers.size > 20
 }
