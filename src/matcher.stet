@@ -142,52 +142,30 @@ pub spec fn Matcher.is_found(self, rule: Rule, end: NodeNumber, found: Relation?
   }
 }
 
-// Returns the path of the first relation to each node that has one, unless it's already known.
-pub fn Matcher.first_paths(edit self, rule: Rule, known: Map<Text, Relation>) -> List<LinkPath> {
-  claim every path in result {
-    @admits(rule, path) and @graph.number_of(path.start()) == @start
+// The query that a list of nodes is for. `bearers` keeps the first path that it's given to a node,
+// and `related` changes it for any that's shorter.
+pub type Listing = bearers | related
+
+// Returns the length that a path has to be under to be listed, or none if any will do.
+fn Listing.length_to_beat(self, known: Map<Text, Relation>, end: Str) -> Size? {
+  listed = try known.get(end)
+  match self {
+    :bearers => 0
+    :related => listed.path.moves.size
   }
-
-  claim every path: LinkPath {
-    if @admits(rule, path) and @graph.number_of(path.start()) == @start {
-      known.has(path.end()) or any first in result { first.end() == path.end() }
-    }
-  }
-
-  pass = @pass(rule)
-  ends = pass.ends()
-  prove every path: LinkPath {
-    if @admits(rule, path) and @graph.number_of(path.start()) == @start {
-      @graph.number_of(path.end()) is some(end) and ends.has(end)
-    }
-  }
-
-  var paths = List<LinkPath>()
-  for at, end in ends {
-    invariant every path in paths {
-      @admits(rule, path) and @graph.number_of(path.start()) == @start
-    }
-
-    invariant every done in ends[..at] {
-      every path: LinkPath {
-        if @admits(rule, path) and runs(path, @graph, @start, done) {
-          known.has(path.end()) or any first in paths { first.end() == path.end() }
-        }
-      }
-    }
-
-    if known.has(@graph.id_of(end)) { continue }
-    if @first_by(rule, pass, end, none) is some(relation) { paths.push(relation.path) }
-  }
-
-  paths
 }
 
-// Returns the first relation to each node that has one, unless a known path is as short.
-pub fn Matcher.closer(edit self, rule: Rule, known: Map<Text, Relation>) -> List<Relation> {
-  claim every relation in result { @is_gain(rule, known, relation) }
+// Returns what a rule adds to a list: its first relation to each node, unless the list would keep
+// the one that it already has.
+pub fn Matcher.gains(
+  edit self,
+  rule: Rule,
+  listing: Listing,
+  known: Map<Text, Relation>,
+) -> List<Relation> {
+  claim every relation in result { @is_gain(rule, listing, known, relation) }
   claim every path: LinkPath {
-    if @improves(rule, known, path) {
+    if @improves(rule, listing, known, path) {
       any relation in result { relation.path.end() == path.end() }
     }
   }
@@ -195,21 +173,24 @@ pub fn Matcher.closer(edit self, rule: Rule, known: Map<Text, Relation>) -> List
   pass = @pass(rule)
   ends = pass.ends()
   prove every path: LinkPath {
-    if @improves(rule, known, path) { @graph.number_of(path.end()) is some(end) and ends.has(end) }
+    if @improves(rule, listing, known, path) {
+      @graph.number_of(path.end()) is some(end) and ends.has(end)
+    }
   }
 
   var found = List<Relation>()
   for at, end in ends {
-    invariant every relation in found { @is_gain(rule, known, relation) }
+    invariant every relation in found { @is_gain(rule, listing, known, relation) }
     invariant every done in ends[..at] {
       every path: LinkPath {
-        if @improves(rule, known, path) and @graph.number_of(path.end()) == done {
+        if @improves(rule, listing, known, path) and @graph.number_of(path.end()) == done {
           any relation in found { relation.path.end() == path.end() }
         }
       }
     }
 
-    to_beat = known.get(@graph.id_of(end))?.path.moves.size
+    to_beat = listing.length_to_beat(known, @graph.id_of(end))
+    if to_beat == 0 { continue }
     relation = @first_by(rule, pass, end, to_beat) else continue
     if beats(relation.path.moves.size, to_beat) { found.push(relation) }
   }
@@ -217,25 +198,37 @@ pub fn Matcher.closer(edit self, rule: Rule, known: Map<Text, Relation>) -> List
   found
 }
 
-// The rule admits this path from the start, and no known path to its end is as short.
-pub spec fn Matcher.improves(self, rule: Rule, known: Map<Text, Relation>, path: LinkPath) -> Bool {
+// The rule admits this path from the start. If its end is already known, the list is for `related`
+// and the path is shorter.
+pub spec fn Matcher.improves(
+  self,
+  rule: Rule,
+  listing: Listing,
+  known: Map<Text, Relation>,
+  path: LinkPath,
+) -> Bool {
   @admits(rule, path)
     and @graph.number_of(path.start()) == @start
-    and if known.get(path.end()) is some(other) { path.moves.size < other.path.moves.size }
+    and if known.get(path.end()) is some(other) {
+      listing is :related and path.moves.size < other.path.moves.size
+    }
 }
 
 // The relation is by the rule, and its path is the shortest to its end that improves on the known.
 pub spec fn Matcher.is_gain(
   self,
   rule: Rule,
+  listing: Listing,
   known: Map<Text, Relation>,
   relation: Relation,
 ) -> Bool {
-  relation.is_by(rule, @graph) and @improves(rule, known, relation.path) and every path: LinkPath {
-    if @improves(rule, known, path) and path.end() == relation.path.end() {
-      relation.path.moves.size <= path.moves.size
+  relation.is_by(rule, @graph)
+    and @improves(rule, listing, known, relation.path)
+    and every path: LinkPath {
+      if @improves(rule, listing, known, path) and path.end() == relation.path.end() {
+        relation.path.moves.size <= path.moves.size
+      }
     }
-  }
 }
 
 // A search for all of a rule's ends at once.

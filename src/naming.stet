@@ -417,7 +417,7 @@ pub fn Table.related(self, graph: Graph, from: Str, avoid: [Text] = []) -> List<
     invariant ranked.are_closest(graph, matcher.avoided, from, found, at)
 
     spec before = found
-    closer = matcher.closer(rule, found)
+    closer = matcher.gains(rule, :related, found)
     spec gains = closer
     put_all(edit found, closer)
     proof one_more_rule(ranked, matcher, from, before, gains, found, at)
@@ -466,8 +466,9 @@ fn Ranked.add_bearers(self, edit found: Map<Text, Relation>, edit matcher: Match
     }
   }
 
-  paths = matcher.first_paths(rule, found)
-  for path in paths { found[path.end()] = @name_path(edit matcher, path) }
+  // A better rule of another name may hide this one, so each path is given its term afresh.
+  gains = matcher.gains(rule, :bearers, found)
+  for gain in take gains { found[gain.path.end()] = @name_path(edit matcher, gain.path) }
 }
 
 // The path shows that its end is its start's `name`, with these counts, whatever term it's given.

@@ -162,9 +162,12 @@ proof fn one_more_rule(
   require 0 <= count < terms.rules.size, matcher.graph.number_of(from) == matcher.start
   require terms.are_closest(matcher.graph, matcher.avoided, from, before, count),
     has_put(before, gains, after)
-  require every relation in gains { matcher.is_gain(terms.rules[count], before, relation) }
+  require every relation in gains {
+    matcher.is_gain(terms.rules[count], :related, before, relation)
+  }
+
   require every path: LinkPath {
-    if matcher.improves(terms.rules[count], before, path) {
+    if matcher.improves(terms.rules[count], :related, before, path) {
       any relation in gains { relation.path.end() == path.end() }
     }
   }
