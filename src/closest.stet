@@ -82,8 +82,8 @@ fn Closest.leads(
   for shape in shapes {
     bundle: Bundle = match matcher.allowed(rule, shape.repeats, @end) {
       :any_path => shape.bundle(rank)
-      :only(path) if rule.pattern.fits(@graph, path, shape.repeats) => :single(path)
-      :only(_) | :no_path => continue
+      :only(path) => :single(path)
+      :no_path => continue
     }
 
     label = label_by(rule, rule.pattern.counts(shape.repeats))

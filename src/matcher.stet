@@ -326,7 +326,7 @@ pub fn Matcher.along(edit self, rule: Rule, path: LinkPath) -> Relation? {
 
     proof only_ties_matter(rule, is_tied, @graph, path, repeats)
     end = @graph.number_of(path.end()) else panic("the path is one of the graph's")
-    if @allowed(rule, repeats, end).has(path) { return @relation(rule, path, repeats) }
+    if @left_open(rule, repeats, end).has(path) { return @relation(rule, path, repeats) }
   }
 
   none
@@ -407,15 +407,34 @@ fn Matcher.with_shape(
 
   paths: List<LinkPath> = match @allowed(rule, shape.repeats, end) {
     :any_path => reach.paths(@graph, shape, limit)
-    :only(path) if rule.pattern.fits(@graph, path, shape.repeats) => [path]
-    :only(_) | :no_path => []
+    :only(path) => [path]
+    :no_path => []
   }
 
   @check(paths, rule.pattern, shape.repeats, end)
   paths.map(path => @relation(rule, path, shape.repeats))
 }
 
+// Of the paths to a node that fit a rule with these repeats, returns those that it applies to.
 pub fn Matcher.allowed(edit self, rule: Rule, repeats: [Size], end: NodeNumber) -> Allowed {
+  claim if result is :only(path) { rule.pattern.describes(@graph, path, repeats) }
+  claim every path: LinkPath {
+    if rule.pattern.describes(@graph, path, repeats)
+        and runs(path, @graph, @start, end)
+        and @avoided.misses(@graph, path) {
+      result.has(path)
+        == every absence in rule.absences { rule.is_absent(absence, @graph, path, repeats) }
+    }
+  }
+
+  // The one path that's spared was found by an absence's pattern, and may not fit the rule's.
+  open = @left_open(rule, repeats, end)
+  if open is :only(path) and not rule.pattern.fits(@graph, path, repeats) { return :no_path }
+  open
+}
+
+// This only asks about the absences, which is enough for a path that's known to fit.
+fn Matcher.left_open(edit self, rule: Rule, repeats: [Size], end: NodeNumber) -> Allowed {
   claim @is_left_open(result, rule, rule.absences, repeats, end)
 
   var allowed = Allowed.any_path
