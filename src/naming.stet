@@ -82,7 +82,7 @@ spec fn Ranked.supports(
   entry: Entry,
 ) -> Bool {
   every path in entry.paths {
-    joins(path, from, to) and stays_clear(path, avoid) and any relation: Relation {
+    has_ends(path, from, to) and stays_clear(path, avoid) and any relation: Relation {
       @gives(graph, relation)
         and relation.path == path
         and entry.is_for(relation.name, relation.term, relation.counts)
@@ -90,7 +90,7 @@ spec fn Ranked.supports(
   }
 }
 
-spec fn joins(path: LinkPath, from: Str, to: Str) -> Bool {
+spec fn has_ends(path: LinkPath, from: Str, to: Str) -> Bool {
   path.start() == from and path.end() == to
 }
 
@@ -120,14 +120,14 @@ pub fn Table.best(self, graph: Graph, from: Str, to: Str, avoid: [Text] = []) ->
       and are_nodes(graph, avoid))
   claim if succeeds and result is some(relation) {
     terms.gives(graph, relation)
-      and joins(relation.path, from, to)
+      and has_ends(relation.path, from, to)
       and stays_clear(relation.path, avoid)
   }
 
   // Of the paths that remain, it's only none if none has a term, and none has a better rank.
   claim if succeeds {
     every path: LinkPath {
-      if joins(path, from, to) and stays_clear(path, avoid) and terms.has_term(graph, path) {
+      if has_ends(path, from, to) and stays_clear(path, avoid) and terms.has_term(graph, path) {
         result is some(relation) and terms.rank(graph, relation.path) <= terms.rank(graph, path)
       }
     }
@@ -140,7 +140,7 @@ pub fn Table.best(self, graph: Graph, from: Str, to: Str, avoid: [Text] = []) ->
 
   for at, rule in ranked.rules {
     invariant every path: LinkPath {
-      if joins(path, from, to) and stays_clear(path, avoid) { ranked.rank(graph, path) >= at }
+      if has_ends(path, from, to) and stays_clear(path, avoid) { ranked.rank(graph, path) >= at }
     }
 
     if matcher.first(rule, end) is some(relation) { return relation }
@@ -162,7 +162,7 @@ pub fn Table.between(self, graph: Graph, from: Str, to: Str, avoid: [Text] = [])
   claim if succeeds {
     every relation in result {
       terms.gives(graph, relation)
-        and joins(relation.path, from, to)
+        and has_ends(relation.path, from, to)
         and stays_clear(relation.path, avoid)
     }
   }
@@ -170,7 +170,7 @@ pub fn Table.between(self, graph: Graph, from: Str, to: Str, avoid: [Text] = [])
   // No path that has a term is lost, unless it's avoided.
   claim if succeeds {
     every path: LinkPath {
-      if joins(path, from, to) and stays_clear(path, avoid) and terms.has_term(graph, path) {
+      if has_ends(path, from, to) and stays_clear(path, avoid) and terms.has_term(graph, path) {
         any relation in result { relation.path == path }
       }
     }
@@ -212,27 +212,12 @@ spec fn first_at(found: [Relation], path: LinkPath) -> Int {
 
 // A relation hides the later ones that have the same path.
 fn unhidden(found: [Relation]) -> List<Relation> {
-  // No path has two terms, and no path is lost.
-  claim every later in 0..result.size {
-    every earlier in 0..later { result[earlier].path != result[later].path }
-  }
-
+  // No path is lost.
   claim every relation in found {
     any kept in result { kept.path == relation.path }
   }
 
-  // The term that a path keeps is the first that it had, and nothing is made up.
-  claim every at, relation in found {
-    if every earlier in 0..at { found[earlier].path != relation.path } {
-      any kept in result { identical(kept, relation) }
-    }
-  }
-
-  claim every kept in result {
-    any relation in found { identical(kept, relation) }
-  }
-
-  // Those that are kept stay in the order that they had.
+  // Each path keeps the first term that it had. They stay in order, so none is there twice.
   claim every kept in result { identical(found.get(first_at(found, kept.path)), some(kept)) }
   claim every later in 0..result.size {
     every earlier in 0..later {

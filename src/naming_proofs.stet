@@ -18,14 +18,14 @@ spec fn Ranked.are_all_ranked(
     and (every at, relation in found {
       0 <= ranks[at] < count
         and relation.is_by(@rules[ranks[at]], graph)
-        and joins(relation.path, from, to)
+        and has_ends(relation.path, from, to)
         and stays_clear(relation.path, avoid)
     })
     and (every later in 0..ranks.size {
       every earlier in 0..later { ranks[earlier] <= ranks[later] }
     })
     and every path: LinkPath {
-      if joins(path, from, to) and stays_clear(path, avoid) and @rank(graph, path) < count {
+      if has_ends(path, from, to) and stays_clear(path, avoid) and @rank(graph, path) < count {
         any at, relation in found { relation.path == path and ranks[at] == @rank(graph, path) }
       }
     }
@@ -46,12 +46,12 @@ proof fn one_more_rank(
     0 <= count < terms.rules.size
   require every relation in more {
     relation.is_by(terms.rules[count], graph)
-      and joins(relation.path, from, to)
+      and has_ends(relation.path, from, to)
       and stays_clear(relation.path, avoid)
   }
 
   require every path: LinkPath {
-    if joins(path, from, to)
+    if has_ends(path, from, to)
         and stays_clear(path, avoid)
         and terms.rules[count].applies(graph, path) {
       any relation in more { relation.path == path }
@@ -123,7 +123,7 @@ spec fn Ranked.are_closest(
   count: Int,
 ) -> Bool {
   (every id, relation in found {
-    joins(relation.path, from, id)
+    has_ends(relation.path, from, id)
       and avoided.misses(graph, relation.path)
       and @gives(graph, relation)
       and @rank(graph, relation.path) < count
