@@ -85,6 +85,11 @@ proof fn first_terms_are_best(
   }
 }
 
+// Where a path first comes among the relations.
+spec fn first_at(found: [Relation], path: LinkPath) -> Int {
+  found.find_where(relation => relation.path == path) else found.size
+}
+
 spec fn is_first_for_path(found: [Relation], at: Int) -> Bool {
   0 <= at < found.size and every earlier in 0..at { found[earlier].path != found[at].path }
 }
