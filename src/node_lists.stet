@@ -200,6 +200,10 @@ pub fn NodeLists.common(edit self, one: ListNumber, other: ListNumber) -> ListNu
 
   left = @trimmed(one, other)
   right = @trimmed(other, left)
+
+  // For short lists, that's usually all there is to do.
+  if left == right { return left }
+
   walk = @walk(left, right)
   @rebuilt(walk)
 }
