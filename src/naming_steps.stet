@@ -132,7 +132,7 @@ fn Ranked.add_bearers(self, edit found: Map<Text, Relation>, edit matcher: Match
     }
   }
 
-  // A better rule of another name may hide this one, so each path is given its term afresh.
+  // A better rule may hide this one, so each path is given its term afresh.
   gains = matcher.gains(rule, :bearers, found)
   for gain in take gains { found[gain.path.end()] = @name_path(edit matcher, gain.path) }
 }
