@@ -1,6 +1,7 @@
 // Patterns, `best`, `between` and `bearers`, as a user sees them. The other topics are in tests/.
 
-import ./test/support/graphs { household, lineage, links, pipeline }
+import ./src/helpers { household, links, pipeline }
+import ./test/support/graphs { lineage }
 import ./tests/cases { Case, line }
 
 test "the best term comes with its counts and its path" {

@@ -1,6 +1,7 @@
 import random { Rng }
-import ../test/support/graphs { pipeline, ring }
+import ../test/support/graphs { ring }
 import ./graph { Link }
+import ./helpers { pipeline }
 import ./model { Counts, Row, Walk, World }
 import ./samples {
   altered, draw_busy_world, draw_rival_rows, draw_row, draw_world, graph_of, mirrored, row_text,

@@ -1,7 +1,7 @@
 import random
-import ../test/support/graphs { lineage, links }
+import ../test/support/graphs { lineage }
 import ./graph { Link, Node }
-import ./helpers { parsed }
+import ./helpers { links, parsed }
 
 fn number(graph: Graph, id: Str) -> NodeNumber {
   graph.number_of(id) else panic("the test names its own nodes")

@@ -1,7 +1,8 @@
 // Keeping chosen nodes out of an answer, as a user sees it.
 
 import relations { Graph, Link, QueryError }
-import ../test/support/graphs { lineage, links, ring }
+import ../src/helpers { links }
+import ../test/support/graphs { lineage, ring }
 import ./cases { Case, family_rules }
 
 const supplier = `supplier "tier {n}" = buys{n: 1..5}`

@@ -1,7 +1,8 @@
 // The closest relations, for a pair and for everyone, as a user sees them.
 
 import relations { Graph, Link, Node, QueryError, Table, Value }
-import ../test/support/graphs { lineage, links, ring }
+import ../src/helpers { links }
+import ../test/support/graphs { lineage, ring }
 import ./cases { Case, family_rules }
 
 fn siblings() -> Case {

@@ -1,7 +1,8 @@
 // A huge bound, which says "at any distance", as a user sees it.
 
 import relations { Graph, Table }
-import ../test/support/graphs { links, ring }
+import ../src/helpers { links }
+import ../test/support/graphs { ring }
 import ./cases { line }
 
 fn acquaintances(mutual: [Text]) -> Graph {

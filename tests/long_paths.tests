@@ -2,7 +2,7 @@
 
 import random
 import relations { Graph, Link, Node, Table, Value }
-import ../test/support/graphs { links }
+import ../src/helpers { links }
 import ./cases { Case }
 
 // Each node has the next as its parent, and those in each list have an attribute: t0, t1 and so on.

@@ -1,7 +1,7 @@
 // Which term a path gets when several rules fit it, as a user sees it.
 
 import relations { Graph, Link, Node, Table, Value }
-import ../test/support/graphs { household, links }
+import ../src/helpers { household, links }
 import ./cases { Case, line }
 
 fn numbered(id: Str, attributes: [(Text, Int)]) -> Node {
